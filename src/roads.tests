@@ -1,0 +1,43 @@
+import ./test_maps { fork, junction, place, road }
+
+test "a one-way street can only be driven one way" {
+  map = fork("A>B B-C")
+  expect map.road_between(junction(map, 'A'), junction(map, 'B')) is not none
+  expect map.road_between(junction(map, 'B'), junction(map, 'A')) is none
+  expect map.roads[road(map, "AB")].opposite is none
+  expect map.roads[road(map, "BC")].opposite == road(map, "CB")
+  expect map.roads[road(map, "CB")].opposite == road(map, "BC")
+}
+
+test "a street is straight unless it's given a length" {
+  var map = fork("B-C")
+  map.add_street(junction(map, 'A'), junction(map, 'B'), :two_way, 4000)
+  expect map.roads[road(map, "BC")].length == 1000
+  expect map.point_at(place(map, "BC", 500)) == Point { x: 1400, y: 300 }
+  expect map.point_at(place(map, "AB", 1000)) == Point { x: 250, y: 0 }
+}
+
+test "impossible streets are refused" {
+  var map = fork("A>B")
+  (a, b, c) = (junction(map, 'A'), junction(map, 'B'), junction(map, 'C'))
+  also_at_a = map.add_junction(Point { x: 0, y: 0 })
+  expect map.add_street(a, a, :two_way, 10) fails :same_junction
+  expect map.add_street(a, b, :two_way) fails :already_joined
+  expect map.add_street(b, a, :one_way) fails :already_joined
+  expect map.add_street(b, c, :two_way, 999) fails :too_short
+  expect map.add_street(a, also_at_a, :two_way) fails :too_short
+}
+
+test "a spot covers both directions of a street, and every road at a junction" {
+  map = fork("A-B C>B B>D")
+  expect map.lanes_at(place(map, "AB", 300)) == [place(map, "AB", 300), place(map, "BA", 700)]
+  expect map.lanes_at(place(map, "CB", 300)) == [place(map, "CB", 300)]
+  expect map.lanes_at(place(map, each("BA", "BD"), 0))
+    == [place(map, "AB", 1000), place(map, "CB", 1000), place(map, "BA", 0), place(map, "BD", 0)]
+}
+
+test "the lanes of a spot are at the same point" {
+  map = fork()
+  spot = place(map, each("BC", "DB"), each(0, 1, 333, 999, 1000))
+  expect map.lanes_at(spot).all(lane => map.point_at(lane) == map.point_at(spot))
+}
