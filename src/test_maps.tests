@@ -1,5 +1,6 @@
 // Small maps for tests, whose junctions are named by letters: A is the first, B the second.
 import ./roads { JunctionId, Place, Point, RoadId, RoadMap }
+import ./routes { Route }
 
 // Each street is written as "A-B" if it's two-way, or "A>B" if it's one-way.
 pub fn map_of(points: [Point], streets: Str) -> RoadMap {
@@ -40,3 +41,12 @@ pub fn fork(streets: Str = "A-B B-C B-D") -> RoadMap {
     streets,
   )
 }
+
+// The route "ABC" leads from A through B to C.
+pub fn route(map: RoadMap, letters: Str) -> Route {
+  Route.through(map, letters.bytes.map(letter => junction(map, letter))) catch _ {
+    panic("no route {letters}")
+  }
+}
+
+pub fn at_second(seconds: Int) -> Moment { Moment.epoch() + seconds * 1s }

@@ -1,0 +1,68 @@
+// The roads that a vehicle drives, and where it is on them at a given time.
+import ./roads { JunctionId, Place, RoadId, RoadMap }
+
+// `ends` says how far along the route each road ends, in metres.
+pub type Route { pub readonly roads: List<RoadId>, ends: List<Size> }
+
+// There's no road from the junction at this position in a route to the next.
+pub data NoRoad { position: Size }
+
+pub fn Route.through(map: RoadMap, junctions: [JunctionId]) -> Route {
+  require junctions.size >= 2
+
+  var route = Route { roads: [], ends: [] }, length = 0
+  for position in 0..junctions.size - 1 {
+    road = map.road_between(junctions[position], junctions[position + 1])
+      else fail NoRoad { position }
+    length += map.roads[road].length
+    route.roads.push(road)
+    route.ends.push(length)
+  }
+
+  route
+}
+
+pub fn Route.length(self) -> Size { @ends[@ends.size - 1] }
+
+pub fn Route.place_at(self, travelled: Size) -> Place {
+  require travelled <= @length()
+
+  index = @ends.partition_point(end => end < travelled)
+  start = if index == 0 { 0 } else { @ends[index - 1] }
+  Place { road: @roads[index], offset: travelled - start }
+}
+
+// How far along the route it drives over a spot, in order, each time that it does.
+pub fn Route.crossings(self, map: RoadMap, spot: Place) -> List<Size> {
+  lanes = map.lanes_at(spot)
+  var found = List<Size>(), start: Size = 0
+  for road in @roads {
+    for lane in lanes {
+      // A spot at a junction is at the end of one road and the start of the next, and counts once.
+      if lane.road == road { found.push_unique(start + lane.offset) }
+    }
+
+    start += map.roads[road].length
+  }
+
+  found
+}
+
+// In kilometres an hour.
+pub type Speed = Int where 1 <= it <= 1000
+
+const metre_at_one_kmh = 3.6s
+
+// A route that's driven at a steady speed. The vehicle exists from its departure to its arrival.
+pub data Trip { route: Route, departure: Moment, speed: Speed }
+
+// When the vehicle has driven this many metres, rounded up to a microsecond.
+pub fn Trip.time_at(self, travelled: Size) -> Moment {
+  @departure + (travelled * metre_at_one_kmh.micros()).ceil_div(@speed) * 1us
+}
+
+// The whole metres driven so far, or none if the vehicle isn't on the road.
+pub fn Trip.travelled_at(self, now: Moment) -> Size? {
+  if now < @departure or now > @time_at(@route.length()) { return none }
+  Size((now - @departure).micros() * @speed / metre_at_one_kmh.micros())
+}
