@@ -1,0 +1,66 @@
+import ./test_maps { at_second, fork, place, route }
+
+const settings = Settings { warning_distance: 800, lifetime: 60s }
+
+// The ice is on the trunk road, 700 m from the fork at B.
+fn seen_at(second: Int) -> Warning {
+  warnings.observe(Patch { number: 0, place: place(fork(), "BA", 700) }, at_second(second))
+}
+
+fn warned_driver(letters: Str) -> Driver {
+  var driver = Driver(route(fork(), letters))
+  _ = driver.hear(settings, at_second(0), seen_at(0))
+  driver
+}
+
+fn Driver.distances(edit self, travelled: Size, second: Int = 1) -> List<Int> {
+  @check(fork(), settings, at_second(second), travelled).map(alert => alert.distance)
+}
+
+test "a driver who hears early is alerted at the set distance, and only once" {
+  var driver = warned_driver("CBA")
+  expect driver.next_check(fork(), settings, at_second(1), 0) == 900
+  expect driver.distances(899) == []
+  expect driver.distances(900) == [800]
+  expect driver.distances(901) == []
+  expect driver.next_check(fork(), settings, at_second(1), 900) is none
+}
+
+test "ice that's under the wheels or behind them raises no alert" {
+  var driver = warned_driver("CBA")
+  expect driver.distances(1700) == [] and driver.distances(1701) == []
+  expect driver.distances(1699) == [1]
+}
+
+test "a driver who turns off before the ice isn't alerted" {
+  var driver = warned_driver("CBD")
+  expect driver.distances(each(0, 900, 1000, 2000)) == []
+}
+
+test "a detour counts at its full length" {
+  var driver = warned_driver("CBDBA")
+  expect driver.distances(1000) == []
+  expect driver.distances(2900) == [800]
+}
+
+test "a driver who comes back is alerted again" {
+  var driver = warned_driver("BAB")
+  expect driver.distances(0) == [700]
+  expect driver.next_check(fork(), settings, at_second(1), 0) == 500
+  expect driver.distances(500) == [800]
+}
+
+test "a repeat doesn't keep a warning alive, but a new observation does" {
+  var driver = warned_driver("CBA")
+  expect not driver.hear(settings, at_second(59), seen_at(0))
+  expect driver.distances(1000, second: 60) == []
+  expect driver.hear(settings, at_second(61), seen_at(30))
+  expect not driver.hear(settings, at_second(61), seen_at(20))
+  expect driver.distances(1100, second: 89) == [600]
+}
+
+test "a warning from the future can't displace a true one" {
+  var driver = warned_driver("CBA")
+  expect not driver.hear(settings, at_second(1), seen_at(1_000_000))
+  expect driver.distances(900) == [800]
+}
