@@ -14,11 +14,22 @@ pub type Driver {
   pub readonly heard: Map<Patch, Warning> = Map(),  // The newest warning of each patch.
   pub readonly alerted: Set<Crossing> = Set(),
 }
+  claim every patch, warning in @heard { warning.patch == patch }
 
 pub fn Driver.new(take route: Route) -> Driver { Driver { route } }
 
 // Keeps a warning if it's news, and returns whether it was. If so, call `check` next.
 pub fn Driver.hear(edit self, settings: Settings, now: Moment, warning: Warning) -> Bool {
+  // A live warning is kept exactly as it came, unless one that's at least as new is known.
+  claim result
+    == (0s <= now - warning.observed_at < settings.lifetime
+      and not ((old @heard).get(warning.patch) is some(known)
+        and known.observed_at >= warning.observed_at))
+  claim every patch: Patch {
+    @heard.get(patch)
+      == if result and patch == warning.patch { some(warning) } else { (old @heard).get(patch) }
+  }
+
   if not warning.is_live(settings, now) { return false }
   if @heard.get(warning.patch) is some(known) and not warning.is_newer_than(known) { return false }
 
@@ -34,6 +45,43 @@ pub fn Driver.check(
   now: Moment,
   travelled: Size,
 ) -> List<Alert> {
+  // Every alert is true: after just that many more metres of the route, the driver is on the ice.
+  claim every alert in result {
+    0 < alert.distance <= settings.warning_distance
+      and routes.is_at(
+        map,
+        @route.roads,
+        travelled + alert.distance,
+        map.lanes_at(alert.warning.patch.place),
+      )
+  }
+
+  // It rests on an observation that was heard, and that isn't too old.
+  claim every alert in result {
+    @heard.get(alert.warning.patch) == alert.warning
+      and 0s <= now - alert.warning.observed_at < settings.lifetime
+  }
+
+  // No live ice within the distance goes without an alert, now or earlier.
+  claim every patch, warning in @heard {
+    every along: Size {
+      if 0s <= now - warning.observed_at < settings.lifetime
+          and travelled < along <= travelled + settings.warning_distance
+          and routes.is_at(map, @route.roads, along, map.lanes_at(patch.place)) {
+        (old @alerted).has(Crossing { patch, along }) or result.has(Alert {
+          warning,
+          crossing: Crossing { patch, along },
+          distance: along - travelled,
+        })
+      }
+    }
+  }
+
+  claim every crossing: Crossing {
+    @alerted.has(crossing)
+      == ((old @alerted).has(crossing) or result.any(alert => alert.crossing == crossing))
+  }
+
   alerts = @ice_ahead(map, settings, now, travelled).filter(alert => {
     alert.distance <= settings.warning_distance and not @alerted.has(alert.crossing)
   })
@@ -52,6 +100,18 @@ pub fn Driver.next_check(
   now: Moment,
   travelled: Size,
 ) -> Size? {
+  // The next check is still to come, and isn't too late for any ice that's known.
+  claim if result is some(next) { next > travelled }
+  claim every patch, warning in @heard {
+    every along: Size {
+      if warning.is_live(settings, now)
+          and along > travelled + settings.warning_distance
+          and routes.is_at(map, @route.roads, along, map.lanes_at(patch.place)) {
+        result is some(next) and next + settings.warning_distance <= along
+      }
+    }
+  }
+
   @ice_ahead(map, settings, now, travelled)
     .filter(alert => alert.distance > settings.warning_distance)
     .map(alert => Size(alert.crossing.along - settings.warning_distance))
@@ -66,19 +126,68 @@ fn Driver.ice_ahead(
   now: Moment,
   travelled: Size,
 ) -> List<Alert> {
+  claim every alert in result { is_true(alert, map, @route, travelled) }
+  claim every alert in result {
+    @heard.get(alert.warning.patch) == alert.warning and alert.warning.is_live(settings, now)
+  }
+
+  claim every _, warning in @heard {
+    if warning.is_live(settings, now) { covers(result, warning, map, @route, travelled) }
+  }
+
   var ahead = List<Alert>()
-  for patch, warning in @heard {
-    if not warning.is_live(settings, now) { continue }
-    for along in @route.crossings(map, patch.place) {
-      if along > travelled {
-        ahead.push(Alert {
-          warning,
-          crossing: Crossing { patch, along },
-          distance: along - travelled,
-        })
-      }
-    }
+  for _, warning in @heard {
+    if warning.is_live(settings, now) { ahead.append(alerts_for(warning, map, @route, travelled)) }
   }
 
   ahead
+}
+
+fn alerts_for(warning: Warning, map: RoadMap, route: Route, travelled: Size) -> List<Alert> {
+  claim every alert in result {
+    alert.warning == warning and is_true(alert, map, route, travelled)
+  }
+
+  claim covers(result, warning, map, route, travelled)
+
+  route.crossings(map, warning.patch.place).filter(along => along > travelled).map(along => {
+    Alert {
+      warning,
+      crossing: Crossing { patch: warning.patch, along },
+      distance: along - travelled,
+    }
+  })
+}
+
+// After just `alert.distance` more metres of the route, the driver is on the ice.
+spec fn is_true(alert: Alert, map: RoadMap, route: Route, travelled: Size) -> Bool {
+  alert.distance > 0
+    and alert.crossing.patch == alert.warning.patch
+    and alert.crossing.along == travelled + alert.distance
+    and routes.is_at(
+      map,
+      route.roads,
+      alert.crossing.along,
+      map.lanes_at(alert.warning.patch.place),
+    )
+}
+
+// There's an alert for each time that the rest of the route crosses this warning's ice.
+spec fn covers(
+  alerts: [Alert],
+  warning: Warning,
+  map: RoadMap,
+  route: Route,
+  travelled: Size,
+) -> Bool {
+  every along: Size {
+    if along > travelled
+        and routes.is_at(map, route.roads, along, map.lanes_at(warning.patch.place)) {
+      alerts.has(Alert {
+        warning,
+        crossing: Crossing { patch: warning.patch, along },
+        distance: along - travelled,
+      })
+    }
+  }
 }

@@ -32,12 +32,39 @@ pub fn Route.place_at(self, travelled: Size) -> Place {
   Place { road: @roads[index], offset: travelled - start }
 }
 
+spec fn length_of(map: RoadMap, route: [RoadId]) -> Int {
+  route.sum(id => if map.roads.get(Int(id)) is some(road) { road.length } else { 0 })
+}
+
+// Whether a vehicle that has driven `along` metres of these roads is at one of these places.
+pub spec fn is_at(map: RoadMap, route: [RoadId], along: Int, places: [Place]) -> Bool {
+  last = route.last() else return false
+  before = route[..route.size - 1]
+  is_at(map, before, along, places)
+    or places.any(place => place.road == last and along == length_of(map, before) + place.offset)
+}
+
 // How far along the route it drives over a spot, in order, each time that it does.
 pub fn Route.crossings(self, map: RoadMap, spot: Place) -> List<Size> {
+  claim every along: Size {
+    result.has(along) == is_at(map, @roads, along, map.lanes_at(spot))
+  }
+
   lanes = map.lanes_at(spot)
   var found = List<Size>(), start: Size = 0
-  for road in @roads {
-    for lane in lanes {
+  for index, road in @roads {
+    invariant start == length_of(map, @roads[..index])
+    invariant every along: Size {
+      found.has(along) == is_at(map, @roads[..index], along, lanes)
+    }
+
+    for lane_index, lane in lanes {
+      invariant every along: Size {
+        found.has(along)
+          == (is_at(map, @roads[..index], along, lanes)
+            or lanes[..lane_index].any(done => done.road == road and along == start + done.offset))
+      }
+
       // A spot at a junction is at the end of one road and the start of the next, and counts once.
       if lane.road == road { found.push_unique(start + lane.offset) }
     }
