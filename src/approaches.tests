@@ -1,0 +1,132 @@
+import ./roads { Point }
+import ./test_maps { fork, place }
+
+// The distances to ice on the trunk road, 200 m from the fork.
+fn distances_at(map: RoadMap, ends: Str, offset: Metres) -> Map<ApproachId, Metres> {
+  Approaches.to(map, place(map, "BA", 200), 1000).at(map, place(map, ends, offset))
+}
+
+test "each branch has its own approach, and the trunk is on both" {
+  (left, right) = (distances_at(fork(), "CB", 700), distances_at(fork(), "DB", 900))
+  trunk = distances_at(fork(), "BA", 50)
+  expect left.values() == [500] and right.values() == [300] and trunk.values() == [150, 150]
+  expect left.keys() != right.keys()
+  expect Set.of(trunk.keys()) == Set.of(left.keys() + right.keys())
+}
+
+test "the two sides of the ice are different approaches" {
+  far_side = distances_at(fork(), "AB", 700)
+  expect far_side.values() == [100]
+  expect not distances_at(fork(), "BA", 100).has(far_side.keys()[0])
+  expect distances_at(fork(), "BA", 200).values() == [0, 0, 0]
+}
+
+test "a one-way road that leads away from the ice is no approach" {
+  map = fork("B>A C>B B>D")
+  expect distances_at(map, "CB", 900).values() == [300]
+  expect distances_at(map, "BD", 100).is_empty()
+  expect distances_at(map, "BA", 201).is_empty()
+}
+
+test "an approach ends at the set distance" {
+  expect distances_at(fork(), "CB", 200).values() == [1000]
+  expect distances_at(fork(), "CB", 199).is_empty()
+}
+
+// The model knows nothing of lanes or legs. It cuts every street into single metres.
+type Corner = Int where 0 <= it < 6
+type Short = Int where 1 <= it <= 4
+data Street { from: Corner, to: Corner, length: Short, is_one_way: Bool }
+type Streets = List<Street> where it.size <= 12
+
+// `spots` has a place for each metre of the map, and `steps` says which leads to which.
+data Model { map: RoadMap, spots: List<Place?>, steps: List<(Int, Int)> }
+
+fn model_of(streets: [Street]) -> Model {
+  var model = Model { map: RoadMap(), spots: List.filled(6, none), steps: [] }
+  ids = List.filled_by(6, _ => model.map.add_junction(Point { x: 0, y: 0 }))
+  for street in streets {
+    (from, to) = (ids[street.from], ids[street.to])
+    model.map.add_street(
+      from,
+      to,
+      if street.is_one_way { :one_way } else { :two_way },
+      street.length,
+    ) catch _ {
+      continue
+    }
+
+    road = model.map.road_between(from, to) else panic("it was just added")
+
+    model.spots[street.from] = Place { road, offset: 0 }
+    model.spots[street.to] = Place { road, offset: street.length }
+    var chain: List<Int> = [street.from]
+    for offset in 1..street.length {
+      chain.push(model.spots.size)
+      model.spots.push(Place { road, offset })
+    }
+
+    chain.push(street.to)
+    for i in 1..chain.size {
+      model.steps.push((chain[i - 1], chain[i]))
+      if not street.is_one_way { model.steps.push((chain[i], chain[i - 1])) }
+    }
+  }
+
+  model
+}
+
+fn Model.distances_to(self, goal: Int, reach: Int) -> Map<Int, Int> {
+  var distances = Map.of_pairs([(goal, 0)])
+  for distance in 1..=reach {
+    for (from, to) in @steps {
+      if distances.get(to) == distance - 1 and not distances.has(from) {
+        distances[from] = distance
+      }
+    }
+  }
+
+  distances
+}
+
+test "approaches agree with a map that's walked metre by metre" (
+  streets: Streets,
+  choice: u8,
+  reach: u8,
+) {
+  model = model_of(streets)
+  goal = Int(choice) % model.spots.size
+  ice = model.spots[goal] else return
+  limit = Int(reach) % 12 + 1
+  approaches = Approaches.to(model.map, ice, limit)
+  found = model.spots.map(spot => if spot is some(place) {
+    approaches.at(model.map, place)
+  } else {
+    Map()
+  })
+
+  shortest = model.distances_to(goal, limit)
+
+  ice_road = model.map.roads[ice.road]
+  var taken = Set<(ApproachId, Int)>()
+  for spot, distances in found {
+    place = model.spots[spot] else continue
+    has_just_crossed = ice_road.opposite is none
+      and place.road == ice.road
+      and 0 < ice.offset < place.offset < ice_road.length
+    if has_just_crossed {
+      expect distances.is_empty()
+    } else if spot != goal {
+      expect distances.values().map(distance => Int(distance)).min() == shortest.get(spot)
+    }
+
+    for approach, distance in distances {
+      // An approach never forks, and each metre of it can be driven toward the ice.
+      expect not taken.has((approach, distance))
+      taken.add((approach, distance))
+      expect spot == goal or model.steps.any(((from, to)) => {
+        from == spot and found[to].get(approach) == distance - 1
+      })
+    }
+  }
+}
