@@ -1,0 +1,68 @@
+import ./roads { Metres }
+import ./test_maps { at_second, fork, place }
+
+const settings = Settings { warning_distance: 1000, lifetime: 20s, round_length: 5s }
+
+// The relay is on a branch, 500 m from the ice.
+fn here() -> Place { place(fork(), "CB", 700) }
+
+fn seen_at(second: Int, number: Size = 0) -> Warning {
+  warnings.observe(Patch { number, place: place(fork(), "BA", 200) }, at_second(second))
+}
+
+fn Relay.hears(edit self, second: Int, warning: Warning, from_offset: Metres = 900) -> Bool {
+  message = Message { warning, sender: place(fork(), "CB", from_offset) }
+  @hear(fork(), settings, at_second(second), here(), message)
+}
+
+// Leaves the relay alone until it has nothing to do, and returns what it sent in which second.
+fn Relay.run_out(edit self) -> List<(Int, Warning)> {
+  var sent = List<(Int, Warning)>()
+  while @next_wake() is some(now) {
+    for message in @wake(fork(), settings, now, here()) {
+      expect message.sender == here()
+      sent.push((now.seconds(), message.warning))
+    }
+  }
+
+  sent
+}
+
+test "a warning is repeated unchanged until its observation is too old" {
+  var relay = Relay()
+  expect not relay.hears(12, seen_at(1))
+  expect relay.run_out() == [(12, seen_at(1)), (16, seen_at(1))]
+}
+
+test "a late repeat doesn't bring an expired warning back" {
+  var relay = Relay()
+  expect not relay.hears(21, seen_at(1))
+  expect relay.run_out() == []
+}
+
+test "a reporter sends at once, and then joins the rounds" {
+  var relay = Relay()
+  expect relay.report(fork(), settings, here(), seen_at(1))
+    == Message { warning: seen_at(1), sender: here() }
+  expect relay.run_out() == [(6, seen_at(1)), (11, seen_at(1)), (16, seen_at(1))]
+}
+
+test "a relay that first hears from farther back waits for the next round" {
+  var relay = Relay()
+  expect relay.hears(12, seen_at(1), from_offset: 500)
+  expect relay.run_out() == [(16, seen_at(1))]
+}
+
+test "a newer observation replaces an older one, which can no longer silence the relay" {
+  var relay = Relay()
+  expect not relay.hears(19, seen_at(1)) and not relay.hears(19, seen_at(2))
+  expect not relay.hears(19, seen_at(1), from_offset: 500)
+  expect relay.run_out() == [(19, seen_at(2))]
+}
+
+test "a repeat about one patch doesn't silence the relay about another" {
+  var relay = Relay()
+  expect not relay.hears(19, seen_at(1, number: 0)) and not relay.hears(19, seen_at(1, number: 1))
+  expect relay.hears(19, seen_at(1, number: 0), from_offset: 500)
+  expect relay.run_out() == [(19, seen_at(1, number: 1))]
+}
