@@ -7,8 +7,13 @@ import ./watch { Watch }
 pub data Message { warning: Warning, sender: Place }
 
 pub type Relay { pub readonly watches: Map<Patch, Watch> = Map() }
+  claim every patch, held in @watches { held.warning.patch == patch }
 
 pub fn Relay.new() -> Relay { Relay {} }
+
+spec fn Relay.holds(self, warning: Warning) -> Bool {
+  @watches.get(warning.patch) is some(held) and held.warning == warning
+}
 
 // Announces the relay's own observation. The message is to be sent at once.
 pub fn Relay.report(
@@ -18,6 +23,9 @@ pub fn Relay.report(
   place: Place,
   warning: Warning,
 ) -> Message {
+  claim result.warning == warning
+  claim every _, held in @watches { held.warning == warning or (old self).holds(held.warning) }
+
   @watches[warning.patch] = Watch(map, settings, warning.observed_at, warning)
   Message { warning, sender: place }
 }
@@ -31,6 +39,23 @@ pub fn Relay.hear(
   place: Place,
   message: Message,
 ) -> Bool {
+  // No observation is made up or changed on its way in.
+  claim every _, held in @watches {
+    held.warning == message.warning or (old self).holds(held.warning)
+  }
+
+  // Short of a newer observation, a message only cancels duties for its own warning, on approaches
+  // that its sender is on.
+  claim every patch, before in old @watches {
+    if patch != message.warning.patch or message.warning.observed_at <= before.warning.observed_at {
+      every duty in before.duties {
+        (before.warning == message.warning
+            and before.approaches.at(map, message.sender).has(duty.approach))
+          or (@watches.get(patch) is some(after) and after.duties.has(duty))
+      }
+    }
+  }
+
   warning = message.warning
   if not warning.is_live(settings, now) { return false }
 
@@ -56,10 +81,31 @@ pub fn Relay.wake(
   now: Moment,
   place: Place,
 ) -> List<Message> {
+  // A repeat has the very observation that was heard, and only while that isn't too old.
+  claim every message in result {
+    (old self).holds(message.warning) and now - message.warning.observed_at < settings.lifetime
+  }
+
+  claim every _, held in @watches { (old self).holds(held.warning) }
+
+  // A live warning is repeated if any of its duties is due.
+  claim every _, held in old @watches {
+    if held.warning.is_live(settings, now) and held.duties.any(duty => duty.due <= now) {
+      result.has(Message { warning: held.warning, sender: place })
+    }
+  }
+
   @watches.retain((_, held) => held.warning.is_live(settings, now))
 
   var repeats = List<Message>()
+  spec live = @watches
   for _, edit held in @watches {
+    invariant every patch, before in live {
+      if not _rest.has(patch) and before.duties.any(duty => duty.due <= now) {
+        repeats.has(Message { warning: before.warning, sender: place })
+      }
+    }
+
     if held.wake(map, settings, now, place) {
       repeats.push(Message { warning: held.warning, sender: place })
     }

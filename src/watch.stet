@@ -44,8 +44,25 @@ fn wait_at(settings: Settings, distance: Metres) -> Duration {
   (settings.warning_distance - distance + 1) * wait_per_metre
 }
 
+// Nobody repeats without listening first, and even one metre farther back is sooner.
+pub proof fn farthest_is_first(settings: Settings, nearer: Metres, farther: Metres) {
+  require nearer < farther <= settings.warning_distance
+
+  claim 0s < wait_at(settings, farther) < wait_at(settings, nearer)
+}
+
 // A relay that's on no approach is of no use there, and takes no duty.
 pub fn Watch.contend(edit self, map: RoadMap, settings: Settings, now: Moment, place: Place) {
+  claim @warning == old @warning
+  claim every approach, distance in @approaches.at(map, place) {
+    @duties.has(Duty { approach, distance, due: now + wait_at(settings, distance) })
+  }
+
+  claim every duty in @duties {
+    @approaches.at(map, place).get(duty.approach) == duty.distance
+      and duty.due == now + wait_at(settings, duty.distance)
+  }
+
   @duties = @approaches.at(map, place).map((approach, distance) => {
     Duty { approach, distance, due: now + wait_at(settings, distance) }
   })
@@ -61,6 +78,22 @@ pub fn Watch.hear_repeat(
   now: Moment,
   sender: Place,
 ) -> Bool {
+  claim @warning == old @warning
+
+  // A repeat never cancels the duty for an approach that its sender isn't on.
+  claim every duty in old @duties {
+    if not @approaches.at(map, sender).has(duty.approach) { @duties.has(duty) }
+  }
+
+  // On the sender's own approaches, it cancels just the duties of relays that are no farther back.
+  claim every duty in old @duties {
+    if @approaches.at(map, sender).get(duty.approach) is some(distance) {
+      @duties.has(duty) == (duty.distance > distance)
+    }
+  }
+
+  claim every duty in @duties { (old @duties).has(duty) }
+
   if @duties.is_empty() { return false }
 
   served = @approaches.at(map, sender)
@@ -71,10 +104,22 @@ pub fn Watch.hear_repeat(
   @duties.is_empty()
 }
 
-pub fn Watch.next_wake(self) -> Moment { @duties.map(duty => duty.due).min() else @next_round }
+pub fn Watch.next_wake(self) -> Moment {
+  claim every duty in @duties { result <= duty.due }
+
+  @duties.map(duty => duty.due).min() else @next_round
+}
 
 // Returns whether to repeat the warning now.
 pub fn Watch.wake(edit self, map: RoadMap, settings: Settings, now: Moment, place: Place) -> Bool {
+  claim result == (old @duties).any(duty => duty.due <= now)
+  claim @warning == old @warning
+
+  // A duty isn't dropped while it waits.
+  claim if not result {
+    every duty in old @duties { @duties.has(duty) }
+  }
+
   if now < @next_wake() { return false }
   if @duties.is_empty() {
     @contend(map, settings, now, place)
