@@ -1,0 +1,44 @@
+// The simulated radio. A message arrives at once, or not at all.
+import random
+import ./roads { Length, Point }
+
+pub type Percent = Int where 0 <= it <= 100
+
+// `range` is in a straight line, whatever the roads do.
+pub data Radio { range: Length = 300, loss: Percent = 0 }
+
+// A time when a node's radio neither sends nor receives. It works again at `until`.
+pub data Outage { from: Moment, until: Moment }
+
+pub fn is_down(outages: [Outage], now: Moment) -> Bool {
+  outages.any(outage => outage.from <= now < outage.until)
+}
+
+pub fn Radio.reaches(self, sender: Point, receiver: Point) -> Bool {
+  sender.squared_distance_to(receiver) <= @range * @range
+}
+
+// Draws whether one receiver misses one message.
+pub fn Radio.loses(self, edit noise: random.Rng) -> Bool { noise.below(100) < @loss }
+
+test "the range is a circle that includes its edge" {
+  expect Radio { range: 500 }.reaches(Point { x: -100, y: 0 }, Point { x: 200, y: 400 })
+  expect not Radio { range: 500 }.reaches(Point { x: -100, y: 0 }, Point { x: 200, y: 401 })
+}
+
+test "an outage includes its start but not its end" {
+  start = Moment.epoch()
+  outages = [Outage { from: start + 1s, until: start + 2s }]
+  expect [999ms, 1s, 1999ms, 2s].map(time => is_down(outages, start + time))
+    == [false, true, true, false]
+}
+
+fn losses_in_10_000(loss: Percent) -> Int {
+  var noise = random.new(1)
+  List.filled_by(10_000, _ => Radio { loss }.loses(edit noise)).count(is_lost => is_lost)
+}
+
+test "the set share of messages is lost" {
+  expect losses_in_10_000(0) == 0 and losses_in_10_000(100) == 10_000
+  expect 2850 < losses_in_10_000(30) < 3150
+}
