@@ -47,6 +47,9 @@ pub fn Approaches.at(self, map: RoadMap, place: Place) -> Map<ApproachId, Metres
   distances
 }
 
+// Whether traffic in this very direction is approaching the ice.
+pub fn Approaches.has_lane(self, lane: Place) -> Bool { @locate(lane) is not none }
+
 fn Approaches.locate(self, lane: Place) -> (Metres, Span)? {
   (leg, span) = try @legs.get(lane.road)
   distance = leg.distance + leg.end - lane.offset

@@ -1,0 +1,169 @@
+// Runs every node's rules over the simulated radio, from one event to the next. Nodes learn nothing
+// from each other but the messages that reach them.
+import random
+import ./driver { Alert, Driver }
+import ./radio
+import ./relay { Message, Relay }
+import ./roads { Place }
+import ./scenario { Node, NodeId, Report, Scenario }
+import ./warnings { Warning }
+
+// `carry` is a repeat by a truck that's driving away from the ice, against the approaching traffic.
+pub type Purpose = report | repeat | carry
+
+pub type Event =
+  | sent(Message, Purpose)
+  | heard(Warning, sender: NodeId)
+  | lost(Warning, sender: NodeId)  // The node was in range, but missed it.
+  | silenced(Warning, sender: NodeId)
+  | alerted(Alert)
+
+pub data Entry { at: Moment, node: NodeId, event: Event }
+
+type NodeState {
+  relay: Relay?,
+  driver: Driver?,
+  noise: random.Rng,  // Each has its own, so that one more listener doesn't change others' losses.
+  check_at: Moment? = none,  // When the driver's alerts are to be checked next.
+  alarm: Moment? = none,  // The node's other times in `alarms` have been called off.
+}
+
+type Network { states: SideTable<NodeId, NodeState>, alarms: Heap<(Moment, NodeId)> = Heap() }
+
+// Passes on all that happens, in order, until the last warning has expired. Of things that are due
+// at the same instant, reports come first, and then nodes in the order that they were declared.
+pub fn run<E>(scenario: Scenario, seed: Int, record: fn(Entry) fails E) {
+  var network = Network { states: SideTable.new() }
+  for index, node in scenario.nodes {
+    network.states.push(NodeState {
+      relay: if node.body is :car(_) { none } else { Relay() },
+      driver: node.trip().map(trip => Driver(trip.route)),
+      noise: random.stream(seed, index),
+    })
+  }
+
+  for report in scenario.reports.sorted_by(report => report.at) {
+    while network.alarms.peek() is some((at, _)) and at < report.at {
+      network.wake_next(scenario, record)
+    }
+
+    network.report(scenario, report, record)
+  }
+
+  while not network.alarms.is_empty() { network.wake_next(scenario, record) }
+}
+
+fn Network.report<E>(edit self, scenario: Scenario, report: Report, record: fn(Entry) fails E) {
+  (id, now) = (report.reporter, report.at)
+  place = scenario.nodes[id].place_at(now) else panic("a reporter is on the road")
+  warning = warnings.observe(report.patch, now)
+
+  edit relay = @states[id].relay else panic("a reporter is a truck or a unit")
+  message = relay.report(scenario.map, scenario.settings, place, warning)
+  @states[id].tell_driver(scenario, now, warning)
+  @set_alarm(id)
+  @broadcast(scenario, now, id, message, :report, record)
+}
+
+fn Network.wake_next<E>(edit self, scenario: Scenario, record: fn(Entry) fails E) {
+  (now, id) = @alarms.pop((a, b) => a < b) else panic("there's an alarm")
+  edit state = @states[id]
+  if state.alarm != now { return }
+  state.alarm = none
+
+  node = scenario.nodes[id]
+  place = node.place_at(now) else {
+    state.relay = none  // The vehicle has arrived, and takes no further part.
+    return
+  }
+
+  for alert in state.check_driver(scenario, node, now) {
+    record(Entry { at: now, node: id, event: :alerted(alert) })
+  }
+
+  for (message, purpose) in state.wake_relay(scenario, node, now, place) {
+    @broadcast(scenario, now, id, message, purpose, record)
+  }
+
+  @set_alarm(id)
+}
+
+fn Network.broadcast<E>(
+  edit self,
+  scenario: Scenario,
+  now: Moment,
+  sender: NodeId,
+  message: Message,
+  purpose: Purpose,
+  record: fn(Entry) fails E,
+) {
+  record(Entry { at: now, node: sender, event: :sent(message, purpose) })
+  origin = scenario.map.point_at(message.sender)
+  is_mute = radio.is_down(scenario.nodes[sender].outages, now)
+
+  for id: NodeId, node in scenario.nodes {
+    place = node.place_at(now) else continue
+    if id == sender or not scenario.radio.reaches(origin, scenario.map.point_at(place)) { continue }
+
+    edit state = @states[id]
+    if scenario.radio.loses(edit state.noise) or is_mute or radio.is_down(node.outages, now) {
+      record(Entry { at: now, node: id, event: :lost(message.warning, sender) })
+      continue
+    }
+
+    record(Entry { at: now, node: id, event: :heard(message.warning, sender) })
+    state.tell_driver(scenario, now, message.warning)
+    if edit state.relay is some(relay)
+        and relay.hear(scenario.map, scenario.settings, now, place, message) {
+      record(Entry { at: now, node: id, event: :silenced(message.warning, sender) })
+    }
+
+    @set_alarm(id)
+  }
+}
+
+fn Network.set_alarm(edit self, id: NodeId) {
+  edit state = @states[id]
+  alarm = earliest(state.check_at, state.relay?.next_wake())
+  if alarm == state.alarm { return }
+
+  state.alarm = alarm
+  if alarm is some(at) { @alarms.push((at, id), (a, b) => a < b) }
+}
+
+fn earliest(first: Moment?, second: Moment?) -> Moment? {
+  if first is some(a) and second is some(b) { min(a, b) } else { first else second }
+}
+
+fn NodeState.tell_driver(edit self, scenario: Scenario, now: Moment, warning: Warning) {
+  if edit @driver is some(driver) and driver.hear(scenario.settings, now, warning) {
+    @check_at = now
+  }
+}
+
+fn NodeState.check_driver(edit self, scenario: Scenario, node: Node, now: Moment) -> List<Alert> {
+  if @check_at != now { return [] }
+  edit driver = @driver else panic("only a driver is checked")
+  trip = node.trip() else panic("a driver has a trip")
+  travelled = trip.travelled_at(now) else panic("the vehicle is on the road")
+
+  alerts = driver.check(scenario.map, scenario.settings, now, travelled)
+  @check_at = driver.next_check(scenario.map, scenario.settings, now, travelled)
+    .map(along => trip.time_at(along))
+  alerts
+}
+
+fn NodeState.wake_relay(
+  edit self,
+  scenario: Scenario,
+  node: Node,
+  now: Moment,
+  place: Place,
+) -> List<(Message, Purpose)> {
+  edit relay = @relay else return []
+  relay.wake(scenario.map, scenario.settings, now, place).map(message => {
+    is_oncoming =
+      node.body is :truck(_) and not relay.watches[message.warning.patch].approaches.has_lane(place)
+    (message, if is_oncoming { Purpose.carry } else { Purpose.repeat })
+  })
+}

@@ -1,0 +1,149 @@
+import ./scenario_file
+
+// A straight road with ice near its west end, which a unit reports at the start.
+const straight = """
+  warn-within 1000
+  radio-range 300
+  expire-after 5
+  junction W 0 0
+  junction E 3000 0
+  road W E
+  ice dip on W E 100
+  unit sensor on W E 100
+  report dip by sensor at 0
+  """
+
+data Run { scenario: Scenario, entries: List<Entry> }
+
+fn run_of(base: Str, more: Str = "", seed: Int = 1) -> Run {
+  scenario = scenario_file.parse("{base}\n{more}") catch e { panic("line {e.number}: {e.reason}") }
+  var entries = List<Entry>()
+  run(scenario, seed, entry => entries.push(entry))
+  Run { scenario, entries }
+}
+
+fn Run.name(self, entry: Entry) -> Text { @scenario.nodes[entry.node].name }
+
+fn Run.senders(self) -> Text {
+  @entries.filter(entry => entry.event is :sent(_, _)).map(entry => @name(entry)).join(" ")
+}
+
+fn Run.alerts(self) -> Text {
+  @entries
+    .filter_map(entry => {
+      if entry.event is :alerted(alert) { "{@name(entry)} {alert.distance}" } else { none }
+    })
+    .join(", ")
+}
+
+// Units named for their distance from the ice.
+fn units_at(distances: [Int]) -> Text {
+  distances.map(distance => "unit u{distance} on W E {100 + distance}\n").join("")
+}
+
+test "the farthest receiver of each hop repeats, and nobody beyond the set distance does" {
+  expect run_of(straight, units_at([100, 200, 300, 400, 550, 601, 800, 1000, 1100])).senders()
+    == "sensor u300 u550 u800 u1000"
+}
+
+test "a nearer relay steps in for one that missed the warning" {
+  expect run_of(straight, units_at([100, 200, 300]) + "outage u300 from 0 to 1").senders()
+    == "sensor u200"
+}
+
+test "a report that nobody heard gets through in the next round" {
+  expect run_of(straight, units_at([100, 200]) + "repeat-every 3\noutage sensor from 0 to 1")
+      .senders()
+    == "sensor sensor u200"
+}
+
+test "farthest is by road, and not as the crow flies" {
+  winding = """
+    junction N 100 50
+    road W N 600
+    unit in-sight on W N 0
+    unit round-the-bend on W N 600
+    """
+  expect run_of(straight, winding).senders() == "sensor round-the-bend"
+}
+
+test "both sides of the ice are served, though their relays hear each other" {
+  expect run_of(straight, units_at([50, 150]) + "unit west on W E 0").senders()
+    == "sensor u150 west"
+}
+
+// The two branches part slowly, so each one's relays hear the other's.
+const fork = """
+  warn-within 600
+  expire-after 5
+  junction W 0 0
+  junction F 100 0
+  junction L 900 60
+  junction R 900 -60
+  road W F
+  road F L
+  road F R
+  ice dip on W F 0
+  unit sensor on W F 0
+  report dip by sensor at 0
+  unit left on F L 190
+  """
+
+test "a repeat on one branch doesn't silence the relay on the other" {
+  expect run_of(fork, "unit right on F R 150\nunit trunk on W F 90").senders()
+    == "sensor left right"
+}
+
+test "the trunk repeats for a branch whose relay only it can reach" {
+  wide = fork.replace("R 900 -60", "R 100 -900")
+  expect run_of(wide, "unit right on F R 290\nunit trunk on F R 0").senders()
+    == "sensor left trunk right"
+}
+
+// The car passes 1,000 m from the ice at 100 s, when the truck is level with it. At 135 s it comes
+// within range of the sensor, and drives 2 m more while the sensor waits for its turn.
+const gap = """
+  warn-within 1000
+  expire-after 200
+  junction W 0 0
+  junction E 3000 0
+  road W E
+  ice dip on W E 0
+  unit sensor on W E 0
+  report dip by sensor at 0
+  car ann leaves 0 speed 72 via E W
+  """
+
+test "an oncoming truck carries the warning over a gap" {
+  expect run_of(gap).alerts() == "ann 298"
+
+  carried = run_of(gap, "truck gritter leaves 0 speed 36 via W E")
+  expect carried.alerts() == "ann 1000"
+  expect carried.entries.all(entry => {
+    (entry.event is :sent(_, :carry))
+      == (entry.event is :sent(_, _) and carried.name(entry) == "gritter")
+  })
+}
+
+test "a car doesn't carry it" {
+  expect run_of(gap, "car bo leaves 0 speed 36 via W E").alerts() == "ann 298"
+}
+
+test "a carried warning expires with its observation" {
+  truck = "truck gritter leaves 0 speed 36 via W E"
+  expect run_of(gap.replace("after 200", "after 100"), truck).alerts() == ""
+  expect run_of(gap.replace("after 200", "after 101"), truck).alerts() == "ann 1000"
+  expect run_of(gap.replace("after 200", "after 100"), "{truck}\nreport dip by sensor at 1")
+      .alerts()
+    == "ann 1000"
+}
+
+test "with every message lost, nobody is alerted" {
+  expect run_of(gap, "truck gritter leaves 0 speed 36 via W E\nradio-loss 100").alerts() == ""
+}
+
+test "the seed decides what's lost" {
+  lossy = "truck gritter leaves 0 speed 36 via W E\nradio-loss 50"
+  expect run_of(gap, lossy, seed: 1).entries == run_of(gap, lossy, seed: 1).entries
+  expect run_of(gap, lossy, seed: 1).entries != run_of(gap, lossy, seed: 2).entries
+}
