@@ -53,9 +53,10 @@ type Reader {
   settings_given: Set<Text> = Set(),
 }
 
-pub fn parse(text: Str) -> Scenario {
+pub fn parse(file: [u8]) -> Scenario {
   var reader = Reader {}
-  for index, line in text.trim_prefix("\u{feff}").lines() {
+  for index, bytes in (file.strip_prefix("\u{feff}") else file).split('\n').list() {
+    line = bytes.utf8() else fail BadLine { number: index + 1, reason: "the line isn't UTF-8" }
     words = line.cut('#').0.words().list()
     if words.is_empty() { continue }
     reader.read_line(words) catch mistake {

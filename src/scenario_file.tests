@@ -84,3 +84,4 @@ test mistake_in {
 }
 
 expect mistake_in("bus 7").starts_with("a line can't begin with bus, only with warn-within, ")
+expect parse(['\n', 0xff]) fails BadLine { number: 2, reason: "the line isn't UTF-8" }

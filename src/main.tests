@@ -1,0 +1,89 @@
+// These tests run the real main on a simulated machine.
+import server/scenarios { CommandResult, run_command }
+
+const valley: [u8] = embed "../examples/valley.txt"
+
+// All drive at 20 m/s toward ice that's 2,000 m away, and is known from 100 s to 300 s.
+const lane = """
+  warn-within 500
+  expire-after 200
+  repeat-every 10
+  junction A 0 0
+  junction B 3000 0
+  junction C 0 900
+  one-way A B
+  road A C
+  ice dip on A B 2000
+  unit sensor on A B 2000
+  unit near on A B 1900
+  unit far on A B 1750
+  report dip by sensor at 100
+  car too-early leaves 0 speed 72 via A B
+  car close leaves 10 speed 72 via A B
+  car in-time leaves 56 speed 72 via A B
+  car deaf leaves 50 speed 72 via A B
+  outage deaf from 0 to 1000
+  car too-late leaves 225 speed 72 via A B
+  car elsewhere leaves 100 speed 72 via A C
+  """
+
+fn with_tool(scene: fn()) {
+  scenarios.run(
+    main,
+    autostart: false,
+    files: [("valley.txt", valley), ("lane.txt", lane.bytes)],
+    scene,
+  )
+}
+
+test "each driver's warning distance and the transmissions are shown" with scenarios {
+  with_tool(() => {
+    expect run_command("lane.txt") == CommandResult {
+      stdout: """
+        driver     ice  reached at  warning distance  notice  report's age
+        too-early  dip     100.0 s    no live report
+        close      dip     110.0 s             200 m  10.0 s         0.0 s
+        in-time    dip     156.0 s             500 m  25.0 s        31.0 s
+        deaf       dip     150.0 s        NOT WARNED
+        too-late   dip     325.0 s    no live report
+        elsewhere  -             -      no ice ahead
+        Warned before 2 of 3 crossings of reported ice.
+
+        relay   reports  repeats  carried  silenced
+        sensor        1        0        0        19
+        near          0        0        0        20
+        far           0       20        0         0
+        Used 21 transmissions. Receptions: 50 heard, 3 lost.
+
+        """,
+    }
+  })
+}
+
+test "a seed repeats a run, from a file or from standard input" with scenarios {
+  with_tool(() => {
+    seven = run_command("valley.txt --seed 7")
+    expect seven.exit_code == 0 and seven == run_command("- --seed 7", input: valley)
+    expect seven != run_command("valley.txt --seed 8")
+  })
+}
+
+test "an empty scenario has nothing to show" with scenarios {
+  with_tool(() => {
+    expect run_command("-", input: "").stdout
+      .ends_with("Used 0 transmissions. Receptions: 0 heard, 0 lost.\n")
+  })
+}
+
+test "mistakes have a message and an exit code" with scenarios {
+  with_tool(() => {
+    expect run_command("-", input: "\nroad A B\n") == CommandResult {
+      exit_code: 1,
+      stderr: "icewarn: line 2: no line above declares a junction named A\n",
+    }
+
+    expect run_command("nowhere")
+      == CommandResult { exit_code: 2, stderr: "icewarn: \"nowhere\": no such file or folder\n" }
+    expect run_command("").exit_code == 2
+  })
+}

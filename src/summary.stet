@@ -1,0 +1,136 @@
+// Adds up a run: each driver's warning distance, and the transmissions used.
+import unicode
+import ./driver { Alert, Crossing }
+import ./routes { Trip }
+import ./scenario { NodeId, Scenario }
+import ./simulation { Entry }
+
+data Counts {
+  reports: Int = 0,
+  repeats: Int = 0,
+  carried: Int = 0,
+  silenced: Int = 0,
+  heard: Int = 0,
+  lost: Int = 0,
+}
+
+pub type Summary {
+  counts: SideTable<NodeId, Counts>,
+  alerts: Map<(NodeId, Crossing), (Moment, Alert)> = Map(),
+}
+
+// How a driver came to one crossing. It's `missed` only if there was a live report to hear.
+type Outcome = warned(at: Moment, Alert) | missed | unreported
+
+data Row { driver: NodeId, crossing: Crossing, arrival: Moment, outcome: Outcome }
+
+pub fn Summary.new(scenario: Scenario) -> Summary {
+  Summary { counts: SideTable<NodeId, Counts>.filled(scenario.nodes, Counts {}) }
+}
+
+pub fn Summary.add(edit self, entry: Entry) {
+  edit counts = @counts[entry.node]
+  match entry.event {
+    :sent(_, :report) => counts.reports += 1
+    :sent(_, :repeat) => counts.repeats += 1
+    :sent(_, :carry) => counts.carried += 1
+    :heard(_, _) => counts.heard += 1
+    :lost(_, _) => counts.lost += 1
+    :silenced(_, _) => counts.silenced += 1
+    :alerted(alert) => @alerts[(entry.node, alert.crossing)] = (entry.at, alert)
+  }
+}
+
+pub fn Summary.text(self, scenario: Scenario) -> Text {
+  "{@drivers_text(scenario)}\n{@transmissions_text(scenario)}"
+}
+
+// A row for each time that ice lies ahead of this driver, in the order of the route.
+fn Summary.rows(self, scenario: Scenario, driver: NodeId, trip: Trip) -> List<Row> {
+  crossings = scenario.ice.flat_map(ice => {
+    trip.route.crossings(scenario.map, ice.patch.place)
+      .map(along => Crossing { patch: ice.patch, along })
+  })
+
+  crossings
+    .filter(crossing => crossing.along > 0)
+    .sorted_by(crossing => crossing.along)
+    .map(crossing => {
+      outcome: Outcome = match @alerts.get((driver, crossing)) {
+        some((at, alert)) => :warned(at, alert)
+        none => if had_live_report(scenario, trip, crossing) { :missed } else { :unreported }
+      }
+
+      Row { driver, crossing, arrival: trip.time_at(crossing.along), outcome }
+    })
+}
+
+// Whether a report was live at any time while the ice was within the warning distance.
+fn had_live_report(scenario: Scenario, trip: Trip, crossing: Crossing) -> Bool {
+  entered = trip.time_at(max(crossing.along - scenario.settings.warning_distance, 0))
+  arrival = trip.time_at(crossing.along)
+  scenario.reports.any(report => {
+    report.patch == crossing.patch
+      and report.at < arrival
+      and entered - report.at < scenario.settings.lifetime
+  })
+}
+
+fn Summary.drivers_text(self, scenario: Scenario) -> Text {
+  var lines: List<List<Text>> = [
+    ["driver", "ice", "reached at", "warning distance", "notice", "report's age"],
+  ]
+  var all_rows = List<Row>()
+  for id: NodeId, node in scenario.nodes {
+    rows = @rows(scenario, id, node.trip() else continue)
+    if rows.is_empty() { lines.push([node.name, "-", "-", "no ice ahead"]) }
+    for row in rows { lines.push(row.cells(scenario)) }
+    all_rows.append(rows)
+  }
+
+  warned = all_rows.count(row => row.outcome is :warned(_, _))
+  missed = all_rows.count(row => row.outcome is :missed)
+  unicode.format_table(lines, [:left, :left, :right, :right, :right, :right])
+    + "Warned before {warned} of {(warned + missed).with_noun("crossing", "crossings")} of reported ice.\n"
+}
+
+fn Row.cells(self, scenario: Scenario) -> List<Text> {
+  outcome: List<Text> = match @outcome {
+    :warned(at, alert) => [
+      "{alert.distance} m",
+      seconds(@arrival - at),
+      seconds(at - alert.warning.observed_at),
+    ]
+    :missed => ["NOT WARNED"]
+    :unreported => ["no live report"]
+  }
+
+  [
+    scenario.nodes[@driver].name,
+    scenario.ice[@crossing.patch.number].name,
+    seconds(@arrival - Moment.epoch()),
+  ] + outcome
+}
+
+fn seconds(time: Duration) -> Text { "{time.float_seconds().to_fixed(1)} s" }
+
+fn Summary.transmissions_text(self, scenario: Scenario) -> Text {
+  var lines: List<List<Text>> = [["relay", "reports", "repeats", "carried", "silenced"]]
+  for id: NodeId, node in scenario.nodes {
+    if node.body is :car(_) { continue }
+    counts = @counts[id]
+    lines.push([
+      node.name,
+      "{counts.reports}",
+      "{counts.repeats}",
+      "{counts.carried}",
+      "{counts.silenced}",
+    ])
+  }
+
+  sent = @counts.items.sum(counts => counts.reports + counts.repeats + counts.carried)
+  heard = @counts.items.sum(counts => counts.heard)
+  lost = @counts.items.sum(counts => counts.lost)
+  unicode.format_table(lines, [:left, :right, :right, :right, :right])
+    + "Used {sent.with_noun("transmission", "transmissions")}. Receptions: {heard} heard, {lost} lost.\n"
+}
