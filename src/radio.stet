@@ -4,9 +4,6 @@ import ./roads { Length, Point }
 
 pub type Percent = Int where 0 <= it <= 100
 
-// `range` is in a straight line, whatever the roads do.
-pub data Radio { range: Length = 300, loss: Percent = 0 }
-
 // A time when a node's radio neither sends nor receives. It works again at `until`.
 pub data Outage { from: Moment, until: Moment }
 
@@ -14,16 +11,16 @@ pub fn is_down(outages: [Outage], now: Moment) -> Bool {
   outages.any(outage => outage.from <= now < outage.until)
 }
 
-pub fn Radio.reaches(self, sender: Point, receiver: Point) -> Bool {
-  sender.squared_distance_to(receiver) <= @range * @range
+pub fn reaches(range: Length, sender: Point, receiver: Point) -> Bool {
+  sender.squared_distance_to(receiver) <= range * range
 }
 
 // Draws whether one receiver misses one message.
-pub fn Radio.loses(self, edit noise: random.Rng) -> Bool { noise.below(100) < @loss }
+pub fn loses(loss: Percent, edit noise: random.Rng) -> Bool { noise.below(100) < loss }
 
 test "the range is a circle that includes its edge" {
-  expect Radio { range: 500 }.reaches(Point { x: -100, y: 0 }, Point { x: 200, y: 400 })
-  expect not Radio { range: 500 }.reaches(Point { x: -100, y: 0 }, Point { x: 200, y: 401 })
+  expect reaches(500, Point { x: -100, y: 0 }, Point { x: 200, y: 400 })
+  expect not reaches(500, Point { x: -100, y: 0 }, Point { x: 200, y: 401 })
 }
 
 test "an outage includes its start but not its end" {
@@ -35,7 +32,7 @@ test "an outage includes its start but not its end" {
 
 fn losses_in_10_000(loss: Percent) -> Int {
   var noise = random.new(1)
-  List.filled_by(10_000, _ => Radio { loss }.loses(edit noise)).count(is_lost => is_lost)
+  List.filled_by(10_000, _ => loses(loss, edit noise)).count(is_lost => is_lost)
 }
 
 test "the set share of messages is lost" {

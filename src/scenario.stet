@@ -1,5 +1,5 @@
 // All that a run is given: the map, the nodes, the ice reports and the radio.
-import ./radio { Outage, Radio }
+import ./radio { Outage, Percent }
 import ./roads { Place, RoadMap }
 import ./routes { Trip }
 import ./warnings { Patch, Settings }
@@ -18,7 +18,7 @@ pub data Report { patch: Patch, reporter: NodeId, at: Moment }
 
 pub data Scenario {
   settings: Settings = Settings {},
-  radio: Radio = Radio {},
+  radio_loss: Percent = 0,
   map: RoadMap = RoadMap(),
   nodes: List<Node> = [],
   ice: List<Ice> = [],  // A patch's number is its position here.

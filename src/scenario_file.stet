@@ -75,8 +75,9 @@ fn Reader.read_line(edit self, words: [Str]) {
       @scenario.settings.lifetime = @setting(words[0], seconds, 1, max_seconds) * 1s
     ["repeat-every", seconds] =>
       @scenario.settings.round_length = @setting(words[0], seconds, 1, max_seconds) * 1s
-    ["radio-range", metres] => @scenario.radio.range = @setting(words[0], metres, 1, max_metres)
-    ["radio-loss", percent] => @scenario.radio.loss = @setting(words[0], percent, 0, 100)
+    ["radio-range", metres] =>
+      @scenario.settings.radio_range = @setting(words[0], metres, 1, max_metres)
+    ["radio-loss", percent] => @scenario.radio_loss = @setting(words[0], percent, 0, 100)
     ["junction", name, x, y] => {
       point = Point { x: coordinate(x), y: coordinate(y) }
       @junctions.declare(name, @scenario.map.add_junction(point))

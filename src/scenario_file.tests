@@ -1,4 +1,3 @@
-import ./radio { Radio }
 import ./test_maps { at_second, place, route }
 import ./warnings { Settings }
 
@@ -29,8 +28,9 @@ test "every kind of line is read" {
       """
   )
   map = read.map
-  expect read.settings == Settings { warning_distance: 900, lifetime: 60s, round_length: 3s }
-  expect read.radio == Radio { range: 250, loss: 15 }
+  expect read.settings
+    == Settings { warning_distance: 900, lifetime: 60s, radio_range: 250, round_length: 3s }
+  expect read.radio_loss == 15
   expect map.junctions[2].point == Point { x: 1000, y: -500 }
   expect map.roads.map(road => Int(road.length)) == [1000, 1000, 800]
   expect read.nodes.map(node => node.name) == ["mast", "gritter", "ann"]

@@ -103,10 +103,15 @@ fn Network.broadcast<E>(
 
   for id: NodeId, node in scenario.nodes {
     place = node.place_at(now) else continue
-    if id == sender or not scenario.radio.reaches(origin, scenario.map.point_at(place)) { continue }
+    if id == sender
+        or not radio.reaches(scenario.settings.radio_range, origin, scenario.map.point_at(place)) {
+      continue
+    }
 
     edit state = @states[id]
-    if scenario.radio.loses(edit state.noise) or is_mute or radio.is_down(node.outages, now) {
+    if radio.loses(scenario.radio_loss, edit state.noise)
+        or is_mute
+        or radio.is_down(node.outages, now) {
       record(Entry { at: now, node: id, event: :lost(message.warning, sender) })
       continue
     }

@@ -12,6 +12,7 @@ pub type Period = Duration where it > 0s
 pub data Settings {
   warning_distance: Length = 1000,  // A driver is alerted this far before the ice, by road.
   lifetime: Period = 10m,           // A warning expires this long after its observation.
+  radio_range: Length = 300,        // In a straight line, whatever the roads do.
   round_length: Period = 5s,        // Relays offer a warning again this often.
 }
 
