@@ -21,6 +21,15 @@ test "the two sides of the ice are different approaches" {
   expect distances_at(fork(), "BA", 200).values() == [0, 0, 0]
 }
 
+test "a spot serves the other side of the ice only if its radio reaches across" {
+  map = fork()
+  found = Approaches.to(map, place(map, "BA", 200), 1000)
+  far_side = distances_at(map, "AB", 700).keys()[0]
+  expect found.served_from(map, place(map, "CB", 901), 300).values().sorted() == [-299, 299]
+  expect found.served_from(map, place(map, "BC", 99), 300).get(far_side) == -299
+  expect found.served_from(map, place(map, "CB", 900), 300).values() == [300]
+}
+
 test "a one-way road that leads away from the ice is no approach" {
   map = fork("B>A C>B B>D")
   expect distances_at(map, "CB", 900).values() == [300]

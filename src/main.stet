@@ -5,11 +5,13 @@ import ./scenario { Scenario }
 import ./scenario_file
 import ./simulation
 import ./summary { Summary }
+import ./timeline
 
 // Simulates ice warnings, and shows each driver's warning distance and the transmissions used.
 data Options {
   scenario: cli.FileOrDash,  // the map, routes, ice reports and radio losses
   seed: Int = 1,             // chooses which messages are lost
+  trace: Bool,               // first list every transmission, reception and alert
 }
 
 Options is cli.Cli { scenario as "SCENARIO" }
@@ -20,8 +22,15 @@ fn load(file: cli.FileOrDash) -> Scenario {
 
 fn simulate_and_print(scenario: Scenario, options: Options) {
   var results = Summary(scenario)
-  simulation.run(scenario, options.seed, entry => results.add(entry))
-  io.write_stdout(results.text(scenario))
+  io.with_stdout(print => {
+    simulation.run(scenario, options.seed, entry => {
+      results.add(entry)
+      if options.trace { print("{timeline.line(scenario, entry)}\n") }
+    })
+
+    if options.trace { print("\n") }
+    print(results.text(scenario))
+  })
 }
 
 fn main() -> u8 {

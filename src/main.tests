@@ -68,6 +68,39 @@ test "a seed repeats a run, from a file or from standard input" with scenarios {
   })
 }
 
+test "a trace lists what happened before the summary" with scenarios {
+  short = lane
+    .replace("after 200", "after 5")
+    .replace("deaf leaves 50", "deaf leaves 25")
+    .replace("too-early leaves 0", "too-early leaves 900")
+  with_tool(() => {
+    expect run_command("- --trace", input: short).stdout
+      == """
+          100.0000  sensor reports dip (seen at 100.0 s)
+          100.0000  near hears dip (seen at 100.0 s) from sensor
+          100.0000  far hears dip (seen at 100.0 s) from sensor
+          100.0000  close hears dip (seen at 100.0 s) from sensor
+          100.0000  close is ALERTED to dip (seen at 100.0 s), 200 m ahead
+          100.0251  far repeats dip (seen at 100.0 s)
+          100.0251  sensor hears dip (seen at 100.0 s) from far
+          100.0251  near hears dip (seen at 100.0 s) from far
+          100.0251  near is silenced on dip (seen at 100.0 s) by far
+          100.0251  close hears dip (seen at 100.0 s) from far
+          100.0251  deaf misses dip (seen at 100.0 s) from far
+
+
+        """
+        + run_command("-", input: short).stdout
+  })
+}
+
+test "a name can't send commands to the terminal" with scenarios {
+  with_tool(() => {
+    shown = run_command("- --trace", input: lane.replace("dip", "\u{1b}[2J"))
+    expect shown.exit_code == 0 and not shown.stdout.contains("\u{1b}")
+  })
+}
+
 test "an empty scenario has nothing to show" with scenarios {
   with_tool(() => {
     expect run_command("-", input: "").stdout

@@ -45,12 +45,12 @@ pub fn Relay.hear(
   }
 
   // Short of a newer observation, a message only cancels duties for its own warning, on approaches
-  // that its sender is on.
+  // that its sender is on or that come from across the ice.
   claim every patch, before in old @watches {
     if patch != message.warning.patch or message.warning.observed_at <= before.warning.observed_at {
       every duty in before.duties {
         (before.warning == message.warning
-            and before.approaches.at(map, message.sender).has(duty.approach))
+            and (duty.distance < 0 or before.approaches.at(map, message.sender).has(duty.approach)))
           or (@watches.get(patch) is some(after) and after.duties.has(duty))
       }
     }

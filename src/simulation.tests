@@ -72,6 +72,24 @@ test "both sides of the ice are served, though their relays hear each other" {
     == "sensor u150 west"
 }
 
+test "a side that missed the report gets it from across the ice" {
+  passing = """
+    expire-after 10
+    junction W 0 0
+    junction E 1400 0
+    road W E
+    ice dip on W E 1000
+    unit west on W E 800
+    unit east-1 on W E 1050
+    unit east-2 on W E 1100
+    unit east-3 on W E 1300
+    truck gritter leaves 0 speed 360 via W E
+    report dip by gritter
+    outage west from 0 to 11
+    """
+  expect run_of(passing).senders() == "gritter east-3 east-3 east-1 west"
+}
+
 // The two branches part slowly, so each one's relays hear the other's.
 const fork = """
   warn-within 600

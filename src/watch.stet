@@ -1,21 +1,22 @@
 // What one relay does about one warning: when it repeats it, and when it stays silent.
 //
 // A relay contends when it first hears a warning, and again at the start of every round. It takes a
-// duty for each approach that it's on, which falls due sooner the farther it is from the ice. A
-// repeat from farther back on an approach cancels the duty for that approach alone. If any duty is
-// left when its time comes, the relay repeats, and that serves them all.
+// duty for each approach that it can serve, which falls due sooner the farther it is from the ice.
+// A repeat from farther back on an approach cancels the duty for that approach alone. If any duty
+// is left when its time comes, the relay repeats, and that serves them all.
 //
 // The rounds are also what carry a warning over a gap. A truck contends from wherever it has got
 // to, and in an empty stretch there's nobody to silence it.
-import ./approaches { ApproachId, Approaches }
-import ./roads { Metres, Place, RoadMap }
+import ./approaches { ApproachId, Approaches, Position }
+import ./roads { Place, RoadMap }
 import ./warnings { Settings, Warning }
 
 // Relays a few metres apart differ by more than the time that a short message takes to send.
 const wait_per_metre = 100us
 
-// `distance` is how far back on the approach the relay was when it took the duty.
-pub data Duty { approach: ApproachId, distance: Metres, due: Moment }
+// `distance` is how far back on the approach the relay was when it took the duty. It's negative
+// for an approach from across the ice.
+pub data Duty { approach: ApproachId, distance: Position, due: Moment }
 
 pub type Watch {
   pub readonly warning: Warning,
@@ -40,30 +41,39 @@ fn round_after(settings: Settings, warning: Warning, now: Moment) -> Moment {
     + settings.round_length
 }
 
-fn wait_at(settings: Settings, distance: Metres) -> Duration {
+fn wait_at(settings: Settings, distance: Position) -> Duration {
   (settings.warning_distance - distance + 1) * wait_per_metre
 }
 
 // Nobody repeats without listening first, and even one metre farther back is sooner.
-pub proof fn farthest_is_first(settings: Settings, nearer: Metres, farther: Metres) {
+pub proof fn farthest_is_first(settings: Settings, nearer: Position, farther: Position) {
   require nearer < farther <= settings.warning_distance
 
   claim 0s < wait_at(settings, farther) < wait_at(settings, nearer)
 }
 
+fn Watch.served_from(
+  self,
+  map: RoadMap,
+  settings: Settings,
+  place: Place,
+) -> Map<ApproachId, Position> {
+  @approaches.served_from(map, place, settings.radio_range)
+}
+
 // A relay that's on no approach is of no use there, and takes no duty.
 pub fn Watch.contend(edit self, map: RoadMap, settings: Settings, now: Moment, place: Place) {
   claim @warning == old @warning
-  claim every approach, distance in @approaches.at(map, place) {
+  claim every approach, distance in @served_from(map, settings, place) {
     @duties.has(Duty { approach, distance, due: now + wait_at(settings, distance) })
   }
 
   claim every duty in @duties {
-    @approaches.at(map, place).get(duty.approach) == duty.distance
+    @served_from(map, settings, place).get(duty.approach) == duty.distance
       and duty.due == now + wait_at(settings, duty.distance)
   }
 
-  @duties = @approaches.at(map, place).map((approach, distance) => {
+  @duties = @served_from(map, settings, place).map((approach, distance) => {
     Duty { approach, distance, due: now + wait_at(settings, distance) }
   })
 
@@ -80,14 +90,16 @@ pub fn Watch.hear_repeat(
 ) -> Bool {
   claim @warning == old @warning
 
-  // A repeat never cancels the duty for an approach that its sender isn't on.
+  // A repeat never silences a relay that's on an approach, unless its sender is on that one too.
   claim every duty in old @duties {
-    if not @approaches.at(map, sender).has(duty.approach) { @duties.has(duty) }
+    if duty.distance >= 0 and not @approaches.at(map, sender).has(duty.approach) {
+      @duties.has(duty)
+    }
   }
 
-  // On the sender's own approaches, it cancels just the duties of relays that are no farther back.
+  // Where the sender does serve, it cancels just the duties of relays that are no farther back.
   claim every duty in old @duties {
-    if @approaches.at(map, sender).get(duty.approach) is some(distance) {
+    if @served_from(map, settings, sender).get(duty.approach) is some(distance) {
       @duties.has(duty) == (duty.distance > distance)
     }
   }
@@ -96,7 +108,7 @@ pub fn Watch.hear_repeat(
 
   if @duties.is_empty() { return false }
 
-  served = @approaches.at(map, sender)
+  served = @served_from(map, settings, sender)
   @duties.retain(
     duty => not (served.get(duty.approach) is some(distance) and distance >= duty.distance)
   )

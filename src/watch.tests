@@ -1,3 +1,4 @@
+import ./roads { Metres }
 import ./test_maps { at_second, fork, place }
 import ./warnings { Patch }
 
@@ -50,11 +51,19 @@ test "a relay on the trunk still repeats for the branch that wasn't served" {
   expect watch.repeats_at(due, "BA", 50)
 }
 
-test "a relay on the trunk is silent once both branches are served" {
+test "a relay on the trunk is silent once both branches and the other side of the ice are served" {
   var watch = contending_at("BA", 50)
   due = watch.next_wake()
-  expect not watch.is_silenced_from("CB", 900) and watch.is_silenced_from("DB", 900)
+  expect not watch.is_silenced_from("CB", 900) and not watch.is_silenced_from("DB", 900)
+  expect watch.is_silenced_from("AB", 700)
   expect not watch.repeats_at(due, "BA", 50)
+}
+
+test "across the ice, the relay that's nearest to it is the farthest back" {
+  var watch = contending_at("BA", 50)
+  expect not watch.is_silenced_from("CB", 900) and not watch.is_silenced_from("DB", 900)
+  expect watch.next_wake() == at_second(1) + 115100us
+  expect not watch.is_silenced_from("BA", 49) and watch.is_silenced_from("BA", 51)
 }
 
 test "a relay on a road that doesn't lead to the ice has no duty" {
