@@ -101,6 +101,28 @@ test "a name can't send commands to the terminal" with scenarios {
   })
 }
 
+test "the largest numbers that a scenario may have don't overflow" with scenarios {
+  huge = """
+    warn-within 1000000000
+    expire-after 1000000000
+    repeat-every 1000000000
+    radio-range 1000000000
+    junction A -100000000 -100000000
+    junction B 100000000 100000000
+    road A B 1000000000
+    ice dip on A B 1000000000
+    unit sensor on B A 0
+    report dip by sensor at 1000000000
+    truck slow leaves 1000000000 speed 1 via A B
+    car fast leaves 1000000000 speed 1000 via A B
+    """
+  with_tool(() => {
+    lines = run_command("-", input: huge).stdout.lines().map(line => line.words().list().join(" "))
+    expect lines[1] == "slow dip 4600000000.0 s 1000000000 m 3600000000.0 s 0.0 s"
+    expect lines[2] == "fast dip 1003600000.0 s 1000000000 m 3600000.0 s 0.0 s"
+  })
+}
+
 test "an empty scenario has nothing to show" with scenarios {
   with_tool(() => {
     expect run_command("-", input: "").stdout

@@ -33,10 +33,9 @@ pub type RoadMap {
 
 pub fn RoadMap.new() -> RoadMap { RoadMap {} }
 
-pub fn Point.squared_distance_to(self, other: Point) -> Size {
-  across = (@x - other.x).abs()
-  along = (@y - other.y).abs()
-  Size(across * across + along * along)
+pub fn Point.squared_distance_to(self, other: Point) -> Int {
+  (across, along) = (@x - other.x, @y - other.y)
+  across * across + along * along
 }
 
 pub fn RoadMap.add_junction(edit self, point: Point) -> JunctionId {

@@ -23,9 +23,9 @@ pub data Entry { at: Moment, node: NodeId, event: Event }
 type NodeState {
   relay: Relay?,
   driver: Driver?,
-  noise: random.Rng,  // Each has its own, so that one more listener doesn't change others' losses.
+  noise: random.Rng,         // Decides which messages this node misses.
   check_at: Moment? = none,  // When the driver's alerts are to be checked next.
-  alarm: Moment? = none,  // The node's other times in `alarms` have been called off.
+  alarm: Moment? = none,     // The node's other times in `alarms` have been called off.
 }
 
 type Network { states: SideTable<NodeId, NodeState>, alarms: Heap<(Moment, NodeId)> = Heap() }
