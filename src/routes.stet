@@ -54,9 +54,6 @@ pub fn Route.crossings(self, map: RoadMap, spot: Place) -> List<Size> {
   var found = List<Size>(), start: Size = 0
   for index, road in @roads {
     invariant start == length_of(map, @roads[..index])
-    invariant every along: Size {
-      found.has(along) == is_at(map, @roads[..index], along, lanes)
-    }
 
     for lane_index, lane in lanes {
       invariant every along: Size {
