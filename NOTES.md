@@ -7,6 +7,10 @@
 - **Do cars relay?** The spec names only trucks and roadside units, so cars just listen.
 - **Is a relay before a fork silenced by a repeat from one of the branches?** Only for that branch.
   It still repeats unless every other branch behind it has been served too.
+- **May a relay that's silenced for its own side still repeat for the other side of the ice?** We say
+  yes, if it's within radio range of the ice. A repeat from that other side, or from nearer the ice,
+  silences it for that side too. We don't do the same across a fork, so a branch is served only by
+  relays on it or between it and the ice.
 
 ## Rules that must always hold
 1. I'm alerted only when the ice lies ahead of me, within the set road distance.
@@ -16,4 +20,21 @@
    repeats it or is alerted by it.
 5. Of the relays on an approach that hear a warning, the one farthest from the ice by road repeats
    first, and the nearer ones that hear it stay silent for that approach.
-6. A warning crosses an empty stretch if an oncoming truck drives across it.
+6. An oncoming truck carries a live warning over an empty stretch of an approach.
+
+## Other rules
+- A driver is alerted once for each crossing. A newer observation of the same ice doesn't alert again.
+- Ice under the wheels isn't ahead, so ice at the very start of a route has no row.
+- Ice at a junction is on every road that meets there, and so is a relay.
+- An approach has no U-turn, and doesn't include the rest of a one-way road just past the ice.
+- A relay that's on no approach, such as one beyond the warning distance or on a separate carriageway
+  that leads away, keeps the warning but doesn't repeat it.
+- A relay waits 0.1 ms for each metre that it's short of the warning distance, and 0.1 ms more.
+- Rounds are counted from the observation. A newer observation of a patch replaces the older one, whose
+  repeats then silence nobody.
+- A reporter sends at once, wherever it is. A vehicle has to be on the road when it reports.
+- A vehicle has a steady speed, and takes part only from its departure to its arrival.
+- A run lasts until the last warning has expired, and transmissions count even if nobody hears them.
+- Two junctions are joined by at most one street, which is no shorter than the straight line.
+- To rule out overflow, distances, routes and times are at most 1,000,000,000, coordinates are within
+  100,000,000 of zero, and speeds are from 1 to 1,000 km/h.
