@@ -78,8 +78,9 @@ These are about one node's rules, in calls that return.
 - An alert gives the exact distance to ice that's ahead on the driver's route and within the warning
   distance, and rests on a live warning that was heard. Each check raises every such alert that hasn't been
   raised yet, and the next check that it asks for isn't too late. Which lanes a patch covers is only tested.
-- A repeat never cancels a waiting relay's turn for an approach that it's on, unless the sender is on that
-  approach too. Which approaches a spot is on, and how far back, is only tested.
+- A repeat of the warning that a relay is waiting to send never cancels its turn for an approach that it's
+  on, unless the sender is on that approach too. Which approaches a spot is on, and how far back, is only
+  tested.
 - Of two relays that start waiting together, the one farther back on an approach is due first for it, and a
   repeat cancels just the turns of those that are no farther back. When a turn is due, a live warning is sent.
 - A relay repeats only the very observation that it heard or reported, and never once that has expired. The
