@@ -16,7 +16,17 @@ pub type Driver {
 }
   claim every patch, warning in @heard { warning.patch == patch }
 
-pub fn Driver.new(take route: Route) -> Driver { Driver { route } }
+  // Nothing that a driver hears later makes it forget an alert, so `check` can't raise it again.
+  claim every method {
+    every crossing in old @alerted { @alerted.has(crossing) }
+  }
+  claim every method { @route == old @route }
+
+pub fn Driver.new(take route: Route) -> Driver {
+  claim result.route == route and result.heard.is_empty() and result.alerted.is_empty()
+
+  Driver { route }
+}
 
 // Keeps a warning if it's news, and returns whether it was. If so, call `check` next.
 pub fn Driver.hear(edit self, settings: Settings, now: Moment, warning: Warning) -> Bool {
@@ -29,6 +39,8 @@ pub fn Driver.hear(edit self, settings: Settings, now: Moment, warning: Warning)
     @heard.get(patch)
       == if result and patch == warning.patch { some(warning) } else { (old @heard).get(patch) }
   }
+
+  claim @alerted == old @alerted
 
   if not warning.is_live(settings, now) { return false }
   if @heard.get(warning.patch) is some(known) and not warning.is_newer_than(known) { return false }
@@ -77,6 +89,15 @@ pub fn Driver.check(
     }
   }
 
+  // A crossing has only one alert, in this call or any other.
+  claim every alert in result {
+    alert.crossing.patch == alert.warning.patch
+      and alert.crossing.along == travelled + alert.distance
+      and not (old @alerted).has(alert.crossing)
+  }
+
+  claim result.all_distinct(alert => alert.crossing)
+  claim identical(@heard, old @heard)
   claim every crossing: Crossing {
     @alerted.has(crossing)
       == ((old @alerted).has(crossing) or result.any(alert => alert.crossing == crossing))
@@ -135,6 +156,8 @@ fn Driver.ice_ahead(
     if warning.is_live(settings, now) { covers(result, warning, map, @route, travelled) }
   }
 
+  claim result.all_distinct(alert => alert.crossing)
+
   var ahead = List<Alert>()
   for _, warning in @heard {
     if warning.is_live(settings, now) { ahead.append(alerts_for(warning, map, @route, travelled)) }
@@ -149,6 +172,7 @@ fn alerts_for(warning: Warning, map: RoadMap, route: Route, travelled: Size) -> 
   }
 
   claim covers(result, warning, map, route, travelled)
+  claim result.all_distinct(alert => alert.crossing)
 
   route.crossings(map, warning.patch.place).filter(along => along > travelled).map(along => {
     Alert {

@@ -26,6 +26,13 @@ test "a driver who hears early is alerted at the set distance, and only once" {
   expect driver.next_check(fork(), settings, at_second(1), 900) is none
 }
 
+test "a newer observation of the same ice doesn't alert again" {
+  var driver = warned_driver("CBA")
+  expect driver.distances(900) == [800]
+  expect driver.hear(settings, at_second(70), seen_at(65))
+  expect driver.distances(1000, second: 70) == []
+}
+
 test "ice that's under the wheels or behind them raises no alert" {
   var driver = warned_driver("CBA")
   expect driver.distances(1700) == [] and driver.distances(1701) == []

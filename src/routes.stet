@@ -50,6 +50,8 @@ pub fn Route.crossings(self, map: RoadMap, spot: Place) -> List<Size> {
     result.has(along) == is_at(map, @roads, along, map.lanes_at(spot))
   }
 
+  claim result.all_distinct(along => along)
+
   lanes = map.lanes_at(spot)
   var found = List<Size>(), start: Size = 0
   for index, road in @roads {
