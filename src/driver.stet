@@ -60,12 +60,7 @@ pub fn Driver.check(
   // Every alert is true: after just that many more metres of the route, the driver is on the ice.
   claim every alert in result {
     0 < alert.distance <= settings.warning_distance
-      and routes.is_at(
-        map,
-        @route.roads,
-        travelled + alert.distance,
-        map.lanes_at(alert.warning.patch.place),
-      )
+      and routes.is_at(map, @route.roads, travelled + alert.distance, alert.warning.patch.place)
   }
 
   // It rests on an observation that was heard, and that isn't too old.
@@ -79,7 +74,7 @@ pub fn Driver.check(
     every along: Size {
       if 0s <= now - warning.observed_at < settings.lifetime
           and travelled < along <= travelled + settings.warning_distance
-          and routes.is_at(map, @route.roads, along, map.lanes_at(patch.place)) {
+          and routes.is_at(map, @route.roads, along, patch.place) {
         (old @alerted).has(Crossing { patch, along }) or result.has(Alert {
           warning,
           crossing: Crossing { patch, along },
@@ -127,7 +122,7 @@ pub fn Driver.next_check(
     every along: Size {
       if warning.is_live(settings, now)
           and along > travelled + settings.warning_distance
-          and routes.is_at(map, @route.roads, along, map.lanes_at(patch.place)) {
+          and routes.is_at(map, @route.roads, along, patch.place) {
         result is some(next) and next + settings.warning_distance <= along
       }
     }
@@ -188,12 +183,7 @@ spec fn is_true(alert: Alert, map: RoadMap, route: Route, travelled: Size) -> Bo
   alert.distance > 0
     and alert.crossing.patch == alert.warning.patch
     and alert.crossing.along == travelled + alert.distance
-    and routes.is_at(
-      map,
-      route.roads,
-      alert.crossing.along,
-      map.lanes_at(alert.warning.patch.place),
-    )
+    and routes.is_at(map, route.roads, alert.crossing.along, alert.warning.patch.place)
 }
 
 // There's an alert for each time that the rest of the route crosses this warning's ice.
@@ -205,8 +195,7 @@ spec fn covers(
   travelled: Size,
 ) -> Bool {
   every along: Size {
-    if along > travelled
-        and routes.is_at(map, route.roads, along, map.lanes_at(warning.patch.place)) {
+    if along > travelled and routes.is_at(map, route.roads, along, warning.patch.place) {
       alerts.has(Alert {
         warning,
         crossing: Crossing { patch: warning.patch, along },

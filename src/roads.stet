@@ -30,6 +30,52 @@ pub type RoadMap {
   pub readonly junctions: List<Junction> = [],
   pub readonly roads: List<Road> = [],
 }
+  claim @roads.size <= 1 << 32  // So every road has an id.
+  claim every road in @roads {
+    Int(road.from) < @junctions.size and Int(road.to) < @junctions.size and road.from != road.to
+  }
+
+  // A junction lists just the roads that end or start there.
+  claim every at, junction in @junctions {
+    every id: RoadId {
+      junction.arriving.has(id) == (@roads.get(Int(id)) is some(road) and Int(road.to) == at)
+        and junction.leaving.has(id) == (@roads.get(Int(id)) is some(road) and Int(road.from) == at)
+    }
+  }
+
+  // Two junctions are joined by at most one street, whose two directions name each other.
+  claim every a, first in @roads {
+    every b, second in @roads { a == b or first.from != second.from or first.to != second.to }
+  }
+  claim every road in @roads {
+    every id: RoadId {
+      (road.opposite == id) == (@roads.get(Int(id)) is some(other) and is_reverse(road, other))
+    }
+  }
+  claim every first in @roads {
+    every second in @roads {
+      not is_reverse(first, second) or first.length == second.length
+    }
+  }
+
+pub spec fn is_reverse(first: Road, second: Road) -> Bool {
+  first.from == second.to and first.to == second.from
+}
+
+// Whether a vehicle that's `offset` metres along a road is on this spot of the ground. It goes by
+// the roads' ends and lengths alone, so that the claims don't share the code's lookups.
+pub spec fn RoadMap.is_on_spot(self, id: RoadId, offset: Int, spot: Place) -> Bool {
+  road = @roads.get(Int(id)) else return false
+  spot_road = @roads.get(Int(spot.road)) else return false
+  (id == spot.road and offset == spot.offset)
+    or (is_reverse(road, spot_road) and offset >= 0 and offset + spot.offset == road.length)
+    or (junction_at(road, offset) is some(junction)
+      and junction_at(spot_road, spot.offset) == junction)
+}
+
+spec fn junction_at(road: Road, offset: Int) -> JunctionId? {
+  if offset == 0 { road.from } else if offset == road.length { road.to } else { none }
+}
 
 pub fn RoadMap.new() -> RoadMap { RoadMap {} }
 
@@ -62,20 +108,41 @@ pub fn RoadMap.add_street(
 
   forward = @add_road(Road { from, to, length: metres })
   if traffic is :two_way {
-    backward = @add_road(Road { from: to, to: from, length: metres, opposite: forward })
-    @roads[forward].opposite = backward
+    _ = @add_road(Road { from: to, to: from, length: metres, opposite: forward })
   }
 }
 
 fn RoadMap.add_road(edit self, road: Road) -> RoadId {
+  proved require road.from != road.to
+  proved require every other in @roads { other.from != road.from or other.to != road.to }
+  proved require every id: RoadId {
+    (road.opposite == id) == (@roads.get(Int(id)) is some(other) and is_reverse(road, other))
+  }
+
+  proved require every other in @roads {
+    not is_reverse(road, other) or other.length == road.length
+  }
+
   @roads.push(road)
   id = RoadId.at(@roads, @roads.size - 1)
   @junctions[road.from].leaving.push(id)
   @junctions[road.to].arriving.push(id)
+  if road.opposite is some(other) { @roads[other].opposite = id }
   id
 }
 
 pub fn RoadMap.road_between(self, from: JunctionId, to: JunctionId) -> RoadId? {
+  claim match result {
+    some(id) => @roads.get(Int(id)) is some(road) and road.from == from and road.to == to
+    none => every road in @roads { road.from != from or road.to != to }
+  }
+
+  prove every id: RoadId, road in @roads {
+    if road.from == from {
+      @junctions[from].leaving.has(id) and @roads[id].to == road.to
+    }
+  }
+
   @junctions[from].leaving.first_where(id => @roads[id].to == to)
 }
 
@@ -93,6 +160,10 @@ pub fn RoadMap.point_at(self, place: Place) -> Point {
 // All the places that share this one's spot on the ground: both directions of a two-way street, or
 // at a junction, the ends of all the roads that meet there.
 pub fn RoadMap.lanes_at(self, place: Place) -> List<Place> {
+  claim every lane: Place {
+    result.has(lane) == @is_on_spot(lane.road, lane.offset, place)
+  }
+
   road = @roads[place.road]
   if place.offset == 0 { return @lanes_at_junction(road.from) }
   if place.offset == road.length { return @lanes_at_junction(road.to) }

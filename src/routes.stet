@@ -36,19 +36,16 @@ spec fn length_of(map: RoadMap, route: [RoadId]) -> Int {
   route.sum(id => if map.roads.get(Int(id)) is some(road) { road.length } else { 0 })
 }
 
-// Whether a vehicle that has driven `along` metres of these roads is at one of these places.
-pub spec fn is_at(map: RoadMap, route: [RoadId], along: Int, places: [Place]) -> Bool {
+// Whether a vehicle that has driven `along` metres of these roads is on this spot.
+pub spec fn is_at(map: RoadMap, route: [RoadId], along: Int, spot: Place) -> Bool {
   last = route.last() else return false
   before = route[..route.size - 1]
-  is_at(map, before, along, places)
-    or places.any(place => place.road == last and along == length_of(map, before) + place.offset)
+  is_at(map, before, along, spot) or map.is_on_spot(last, along - length_of(map, before), spot)
 }
 
 // How far along the route it drives over a spot, in order, each time that it does.
 pub fn Route.crossings(self, map: RoadMap, spot: Place) -> List<Size> {
-  claim every along: Size {
-    result.has(along) == is_at(map, @roads, along, map.lanes_at(spot))
-  }
+  claim every along: Size { result.has(along) == is_at(map, @roads, along, spot) }
 
   claim result.all_distinct(along => along)
 
@@ -60,7 +57,7 @@ pub fn Route.crossings(self, map: RoadMap, spot: Place) -> List<Size> {
     for lane_index, lane in lanes {
       invariant every along: Size {
         found.has(along)
-          == (is_at(map, @roads[..index], along, lanes)
+          == (is_at(map, @roads[..index], along, spot)
             or lanes[..lane_index].any(done => done.road == road and along == start + done.offset))
       }
 
