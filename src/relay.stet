@@ -1,7 +1,7 @@
 // The rules in every truck and roadside unit, which keep a watch for each patch that they know of.
 import ./roads { Place, RoadMap }
 import ./warnings { Patch, Settings, Warning }
-import ./watch { Watch }
+import ./watch { Duty, Watch }
 
 // All that goes over the air. A repeat has a new sender and the same warning.
 pub data Message { warning: Warning, sender: Place }
@@ -15,6 +15,19 @@ spec fn Relay.holds(self, warning: Warning) -> Bool {
   @watches.get(warning.patch) is some(held) and held.warning == warning
 }
 
+// Whether a warning is live, and newer than any that the relay has of its patch.
+spec fn Relay.is_news(self, settings: Settings, now: Moment, warning: Warning) -> Bool {
+  0s <= now - warning.observed_at < settings.lifetime
+    and not (@watches.get(warning.patch) is some(held)
+      and held.warning.observed_at >= warning.observed_at)
+}
+
+spec fn Relay.differs_only_for(self, before: Relay, changed: Patch) -> Bool {
+  every patch: Patch {
+    patch == changed or identical(@watches.get(patch), before.watches.get(patch))
+  }
+}
+
 // Announces the relay's own observation. The message is to be sent at once.
 pub fn Relay.report(
   edit self,
@@ -23,8 +36,15 @@ pub fn Relay.report(
   place: Place,
   warning: Warning,
 ) -> Message {
-  claim result.warning == warning
+  claim result.warning == warning and result.sender == place
   claim every _, held in @watches { held.warning == warning or (old self).holds(held.warning) }
+
+  // The reporter then takes part in the rounds.
+  claim @watches.get(warning.patch) is some(held)
+    and held.warning == warning
+    and held.duties.is_empty()
+    and held.awaits_round_after(settings, warning.observed_at)
+  claim @differs_only_for(old self, warning.patch)
 
   @watches[warning.patch] = Watch(map, settings, warning.observed_at, warning)
   Message { warning, sender: place }
@@ -56,6 +76,42 @@ pub fn Relay.hear(
     }
   }
 
+  // News is kept. The relay takes every duty that it can from here, but those that the sender
+  // served.
+  claim if (old self).is_news(settings, now, message.warning) {
+    @watches.get(message.warning.patch) is some(after)
+      and after.warning == message.warning
+      and after.awaits_round_after(settings, now)
+      and every duty: Duty {
+        after.duties.has(duty)
+          == (watch.is_taken(duty, settings, now, after.served_from(map, settings, place))
+            and not watch.is_served_by(duty, after.served_from(map, settings, message.sender)))
+      }
+  }
+
+  // A repeat of the live warning that's held cancels just the duties that its sender served. That
+  // doesn't put off the next round.
+  claim if (old @watches).get(message.warning.patch) is some(before)
+      and before.warning == message.warning
+      and message.warning.is_live(settings, now) {
+    @watches.get(message.warning.patch) is some(after)
+      and after.warning == before.warning
+      and (if before.duties.is_empty() {
+        identical(after, before)
+      } else {
+        after.awaits_round_after(settings, now)
+      })
+      and every duty: Duty {
+        after.duties.has(duty)
+          == (before.duties.has(duty)
+            and not watch.is_served_by(duty, before.served_from(map, settings, message.sender)))
+      }
+  } else if not (old self).is_news(settings, now, message.warning) {
+    every patch: Patch { identical(@watches.get(patch), (old @watches).get(patch)) }
+  }
+
+  claim @differs_only_for(old self, message.warning.patch)
+
   warning = message.warning
   if not warning.is_live(settings, now) { return false }
 
@@ -71,7 +127,15 @@ pub fn Relay.hear(
 }
 
 // When to call `wake` next. Any other call may change this.
-pub fn Relay.next_wake(self) -> Moment? { @watches.map((_, held) => held.next_wake()).min() }
+pub fn Relay.next_wake(self) -> Moment? {
+  // It's in time for every duty, and for every round that's to begin.
+  claim every _, held in @watches { result is some(at) and at <= held.next_wake() }
+  claim if result is some(at) {
+    any _, held in @watches { at == held.next_wake() }
+  }
+
+  @watches.map((_, held) => held.next_wake()).min()
+}
 
 // Forgets expired warnings, and returns the repeats that are due.
 pub fn Relay.wake(
@@ -90,8 +154,24 @@ pub fn Relay.wake(
 
   // A live warning is repeated if any of its duties is due.
   claim every _, held in old @watches {
-    if held.warning.is_live(settings, now) and held.duties.any(duty => duty.due <= now) {
+    if held.warning.is_live(settings, now) and held.has_duty_due(now) {
       result.has(Message { warning: held.warning, sender: place })
+    }
+  }
+
+  claim every message in result {
+    message.sender == place
+      and (old @watches).get(message.warning.patch) is some(held)
+      and held.has_duty_due(now)
+  }
+
+  // A live warning is kept, and each of its rounds begins from wherever the relay is by then.
+  // That's what carries it over a gap.
+  claim every patch, before in old @watches {
+    if before.warning.is_live(settings, now) {
+      @watches.get(patch) is some(after)
+        and after.warning == before.warning
+        and after.has_woken(before, map, settings, now, place)
     }
   }
 
@@ -101,9 +181,18 @@ pub fn Relay.wake(
   spec live = @watches
   for _, edit held in @watches {
     invariant every patch, before in live {
-      if not _rest.has(patch) and before.duties.any(duty => duty.due <= now) {
+      if not _rest.has(patch) and before.has_duty_due(now) {
         repeats.has(Message { warning: before.warning, sender: place })
       }
+    }
+
+    invariant every patch, before in live {
+      @watches.get(patch) is some(after)
+        and if _rest.has(patch) {
+          identical(after, before)
+        } else {
+          after.warning == before.warning and after.has_woken(before, map, settings, now, place)
+        }
     }
 
     if held.wake(map, settings, now, place) {

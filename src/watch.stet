@@ -22,11 +22,82 @@ pub type Watch {
   pub readonly warning: Warning,
   pub readonly approaches: Approaches,
   pub readonly duties: List<Duty> = [],
-  next_round: Moment,  // It only applies while there are no duties.
+  pub readonly next_round: Moment,  // It only applies while there are no duties.
+}
+  claim every method {
+    @warning == old @warning and identical(@approaches, old @approaches)
+  }
+
+// Whether `start` is the first round to begin after `now`. It says nothing before the observation,
+// or within a round of the last Moment, some 18,000 years from now.
+spec fn is_next_round(start: Moment, settings: Settings, warning: Warning, now: Moment) -> Bool {
+  opaque
+
+  length = settings.round_length.micros()
+  now < warning.observed_at
+    or now.micros() + length > 1 << 59
+    or (0 < start.micros() - now.micros() <= length
+      and (start.micros() - warning.observed_at.micros()) % length == 0)
+}
+
+pub spec fn Watch.awaits_round_after(self, settings: Settings, now: Moment) -> Bool {
+  is_next_round(@next_round, settings, @warning, now)
+}
+
+pub spec fn Watch.has_duty_due(self, now: Moment) -> Bool { @duties.any(duty => duty.due <= now) }
+
+// The duties are just those of a relay that began to wait `now`, at this place.
+spec fn Watch.is_contending(
+  self,
+  map: RoadMap,
+  settings: Settings,
+  now: Moment,
+  place: Place,
+) -> Bool {
+  @served_from(map, settings, place) returns _ and every duty: Duty {
+    @duties.has(duty) == is_taken(duty, settings, now, @served_from(map, settings, place))
+  }
+}
+
+// What waking does. One repeat serves all the duties. With none left, a new round begins on time,
+// from wherever the relay is by then. Otherwise it goes on waiting.
+pub spec fn Watch.has_woken(
+  self,
+  before: Watch,
+  map: RoadMap,
+  settings: Settings,
+  now: Moment,
+  place: Place,
+) -> Bool {
+  if before.has_duty_due(now) {
+    @duties.is_empty() and @awaits_round_after(settings, now)
+  } else if before.duties.is_empty() and before.next_round <= now {
+    @is_contending(map, settings, now, place) and @awaits_round_after(settings, now)
+  } else {
+    identical(self, before)
+  }
+}
+
+// Whether a relay that begins to wait `now`, at these positions, takes this duty.
+pub spec fn is_taken(
+  duty: Duty,
+  settings: Settings,
+  now: Moment,
+  relay: Map<ApproachId, Position>,
+) -> Bool {
+  relay.get(duty.approach) == duty.distance and duty.due == now + wait_at(settings, duty.distance)
+}
+
+// Whether a repeat from these positions is from at least as far back on the duty's approach.
+pub spec fn is_served_by(duty: Duty, sender: Map<ApproachId, Position>) -> Bool {
+  sender.get(duty.approach) is some(distance) and distance >= duty.distance
 }
 
 // A watch with nothing to do until the next round.
 pub fn Watch.new(map: RoadMap, settings: Settings, now: Moment, warning: Warning) -> Watch {
+  claim result.warning == warning and result.duties.is_empty()
+  claim result.awaits_round_after(settings, now)
+
   Watch {
     warning,
     approaches: Approaches.to(map, warning.patch.place, settings.warning_distance),
@@ -36,6 +107,8 @@ pub fn Watch.new(map: RoadMap, settings: Settings, now: Moment, warning: Warning
 
 // Rounds are counted from the observation, so all relays begin them together.
 fn round_after(settings: Settings, warning: Warning, now: Moment) -> Moment {
+  claim is_next_round(result, settings, warning, now)
+
   warning.observed_at
     + (now - warning.observed_at).round_down(settings.round_length)
     + settings.round_length
@@ -52,7 +125,7 @@ pub proof fn farthest_is_first(settings: Settings, nearer: Position, farther: Po
   claim 0s < wait_at(settings, farther) < wait_at(settings, nearer)
 }
 
-fn Watch.served_from(
+pub fn Watch.served_from(
   self,
   map: RoadMap,
   settings: Settings,
@@ -63,15 +136,8 @@ fn Watch.served_from(
 
 // A relay that's on no approach is of no use there, and takes no duty.
 pub fn Watch.contend(edit self, map: RoadMap, settings: Settings, now: Moment, place: Place) {
-  claim @warning == old @warning
-  claim every approach, distance in @served_from(map, settings, place) {
-    @duties.has(Duty { approach, distance, due: now + wait_at(settings, distance) })
-  }
-
-  claim every duty in @duties {
-    @served_from(map, settings, place).get(duty.approach) == duty.distance
-      and duty.due == now + wait_at(settings, duty.distance)
-  }
+  claim @is_contending(map, settings, now, place)
+  claim @awaits_round_after(settings, now)
 
   @duties = @served_from(map, settings, place).map((approach, distance) => {
     Duty { approach, distance, due: now + wait_at(settings, distance) }
@@ -88,8 +154,6 @@ pub fn Watch.hear_repeat(
   now: Moment,
   sender: Place,
 ) -> Bool {
-  claim @warning == old @warning
-
   // A repeat never silences a relay that's on an approach, unless its sender is on that one too.
   claim every duty in old @duties {
     if duty.distance >= 0 and not @approaches.at(map, sender).has(duty.approach) {
@@ -97,14 +161,20 @@ pub fn Watch.hear_repeat(
     }
   }
 
-  // Where the sender does serve, it cancels just the duties of relays that are no farther back.
-  claim every duty in old @duties {
-    if @served_from(map, settings, sender).get(duty.approach) is some(distance) {
-      @duties.has(duty) == (duty.distance > distance)
-    }
+  // It cancels just the duties that the sender serves from at least as far back.
+  claim every duty: Duty {
+    @duties.has(duty)
+      == ((old @duties).has(duty) and not is_served_by(duty, @served_from(map, settings, sender)))
   }
 
-  claim every duty in @duties { (old @duties).has(duty) }
+  claim result == (not (old @duties).is_empty() and @duties.is_empty())
+
+  // Silence lasts only until the next round, and later repeats don't put that off.
+  claim if (old @duties).is_empty() {
+    identical(self, old self)
+  } else {
+    @awaits_round_after(settings, now)
+  }
 
   if @duties.is_empty() { return false }
 
@@ -118,19 +188,19 @@ pub fn Watch.hear_repeat(
 
 pub fn Watch.next_wake(self) -> Moment {
   claim every duty in @duties { result <= duty.due }
+  claim if @duties.is_empty() {
+    result == @next_round
+  } else {
+    @duties.any(duty => duty.due == result)
+  }
 
   @duties.map(duty => duty.due).min() else @next_round
 }
 
 // Returns whether to repeat the warning now.
 pub fn Watch.wake(edit self, map: RoadMap, settings: Settings, now: Moment, place: Place) -> Bool {
-  claim result == (old @duties).any(duty => duty.due <= now)
-  claim @warning == old @warning
-
-  // A duty isn't dropped while it waits.
-  claim if not result {
-    every duty in old @duties { @duties.has(duty) }
-  }
+  claim result == (old self).has_duty_due(now)
+  claim @has_woken(old self, map, settings, now, place)
 
   if now < @next_wake() { return false }
   if @duties.is_empty() {
