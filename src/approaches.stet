@@ -4,9 +4,12 @@
 // from one of its tips to the patch. So each branch has approaches of its own, and the road after a
 // merge is on the approaches of all the branches that feed it. Nodes with the same map build the
 // same tree.
+part proofs/approaches
+
+import ./drives
 import ./roads { JunctionId, Metres, Place, RoadId, RoadMap }
 
-pub type ApproachId = distinct Size
+pub type ApproachId = distinct Int
 
 // How far before the ice a spot is, by road. It's negative for one that's past the ice.
 pub type Position = Int where -1_000_000_000 <= it <= 1_000_000_000
@@ -23,28 +26,99 @@ data Leg {
 // The approaches through a leg are numbered in a row, so that a large tree stays small.
 data Span { first: Size, count: Size }
 
-pub type Approaches { reach: Metres, legs: Map<RoadId, (Leg, Span)>, sides: List<(RoadId, Span)> }
+pub type Approaches {
+  reach: Metres,
+  legs: List<Leg>,
+  spans: List<Span>,  // One for each leg.
+  leg_on: Map<RoadId, Size>,
+  sides: List<(RoadId, Span)>,
+}
+  claim are_numbered(@legs, @spans)
+  claim every road, index in @leg_on { @legs.get(index) is some(leg) and leg.road == road }
+
+// Whether these are the approaches to this ice on this map. The lemmas in proofs/approaches.stet
+// say what follows from that.
+pub spec fn Approaches.are_to(self, map: RoadMap, ice: Place, reach: Metres) -> Bool {
+  @reach == reach and is_tree(map, ice, @legs)
+}
+
+// Whether a spot is on this approach, so many metres before the ice.
+pub spec fn Approaches.has_spot(
+  self,
+  map: RoadMap,
+  spot: Place,
+  approach: ApproachId,
+  distance: Int,
+) -> Bool {
+  any lane: Place {
+    map.is_on_spot(lane.road, lane.offset, spot) and @is_lane_of(lane, approach, distance)
+  }
+}
+
+// Of two spots on one approach, the one that's farther back really is behind the other on the map.
+// So two branches never have an approach in common.
+pub proof fn one_approach_is_one_drive(
+  found: Approaches,
+  map: RoadMap,
+  ice: Place,
+  reach: Metres,
+  approach: ApproachId,
+  back: Place,
+  back_distance: Int,
+  front: Place,
+  front_distance: Int,
+) {
+  require found.are_to(map, ice, reach) and front_distance <= back_distance
+  require found.has_spot(map, back, approach, back_distance)
+  require found.has_spot(map, front, approach, front_distance)
+
+  claim drives.is_behind(map, back, front, front_distance, ice)
+
+  prove every back_lane: Place {
+    every front_lane: Place {
+      if map.is_on_spot(back_lane.road, back_lane.offset, back)
+          and found.is_lane_of(back_lane, approach, back_distance)
+          and map.is_on_spot(front_lane.road, front_lane.offset, front)
+          and found.is_lane_of(front_lane, approach, front_distance) {
+        drives.is_behind(map, back, front, front_distance, ice)
+      }
+    }
+  } by {
+    lane_is_behind(
+      found, map, ice, approach, back, back_lane, back_distance, front, front_lane, front_distance,
+    )
+  }
+}
 
 // The approaches, as far back as `reach` metres by road.
 pub fn Approaches.to(map: RoadMap, ice: Place, reach: Metres) -> Approaches {
+  claim result.are_to(map, ice, reach)
+
   legs = grow_tree(map, ice, reach)
   spans = number_approaches(legs)
-  var found = Approaches { reach, legs: Map(), sides: [] }
+  var leg_on = Map<RoadId, Size>(), sides = List<(RoadId, Span)>()
   for index, leg in legs {
-    found.legs[leg.road] = (leg, spans[index])
-    if leg.next is none { found.sides.push((leg.side, spans[index])) }
+    leg_on[leg.road] = index
+    if leg.next is none { sides.push((leg.side, spans[index])) }
   }
 
-  found
+  Approaches { reach, legs, spans, leg_on, sides }
 }
 
 // The approaches that pass a spot, each with its road distance from there to the ice. It doesn't
 // matter which way `place` faces, so an oncoming truck is on the approach that it drives against.
 pub fn Approaches.at(self, map: RoadMap, place: Place) -> Map<ApproachId, Metres> {
+  claim every approach, distance in result { @has_spot(map, place, approach, distance) }
+
   var distances = Map<ApproachId, Metres>()
   for lane in map.lanes_at(place) {
     (distance, _, span) = @locate(lane) else continue
     for number in span.first..span.first + span.count {
+      invariant every approach, known in distances { @has_spot(map, place, approach, known) }
+
+      prove map.is_on_spot(lane.road, lane.offset, place)
+        and @is_lane_of(lane, ApproachId(number), distance)
+
       // An approach that loops passes its first junction twice.
       edit nearest = distances.get_or_insert(ApproachId(number), distance)
       nearest = min(nearest, distance)
@@ -65,6 +139,9 @@ pub fn Approaches.served_from(
 ) -> Map<ApproachId, Position> {
   claim every approach, distance in @at(map, place) { result.get(approach) == distance }
   claim every approach, position in result { position < 0 or @at(map, place).has(approach) }
+  claim every approach, position in result {
+    position < 0 or @has_spot(map, place, approach, position)
+  }
 
   var positions = Map<ApproachId, Position>()
   nearest =
@@ -87,15 +164,18 @@ pub fn Approaches.served_from(
 pub fn Approaches.has_lane(self, lane: Place) -> Bool { @locate(lane) is not none }
 
 fn Approaches.locate(self, lane: Place) -> (Metres, RoadId, Span)? {
-  (leg, span) = try @legs.get(lane.road)
+  index = try @leg_on.get(lane.road)
+  leg = @legs[index]
   distance = leg.distance + leg.end - lane.offset
   if lane.offset > leg.end or distance > @reach { return none }
-  (Metres(distance), leg.side, span)
+  (Metres(distance), leg.side, @spans[index])
 }
 
 // Dijkstra's algorithm, backward from the ice. The first leg to reach a junction is the way on from
 // it, and the other roads that arrive there lead into that leg.
 fn grow_tree(map: RoadMap, ice: Place, reach: Metres) -> List<Leg> {
+  claim is_tree(map, ice, result)
+
   ice_lanes = map.lanes_at(ice).filter(lane => lane.offset > 0)
   var legs = ice_lanes.map(lane => Leg {
     road: lane.road,
@@ -110,11 +190,21 @@ fn grow_tree(map: RoadMap, ice: Place, reach: Metres) -> List<Leg> {
   for index, leg in legs { starts.push((leg.end, index), (a, b) => a < b) }
 
   while starts.pop((a, b) => a < b) is some((distance, index)) and distance < reach {
+    invariant is_tree(map, ice, legs)
+    invariant every (start, at) in starts.items() {
+      legs.get(at) is some(leg) and start == leg.distance + leg.end
+    }
+
     onward = map.roads[legs[index].road]
     if settled.has(onward.from) { continue }
     settled.add(onward.from)
 
     for road in map.junctions[onward.from].arriving {
+      invariant is_tree(map, ice, legs)
+      invariant every (start, at) in starts.items() {
+        legs.get(at) is some(leg) and start == leg.distance + leg.end
+      }
+
       // Traffic that would need a U-turn, or that has just crossed the ice, is leaving.
       if road == onward.opposite or ice_lanes.any(lane => lane.road == road) { continue }
 
@@ -129,21 +219,67 @@ fn grow_tree(map: RoadMap, ice: Place, reach: Metres) -> List<Leg> {
 
 // Gives each tip of the tree a number, and each leg the numbers of the tips behind it.
 fn number_approaches(legs: [Leg]) -> List<Span> {
-  var spans = List.filled(legs.size, Span { first: 0, count: 0 })
-  for index, leg in reverse legs {
-    is_tip = spans[index].count == 0
-    if is_tip { spans[index].count = 1 }
-    if leg.next is some(next) { spans[next].count += spans[index].count }
-  }
+  proved require is_in_order(legs)
+
+  claim are_numbered(legs, result)
 
   // Each leg takes the next unused numbers of the leg that it leads into.
-  var unused = List<Size>(), unused_at_ice: Size = 0
+  counts = count_tips(legs)
+  var spans = List<Span>(), unused = List<Size>(), unused_at_ice: Size = 0
   for index, leg in legs {
+    invariant spans.size == index and unused.size == index
+    invariant are_numbered(legs[..index], spans)
+    invariant every at, span in spans {
+      span.count == counts[at]
+        and span.first <= unused[at]
+        and unused[at] + tips_feeding(legs, counts, at, index)
+          <= span.first + span.count
+          <= unused_at_ice
+    }
+
+    // No later leg has one of a leg's unused numbers.
+    invariant every later, span in spans {
+      every at in 0..later {
+        span.first + span.count <= unused[at] or spans[at].first + spans[at].count <= span.first
+      }
+    }
+
     edit source = if leg.next is some(next) { unused[next] } else { unused_at_ice }
-    spans[index].first = source
-    source += spans[index].count
+    spans.push(Span { first: source, count: counts[index] })
+    source += counts[index]
     unused.push(spans[index].first)
   }
 
   spans
+}
+
+// How many tips are behind each leg. A tip counts itself.
+fn count_tips(legs: [Leg]) -> List<Size> {
+  proved require is_in_order(legs)
+
+  claim result.size == legs.size
+  claim every at, count in result {
+    count >= 1 and count >= tips_feeding(legs, result, at, at + 1)
+  }
+
+  var counts = List.filled(legs.size, Size(0))
+  for index, leg in reverse legs {
+    invariant every at in index..legs.size { counts[at] >= 1 }
+    invariant every at, count in counts {
+      count >= tips_feeding(legs, counts, at, max(index, at + 1))
+    }
+
+    spec before = counts
+    is_tip = counts[index] == 0
+    if is_tip { counts[index] = 1 }
+    if leg.next is some(next) { counts[next] += counts[index] }
+    prove every at in 0..legs.size {
+      tips_feeding(legs, counts, at, max(index + 1, at + 1))
+        == tips_feeding(legs, before, at, max(index + 1, at + 1))
+    } by {
+      earlier_counts_are_ignored(legs, before, counts, at, max(index + 1, at + 1))
+    }
+  }
+
+  counts
 }

@@ -9,7 +9,16 @@ pub data Message { warning: Warning, sender: Place }
 pub type Relay { pub readonly watches: Map<Patch, Watch> = Map() }
   claim every patch, held in @watches { held.warning.patch == patch }
 
-pub fn Relay.new() -> Relay { Relay {} }
+pub fn Relay.new() -> Relay {
+  claim result.watches.is_empty()
+
+  Relay {}
+}
+
+// Whether the relay has been given this map and these settings all along.
+spec fn Relay.follows(self, map: RoadMap, settings: Settings) -> Bool {
+  every _, held in @watches { held.follows(map, settings) }
+}
 
 spec fn Relay.holds(self, warning: Warning) -> Bool {
   @watches.get(warning.patch) is some(held) and held.warning == warning
@@ -45,6 +54,7 @@ pub fn Relay.report(
     and held.duties.is_empty()
     and held.awaits_round_after(settings, warning.observed_at)
   claim @differs_only_for(old self, warning.patch)
+  claim if (old self).follows(map, settings) { @follows(map, settings) }
 
   @watches[warning.patch] = Watch(map, settings, warning.observed_at, warning)
   Message { warning, sender: place }
@@ -71,6 +81,18 @@ pub fn Relay.hear(
       every duty in before.duties {
         (before.warning == message.warning
             and (duty.distance < 0 or before.approaches.at(map, message.sender).has(duty.approach)))
+          or (@watches.get(patch) is some(after) and after.duties.has(duty))
+      }
+    }
+  }
+
+  // The same on the map itself: a repeat from another branch cancels no duty for the relay's own.
+  claim if (old self).follows(map, settings)
+      and not (old self).is_news(settings, now, message.warning) {
+    every patch, before in old @watches {
+      every duty in before.duties {
+        duty.distance < 0
+          or before.is_backed_by(map, message.sender, duty)
           or (@watches.get(patch) is some(after) and after.duties.has(duty))
       }
     }
@@ -111,6 +133,7 @@ pub fn Relay.hear(
   }
 
   claim @differs_only_for(old self, message.warning.patch)
+  claim if (old self).follows(map, settings) { @follows(map, settings) }
 
   warning = message.warning
   if not warning.is_live(settings, now) { return false }
@@ -174,6 +197,8 @@ pub fn Relay.wake(
         and after.has_woken(before, map, settings, now, place)
     }
   }
+
+  claim if (old self).follows(map, settings) { @follows(map, settings) }
 
   @watches.retain((_, held) => held.warning.is_live(settings, now))
 

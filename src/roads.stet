@@ -67,8 +67,10 @@ pub spec fn is_reverse(first: Road, second: Road) -> Bool {
 pub spec fn RoadMap.is_on_spot(self, id: RoadId, offset: Int, spot: Place) -> Bool {
   road = @roads.get(Int(id)) else return false
   spot_road = @roads.get(Int(spot.road)) else return false
+  if not 0 <= offset <= road.length { return false }
+
   (id == spot.road and offset == spot.offset)
-    or (is_reverse(road, spot_road) and offset >= 0 and offset + spot.offset == road.length)
+    or (is_reverse(road, spot_road) and offset + spot.offset == road.length)
     or (junction_at(road, offset) is some(junction)
       and junction_at(spot_road, spot.offset) == junction)
 }
@@ -160,6 +162,8 @@ pub fn RoadMap.point_at(self, place: Place) -> Point {
 // All the places that share this one's spot on the ground: both directions of a two-way street, or
 // at a junction, the ends of all the roads that meet there.
 pub fn RoadMap.lanes_at(self, place: Place) -> List<Place> {
+  require place.offset <= @roads[place.road].length
+
   claim every lane: Place {
     result.has(lane) == @is_on_spot(lane.road, lane.offset, place)
   }

@@ -8,6 +8,7 @@
 // The rounds are also what carry a warning over a gap. A truck contends from wherever it has got
 // to, and in an empty stretch there's nobody to silence it.
 import ./approaches { ApproachId, Approaches, Position }
+import ./drives
 import ./roads { Place, RoadMap }
 import ./warnings { Settings, Warning }
 
@@ -22,11 +23,25 @@ pub type Watch {
   pub readonly warning: Warning,
   pub readonly approaches: Approaches,
   pub readonly duties: List<Duty> = [],
-  pub readonly next_round: Moment,  // It only applies while there are no duties.
+  pub readonly post: ProofOnly<Place>,  // Where the relay was when it took those duties.
+  pub readonly next_round: Moment,      // It only applies while there are no duties.
 }
   claim every method {
     @warning == old @warning and identical(@approaches, old @approaches)
   }
+
+// Whether the watch has been given this map and these settings all along.
+pub spec fn Watch.follows(self, map: RoadMap, settings: Settings) -> Bool {
+  @approaches.are_to(map, @warning.patch.place, settings.warning_distance)
+    and every duty in @duties {
+      duty.distance < 0 or @approaches.has_spot(map, @post, duty.approach, duty.distance)
+    }
+}
+
+// Whether a sender is behind the relay, on the map itself, for a duty on one of its own approaches.
+pub spec fn Watch.is_backed_by(self, map: RoadMap, sender: Place, duty: Duty) -> Bool {
+  drives.is_behind(map, sender, @post, duty.distance, @warning.patch.place)
+}
 
 // Whether `start` is the first round to begin after `now`. It says nothing before the observation,
 // or within a round of the last Moment, some 18,000 years from now.
@@ -54,7 +69,7 @@ spec fn Watch.is_contending(
   now: Moment,
   place: Place,
 ) -> Bool {
-  @served_from(map, settings, place) returns _ and every duty: Duty {
+  @post == place and @served_from(map, settings, place) returns _ and every duty: Duty {
     @duties.has(duty) == is_taken(duty, settings, now, @served_from(map, settings, place))
   }
 }
@@ -96,11 +111,12 @@ pub spec fn is_served_by(duty: Duty, sender: Map<ApproachId, Position>) -> Bool 
 // A watch with nothing to do until the next round.
 pub fn Watch.new(map: RoadMap, settings: Settings, now: Moment, warning: Warning) -> Watch {
   claim result.warning == warning and result.duties.is_empty()
-  claim result.awaits_round_after(settings, now)
+  claim result.awaits_round_after(settings, now) and result.follows(map, settings)
 
   Watch {
     warning,
     approaches: Approaches.to(map, warning.patch.place, settings.warning_distance),
+    post: proof_only(warning.patch.place),
     next_round: round_after(settings, warning, now),
   }
 }
@@ -138,7 +154,9 @@ pub fn Watch.served_from(
 pub fn Watch.contend(edit self, map: RoadMap, settings: Settings, now: Moment, place: Place) {
   claim @is_contending(map, settings, now, place)
   claim @awaits_round_after(settings, now)
+  claim if (old self).follows(map, settings) { @follows(map, settings) }
 
+  @post = proof_only(place)
   @duties = @served_from(map, settings, place).map((approach, distance) => {
     Duty { approach, distance, due: now + wait_at(settings, distance) }
   })
@@ -161,6 +179,16 @@ pub fn Watch.hear_repeat(
     }
   }
 
+  // The same, without the lookup that the code uses: a driver at the sender would pass the relay.
+  claim if (old self).follows(map, settings) {
+    every duty in old @duties {
+      duty.distance < 0 or @duties.has(duty) or @is_backed_by(map, sender, duty)
+    }
+  }
+
+  claim @post == old @post
+  claim if (old self).follows(map, settings) { @follows(map, settings) }
+
   // It cancels just the duties that the sender serves from at least as far back.
   claim every duty: Duty {
     @duties.has(duty)
@@ -179,6 +207,24 @@ pub fn Watch.hear_repeat(
   if @duties.is_empty() { return false }
 
   served = @served_from(map, settings, sender)
+  prove every duty in @duties {
+    if @follows(map, settings) and duty.distance >= 0 and is_served_by(duty, served) {
+      @is_backed_by(map, sender, duty)
+    }
+  } by {
+    approaches.one_approach_is_one_drive(
+      @approaches,
+      map,
+      @warning.patch.place,
+      settings.warning_distance,
+      duty.approach,
+      sender,
+      served[duty.approach],
+      @post,
+      duty.distance,
+    )
+  }
+
   @duties.retain(
     duty => not (served.get(duty.approach) is some(distance) and distance >= duty.distance)
   )
@@ -201,6 +247,7 @@ pub fn Watch.next_wake(self) -> Moment {
 pub fn Watch.wake(edit self, map: RoadMap, settings: Settings, now: Moment, place: Place) -> Bool {
   claim result == (old self).has_duty_due(now)
   claim @has_woken(old self, map, settings, now, place)
+  claim if (old self).follows(map, settings) { @follows(map, settings) }
 
   if now < @next_wake() { return false }
   if @duties.is_empty() {

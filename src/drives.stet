@@ -1,0 +1,59 @@
+// What a driver can do on a map. Only claims use this, to say what the approaches have to mean. It
+// goes by the roads' ends and lengths alone, and knows nothing of how approaches are worked out.
+import ./roads { Metres, Place, RoadId, RoadMap }
+
+// Whether one road leads into the other, without a U-turn.
+pub spec fn can_turn(map: RoadMap, from: RoadId, onto: RoadId) -> Bool {
+  map.roads.get(Int(from)) is some(first)
+    and map.roads.get(Int(onto)) is some(second)
+    and first.to == second.from
+    and first.from != second.to
+}
+
+// Whether a driver who enters this road can be at the goal after just so many metres.
+pub spec fn leads_to(map: RoadMap, id: RoadId, metres: Int, goal: Place) -> Bool {
+  decreases metres
+
+  road = map.roads.get(Int(id)) else return false
+  map.is_on_spot(id, metres, goal)
+    or (metres >= road.length and any next: RoadId {
+      can_turn(map, id, next) and leads_to(map, next, metres - road.length, goal)
+    })
+}
+
+// The same, by a drive that's on another spot after `to_spot` metres.
+pub spec fn leads_past(
+  map: RoadMap,
+  id: RoadId,
+  to_spot: Int,
+  spot: Place,
+  to_goal: Int,
+  goal: Place,
+) -> Bool {
+  decreases to_spot
+
+  road = map.roads.get(Int(id)) else return false
+  (map.is_on_spot(id, to_spot, spot) and leads_to(map, id, to_goal, goal))
+    or (to_spot >= road.length and any next: RoadId {
+      can_turn(map, id, next)
+        and leads_past(map, next, to_spot - road.length, spot, to_goal - road.length, goal)
+    })
+}
+
+// Whether a driver at `back` can pass `front` on the way to the ice, `distance` metres before it.
+pub spec fn is_behind(map: RoadMap, back: Place, front: Place, distance: Int, ice: Place) -> Bool {
+  any lane: Place {
+    any to_ice: Metres {
+      map.is_on_spot(lane.road, lane.offset, back)
+        and distance <= to_ice
+        and leads_past(
+          map,
+          lane.road,
+          lane.offset + to_ice - distance,
+          front,
+          lane.offset + to_ice,
+          ice,
+        )
+    }
+  }
+}
