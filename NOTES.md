@@ -26,7 +26,8 @@
 - A driver is alerted once for each crossing. A newer observation of the same ice doesn't alert again.
 - Ice under the wheels isn't ahead, so ice at the very start of a route has no row.
 - Ice at a junction is on every road that meets there, and so is a relay.
-- An approach has no U-turn, and doesn't include the rest of a one-way road just past the ice.
+- An approach has no U-turn, and doesn't include the lane from the ice on to the next junction, even if a
+  way round leads back. On a two-way street, a relay there serves the other lane.
 - A relay that's on no approach, such as one beyond the warning distance or on a separate carriageway
   that leads away, keeps the warning but doesn't repeat it.
 - A relay waits 0.1 ms for each metre that it's short of the warning distance, and 0.1 ms more.

@@ -35,11 +35,12 @@ pub type Approaches {
 }
   claim are_numbered(@legs, @spans)
   claim every road, index in @leg_on { @legs.get(index) is some(leg) and leg.road == road }
+  claim every leg in @legs { @leg_on.has(leg.road) }
 
 // Whether these are the approaches to this ice on this map. The lemmas in proofs/approaches.stet
 // say what follows from that.
 pub spec fn Approaches.are_to(self, map: RoadMap, ice: Place, reach: Metres) -> Bool {
-  @reach == reach and is_tree(map, ice, @legs)
+  @reach == reach and is_grown(map, ice, reach, @legs)
 }
 
 // Whether a spot is on this approach, so many metres before the ice.
@@ -52,6 +53,13 @@ pub spec fn Approaches.has_spot(
 ) -> Bool {
   any lane: Place {
     map.is_on_spot(lane.road, lane.offset, spot) and @is_lane_of(lane, approach, distance)
+  }
+}
+
+// Whether a spot is on any approach.
+pub spec fn Approaches.includes(self, map: RoadMap, spot: Place) -> Bool {
+  any lane: Place {
+    map.is_on_spot(lane.road, lane.offset, spot) and @is_in_reach(lane)
   }
 }
 
@@ -90,6 +98,52 @@ pub proof fn one_approach_is_one_drive(
   }
 }
 
+// A distance on an approach is that of the shortest drive from there.
+pub proof fn distance_is_by_road(
+  found: Approaches,
+  map: RoadMap,
+  ice: Place,
+  reach: Metres,
+  approach: ApproachId,
+  spot: Place,
+  distance: Int,
+) {
+  require found.are_to(map, ice, reach) and found.has_spot(map, spot, approach, distance)
+
+  claim 0 <= distance <= reach and drives.is_before(map, spot, distance, ice)
+
+  prove every lane: Place {
+    if found.is_lane_of(lane, approach, distance) { drives.is_shortest(map, lane, distance, ice) }
+  } by {
+    lane_is_shortest(found, map, ice, approach, lane, distance)
+  }
+}
+
+// Every spot from which a driver can reach the ice in time is on an approach.
+pub proof fn no_approach_is_missed(
+  found: Approaches,
+  map: RoadMap,
+  ice: Place,
+  reach: Metres,
+  spot: Place,
+) {
+  require found.are_to(map, ice, reach) and drives.is_approaching(map, spot, reach, ice)
+
+  claim found.includes(map, spot)
+
+  prove every lane: Place {
+    every to_ice in 0..=reach {
+      if map.is_on_spot(lane.road, lane.offset, spot)
+          and not drives.is_leaving(map, lane, ice)
+          and drives.leads_to(map, lane.road, lane.offset + to_ice, ice) {
+        found.includes(map, spot)
+      }
+    }
+  } by {
+    lane_is_included(found, map, ice, spot, lane, to_ice)
+  }
+}
+
 // The approaches, as far back as `reach` metres by road.
 pub fn Approaches.to(map: RoadMap, ice: Place, reach: Metres) -> Approaches {
   claim result.are_to(map, ice, reach)
@@ -109,11 +163,16 @@ pub fn Approaches.to(map: RoadMap, ice: Place, reach: Metres) -> Approaches {
 // matter which way `place` faces, so an oncoming truck is on the approach that it drives against.
 pub fn Approaches.at(self, map: RoadMap, place: Place) -> Map<ApproachId, Metres> {
   claim every approach, distance in result { @has_spot(map, place, approach, distance) }
+  claim if @includes(map, place) { not result.is_empty() }
 
   var distances = Map<ApproachId, Metres>()
-  for lane in map.lanes_at(place) {
+  lanes = map.lanes_at(place)
+  for index, lane in lanes {
+    invariant not distances.is_empty() or every done in lanes[..index] { not @is_in_reach(done) }
+
     (distance, _, span) = @locate(lane) else continue
     for number in span.first..span.first + span.count {
+      invariant number == span.first or not distances.is_empty()
       invariant every approach, known in distances { @has_spot(map, place, approach, known) }
 
       prove map.is_on_spot(lane.road, lane.offset, place)
@@ -141,6 +200,10 @@ pub fn Approaches.served_from(
   claim every approach, position in result { position < 0 or @at(map, place).has(approach) }
   claim every approach, position in result {
     position < 0 or @has_spot(map, place, approach, position)
+  }
+
+  claim if @includes(map, place) {
+    any _, position in result { position >= 0 }
   }
 
   var positions = Map<ApproachId, Position>()
@@ -174,7 +237,7 @@ fn Approaches.locate(self, lane: Place) -> (Metres, RoadId, Span)? {
 // Dijkstra's algorithm, backward from the ice. The first leg to reach a junction is the way on from
 // it, and the other roads that arrive there lead into that leg.
 fn grow_tree(map: RoadMap, ice: Place, reach: Metres) -> List<Leg> {
-  claim is_tree(map, ice, result)
+  claim is_grown(map, ice, reach, result)
 
   ice_lanes = map.lanes_at(ice).filter(lane => lane.offset > 0)
   var legs = ice_lanes.map(lane => Leg {
@@ -185,25 +248,50 @@ fn grow_tree(map: RoadMap, ice: Place, reach: Metres) -> List<Leg> {
     next: none,
   })
 
-  var settled = Set<JunctionId>()
+  var ways_on = Map<JunctionId, Size>()
   var starts = Heap<(Int, Size)>()  // The distance from a leg's start, and the leg's index.
-  for index, leg in legs { starts.push((leg.end, index), (a, b) => a < b) }
+  for index, leg in legs {
+    invariant is_heap(starts.items(), (a, b) => a < b) and are_starts(legs, starts.items())
+    invariant every at in 0..index {
+      any (_, waiting) in starts.items() { waiting == at }
+    }
+
+    starts.push((leg.end, index), (a, b) => a < b)
+  }
 
   while starts.pop((a, b) => a < b) is some((distance, index)) and distance < reach {
-    invariant is_tree(map, ice, legs)
-    invariant every (start, at) in starts.items() {
-      legs.get(at) is some(leg) and start == leg.distance + leg.end
+    invariant is_tree(map, ice, legs) and meets_the_ice(map, ice, reach, legs)
+    invariant is_heap(starts.items(), (a, b) => a < b) and are_starts(legs, starts.items())
+    invariant are_waiting_or_settled(map, legs, ways_on, starts.items())
+    invariant are_ways_on(map, legs, ways_on)
+    invariant every _, way in ways_on {
+      every (start, _) in starts.items() { legs[way].start() <= start }
+    }
+
+    invariant every junction, way in ways_on {
+      are_fed_in(map, legs, map.junctions[junction].arriving, legs[way].road)
     }
 
     onward = map.roads[legs[index].road]
-    if settled.has(onward.from) { continue }
-    settled.add(onward.from)
+    if ways_on.has(onward.from) { continue }
+    ways_on[onward.from] = index
 
-    for road in map.junctions[onward.from].arriving {
-      invariant is_tree(map, ice, legs)
-      invariant every (start, at) in starts.items() {
-        legs.get(at) is some(leg) and start == leg.distance + leg.end
+    for done, road in map.junctions[onward.from].arriving {
+      invariant is_tree(map, ice, legs) and meets_the_ice(map, ice, reach, legs)
+      invariant is_heap(starts.items(), (a, b) => a < b) and are_starts(legs, starts.items())
+      invariant are_waiting_or_settled(map, legs, ways_on, starts.items())
+      invariant are_ways_on(map, legs, ways_on)
+      invariant every _, way in ways_on { legs[way].start() <= distance }
+      invariant every (start, _) in starts.items() { distance <= start }
+      invariant index < legs.size
+        and legs[index].start() == distance
+        and map.roads[legs[index].road] == onward
+      invariant every junction, way in ways_on {
+        junction == onward.from
+          or are_fed_in(map, legs, map.junctions[junction].arriving, legs[way].road)
       }
+
+      invariant are_fed_in(map, legs, map.junctions[onward.from].arriving[..done], legs[index].road)
 
       // Traffic that would need a U-turn, or that has just crossed the ice, is leaving.
       if road == onward.opposite or ice_lanes.any(lane => lane.road == road) { continue }
@@ -213,6 +301,12 @@ fn grow_tree(map: RoadMap, ice: Place, reach: Metres) -> List<Leg> {
       legs.push(Leg { road, end: length, distance, side: legs[index].side, next: index })
     }
   }
+
+  prove every leg in legs {
+    leg.start() >= reach or ways_on.has(map.roads[leg.road].from)
+  }
+
+  proof settled_tree_is_complete(map, reach, legs, ways_on)
 
   legs
 }

@@ -1,5 +1,5 @@
 import ./roads { Point }
-import ./test_maps { fork, place }
+import ./test_maps { fork, junction, place }
 
 // The distances to ice on the trunk road, 200 m from the fork.
 fn distances_at(map: RoadMap, ends: Str, offset: Metres) -> Map<ApproachId, Metres> {
@@ -35,6 +35,16 @@ test "a one-way road that leads away from the ice is no approach" {
   expect distances_at(map, "CB", 900).values() == [300]
   expect distances_at(map, "BD", 100).is_empty()
   expect distances_at(map, "BA", 201).is_empty()
+}
+
+// The model below can't reach this, since none of its streets is longer than a way round.
+test "the lane just past the ice is no approach, even if a way round leads back to it" {
+  var map = fork("B>C C>D")
+  (b, d) = (junction(map, 'B'), junction(map, 'D'))
+  map.add_street(d, b, :two_way, 9000)
+  found = Approaches.to(map, place(map, "DB", 100), 5000)
+  expect found.at(map, place(map, "DB", 9000)).values() == [2300]
+  expect found.at(map, place(map, "DB", 8999)).is_empty()
 }
 
 test "an approach ends at the set distance" {

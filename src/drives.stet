@@ -40,12 +40,27 @@ pub spec fn leads_past(
     })
 }
 
-// Whether a driver at `back` can pass `front` on the way to the ice, `distance` metres before it.
+// Whether the shortest drive on from this lane to the ice is just so long.
+pub spec fn is_shortest(map: RoadMap, lane: Place, metres: Int, ice: Place) -> Bool {
+  leads_to(map, lane.road, lane.offset + metres, ice)
+    and every fewer in 1..metres { not leads_to(map, lane.road, lane.offset + fewer, ice) }
+}
+
+// Whether a spot is so many metres before the ice, for a driver in one of its lanes.
+pub spec fn is_before(map: RoadMap, spot: Place, metres: Int, ice: Place) -> Bool {
+  any lane: Place {
+    map.is_on_spot(lane.road, lane.offset, spot) and is_shortest(map, lane, metres, ice)
+  }
+}
+
+// Whether a shortest drive from one of the lanes at `back` passes `front`, with `distance` metres
+// left to the ice.
 pub spec fn is_behind(map: RoadMap, back: Place, front: Place, distance: Int, ice: Place) -> Bool {
   any lane: Place {
     any to_ice: Metres {
       map.is_on_spot(lane.road, lane.offset, back)
         and distance <= to_ice
+        and is_shortest(map, lane, to_ice, ice)
         and leads_past(
           map,
           lane.road,
@@ -56,4 +71,21 @@ pub spec fn is_behind(map: RoadMap, back: Place, front: Place, distance: Int, ic
         )
     }
   }
+}
+
+// Whether a driver at this spot can reach the ice within so many metres. One who's on the ice, or
+// has crossed it since the last junction, is leaving it.
+pub spec fn is_approaching(map: RoadMap, spot: Place, reach: Metres, ice: Place) -> Bool {
+  any lane: Place {
+    any to_ice in 0..=reach {
+      map.is_on_spot(lane.road, lane.offset, spot)
+        and not is_leaving(map, lane, ice)
+        and leads_to(map, lane.road, lane.offset + to_ice, ice)
+    }
+  }
+}
+
+pub spec fn is_leaving(map: RoadMap, lane: Place, ice: Place) -> Bool {
+  map.is_on_spot(lane.road, lane.offset, ice)
+    or any earlier in 1..lane.offset { map.is_on_spot(lane.road, earlier, ice) }
 }

@@ -1,5 +1,6 @@
 // The rules in every truck and roadside unit, which keep a watch for each patch that they know of.
-import ./roads { Place, RoadMap }
+import ./drives
+import ./roads { Metres, Place, RoadMap }
 import ./warnings { Patch, Settings, Warning }
 import ./watch { Duty, Watch }
 
@@ -109,6 +110,16 @@ pub fn Relay.hear(
           == (watch.is_taken(duty, settings, now, after.served_from(map, settings, place))
             and not watch.is_served_by(duty, after.served_from(map, settings, message.sender)))
       }
+  }
+
+  // So on a way to the ice, news sets the relay waiting unless the sender is behind it.
+  claim if (old self).is_news(settings, now, message.warning) {
+    ice = message.warning.patch.place
+    @watches.get(message.warning.patch) is some(after)
+      and after.waits_by_road(map, settings, now, place)
+      and (not drives.is_approaching(map, place, settings.warning_distance, ice)
+        or after.duties.any(duty => duty.distance >= 0)
+        or any distance: Metres { drives.is_behind(map, message.sender, place, distance, ice) })
   }
 
   // A repeat of the live warning that's held cancels just the duties that its sender served. That

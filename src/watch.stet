@@ -43,6 +43,36 @@ pub spec fn Watch.is_backed_by(self, map: RoadMap, sender: Place, duty: Duty) ->
   drives.is_behind(map, sender, @post, duty.distance, @warning.patch.place)
 }
 
+// Whether a relay that began to wait `now`, at this place, does as the map calls for. On a way to
+// the ice it has a duty there, and it waits by its true distance from the ice.
+pub spec fn Watch.stands_by(
+  self,
+  map: RoadMap,
+  settings: Settings,
+  now: Moment,
+  place: Place,
+) -> Bool {
+  ice = @warning.patch.place
+  (not drives.is_approaching(map, place, settings.warning_distance, ice)
+      or @duties.any(duty => duty.distance >= 0))
+    and @waits_by_road(map, settings, now, place)
+}
+
+pub spec fn Watch.waits_by_road(
+  self,
+  map: RoadMap,
+  settings: Settings,
+  now: Moment,
+  place: Place,
+) -> Bool {
+  every duty in @duties {
+    duty.due == now + wait_at(settings, duty.distance)
+      and (duty.distance < 0
+        or (duty.distance <= settings.warning_distance
+          and drives.is_before(map, place, duty.distance, @warning.patch.place)))
+  }
+}
+
 // Whether `start` is the first round to begin after `now`. It says nothing before the observation,
 // or within a round of the last Moment, some 18,000 years from now.
 spec fn is_next_round(start: Moment, settings: Settings, warning: Warning, now: Moment) -> Bool {
@@ -87,7 +117,9 @@ pub spec fn Watch.has_woken(
   if before.has_duty_due(now) {
     @duties.is_empty() and @awaits_round_after(settings, now)
   } else if before.duties.is_empty() and before.next_round <= now {
-    @is_contending(map, settings, now, place) and @awaits_round_after(settings, now)
+    @is_contending(map, settings, now, place)
+      and @awaits_round_after(settings, now)
+      and (not before.follows(map, settings) or @stands_by(map, settings, now, place))
   } else {
     identical(self, before)
   }
@@ -154,7 +186,16 @@ pub fn Watch.served_from(
 pub fn Watch.contend(edit self, map: RoadMap, settings: Settings, now: Moment, place: Place) {
   claim @is_contending(map, settings, now, place)
   claim @awaits_round_after(settings, now)
-  claim if (old self).follows(map, settings) { @follows(map, settings) }
+  claim if (old self).follows(map, settings) {
+    @follows(map, settings) and @stands_by(map, settings, now, place)
+  }
+
+  spec (ice, reach) = (@warning.patch.place, settings.warning_distance)
+  prove if @follows(map, settings) and drives.is_approaching(map, place, reach, ice) {
+    @approaches.includes(map, place)
+  } by {
+    approaches.no_approach_is_missed(@approaches, map, ice, reach, place)
+  }
 
   @post = proof_only(place)
   @duties = @served_from(map, settings, place).map((approach, distance) => {
@@ -162,6 +203,15 @@ pub fn Watch.contend(edit self, map: RoadMap, settings: Settings, now: Moment, p
   })
 
   @next_round = round_after(settings, @warning, now)
+  prove every duty in @duties {
+    if (old self).follows(map, settings) and duty.distance >= 0 {
+      duty.distance <= reach and drives.is_before(map, place, duty.distance, ice)
+    }
+  } by {
+    approaches.distance_is_by_road(
+      @approaches, map, ice, reach, duty.approach, place, duty.distance,
+    )
+  }
 }
 
 // Returns whether this repeat cancelled the relay's last duty.

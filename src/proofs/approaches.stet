@@ -152,7 +152,7 @@ proof fn lane_is_behind(
   front_lane: Place,
   front_distance: Int,
 ) {
-  require is_tree(map, ice, found.legs) and front_distance <= back_distance
+  require is_grown(map, ice, found.reach, found.legs) and front_distance <= back_distance
   require map.is_on_spot(back_lane.road, back_lane.offset, back)
   require map.is_on_spot(front_lane.road, front_lane.offset, front)
   require found.is_lane_of(back_lane, approach, back_distance)
@@ -171,6 +171,7 @@ proof fn lane_is_behind(
     later_leg_leads_past(map, ice, found.legs, found.spans, back_leg, back_leg, 0, front)
   }
 
+  lane_is_shortest(found, map, ice, approach, back_lane, back_distance)
   to_ice = Metres(back_distance)
   prove drives.leads_past(
     map,
@@ -180,4 +181,361 @@ proof fn lane_is_behind(
     back_lane.offset + to_ice,
     ice,
   )
+}
+
+spec fn Leg.start(self) -> Int { @distance + @end }
+
+spec fn has_leg_on(legs: [Leg], id: RoadId) -> Bool {
+  any leg in legs { leg.road == id }
+}
+
+spec fn begins_at(map: RoadMap, id: RoadId, junction: JunctionId) -> Bool {
+  map.roads.get(Int(id)) is some(road) and road.from == junction
+}
+
+// Each road that runs onto the ice has a leg that ends there. The others begin within reach.
+spec fn meets_the_ice(map: RoadMap, ice: Place, reach: Metres, legs: [Leg]) -> Bool {
+  (every lane: Place {
+    if lane.offset > 0 and map.is_on_spot(lane.road, lane.offset, ice) {
+      has_leg_on(legs, lane.road)
+    }
+  })
+    and every leg in legs {
+      leg.next is none
+        or (leg.distance < reach
+          and every offset: Metres { offset == 0 or not map.is_on_spot(leg.road, offset, ice) })
+    }
+}
+
+// No leg from a junction is a shorter way on than the one that's taken.
+spec fn takes_shortest_ways(map: RoadMap, legs: [Leg]) -> Bool {
+  every leg in legs {
+    every other in legs {
+      if map.roads.get(Int(leg.road)) is some(road) and begins_at(map, other.road, road.to) {
+        leg.distance <= other.start()
+      }
+    }
+  }
+}
+
+// Each road into a junction that's within reach has a leg, unless it's the reverse of the way on.
+spec fn is_complete(map: RoadMap, reach: Metres, legs: [Leg]) -> Bool {
+  every leg in legs {
+    every id: RoadId {
+      if leg.start() < reach
+          and map.roads.get(Int(id)) is some(road)
+          and begins_at(map, leg.road, road.to) {
+        has_leg_on(legs, id)
+          or any way in legs { road.opposite == way.road and way.start() <= leg.start() }
+      }
+    }
+  }
+}
+
+spec fn are_starts(legs: [Leg], starts: [(Int, Size)]) -> Bool {
+  every (start, index) in starts { legs.get(index) is some(leg) and start == leg.start() }
+}
+
+spec fn are_waiting_or_settled(
+  map: RoadMap,
+  legs: [Leg],
+  ways_on: Map<JunctionId, Size>,
+  starts: [(Int, Size)],
+) -> Bool {
+  every index, leg in legs {
+    (any (_, waiting) in starts { waiting == index })
+      or (map.roads.get(Int(leg.road)) is some(road) and ways_on.has(road.from))
+  }
+}
+
+// Each junction's way on is the shortest leg from it, and it's the one that other legs lead into.
+spec fn are_ways_on(map: RoadMap, legs: [Leg], ways_on: Map<JunctionId, Size>) -> Bool {
+  (every junction, index in ways_on {
+    legs.get(index) is some(way) and begins_at(map, way.road, junction) and every other in legs {
+      if begins_at(map, other.road, junction) { way.start() <= other.start() }
+    }
+  })
+    and every leg in legs {
+      leg.next is none
+        or (map.roads.get(Int(leg.road)) is some(road) and ways_on.get(road.to) == leg.next)
+    }
+}
+
+spec fn are_fed_in(map: RoadMap, legs: [Leg], arriving: [RoadId], way_on: RoadId) -> Bool {
+  every id in arriving {
+    has_leg_on(legs, id) or (map.roads.get(Int(way_on)) is some(onward) and onward.opposite == id)
+  }
+}
+
+spec fn is_grown(map: RoadMap, ice: Place, reach: Metres, legs: [Leg]) -> Bool {
+  is_tree(map, ice, legs)
+    and meets_the_ice(map, ice, reach, legs)
+    and takes_shortest_ways(map, legs)
+    and is_complete(map, reach, legs)
+}
+
+proof fn settled_tree_is_complete(
+  map: RoadMap,
+  reach: Metres,
+  legs: [Leg],
+  ways_on: Map<JunctionId, Size>,
+) {
+  require are_ways_on(map, legs, ways_on)
+  require every leg in legs {
+    leg.start() >= reach or (map.roads.get(Int(leg.road)) is some(road) and ways_on.has(road.from))
+  }
+
+  require every junction, way in ways_on {
+    are_fed_in(map, legs, map.junctions[junction].arriving, legs[way].road)
+  }
+
+  claim is_complete(map, reach, legs)
+
+  prove every leg in legs {
+    every id: RoadId {
+      if leg.start() < reach
+          and map.roads.get(Int(id)) is some(road)
+          and begins_at(map, leg.road, road.to)
+          and not has_leg_on(legs, id) {
+        ways_on.get(road.to) is some(way)
+          and map.junctions[road.to].arriving.has(id)
+          and map.roads[legs[way].road].opposite == id
+          and road.opposite == legs[way].road
+          and legs[way].start() <= leg.start()
+      }
+    }
+  }
+}
+
+// Whether some leg from this junction is at most so far from the ice.
+spec fn has_way_from(map: RoadMap, legs: [Leg], junction: JunctionId, metres: Int) -> Bool {
+  any leg in legs { begins_at(map, leg.road, junction) and leg.start() <= metres }
+}
+
+// No drive to the ice is shorter than the tree's.
+proof fn drive_is_no_shorter(
+  map: RoadMap,
+  ice: Place,
+  reach: Metres,
+  legs: [Leg],
+  id: RoadId,
+  metres: Int,
+) {
+  require is_grown(map, ice, reach, legs)
+  require metres <= reach and drives.leads_to(map, id, metres, ice)
+  decreases metres
+
+  claim metres >= 0
+    and (map.is_on_spot(id, 0, ice) or has_way_from(map, legs, map.roads[id].from, metres))
+
+  road = map.roads[id]
+  if map.is_on_spot(id, metres, ice) {
+    if metres > 0 { ice_has_leg(map, ice, reach, legs, id, metres) }
+    return
+  }
+
+  prove every next: RoadId {
+    if drives.can_turn(map, id, next) and drives.leads_to(map, next, metres - road.length, ice) {
+      map.is_on_spot(id, road.length, ice) or has_way_from(map, legs, road.to, metres - road.length)
+    }
+  } by {
+    drive_is_no_shorter(map, ice, reach, legs, next, metres - road.length)
+  }
+
+  if map.is_on_spot(id, road.length, ice) {
+    ice_has_leg(map, ice, reach, legs, id, road.length)
+  } else {
+    road_is_on_tree(map, ice, reach, legs, id, metres - road.length)
+    if legs.find_where(way => road.opposite == way.road and way.start() <= metres - road.length)
+        is some(index) {
+      way = legs[index]
+      if way.next is some(next) {
+        prove begins_at(map, legs[next].road, road.from) and legs[next].start() <= metres
+      } else if way.end < road.length {
+        ice_has_leg(map, ice, reach, legs, id, road.length - way.end)
+      }
+    }
+  }
+}
+
+proof fn ice_has_leg(
+  map: RoadMap,
+  ice: Place,
+  reach: Metres,
+  legs: [Leg],
+  id: RoadId,
+  offset: Int,
+) {
+  require is_grown(map, ice, reach, legs)
+  require offset > 0 and map.is_on_spot(id, offset, ice)
+
+  claim has_leg_on(legs, id)
+  claim every leg in legs { leg.road != id or (leg.distance == 0 and leg.end == offset) }
+
+  lane = Place { road: id, offset }
+  prove map.is_on_spot(lane.road, lane.offset, ice)
+}
+
+// A road into a junction that's within reach is on the tree, in one direction or the other.
+proof fn road_is_on_tree(
+  map: RoadMap,
+  ice: Place,
+  reach: Metres,
+  legs: [Leg],
+  id: RoadId,
+  metres: Int,
+) {
+  require is_grown(map, ice, reach, legs) and Int(id) < map.roads.size
+  require metres < reach and has_way_from(map, legs, map.roads[id].to, metres)
+
+  claim every leg in legs { leg.road != id or leg.distance <= metres }
+  claim has_leg_on(legs, id)
+    or any way in legs { map.roads[id].opposite == way.road and way.start() <= metres }
+}
+
+// A drive that leaves this road at its end goes on by a junction that's on the ice or on the tree.
+proof fn onward_is_no_shorter(
+  map: RoadMap,
+  ice: Place,
+  reach: Metres,
+  legs: [Leg],
+  id: RoadId,
+  metres: Int,
+) {
+  require is_grown(map, ice, reach, legs)
+  require drives.leads_to(map, id, metres, ice) and not map.is_on_spot(id, metres, ice)
+  require metres - map.roads[id].length <= reach
+
+  claim metres >= map.roads[id].length
+  claim map.is_on_spot(id, map.roads[id].length, ice)
+    or has_way_from(map, legs, map.roads[id].to, metres - map.roads[id].length)
+
+  road = map.roads[id]
+  prove every next: RoadId {
+    if drives.can_turn(map, id, next) and drives.leads_to(map, next, metres - road.length, ice) {
+      map.is_on_spot(id, road.length, ice) or has_way_from(map, legs, road.to, metres - road.length)
+    }
+  } by {
+    drive_is_no_shorter(map, ice, reach, legs, next, metres - road.length)
+  }
+}
+
+proof fn lane_is_shortest(
+  found: Approaches,
+  map: RoadMap,
+  ice: Place,
+  approach: ApproachId,
+  lane: Place,
+  distance: Int,
+) {
+  require is_grown(map, ice, found.reach, found.legs) and found.is_lane_of(lane, approach, distance)
+
+  claim drives.is_shortest(map, lane, distance, ice)
+
+  leg_leads_to_ice(map, ice, found.legs, found.leg_on[lane.road])
+  prove every fewer in 1..distance {
+    not drives.leads_to(map, lane.road, lane.offset + fewer, ice)
+  } by {
+    leg_is_shortest(map, ice, found.reach, found.legs, found.leg_on[lane.road], lane.offset + fewer)
+  }
+}
+
+proof fn leg_is_shortest(
+  map: RoadMap,
+  ice: Place,
+  reach: Metres,
+  legs: [Leg],
+  index: Size,
+  metres: Int,
+) {
+  require is_grown(map, ice, reach, legs) and index < legs.size and 0 < metres < legs[index].start()
+
+  claim not drives.leads_to(map, legs[index].road, metres, ice)
+
+  id = legs[index].road
+  if map.is_on_spot(id, metres, ice) {
+    ice_has_leg(map, ice, reach, legs, id, metres)
+  } else if drives.leads_to(map, id, metres, ice) {
+    onward_is_no_shorter(map, ice, reach, legs, id, metres)
+  }
+}
+
+spec fn Approaches.is_in_reach(self, lane: Place) -> Bool {
+  index = @leg_on.get(lane.road) else return false
+  leg = @legs.get(index) else return false
+  lane.offset <= leg.end and leg.start() - lane.offset <= @reach
+}
+
+// All the legs on one road are alike, so it doesn't matter which of them `leg_on` has.
+proof fn leg_is_included(
+  found: Approaches,
+  map: RoadMap,
+  ice: Place,
+  spot: Place,
+  leg: Leg,
+  offset: Metres,
+) {
+  require is_grown(map, ice, found.reach, found.legs) and found.legs.has(leg)
+  require map.is_on_spot(leg.road, offset, spot)
+  require offset <= leg.end and leg.start() - offset <= found.reach
+
+  claim found.includes(map, spot)
+
+  kept = found.legs[found.leg_on[leg.road]]
+  if leg.next is some(next) {
+    prove kept.next is not none
+    prove begins_at(map, found.legs[next].road, map.roads[leg.road].to)
+    prove kept.distance <= leg.distance
+  } else {
+    ice_has_leg(map, ice, found.reach, found.legs, leg.road, leg.end)
+  }
+
+  prove found.is_in_reach(Place { road: leg.road, offset })
+}
+
+proof fn lane_is_included(
+  found: Approaches,
+  map: RoadMap,
+  ice: Place,
+  spot: Place,
+  lane: Place,
+  to_ice: Int,
+) {
+  require is_grown(map, ice, found.reach, found.legs) and 0 <= to_ice <= found.reach
+  require map.is_on_spot(lane.road, lane.offset, spot) and not drives.is_leaving(map, lane, ice)
+  require drives.leads_to(map, lane.road, lane.offset + to_ice, ice)
+
+  claim found.includes(map, spot)
+
+  (reach, legs, road) = (found.reach, found.legs, map.roads[lane.road])
+  left = lane.offset + to_ice - road.length
+  if map.is_on_spot(lane.road, lane.offset + to_ice, ice) {
+    ice_has_leg(map, ice, reach, legs, lane.road, lane.offset + to_ice)
+    leg_is_included(found, map, ice, spot, legs[found.leg_on[lane.road]], lane.offset)
+    return
+  }
+
+  onward_is_no_shorter(map, ice, reach, legs, lane.road, lane.offset + to_ice)
+  if map.is_on_spot(lane.road, road.length, ice) {
+    ice_has_leg(map, ice, reach, legs, lane.road, road.length)
+    leg_is_included(found, map, ice, spot, legs[found.leg_on[lane.road]], lane.offset)
+  } else if lane.offset == road.length {
+    if legs.find_where(way => begins_at(map, way.road, road.to) and way.start() <= left)
+        is some(index) {
+      leg_is_included(found, map, ice, spot, legs[index], 0)
+    }
+  } else {
+    road_is_on_tree(map, ice, reach, legs, lane.road, left)
+    if has_leg_on(legs, lane.road) {
+      leg_is_included(found, map, ice, spot, legs[found.leg_on[lane.road]], lane.offset)
+    } else if legs.find_where(way => road.opposite == way.road and way.start() <= left)
+        is some(index) {
+      way = legs[index]
+      if way.end < road.length {
+        ice_has_leg(map, ice, reach, legs, lane.road, road.length - way.end)
+      }
+
+      leg_is_included(found, map, ice, spot, way, road.length - lane.offset)
+    }
+  }
 }
