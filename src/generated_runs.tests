@@ -1,136 +1,20 @@
 // Checks the rules on whole runs of generated towns. The checks work from the generated values, and
 // call nothing of the map's, the routes' or the nodes'.
 import random
-import ./scenario_file
 import ./simulation { Entry }
+import ./test_towns { Sighting, entries_of, town_of }
 
-// The town is a grid of 3 by 3 junctions, with winding streets of which some are one-way.
-const block = 250
-
-// A point on the street between two neighboring junctions.
-data Spot { from: Int, to: Int, offset: Int }
-
-data Vehicle { stops: List<Int>, departure: Int, speed: Int, is_truck: Bool }
-
-data Town {
-  reach: Int,
-  lifetime: Int,
-  lengths: Map<(Int, Int), Int> = Map(),  // For each direction that can be driven.
-  ice: List<Spot> = [],
-  vehicles: List<Vehicle> = [],    // They are the first nodes.
-  reports: List<(Int, Int)> = [],  // Which ice was seen, and in which second.
-  text: Text = "",
-}
-
-fn Town.add(edit self, line: Str) { @text.add("{line}\n") }
-
-fn Town.pick_spot(self, edit rng: random.Rng) -> Spot {
-  (from, to) = rng.choice(@lengths.keys()) else panic("a town has streets")
-  length = @lengths[(from, to)]
-  Spot {
-    from,
-    to,
-    offset: if rng.chance(0.25) { length * rng.below(2) } else { rng.below(length) },
-  }
-}
-
-fn Spot.text(self) -> Text { "on {@from} {@to} {@offset}" }
-
-fn Town.add_streets(edit self, edit rng: random.Rng) {
-  for junction in 0..9 {
-    @add("junction {junction} {junction % 3 * block} {junction / 3 * block}")
-  }
-
-  for a in 0..9 {
-    for b in [a + 1, a + 3] {
-      if b >= 9 or (b == a + 1 and b % 3 == 0) { continue }
-      (from, to) = if rng.chance(0.5) { (a, b) } else { (b, a) }
-      (length, is_one_way) = (block + 50 * rng.below(4), rng.chance(0.3))
-      @add("{if is_one_way { "one-way" } else { "road" }} {from} {to} {length}")
-      @lengths[(from, to)] = length
-      if not is_one_way { @lengths[(to, from)] = length }
+// When a node heard or reported this ice, and when each of those warnings was seen.
+fn learned_of(ice: Int, entries: [Entry]) -> List<(Moment, Moment)> {
+  entries.filter_map(entry => {
+    warning = match entry.event {
+      :heard(heard, _) => heard
+      :sent(message, :report) => message.warning
+      else => return none
     }
-  }
-}
 
-fn Town.add_vehicle(edit self, edit rng: random.Rng) {
-  start = @pick_spot(edit rng)
-  var stops: List<Int> = [start.from, start.to]
-  for _ in 0..rng.below(8) {
-    ways = @lengths.keys().filter(((from, _)) => from == stops.last())
-    stops.push((rng.choice(ways) else break).1)
-  }
-
-  vehicle = Vehicle {
-    stops,
-    departure: rng.below(40),
-    speed: 30 + rng.below(90),
-    is_truck: rng.chance(0.4),
-  }
-
-  @add(
-    "{if vehicle.is_truck { "truck" } else { "car" }} v{@vehicles.size} leaves {vehicle.departure} speed {vehicle.speed} via {stops.map(stop => "{stop}").join(" ")}"
-  )
-  @vehicles.push(vehicle)
-}
-
-fn town_of(seed: u32) -> Town {
-  var rng = random.new(seed)
-  var town = Town { reach: 100 + 50 * rng.below(16), lifetime: 5 + rng.below(60) }
-  town.add("warn-within {town.reach}\nexpire-after {town.lifetime}\nradio-loss {20 * rng.below(4)}")
-  town.add_streets(edit rng)
-  for _ in 0..6 { town.add_vehicle(edit rng) }
-  for unit in 0..4 { town.add("unit u{unit} {town.pick_spot(edit rng).text()}") }
-  for number in 0..2 {
-    spot = town.pick_spot(edit rng)
-    town.ice.push(spot)
-    town.add("ice i{number} {spot.text()}\nunit sensor{number} {spot.text()}")
-    for _ in 0..=rng.below(2) {
-      second = rng.below(60)
-      town.reports.push((number, second))
-      town.add("report i{number} by sensor{number} at {second}")
-    }
-  }
-
-  town
-}
-
-fn entries_of(text: Str, seed: Int = 1) -> List<Entry> {
-  scenario = scenario_file.parse(text) catch e { panic("line {e.number}: {e.reason}") }
-  var entries = List<Entry>()
-  simulation.run(scenario, seed, entry => entries.push(entry))
-  entries
-}
-
-// The metres of a vehicle's route at which it's on this spot.
-fn Town.metres_on(self, vehicle: Vehicle, spot: Spot) -> Set<Int> {
-  spot_length = @lengths[(spot.from, spot.to)]
-  junction = if spot.offset == 0 {
-    spot.from
-  } else if spot.offset == spot_length {
-    spot.to
-  } else {
-    -1
-  }
-
-  var metres = Set<Int>(), start = 0
-  for index, stop in vehicle.stops {
-    if stop == junction { metres.add(start) }
-    next = vehicle.stops.get(index + 1) else break
-    if (stop, next) == (spot.from, spot.to) { metres.add(start + spot.offset) }
-    if (next, stop) == (spot.from, spot.to) { metres.add(start + spot_length - spot.offset) }
-    start += @lengths[(stop, next)]
-  }
-
-  metres
-}
-
-fn Vehicle.metres_at(self, now: Moment) -> Int {
-  (now.micros() - @departure * 1_000_000) * @speed / 3_600_000
-}
-
-fn Vehicle.time_at(self, metres: Int) -> Moment {
-  Moment.from_seconds(@departure) + (metres * 3_600_000).ceil_div(@speed) * 1us
+    if warning.patch.number == ice { (entry.at, warning.observed_at) } else { none }
+  })
 }
 
 test "each driver gets just the alerts that what it heard calls for" (seed: u32) {
@@ -141,18 +25,8 @@ test "each driver gets just the alerts that what it heard calls for" (seed: u32)
     var expected = List<(Moment, Int, Int)>()
     for number, spot in town.ice {
       for metre in town.metres_on(vehicle, spot) {
-        // The first moment at which the ice is near enough and a warning that was heard is live.
-        first = own
-          .filter_map(entry => {
-            :heard(warning, _) = entry.event else return none
-            time = max(entry.at, vehicle.time_at(metre - town.reach))
-            is_live = time < warning.observed_at + town.lifetime * 1s
-            if warning.patch.number == number and is_live { time } else { none }
-          })
-          .min()
-        if first is some(time) and vehicle.metres_at(time) < metre {
-          expected.push((time, number, metre - vehicle.metres_at(time)))
-        }
+        time = town.alert_time(vehicle, metre, learned_of(number, own)) else continue
+        expected.push((time, number, metre - vehicle.metres_at(time)))
       }
     }
 
@@ -162,6 +36,13 @@ test "each driver gets just the alerts that what it heard calls for" (seed: u32)
     })
 
     expect alerts.sorted() == expected.sorted()
+
+    // An alert rests on the newest observation that's known.
+    for index, entry in own {
+      :alerted(alert) = entry.event else continue
+      known = learned_of(alert.warning.patch.number, own[..index])
+      expect alert.warning.observed_at == known.map(((_, seen_at)) => seen_at).max()
+    }
   }
 }
 
@@ -172,14 +53,50 @@ test "all that's sent is a live observation that someone reported" (seed: u32) {
   for entry in entries {
     :sent(message, purpose) = entry.event else continue
     warning = message.warning
-    expect town.reports.any(((number, second)) => {
-      warning.patch.number == number and warning.observed_at == Moment.from_seconds(second)
+    expect town.reports.any(report => {
+      warning.patch.number == report.ice and warning.observed_at == report.at
     })
 
-    expect 0s <= entry.at - warning.observed_at < town.lifetime * 1s
+    expect 0s <= entry.at - warning.observed_at < town.lifetime
     expect (purpose is :report) == (entry.at == warning.observed_at)
     expect town.vehicles.get(Int(entry.node))?.is_truck != false
   }
+}
+
+test "each report is sent, and each message reaches just the nodes that are in range" (seed: u32) {
+  town = town_of(seed)
+  entries = entries_of(town.text, seed)
+  var reports = List<Sighting>()
+  var expected = List<(Moment, Int, Int)>()
+  var reached = List<(Moment, Int, Int)>()
+  for entry in entries {
+    (now, node) = (entry.at, Int(entry.node))
+    match entry.event {
+      :sent(message, purpose) => {
+        if purpose is :report {
+          reports.push(Sighting { ice: message.warning.patch.number, node, at: now })
+        }
+
+        origin = town.spot_of(node, now) else panic("a sender is on the road")
+        for other in 0..town.node_count() {
+          if other != node
+              and town.spot_of(other, now) is some(spot)
+              and town.are_in_range(origin, spot) {
+            expected.push((now, node, other))
+          }
+        }
+      }
+      :heard(_, sender) | :lost(_, sender) => {
+        reached.push((now, Int(sender), node))
+        is_down = town.is_down(node, now) or town.is_down(Int(sender), now)
+        if is_down or town.loss == 0 { expect (entry.event is :lost(_, _)) == is_down }
+      }
+      :silenced(_, _) | :alerted(_) => {}
+    }
+  }
+
+  expect reports == town.reports.sorted_by(report => report.at)
+  expect reached == expected
 }
 
 // Straight branches fan out from the end of a trunk road, at any angle, so they overhear each
