@@ -1,0 +1,258 @@
+// Checks who repeats and who is silenced in generated towns, against a slow model of the rules in
+// README.md and NOTES.md. Given what a relay heard, the model says all that it should have done.
+import ./simulation { Entry }
+import ./test_towns { Spot, Town, entries_of, town_of }
+
+// A street in one direction, as far as `end`, from where it's `left` metres to the ice.
+data Stretch { from: Int, to: Int, end: Int, left: Int }
+
+// A whole drive from a tip of the tree, written out from the ice backward.
+type Approach = List<Stretch>
+
+// For each junction, the junction that its traffic heads for next.
+type Ways = Map<Int, Int>
+
+// How far along the street from one junction to another a spot is, if it's on that street.
+fn Town.offset_on(self, from: Int, to: Int, spot: Spot) -> Int? {
+  if (spot.from, spot.to) == (from, to) { return spot.offset }
+
+  to_end = @lengths[(spot.from, spot.to)] - spot.offset
+  if (spot.from, spot.to) == (to, from) { return to_end }
+
+  junction = if spot.offset == 0 { spot.from } else if to_end == 0 { spot.to } else { return none }
+  if junction == from { 0 } else if junction == to { @lengths[(from, to)] } else { none }
+}
+
+// The stretch from one junction to the next, if that runs onto the ice.
+fn Town.onto_ice(self, from: Int, to: Int, ice: Spot) -> Stretch? {
+  end = try @offset_on(from, to, ice)
+  if end > 0 { Stretch { from, to, end, left: 0 } } else { none }
+}
+
+// Every way to choose a shortest drive from each junction that's in reach. The rules leave ties
+// open.
+fn Town.shortest_ways(self, ice: Spot) -> List<Ways> {
+  var drives = Map<(Int, Int), Int>()  // The length of the shortest that begins with each street.
+  for _ in 0..9 {
+    for (from, to), length in @lengths {
+      if @onto_ice(from, to, ice) is some(stretch) {
+        drives[(from, to)] = stretch.end
+      } else if shortest_from(to, drives) is some(onward) {
+        drives[(from, to)] = length + onward
+      }
+    }
+  }
+
+  var choices: List<Ways> = [Map()]
+  for junction in 0..9 {
+    shortest = shortest_from(junction, drives) else continue
+    if shortest >= @reach { continue }
+
+    nexts = drives.filter_map(((from, to), metres) => if from == junction and metres == shortest {
+      to
+    } else {
+      none
+    })
+
+    choices = choices.flat_map(ways => nexts.map(next => {
+      var chosen = ways
+      chosen[junction] = next
+      chosen
+    }))
+  }
+
+  choices
+}
+
+fn shortest_from(junction: Int, drives: Map<(Int, Int), Int>) -> Int? {
+  drives.filter_map(((from, _), metres) => if from == junction { metres } else { none }).min()
+}
+
+fn Town.approaches(self, ice: Spot, ways: Ways) -> List<Approach> {
+  @lengths
+    .filter_map(((from, to), _) => @onto_ice(from, to, ice))
+    .flat_map(stretch => @extended([stretch], ice, ways))
+}
+
+// All the approaches that end with this drive.
+fn Town.extended(self, drive: Approach, ice: Spot, ways: Ways) -> List<Approach> {
+  first = drive[drive.size - 1]
+  var found = List<Approach>()
+  for (from, to), length in @lengths {
+    if to == first.from
+        and ways.get(to) == first.to
+        and from != first.to
+        and @onto_ice(from, to, ice) is none {
+      stretch = Stretch { from, to, end: length, left: first.left + first.end }
+      found.append(@extended(drive + [stretch], ice, ways))
+    }
+  }
+
+  if found.is_empty() { [drive] } else { found }
+}
+
+fn Town.distance_on(self, stretch: Stretch, spot: Spot) -> Int? {
+  offset = try @offset_on(stretch.from, stretch.to, spot)
+  distance = stretch.left + stretch.end - offset
+  if offset <= stretch.end and distance <= @reach { distance } else { none }
+}
+
+// How far back a spot is for each approach that it serves, by the approach's index. From across the
+// ice, that's negative. A way round takes 1,000 m, so within radio range, one side is the nearest.
+fn Town.positions(self, approaches: [Approach], spot: Spot) -> Map<Int, Int> {
+  var positions = Map<Int, Int>()
+  for index, approach in approaches {
+    positions[index] =
+      approach.filter_map(stretch => @distance_on(stretch, spot)).min() else continue
+  }
+
+  nearest = positions.keys().min_by(index => positions[index]) else return positions
+  distance = positions[nearest]
+  for index, approach in approaches {
+    if 0 < distance < @range
+        and approach[0] != approaches[nearest][0]
+        and not positions.has(index) {
+      positions[index] = -distance
+    }
+  }
+
+  positions
+}
+
+type Deed = repeats | carries | is_silenced_by(Int)
+
+// What a relay did at some time, about the observation from `seen_at`.
+data Act { at: Moment, seen_at: Moment, deed: Deed }
+
+// One relay's part in the warnings of one patch.
+data Model {
+  node: Int,
+  approaches: List<Approach>,
+  seen_at: Moment? = none,
+  since: Moment = Moment.epoch(),  // When it last began to wait, or its turns ran out.
+  turns: Map<Int, Int> = Map(),    // Its position on each approach that it's waiting to repeat for.
+  acts: List<Act> = [],
+}
+
+fn Model.begin_waiting(edit self, town: Town, now: Moment, spot: Spot) {
+  @since = now
+  @turns = town.positions(@approaches, spot)
+}
+
+// Takes the relay's turns and rounds that come before `until`.
+fn Model.run_until(edit self, town: Town, until: Moment) {
+  seen_at = @seen_at else return
+  loop {
+    now = match @turns.values().max() {
+      some(farthest) => @since + (town.reach - farthest + 1) * 100us
+      none => seen_at + ((@since - seen_at) / town.round + 1) * town.round
+    }
+
+    if now >= until or now >= seen_at + town.lifetime { return }
+    spot = town.spot_of(@node, now) else return
+    if @turns.is_empty() {
+      @begin_waiting(town, now, spot)
+      continue
+    }
+
+    is_with_traffic = @node >= town.vehicles.size or @approaches.any(approach => {
+      approach.any(
+        stretch => (stretch.from, stretch.to) == (spot.from, spot.to)
+          and town.distance_on(stretch, spot) is not none
+      )
+    })
+
+    @acts.push(Act { at: now, seen_at, deed: if is_with_traffic { :repeats } else { :carries } })
+    @since = now
+    @turns.clear()
+  }
+}
+
+fn Model.report(edit self, town: Town, now: Moment) {
+  @run_until(town, now)
+  @seen_at = now
+  @since = now
+  @turns.clear()
+}
+
+fn Model.hear(edit self, town: Town, now: Moment, seen_at: Moment, sender: Int) {
+  // Within one instant, reports come first, and then the nodes in order.
+  has_had_its_turn = seen_at < now and @node < sender
+  @run_until(town, if has_had_its_turn { now + 1us } else { now })
+
+  if not (@seen_at is some(known) and known >= seen_at) {
+    @seen_at = seen_at
+    @begin_waiting(town, now, town.spot_of(@node, now) else panic("a listener is on the road"))
+  }
+
+  if @seen_at != seen_at or @turns.is_empty() { return }
+
+  served =
+    town.positions(@approaches, town.spot_of(sender, now) else panic("a sender is on the road"))
+  @turns.retain(
+    (approach, position) => not (served.get(approach) is some(back) and back >= position)
+  )
+  if @turns.is_empty() {
+    @since = now
+    @acts.push(Act { at: now, seen_at, deed: :is_silenced_by(sender) })
+  }
+}
+
+fn expected_acts(
+  town: Town,
+  approaches: List<Approach>,
+  node: Int,
+  ice: Int,
+  entries: [Entry],
+) -> List<Act> {
+  if town.vehicles.get(node)?.is_truck == false { return [] }
+
+  var model = Model { node, approaches }
+  for entry in entries {
+    match entry.event {
+      :sent(message, :report) if message.warning.patch.number == ice => model.report(town, entry.at)
+      :heard(warning, sender) if warning.patch.number == ice =>
+        model.hear(town, entry.at, warning.observed_at, Int(sender))
+      else => {}
+    }
+  }
+
+  model.run_until(town, Moment.epoch() + 24h)
+  model.acts
+}
+
+fn acts_in(entries: [Entry], ice: Int) -> List<Act> {
+  entries.filter_map(entry => {
+    (warning, deed) = match entry.event {
+      :sent(message, :repeat) => (message.warning, Deed.repeats)
+      :sent(message, :carry) => (message.warning, Deed.carries)
+      :silenced(held, sender) => (held, Deed.is_silenced_by(Int(sender)))
+      else => return none
+    }
+
+    if warning.patch.number == ice {
+      Act { at: entry.at, seen_at: warning.observed_at, deed }
+    } else {
+      none
+    }
+  })
+}
+
+test "each relay repeats, carries and is silenced just when the rules say" (seed: u32) {
+  town = town_of(seed)
+  entries = entries_of(town.text, seed)
+  by_node =
+    List.filled_by(town.node_count(), node => entries.filter(entry => Int(entry.node) == node))
+  for ice, spot in town.ice {
+    // However the ties are settled, every relay has to settle them in the same way.
+    allowed = town.shortest_ways(spot).map(ways => {
+      approaches = town.approaches(spot, ways)
+      List.filled_by(
+        by_node.size,
+        node => expected_acts(town, approaches, node, ice, by_node[node]),
+      )
+    })
+
+    expect allowed.has(by_node.map(own => acts_in(own, ice)))
+  }
+}
