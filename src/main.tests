@@ -1,5 +1,7 @@
 // These tests run the real main on a simulated machine.
 import server/scenarios { CommandResult, run_command }
+import ./simulation { Entry }
+import ./test_towns { Town }
 
 const valley: [u8] = embed "../examples/valley.txt"
 
@@ -140,5 +142,106 @@ test "mistakes have a message and an exit code" with scenarios {
     expect run_command("nowhere")
       == CommandResult { exit_code: 2, stderr: "icewarn: \"nowhere\": no such file or folder\n" }
     expect run_command("").exit_code == 2
+  })
+}
+
+fn seconds(time: Duration) -> Text { "{time.float_seconds().to_fixed(1)} s" }
+
+// The drivers' table, with one space between its columns. A driver is NOT WARNED if there would
+// have been an alert, had every report been heard at once.
+fn drivers_table(town: Town, entries: [Entry]) -> List<Text> {
+  var lines: List<Text> = ["driver ice reached at warning distance notice report's age"]
+  var warned = 0, missed = 0
+  for node, vehicle in town.vehicles {
+    var crossings = List<(Int, Int)>()
+    for ice, spot in town.ice {
+      for metre in town.metres_on(vehicle, spot) {
+        if metre > 0 { crossings.push((metre, ice)) }
+      }
+    }
+
+    if crossings.is_empty() { lines.push("n{node} - - no ice ahead") }
+    for (metre, ice) in crossings.sorted() {
+      arrival = vehicle.time_at(metre)
+      given = entries.filter_map(entry => {
+        :alerted(alert) = entry.event else return none
+        is_this = Int(entry.node) == node
+          and alert.warning.patch.number == ice
+          and vehicle.metres_at(entry.at) + alert.distance == metre
+        if is_this { (entry.at, alert.distance, alert.warning.observed_at) } else { none }
+      })
+
+      reported =
+        town.reports.filter(report => report.ice == ice).map(report => (report.at, report.at))
+      outcome: Text = if given is [(at, distance, seen_at)] {
+        warned += 1
+        "{distance} m {seconds(arrival - at)} {seconds(at - seen_at)}"
+      } else if town.alert_time(vehicle, metre, reported) is not none {
+        missed += 1
+        "NOT WARNED"
+      } else {
+        "no live report"
+      }
+
+      lines.push("n{node} i{ice} {seconds(arrival - Moment.epoch())} {outcome}")
+    }
+  }
+
+  lines + [
+    "Warned before {warned} of {(warned + missed).with_noun("crossing", "crossings")} of reported ice.",
+  ]
+}
+
+fn relays_table(town: Town, entries: [Entry]) -> List<Text> {
+  var lines: List<Text> = ["relay reports repeats carried silenced"]
+  for node in 0..town.node_count() {
+    if town.vehicles.get(node)?.is_truck == false { continue }
+    own = entries.filter(entry => Int(entry.node) == node)
+    reports = town.reports.count(report => report.node == node)
+    repeats = own.count(entry => entry.event is :sent(_, :repeat))
+    carried = own.count(entry => entry.event is :sent(_, :carry))
+    silenced = own.count(entry => entry.event is :silenced(_, _))
+    lines.push("n{node} {reports} {repeats} {carried} {silenced}")
+  }
+
+  sent = entries.count(entry => entry.event is :sent(_, _))
+  heard = entries.count(entry => entry.event is :heard(_, _))
+  lost = entries.count(entry => entry.event is :lost(_, _))
+  lines + [
+    "Used {sent.with_noun("transmission", "transmissions")}. Receptions: {heard} heard, {lost} lost.",
+  ]
+}
+
+// The run's entries have their own checks, in generated_runs.tests and generated_repeats.tests.
+test "the tables say what happened in a generated town" (seed: u32) with scenarios {
+  town = test_towns.town_of(seed)
+  entries = test_towns.entries_of(town.text, seed)
+  with_tool(() => {
+    shown = run_command("- --seed {seed}", input: town.text)
+    expect shown.exit_code == 0 and shown.stderr == ""
+    expect shown.stdout.lines().map(line => line.words().list().join(" "))
+      == drivers_table(town, entries) + [""] + relays_table(town, entries)
+  })
+}
+
+// Ann is within the warning distance from 175 s, and on the ice at 200 s. She hears nothing.
+test "a driver is NOT WARNED only if a report was live while the ice was near" with scenarios {
+  (reported_at, outcome) =
+    each((125, "no live report"), (126, "NOT WARNED"), (199, "NOT WARNED"), (200, "no live report"))
+  deaf = """
+    warn-within 500
+    expire-after 50
+    radio-loss 100
+    junction A 0 0
+    junction B 3000 0
+    road A B
+    ice dip on A B 2000
+    unit sensor on A B 2000
+    report dip by sensor at {reported_at}
+    car ann leaves 100 speed 72 via A B
+    """
+  with_tool(() => {
+    expect run_command("-", input: deaf).stdout.lines()[1].words().list().join(" ")
+      == "ann dip 200.0 s {outcome}"
   })
 }
