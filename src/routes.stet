@@ -79,13 +79,28 @@ const metre_at_one_kmh = 3.6s
 // A route that's driven at a steady speed. The vehicle exists from its departure to its arrival.
 pub data Trip { route: Route, departure: Moment, speed: Speed }
 
+// The whole metres that the speed comes to since the departure.
+pub spec fn Trip.metres_by(self, now: Moment) -> Int {
+  (now.micros() - @departure.micros()) * @speed * 1000 / 1h.micros()
+}
+
 // When the vehicle has driven this many metres, rounded up to a microsecond.
 pub fn Trip.time_at(self, travelled: Size) -> Moment {
+  // It's the very first moment, unless that's past the last Moment, some 18,000 years from now.
+  claim result >= @departure
+  claim if result.micros() < 1 << 59 {
+    @metres_by(result) == travelled and every now: Moment {
+      if now >= @departure { (now >= result) == (@metres_by(now) >= travelled) }
+    }
+  }
+
   @departure + (travelled * metre_at_one_kmh.micros()).ceil_div(@speed) * 1us
 }
 
 // The whole metres driven so far, or none if the vehicle isn't on the road.
 pub fn Trip.travelled_at(self, now: Moment) -> Size? {
+  claim if result is some(metres) { now >= @departure and metres == @metres_by(now) }
+
   if now < @departure or now > @time_at(@route.length()) { return none }
   Size((now - @departure).micros() * @speed / metre_at_one_kmh.micros())
 }

@@ -47,28 +47,77 @@ pub fn Summary.text(self, scenario: Scenario) -> Text {
 
 // A row for each time that ice lies ahead of this driver, in the order of the route.
 fn Summary.rows(self, scenario: Scenario, driver: NodeId, trip: Trip) -> List<Row> {
+  claim result.map(row => row.crossing) == crossings_ahead(scenario, trip)
+
+  // A driver who wasn't alerted is shown as missed just if there was a report to be alerted by.
+  claim every row in result {
+    match row.outcome {
+      :warned(at, alert) => @alerts.get((driver, row.crossing)) == (at, alert)
+      :missed | :unreported => not @alerts.has((driver, row.crossing))
+        and (trip.time_at(row.crossing.along).micros() == 1 << 59
+          or (row.outcome is :missed) == could_be_warned(scenario, trip, row.crossing))
+    }
+  }
+
+  crossings_ahead(scenario, trip).map(crossing => {
+    outcome: Outcome = match @alerts.get((driver, crossing)) {
+      some((at, alert)) => :warned(at, alert)
+      none => if had_live_report(scenario, trip, crossing) { :missed } else { :unreported }
+    }
+
+    Row { driver, crossing, arrival: trip.time_at(crossing.along), outcome }
+  })
+}
+
+fn crossings_ahead(scenario: Scenario, trip: Trip) -> List<Crossing> {
+  claim every crossing: Crossing {
+    result.has(crossing)
+      == (crossing.along > 0
+        and scenario.ice.any(ice => ice.patch == crossing.patch)
+        and routes.is_at(scenario.map, trip.route.roads, crossing.along, crossing.patch.place))
+  }
+
   crossings = scenario.ice.flat_map(ice => {
     trip.route.crossings(scenario.map, ice.patch.place)
       .map(along => Crossing { patch: ice.patch, along })
   })
 
-  crossings
-    .filter(crossing => crossing.along > 0)
-    .sorted_by(crossing => crossing.along)
-    .map(crossing => {
-      outcome: Outcome = match @alerts.get((driver, crossing)) {
-        some((at, alert)) => :warned(at, alert)
-        none => if had_live_report(scenario, trip, crossing) { :missed } else { :unreported }
-      }
-
-      Row { driver, crossing, arrival: trip.time_at(crossing.along), outcome }
-    })
+  crossings.filter(crossing => crossing.along > 0).sorted_by(crossing => crossing.along)
 }
 
 // Whether a report was live at any time while the ice was within the warning distance.
+spec fn could_be_warned(scenario: Scenario, trip: Trip, crossing: Crossing) -> Bool {
+  any report in scenario.reports {
+    report.patch == crossing.patch and any now: Moment {
+      0s <= now - report.at < scenario.settings.lifetime and is_near(scenario, trip, crossing, now)
+    }
+  }
+}
+
+spec fn is_near(scenario: Scenario, trip: Trip, crossing: Crossing, now: Moment) -> Bool {
+  now >= trip.departure
+    and 0 < crossing.along - trip.metres_by(now) <= scenario.settings.warning_distance
+}
+
 fn had_live_report(scenario: Scenario, trip: Trip, crossing: Crossing) -> Bool {
+  claim if crossing.along > 0 and trip.time_at(crossing.along).micros() < 1 << 59 {
+    result == could_be_warned(scenario, trip, crossing)
+  }
+
   entered = trip.time_at(max(crossing.along - scenario.settings.warning_distance, 0))
   arrival = trip.time_at(crossing.along)
+  prove if crossing.along > 0 and arrival.micros() < 1 << 59 {
+    entered < arrival and every now: Moment {
+      is_near(scenario, trip, crossing, now) == (entered <= now < arrival)
+    }
+  }
+
+  prove if crossing.along > 0 and arrival.micros() < 1 << 59 {
+    every report in scenario.reports {
+      is_near(scenario, trip, crossing, max(entered, report.at)) == (report.at < arrival)
+    }
+  }
+
   scenario.reports.any(report => {
     report.patch == crossing.patch
       and report.at < arrival
