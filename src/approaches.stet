@@ -37,8 +37,8 @@ pub type Approaches {
   claim every road, index in @leg_on { @legs.get(index) is some(leg) and leg.road == road }
   claim every leg in @legs { @leg_on.has(leg.road) }
 
-// Whether these are the approaches to this ice on this map. The lemmas in proofs/approaches.stet
-// say what follows from that.
+// Whether these are the approaches to this ice on this map. The three lemmas below say what follows
+// from that.
 pub spec fn Approaches.are_to(self, map: RoadMap, ice: Place, reach: Metres) -> Bool {
   @reach == reach and is_grown(map, ice, reach, @legs)
 }
@@ -175,9 +175,6 @@ pub fn Approaches.at(self, map: RoadMap, place: Place) -> Map<ApproachId, Metres
       invariant number == span.first or not distances.is_empty()
       invariant every approach, known in distances { @has_spot(map, place, approach, known) }
 
-      prove map.is_on_spot(lane.road, lane.offset, place)
-        and @is_lane_of(lane, ApproachId(number), distance)
-
       // An approach that loops passes its first junction twice.
       edit nearest = distances.get_or_insert(ApproachId(number), distance)
       nearest = min(nearest, distance)
@@ -251,7 +248,7 @@ fn grow_tree(map: RoadMap, ice: Place, reach: Metres) -> List<Leg> {
   var ways_on = Map<JunctionId, Size>()
   var starts = Heap<(Int, Size)>()  // The distance from a leg's start, and the leg's index.
   for index, leg in legs {
-    invariant is_heap(starts.items(), (a, b) => a < b) and are_starts(legs, starts.items())
+    invariant are_starts(legs, starts.items())
     invariant every at in 0..index {
       any (_, waiting) in starts.items() { waiting == at }
     }
@@ -260,10 +257,7 @@ fn grow_tree(map: RoadMap, ice: Place, reach: Metres) -> List<Leg> {
   }
 
   while starts.pop((a, b) => a < b) is some((distance, index)) and distance < reach {
-    invariant is_tree(map, ice, legs) and meets_the_ice(map, ice, reach, legs)
-    invariant is_heap(starts.items(), (a, b) => a < b) and are_starts(legs, starts.items())
-    invariant are_waiting_or_settled(map, legs, ways_on, starts.items())
-    invariant are_ways_on(map, legs, ways_on)
+    invariant is_growing(map, ice, reach, legs, ways_on, starts.items())
     invariant every _, way in ways_on {
       every (start, _) in starts.items() { legs[way].start() <= start }
     }
@@ -277,10 +271,7 @@ fn grow_tree(map: RoadMap, ice: Place, reach: Metres) -> List<Leg> {
     ways_on[onward.from] = index
 
     for done, road in map.junctions[onward.from].arriving {
-      invariant is_tree(map, ice, legs) and meets_the_ice(map, ice, reach, legs)
-      invariant is_heap(starts.items(), (a, b) => a < b) and are_starts(legs, starts.items())
-      invariant are_waiting_or_settled(map, legs, ways_on, starts.items())
-      invariant are_ways_on(map, legs, ways_on)
+      invariant is_growing(map, ice, reach, legs, ways_on, starts.items())
       invariant every _, way in ways_on { legs[way].start() <= distance }
       invariant every (start, _) in starts.items() { distance <= start }
       invariant index < legs.size
@@ -358,21 +349,13 @@ fn count_tips(legs: [Leg]) -> List<Size> {
 
   var counts = List.filled(legs.size, Size(0))
   for index, leg in reverse legs {
-    invariant every at in index..legs.size { counts[at] >= 1 }
     invariant every at, count in counts {
       count >= tips_feeding(legs, counts, at, max(index, at + 1))
     }
 
-    spec before = counts
     is_tip = counts[index] == 0
     if is_tip { counts[index] = 1 }
     if leg.next is some(next) { counts[next] += counts[index] }
-    prove every at in 0..legs.size {
-      tips_feeding(legs, counts, at, max(index + 1, at + 1))
-        == tips_feeding(legs, before, at, max(index + 1, at + 1))
-    } by {
-      earlier_counts_are_ignored(legs, before, counts, at, max(index + 1, at + 1))
-    }
   }
 
   counts

@@ -139,12 +139,6 @@ pub fn RoadMap.road_between(self, from: JunctionId, to: JunctionId) -> RoadId? {
     none => every road in @roads { road.from != from or road.to != to }
   }
 
-  prove every id: RoadId, road in @roads {
-    if road.from == from {
-      @junctions[from].leaving.has(id) and @roads[id].to == road.to
-    }
-  }
-
   @junctions[from].leaving.first_where(id => @roads[id].to == to)
 }
 

@@ -112,12 +112,6 @@ fn had_live_report(scenario: Scenario, trip: Trip, crossing: Crossing) -> Bool {
     }
   }
 
-  prove if crossing.along > 0 and arrival.micros() < 1 << 59 {
-    every report in scenario.reports {
-      is_near(scenario, trip, crossing, max(entered, report.at)) == (report.at < arrival)
-    }
-  }
-
   scenario.reports.any(report => {
     report.patch == crossing.patch
       and report.at < arrival

@@ -56,24 +56,6 @@ spec fn tips_feeding(legs: [Leg], counts: [Size], target: Int, from: Int) -> Int
     + if leg.next is some(next) and next == target { count } else { 0 }
 }
 
-proof fn earlier_counts_are_ignored(
-  legs: [Leg],
-  before: [Size],
-  after: [Size],
-  target: Int,
-  from: Int,
-) {
-  require 0 <= from and before.size == after.size
-  require every at in from..after.size { before[at] == after[at] }
-  decreases legs.size - from
-
-  claim tips_feeding(legs, before, target, from) == tips_feeding(legs, after, target, from)
-
-  if from < legs.size {
-    earlier_counts_are_ignored(legs, before, after, target, from + 1)
-  }
-}
-
 spec fn Approaches.is_lane_of(self, lane: Place, approach: ApproachId, distance: Int) -> Bool {
   index = @leg_on.get(lane.road) else return false
   leg = @legs.get(index) else return false
@@ -168,19 +150,9 @@ proof fn lane_is_behind(
   } else {
     // Both spots are the junction where the one leg leads into the other.
     later_leg_is_farther(map, ice, found.legs, found.spans, front_leg, back_leg)
-    later_leg_leads_past(map, ice, found.legs, found.spans, back_leg, back_leg, 0, front)
   }
 
   lane_is_shortest(found, map, ice, approach, back_lane, back_distance)
-  to_ice = Metres(back_distance)
-  prove drives.leads_past(
-    map,
-    back_lane.road,
-    back_lane.offset + to_ice - front_distance,
-    front,
-    back_lane.offset + to_ice,
-    ice,
-  )
 }
 
 spec fn Leg.start(self) -> Int { @distance + @end }
@@ -193,7 +165,7 @@ spec fn begins_at(map: RoadMap, id: RoadId, junction: JunctionId) -> Bool {
   map.roads.get(Int(id)) is some(road) and road.from == junction
 }
 
-// Each road that runs onto the ice has a leg that ends there. The others begin within reach.
+// Each road that runs onto the ice has a leg that ends there. The other legs end within reach.
 spec fn meets_the_ice(map: RoadMap, ice: Place, reach: Metres, legs: [Leg]) -> Bool {
   (every lane: Place {
     if lane.offset > 0 and map.is_on_spot(lane.road, lane.offset, ice) {
@@ -232,8 +204,25 @@ spec fn is_complete(map: RoadMap, reach: Metres, legs: [Leg]) -> Bool {
   }
 }
 
+// What holds all through Dijkstra's algorithm. `starts` is the heap of legs that are still waiting.
+spec fn is_growing(
+  map: RoadMap,
+  ice: Place,
+  reach: Metres,
+  legs: [Leg],
+  ways_on: Map<JunctionId, Size>,
+  starts: [(Int, Size)],
+) -> Bool {
+  is_tree(map, ice, legs)
+    and meets_the_ice(map, ice, reach, legs)
+    and are_starts(legs, starts)
+    and are_waiting_or_settled(map, legs, ways_on, starts)
+    and are_ways_on(map, legs, ways_on)
+}
+
 spec fn are_starts(legs: [Leg], starts: [(Int, Size)]) -> Bool {
-  every (start, index) in starts { legs.get(index) is some(leg) and start == leg.start() }
+  is_heap(starts, (a, b) => a < b)
+    and every (start, index) in starts { legs.get(index) is some(leg) and start == leg.start() }
 }
 
 spec fn are_waiting_or_settled(
@@ -290,21 +279,6 @@ proof fn settled_tree_is_complete(
   }
 
   claim is_complete(map, reach, legs)
-
-  prove every leg in legs {
-    every id: RoadId {
-      if leg.start() < reach
-          and map.roads.get(Int(id)) is some(road)
-          and begins_at(map, leg.road, road.to)
-          and not has_leg_on(legs, id) {
-        ways_on.get(road.to) is some(way)
-          and map.junctions[road.to].arriving.has(id)
-          and map.roads[legs[way].road].opposite == id
-          and road.opposite == legs[way].road
-          and legs[way].start() <= leg.start()
-      }
-    }
-  }
 }
 
 // Whether some leg from this junction is at most so far from the ice.
@@ -329,10 +303,7 @@ proof fn drive_is_no_shorter(
     and (map.is_on_spot(id, 0, ice) or has_way_from(map, legs, map.roads[id].from, metres))
 
   road = map.roads[id]
-  if map.is_on_spot(id, metres, ice) {
-    if metres > 0 { ice_has_leg(map, ice, reach, legs, id, metres) }
-    return
-  }
+  if map.is_on_spot(id, metres, ice) { return }
 
   prove every next: RoadId {
     if drives.can_turn(map, id, next) and drives.leads_to(map, next, metres - road.length, ice) {
@@ -342,19 +313,14 @@ proof fn drive_is_no_shorter(
     drive_is_no_shorter(map, ice, reach, legs, next, metres - road.length)
   }
 
-  if map.is_on_spot(id, road.length, ice) {
-    ice_has_leg(map, ice, reach, legs, id, road.length)
-  } else {
-    road_is_on_tree(map, ice, reach, legs, id, metres - road.length)
-    if legs.find_where(way => road.opposite == way.road and way.start() <= metres - road.length)
-        is some(index) {
-      way = legs[index]
-      if way.next is some(next) {
-        prove begins_at(map, legs[next].road, road.from) and legs[next].start() <= metres
-      } else if way.end < road.length {
-        ice_has_leg(map, ice, reach, legs, id, road.length - way.end)
-      }
-    }
+  if map.is_on_spot(id, road.length, ice) { return }
+
+  // If the tree has the reverse of this road, that leads on from here, or has the ice on it.
+  road_is_on_tree(map, ice, reach, legs, id, metres - road.length)
+  if legs.find_where(way => road.opposite == way.road and way.start() <= metres - road.length)
+        is some(index)
+      and legs[index].end < road.length {
+    ice_has_leg(map, ice, reach, legs, id, road.length - legs[index].end)
   }
 }
 
@@ -371,9 +337,6 @@ proof fn ice_has_leg(
 
   claim has_leg_on(legs, id)
   claim every leg in legs { leg.road != id or (leg.distance == 0 and leg.end == offset) }
-
-  lane = Place { road: id, offset }
-  prove map.is_on_spot(lane.road, lane.offset, ice)
 }
 
 // A road into a junction that's within reach is on the tree, in one direction or the other.
@@ -453,9 +416,7 @@ proof fn leg_is_shortest(
   claim not drives.leads_to(map, legs[index].road, metres, ice)
 
   id = legs[index].road
-  if map.is_on_spot(id, metres, ice) {
-    ice_has_leg(map, ice, reach, legs, id, metres)
-  } else if drives.leads_to(map, id, metres, ice) {
+  if not map.is_on_spot(id, metres, ice) and drives.leads_to(map, id, metres, ice) {
     onward_is_no_shorter(map, ice, reach, legs, id, metres)
   }
 }
@@ -480,17 +441,6 @@ proof fn leg_is_included(
   require offset <= leg.end and leg.start() - offset <= found.reach
 
   claim found.includes(map, spot)
-
-  kept = found.legs[found.leg_on[leg.road]]
-  if leg.next is some(next) {
-    prove kept.next is not none
-    prove begins_at(map, found.legs[next].road, map.roads[leg.road].to)
-    prove kept.distance <= leg.distance
-  } else {
-    ice_has_leg(map, ice, found.reach, found.legs, leg.road, leg.end)
-  }
-
-  prove found.is_in_reach(Place { road: leg.road, offset })
 }
 
 proof fn lane_is_included(
@@ -509,33 +459,25 @@ proof fn lane_is_included(
 
   (reach, legs, road) = (found.reach, found.legs, map.roads[lane.road])
   left = lane.offset + to_ice - road.length
-  if map.is_on_spot(lane.road, lane.offset + to_ice, ice) {
-    ice_has_leg(map, ice, reach, legs, lane.road, lane.offset + to_ice)
-    leg_is_included(found, map, ice, spot, legs[found.leg_on[lane.road]], lane.offset)
-    return
-  }
+  if map.is_on_spot(lane.road, lane.offset + to_ice, ice) { return }
 
   onward_is_no_shorter(map, ice, reach, legs, lane.road, lane.offset + to_ice)
-  if map.is_on_spot(lane.road, road.length, ice) {
-    ice_has_leg(map, ice, reach, legs, lane.road, road.length)
-    leg_is_included(found, map, ice, spot, legs[found.leg_on[lane.road]], lane.offset)
-  } else if lane.offset == road.length {
+  if map.is_on_spot(lane.road, road.length, ice) { return }
+
+  if lane.offset == road.length {
+    // At a junction, the spot is at the start of the way on.
     if legs.find_where(way => begins_at(map, way.road, road.to) and way.start() <= left)
         is some(index) {
       leg_is_included(found, map, ice, spot, legs[index], 0)
     }
-  } else {
-    road_is_on_tree(map, ice, reach, legs, lane.road, left)
-    if has_leg_on(legs, lane.road) {
-      leg_is_included(found, map, ice, spot, legs[found.leg_on[lane.road]], lane.offset)
-    } else if legs.find_where(way => road.opposite == way.road and way.start() <= left)
-        is some(index) {
-      way = legs[index]
-      if way.end < road.length {
-        ice_has_leg(map, ice, reach, legs, lane.road, road.length - way.end)
-      }
-
-      leg_is_included(found, map, ice, spot, way, road.length - lane.offset)
+  } else if not has_leg_on(legs, lane.road)
+      and legs.find_where(way => road.opposite == way.road and way.start() <= left) is some(index) {
+    // The lane isn't on the tree, but the other lane of its street is.
+    way = legs[index]
+    if way.end < road.length {
+      ice_has_leg(map, ice, reach, legs, lane.road, road.length - way.end)
     }
+
+    leg_is_included(found, map, ice, spot, way, road.length - lane.offset)
   }
 }
