@@ -93,7 +93,7 @@ pub fn Relay.hear(
     every patch, before in old @watches {
       every duty in before.duties {
         duty.distance < 0
-          or before.is_backed_by(map, message.sender, duty)
+          or before.has_behind(map, message.sender, duty)
           or (@watches.get(patch) is some(after) and after.duties.has(duty))
       }
     }
