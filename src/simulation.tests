@@ -156,6 +156,20 @@ test "a carried warning expires with its observation" {
     == "ann 1000"
 }
 
+// The car hears the report at 136 s, and is 200 m from the ice at 140 s.
+test "a report comes before whatever else is due at that instant" {
+  near = gap.replace("within 1000", "within 200").replace("at 0", "at 136")
+  seen = run_of(near, "report dip by sensor at 140").entries.filter_map(entry => {
+    if entry.event is :alerted(alert) {
+      (entry.at.seconds(), alert.warning.observed_at.seconds())
+    } else {
+      none
+    }
+  })
+
+  expect seen == [(140, 140)]
+}
+
 test "with every message lost, nobody is alerted" {
   expect run_of(gap, "truck gritter leaves 0 speed 36 via W E\nradio-loss 100").alerts() == ""
 }
