@@ -88,9 +88,10 @@ pub spec fn Trip.metres_by(self, now: Moment) -> Int {
 pub fn Trip.time_at(self, travelled: Size) -> Moment {
   // It's the very first moment, unless that's past the last Moment, some 18,000 years from now.
   claim result >= @departure
-  claim if result.micros() < 1 << 59 {
-    @metres_by(result) == travelled and every now: Moment {
-      if now >= @departure { (now >= result) == (@metres_by(now) >= travelled) }
+  claim result.micros() == 1 << 59 or @metres_by(result) == travelled
+  claim every now: Moment {
+    if now >= @departure and now.micros() < 1 << 59 {
+      (now >= result) == (@metres_by(now) >= travelled)
     }
   }
 
