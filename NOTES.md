@@ -11,6 +11,9 @@
   yes, if it's within radio range of the ice. A repeat from that other side, or from nearer the ice,
   silences it for that side too. We don't do the same across a fork, so a branch is served only by
   relays on it or between it and the ice.
+- **Is the farthest always first, on a street that leads to the ice both ways round?** A relay there is on
+  two approaches, and repeats when its earlier turn is due. So it may go before a relay that's farther back
+  on its other approach. It doesn't silence that one.
 
 ## Rules that must always hold
 1. I'm alerted only when the ice lies ahead of me, within the set road distance.
@@ -32,7 +35,7 @@
   that leads away, keeps the warning but doesn't repeat it.
 - A relay waits 0.1 ms for each metre that it's short of the warning distance, and 0.1 ms more.
 - Rounds are counted from the observation. A newer observation of a patch replaces the older one, whose
-  repeats then silence nobody.
+  repeats then silence nobody, and starts the relay's wait again.
 - A reporter sends at once, wherever it is. A vehicle has to be on the road when it reports.
 - A vehicle has a steady speed, and takes part only from its departure to its arrival.
 - A run lasts until the last warning has expired, and transmissions count even if nobody hears them.

@@ -74,21 +74,49 @@ use it.
 The radio has no delay and no collisions, and all clocks agree.
 
 ## What's proved
-These are about one node's rules, in calls that return.
-- An alert gives the exact distance to ice that's ahead on the driver's route and within the warning
-  distance, and rests on a live warning that was heard. Each check raises every such alert that hasn't been
-  raised yet, and the next check that it asks for isn't too late. Which lanes a patch covers is only tested.
-- A repeat of the warning that a relay is waiting to send never cancels its turn for an approach that it's
-  on, unless the sender is on that approach too. Which approaches a spot is on, and how far back, is only
-  tested.
-- Of two relays that start waiting together, the one farther back on an approach is due first for it, and a
-  repeat cancels just the turns of those that are no farther back. When a turn is due, a live warning is sent.
-- A relay repeats only the very observation that it heard or reported, and never once that has expired. The
-  compiler also refuses any code in a node that makes a warning or changes its time.
+These are about calls that return, on a node that's given the same map and settings each time. What it
+means to be on a spot, and to drive to the ice, is defined by the roads' ends and lengths alone
+(src/roads.stet and src/drives.stet), so those words share no lookup with the code. A drive has no U-turn.
+
+- **Alerts.** An alert gives the exact distance to ice that's ahead on the driver's route and within the
+  warning distance, and rests on a live warning that was heard. Each check raises every such alert that
+  hasn't been raised yet, and the next check that it asks for isn't too late. No crossing has a second
+  alert, whatever is heard later. That checks are made when they're asked for is only tested.
+- **Branches.** A repeat cancels a relay's turn on an approach that it's on only if a shortest drive from
+  one of the sender's lanes to the ice passes the spot where the relay began to wait. So a repeat on one
+  branch never silences the relay on another. A newer observation starts the relay's turns afresh.
+- **Hearing.** A relay keeps each live warning that's news to it. If a driver could reach the ice from its
+  spot within the warning distance, it takes a turn, unless the sender is behind it in that same sense.
+  A relay on the ice, or in the lane just past it, is only tested.
+- **Waiting.** On an approach that it's on, a relay's wait goes by the length of the shortest drive from
+  one of its lanes. Of two that start waiting together, the farther is due first. The relay asks to be woken
+  in time, and when a turn is due, a live warning is sent.
+- **Carrying.** A relay keeps a warning for as long as it's live. Once it has repeated or been silenced, it
+  asks to be woken for the very next round, and further repeats don't put that off. It then takes a turn
+  again if the ice can be reached from where it is by then, as for news. That it's woken when it asks, and
+  that a truck meets the cars, is only tested.
+- **Age.** A relay repeats only the very observation that it heard or reported, and never once that has
+  expired. The compiler also refuses any code in a node that makes a warning or changes its time.
+- **The drivers' table** has a row for every crossing ahead of a driver, and for no others. With no alert,
+  it's `NOT WARNED` just if a report was live at some moment while that ice was within the warning distance.
+  Collecting the alerts, and turning a row into text, is only tested.
+
+The claims about rounds and that table leave out times some 18,000 years away, which no scenario can give.
 
 ## What's only tested
-The approaches are compared with a map that's walked metre by metre. Generated runs check the alerts
-against a model, that the farthest unit of each hop repeats, that every branch is reached, and that an
-oncoming truck warns the cars that it meets. The rounds, the radio, the vehicles' movement, the order of
-events, reading scenarios and the printed tables are tested too, and not proved. test/large.sh runs 3,600
-junctions and about 4,000 nodes, which takes some 10 seconds and 60 MB.
+That a repeat from farther back does silence a relay, and that a relay before a fork takes a turn for each
+branch, are proved only in terms of the code's own lookup of approaches. The same goes for turns from across
+the ice. Tests check all three against models that share nothing with it:
+
+- The approaches are compared with a map that's walked metre by metre.
+- Generated towns have loops, one-way streets, trucks, losses, outages and several reports. In each, the
+  tests check every alert, who is in range of each message, every repeat, carry and silencing, and every
+  word of both tables. Where two drives are equally short, either may be taken, if all relays agree.
+- Other generated runs check that the farthest unit of each hop repeats, that every branch is reached, and
+  that an oncoming truck warns the cars that it meets.
+
+The radio, where a vehicle is on its route, the order of events, reading scenarios and the trace are tested
+too, and not proved. test/large.sh runs 3,600 junctions and about 4,000 nodes, which takes some 10 seconds
+and 70 MB.
+
+That a place lies on its road is checked at run time, besides when the scenario is read.
