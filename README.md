@@ -91,7 +91,7 @@ means to be on a spot, and to drive to the ice, is defined by the roads' ends an
 - **Waiting.** On an approach that it's on, a relay's wait goes by the length of the shortest drive from
   one of its lanes. Of two that start waiting together, the farther is due first. The relay asks to be woken
   in time, and when a turn is due, a live warning is sent.
-- **Carrying.** A relay keeps a warning for as long as it's live. Once it has repeated or been silenced, it
+- **Carrying.** A relay keeps its newest warning while that's live. Once it has repeated or been silenced, it
   asks to be woken for the very next round, and further repeats don't put that off. It then takes a turn
   again if the ice can be reached from where it is by then, as for news. That it's woken when it asks, and
   that a truck meets the cars, is only tested.

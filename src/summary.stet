@@ -106,6 +106,8 @@ fn had_live_report(scenario: Scenario, trip: Trip, crossing: Crossing) -> Bool {
 
   entered = trip.time_at(max(crossing.along - scenario.settings.warning_distance, 0))
   arrival = trip.time_at(crossing.along)
+
+  // The ice is near from `entered` until `arrival`, so a report has to be live in between.
   prove if crossing.along > 0 and arrival.micros() < 1 << 59 {
     entered < arrival and every now: Moment {
       is_near(scenario, trip, crossing, now) == (entered <= now < arrival)
