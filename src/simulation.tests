@@ -118,6 +118,37 @@ test "the trunk repeats for a branch whose relay only it can reach" {
     == "sensor left trunk right"
 }
 
+// A cross street joins the two branches. D is 100 m from the ice, or 1,052 m the long way round.
+const block = """
+  warn-within 1200
+  expire-after 5
+  junction W 0 0
+  junction F 50 0
+  junction C 550 0
+  junction D 50 50
+  one-way F W
+  road F C
+  road F D
+  road C D
+  ice dip on F W 50
+  unit sensor on F W 50
+  report dip by sensor at 0
+  """
+
+test "a street that joins two branches doesn't let one silence the other" {
+  run = run_of(block, """
+    unit far on F C 240
+    unit near on {each("F D 49", "F D 50", "D C 20")}
+    car ann leaves 0 speed 50 via C F W
+    """)
+  expect run.senders().starts_with("sensor far near") and run.alerts() == "ann 549"
+}
+
+test "a truck that drives away from the ice carries, even if its street leads back round" {
+  run = run_of(block, "truck gritter leaves 0 speed 50 via D C")
+  expect run.entries.count(entry => entry.event is :sent(_, :carry)) == 1
+}
+
 // The car passes 1,000 m from the ice at 100 s, when the truck is level with it. At 135 s it comes
 // within range of the sensor, and drives 2 m more while the sensor waits for its turn.
 const gap = """
