@@ -140,6 +140,8 @@ test "approaches agree with a map that's walked metre by metre" (
     }
 
     for approach, distance in distances {
+      expect distance == shortest[spot]
+
       // An approach never forks, and each metre of it can be driven toward the ice.
       expect not taken.has((approach, distance))
       taken.add((approach, distance))

@@ -46,21 +46,23 @@ pub spec fn is_shortest(map: RoadMap, lane: Place, metres: Int, ice: Place) -> B
     and every fewer in 1..metres { not leads_to(map, lane.road, lane.offset + fewer, ice) }
 }
 
-// Whether a spot is so many metres before the ice, for a driver in one of its lanes.
+// Whether a spot is so many metres before the ice. It's the shortest drive in any of its lanes that
+// counts, and not the way round the block.
 pub spec fn is_before(map: RoadMap, spot: Place, metres: Int, ice: Place) -> Bool {
-  any lane: Place {
+  not is_approaching(map, spot, metres - 1, ice) and any lane: Place {
     map.is_on_spot(lane.road, lane.offset, spot) and is_shortest(map, lane, metres, ice)
   }
 }
 
-// Whether a shortest drive from one of the lanes at `back` passes `front`, with `distance` metres
-// left to the ice.
+// Whether a shortest drive from `back`, of all those in any of its lanes, passes `front` with
+// `distance` metres left to the ice.
 pub spec fn is_behind(map: RoadMap, back: Place, front: Place, distance: Int, ice: Place) -> Bool {
   any lane: Place {
     any to_ice: Metres {
       map.is_on_spot(lane.road, lane.offset, back)
         and distance <= to_ice
         and is_shortest(map, lane, to_ice, ice)
+        and not is_approaching(map, back, to_ice - 1, ice)
         and leads_past(
           map,
           lane.road,
@@ -75,7 +77,7 @@ pub spec fn is_behind(map: RoadMap, back: Place, front: Place, distance: Int, ic
 
 // Whether a driver at this spot can reach the ice within so many metres. One who's on the ice, or
 // has crossed it since the last junction, is leaving it.
-pub spec fn is_approaching(map: RoadMap, spot: Place, reach: Metres, ice: Place) -> Bool {
+pub spec fn is_approaching(map: RoadMap, spot: Place, reach: Int, ice: Place) -> Bool {
   any lane: Place {
     any to_ice in 0..=reach {
       map.is_on_spot(lane.road, lane.offset, spot)
