@@ -11,9 +11,6 @@
   yes, if it's within radio range of the ice. A repeat from that other side, or from nearer the ice,
   silences it for that side too. We don't do the same across a fork, so a branch is served only by
   relays on it or between it and the ice.
-- **Is the farthest always first, on a street that leads to the ice both ways round?** A relay there is on
-  two approaches, and repeats when its earlier turn is due. So it may go before a relay that's farther back
-  on its other approach. It doesn't silence that one.
 
 ## Rules that must always hold
 1. I'm alerted only when the ice lies ahead of me, within the set road distance.

@@ -40,7 +40,8 @@ option or an unreadable file, and 3 if output was lost.
 ## The rules that the nodes follow
 - **Approaches** (src/approaches.stet). From its map, a relay builds the tree of shortest drives to the
   ice, as far back as the warning distance. Each way from a tip of that tree to the ice is an approach,
-  so the road after a merge is on several.
+  so the road after a merge is on several. Where a street leads to the ice both ways round, a relay on it
+  goes by the shorter way.
 - **Repeating** (src/watch.stet). A relay that hears news waits, and the farther back it is by road, the
   shorter its wait. It then repeats, unless every approach that it serves has had a repeat from at least
   as far back. A relay within radio range of the ice also serves the approaches from across it.
@@ -83,13 +84,13 @@ means to be on a spot, and to drive to the ice, is defined by the roads' ends an
   hasn't been raised yet, and the next check that it asks for isn't too late. No crossing has a second
   alert, whatever is heard later. That checks are made when they're asked for is only tested.
 - **Branches.** A repeat cancels a relay's turn on an approach that it's on only if a shortest drive from
-  one of the sender's lanes to the ice passes the spot where the relay began to wait. So a repeat on one
+  the sender's spot to the ice passes the spot where the relay began to wait. So a repeat on one
   branch never silences the relay on another. A newer observation starts the relay's turns afresh.
 - **Hearing.** A relay keeps each live warning that's news to it. If a driver could reach the ice from its
   spot within the warning distance, it takes a turn, unless the sender is behind it in that same sense.
   A relay on the ice, or in the lane just past it, is only tested.
 - **Waiting.** On an approach that it's on, a relay's wait goes by the length of the shortest drive from
-  one of its lanes. Of two that start waiting together, the farther is due first. The relay asks to be woken
+  its spot. Of two that start waiting together, the farther is due first. The relay asks to be woken
   in time, and when a turn is due, a live warning is sent.
 - **Carrying.** A relay keeps its newest warning while that's live. Once it has repeated or been silenced, it
   asks to be woken for the very next round, and further repeats don't put that off. It then takes a turn

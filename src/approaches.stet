@@ -4,6 +4,9 @@
 // from one of its tips to the patch. So each branch has approaches of its own, and the road after a
 // merge is on the approaches of all the branches that feed it. Nodes with the same map build the
 // same tree.
+//
+// A street in a loop leads to the patch both ways round. Each spot on it is only on the approaches
+// by which it's nearest, or a relay beside the ice could pass for the farthest on another branch.
 part proofs/approaches
 
 import ./drives
@@ -51,15 +54,15 @@ pub spec fn Approaches.has_spot(
   approach: ApproachId,
   distance: Int,
 ) -> Bool {
-  any lane: Place {
+  not @includes(map, spot, distance - 1) and any lane: Place {
     map.is_on_spot(lane.road, lane.offset, spot) and @is_lane_of(lane, approach, distance)
   }
 }
 
-// Whether a spot is on any approach.
-pub spec fn Approaches.includes(self, map: RoadMap, spot: Place) -> Bool {
+// Whether a spot is on any approach, within so many metres of the ice.
+pub spec fn Approaches.includes(self, map: RoadMap, spot: Place, metres: Int) -> Bool {
   any lane: Place {
-    map.is_on_spot(lane.road, lane.offset, spot) and @is_in_reach(lane)
+    map.is_on_spot(lane.road, lane.offset, spot) and @is_within(lane, metres)
   }
 }
 
@@ -82,6 +85,7 @@ pub proof fn one_approach_is_one_drive(
 
   claim drives.is_behind(map, back, front, front_distance, ice)
 
+  no_approach_is_missed(found, map, ice, reach, back, back_distance - 1)
   prove every back_lane: Place {
     every front_lane: Place {
       if map.is_on_spot(back_lane.road, back_lane.offset, back)
@@ -112,6 +116,7 @@ pub proof fn distance_is_by_road(
 
   claim 0 <= distance <= reach and drives.is_before(map, spot, distance, ice)
 
+  no_approach_is_missed(found, map, ice, reach, spot, distance - 1)
   prove every lane: Place {
     if found.is_lane_of(lane, approach, distance) { drives.is_shortest(map, lane, distance, ice) }
   } by {
@@ -119,24 +124,25 @@ pub proof fn distance_is_by_road(
   }
 }
 
-// Every spot from which a driver can reach the ice in time is on an approach.
+// Every spot from which a driver can reach the ice in time is on an approach, and no farther back.
 pub proof fn no_approach_is_missed(
   found: Approaches,
   map: RoadMap,
   ice: Place,
   reach: Metres,
   spot: Place,
+  metres: Int,
 ) {
-  require found.are_to(map, ice, reach) and drives.is_approaching(map, spot, reach, ice)
+  require found.are_to(map, ice, reach) and metres <= reach
 
-  claim found.includes(map, spot)
+  claim if drives.is_approaching(map, spot, metres, ice) { found.includes(map, spot, metres) }
 
   prove every lane: Place {
-    every to_ice in 0..=reach {
+    every to_ice in 0..=metres {
       if map.is_on_spot(lane.road, lane.offset, spot)
           and not drives.is_leaving(map, lane, ice)
           and drives.leads_to(map, lane.road, lane.offset + to_ice, ice) {
-        found.includes(map, spot)
+        found.includes(map, spot, metres)
       }
     }
   } by {
@@ -159,25 +165,26 @@ pub fn Approaches.to(map: RoadMap, ice: Place, reach: Metres) -> Approaches {
   Approaches { reach, legs, spans, leg_on, sides }
 }
 
-// The approaches that pass a spot, each with its road distance from there to the ice. It doesn't
+// The approaches by which a spot is nearest to the ice, each with that road distance. It doesn't
 // matter which way `place` faces, so an oncoming truck is on the approach that it drives against.
 pub fn Approaches.at(self, map: RoadMap, place: Place) -> Map<ApproachId, Metres> {
   claim every approach, distance in result { @has_spot(map, place, approach, distance) }
-  claim if @includes(map, place) { not result.is_empty() }
+  claim if @includes(map, place, @reach) { not result.is_empty() }
 
+  (nearest, _) = @way_from(map, place) else return Map()
   var distances = Map<ApproachId, Metres>()
   lanes = map.lanes_at(place)
   for index, lane in lanes {
-    invariant not distances.is_empty() or every done in lanes[..index] { not @is_in_reach(done) }
+    invariant not distances.is_empty()
+      or every done in lanes[..index] { not @is_within(done, nearest) }
 
     (distance, _, span) = @locate(lane) else continue
+    if distance > nearest { continue }
     for number in span.first..span.first + span.count {
       invariant number == span.first or not distances.is_empty()
       invariant every approach, known in distances { @has_spot(map, place, approach, known) }
 
-      // An approach that loops passes its first junction twice.
-      edit nearest = distances.get_or_insert(ApproachId(number), distance)
-      nearest = min(nearest, distance)
+      distances[ApproachId(number)] = distance
     }
   }
 
@@ -199,14 +206,12 @@ pub fn Approaches.served_from(
     position < 0 or @has_spot(map, place, approach, position)
   }
 
-  claim if @includes(map, place) {
+  claim if @includes(map, place, @reach) {
     any _, position in result { position >= 0 }
   }
 
   var positions = Map<ApproachId, Position>()
-  nearest =
-    map.lanes_at(place).filter_map(lane => @locate(lane)).min_by(((distance, _, _)) => distance)
-  if nearest is some((distance, own_side, _)) and 0 < distance < radio_range {
+  if @way_from(map, place) is some((distance, own_side)) and 0 < distance < radio_range {
     for (side, span) in @sides {
       if side == own_side { continue }
       for number in span.first..span.first + span.count {
@@ -220,8 +225,22 @@ pub fn Approaches.served_from(
   positions
 }
 
-// Whether traffic in this very direction is approaching the ice.
-pub fn Approaches.has_lane(self, lane: Place) -> Bool { @locate(lane) is not none }
+// Whether traffic in this very direction is on a shortest drive to the ice.
+pub fn Approaches.has_lane(self, map: RoadMap, lane: Place) -> Bool {
+  (distance, _, _) = @locate(lane) else return false
+  @way_from(map, lane) is some((nearest, _)) and distance == nearest
+}
+
+// The length of the shortest drive from a spot, and the side on which that meets the ice.
+fn Approaches.way_from(self, map: RoadMap, place: Place) -> (Metres, RoadId)? {
+  claim every metres: Int {
+    @includes(map, place, metres) == (result is some((nearest, _)) and nearest <= metres)
+  }
+
+  ways = map.lanes_at(place).filter_map(lane => @locate(lane))
+  (distance, side, _) = try ways.min_by(way => way.0)
+  (distance, side)
+}
 
 fn Approaches.locate(self, lane: Place) -> (Metres, RoadId, Span)? {
   index = try @leg_on.get(lane.road)

@@ -108,6 +108,7 @@ fn Town.positions(self, approaches: [Approach], spot: Spot) -> Map<Int, Int> {
 
   nearest = positions.keys().min_by(index => positions[index]) else return positions
   distance = positions[nearest]
+  positions.retain((_, position) => position == distance)
   for index, approach in approaches {
     if 0 < distance < @range
         and approach[0] != approaches[nearest][0]
@@ -155,10 +156,12 @@ fn Model.run_until(edit self, town: Town, until: Moment) {
       continue
     }
 
+    to_ice = town.positions(@approaches, spot).values().max()
     is_with_traffic = @node >= town.vehicles.size or @approaches.any(approach => {
       approach.any(
         stretch => (stretch.from, stretch.to) == (spot.from, spot.to)
-          and town.distance_on(stretch, spot) is not none
+          and town.distance_on(stretch, spot) is some(distance)
+          and distance == to_ice
       )
     })
 

@@ -167,8 +167,8 @@ fn NodeState.wake_relay(
 ) -> List<(Message, Purpose)> {
   edit relay = @relay else return []
   relay.wake(scenario.map, scenario.settings, now, place).map(message => {
-    is_oncoming =
-      node.body is :truck(_) and not relay.watches[message.warning.patch].approaches.has_lane(place)
+    is_oncoming = node.body is :truck(_)
+      and not relay.watches[message.warning.patch].approaches.has_lane(scenario.map, place)
     (message, if is_oncoming { Purpose.carry } else { Purpose.repeat })
   })
 }

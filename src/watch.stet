@@ -85,9 +85,9 @@ pub fn Watch.contend(edit self, map: RoadMap, settings: Settings, now: Moment, p
 
   spec (ice, reach) = (@warning.patch.place, settings.warning_distance)
   prove if @follows(map, settings) and drives.is_approaching(map, place, reach, ice) {
-    @approaches.includes(map, place)
+    @approaches.includes(map, place, reach)
   } by {
-    approaches.no_approach_is_missed(@approaches, map, ice, reach, place)
+    approaches.no_approach_is_missed(@approaches, map, ice, reach, place, reach)
   }
 
   @post = proof_only(place)

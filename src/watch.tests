@@ -67,13 +67,13 @@ test "across the ice, the relay that's nearest to it is the farthest back" {
 }
 
 // The street from C to D is 1,200 m long, and so is the drive to the ice from each of its ends.
-test "a relay on two approaches is due for the one that it's farther back on" {
+test "a relay that can reach the ice both ways round goes by the shorter" {
   (map, far) = (fork("A-B B-C B-D C-D"), Settings { warning_distance: 3000 })
   warning = warnings.observe(Patch { number: 0, place: place(map, "BA", 200) }, at_second(0))
   var watch = Watch(map, far, at_second(0), warning)
   watch.contend(map, far, at_second(0), place(map, "CD", 100))
-  expect watch.duties.map(duty => duty.distance).sorted() == [1300, 2300]
-  expect watch.next_wake() == at_second(0) + 70100us
+  expect watch.duties.map(duty => duty.distance) == [1300]
+  expect watch.next_wake() == at_second(0) + 170100us
 }
 
 test "a relay on a road that doesn't lead to the ice has no duty" {

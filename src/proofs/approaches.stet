@@ -139,6 +139,7 @@ proof fn lane_is_behind(
   require map.is_on_spot(front_lane.road, front_lane.offset, front)
   require found.is_lane_of(back_lane, approach, back_distance)
   require found.is_lane_of(front_lane, approach, front_distance)
+  require not drives.is_approaching(map, back, back_distance - 1, ice)
 
   claim drives.is_behind(map, back, front, front_distance, ice)
 
@@ -421,10 +422,10 @@ proof fn leg_is_shortest(
   }
 }
 
-spec fn Approaches.is_in_reach(self, lane: Place) -> Bool {
+spec fn Approaches.is_within(self, lane: Place, metres: Int) -> Bool {
   index = @leg_on.get(lane.road) else return false
   leg = @legs.get(index) else return false
-  lane.offset <= leg.end and leg.start() - lane.offset <= @reach
+  lane.offset <= leg.end and leg.start() - lane.offset <= min(metres, @reach)
 }
 
 // All the legs on one road are alike, so it doesn't matter which of them `leg_on` has.
@@ -440,7 +441,7 @@ proof fn leg_is_included(
   require map.is_on_spot(leg.road, offset, spot)
   require offset <= leg.end and leg.start() - offset <= found.reach
 
-  claim found.includes(map, spot)
+  claim found.includes(map, spot, leg.start() - offset)
 }
 
 proof fn lane_is_included(
@@ -455,7 +456,7 @@ proof fn lane_is_included(
   require map.is_on_spot(lane.road, lane.offset, spot) and not drives.is_leaving(map, lane, ice)
   require drives.leads_to(map, lane.road, lane.offset + to_ice, ice)
 
-  claim found.includes(map, spot)
+  claim found.includes(map, spot, to_ice)
 
   (reach, legs, road) = (found.reach, found.legs, map.roads[lane.road])
   left = lane.offset + to_ice - road.length
