@@ -149,6 +149,45 @@ test "a truck that drives away from the ice carries, even if its street leads ba
   expect run.entries.count(entry => entry.event is :sent(_, :carry)) == 1
 }
 
+// When it hears the report, a truck from L is 1 m short of the fork. It's past it before the unit
+// on that branch repeats, and then nobody else can reach the car.
+test "a truck that has left a branch isn't silenced for the others by a repeat on it" {
+  turning = """
+    warn-within 2000
+    expire-after 5
+    junction W 0 0
+    junction F 300 0
+    junction L 300 201
+    junction R 300 -490
+    one-way F W
+    road F L
+    road F R
+    ice dip on F W 300
+    unit sensor on F W 200
+    unit left on F L 200
+    truck gritter leaves 0 speed 72 via L F {each("R", "W")}
+    car ann leaves 0 speed 72 via R F W
+    report dip by sensor at 10
+    """
+  expect run_of(turning).senders() == "sensor left gritter"
+  expect run_of(turning).alerts().starts_with("ann ")
+}
+
+test "of trucks that drive toward the ice side by side, only one repeats" {
+  convoy = """
+    expire-after 5
+    junction W 0 0
+    junction E 250 0
+    one-way E W
+    ice dip on E W 250
+    unit sensor on E W 250
+    truck first leaves 0 speed 72 via E W
+    truck second leaves 0 speed 72 via E W
+    report dip by sensor at 0
+    """
+  expect run_of(convoy).senders() == "sensor first"
+}
+
 // The car passes 1,000 m from the ice at 100 s, when the truck is level with it. At 135 s it comes
 // within range of the sensor, and drives 2 m more while the sensor waits for its turn.
 const gap = """
