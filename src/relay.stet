@@ -99,6 +99,27 @@ pub fn Relay.hear(
     }
   }
 
+  // What counts is where the relay is now. Unless it's near enough to serve the other side of the
+  // ice, it's only ever silenced by a sender whose drivers will pass it.
+  claim if result and (old self).follows(map, settings) {
+    ice = message.warning.patch.place
+    @watches.get(message.warning.patch) is some(after)
+      and any _, distance in after.served_from(map, settings, place) {
+        distance < 0 or drives.is_behind(map, message.sender, place, distance, ice)
+      }
+  }
+
+  // Nor does it go on waiting to repeat for an approach on which the sender is as far back.
+  claim if message.warning.is_live(settings, now)
+      and @watches.get(message.warning.patch) is some(after)
+      and after.warning == message.warning {
+    every duty in after.duties {
+      not (after.served_from(map, settings, place).get(duty.approach) is some(own)
+        and after.served_from(map, settings, message.sender).get(duty.approach) is some(sender)
+        and sender >= own)
+    }
+  }
+
   // News is kept. The relay takes every duty that it can from here, but those that the sender
   // served.
   claim if (old self).is_news(settings, now, message.warning) {
