@@ -31,6 +31,8 @@
 - A relay that's on no approach, such as one beyond the warning distance or on a separate carriageway
   that leads away, keeps the warning but doesn't repeat it.
 - A relay waits 0.1 ms for each metre that it's short of the warning distance, and 0.1 ms more.
+- A truck judges a repeat from where it is when it hears it, and first takes a turn for any approach that
+  it has come onto while waiting. Nothing cancels its turn for an approach that it no longer serves.
 - Rounds are counted from the observation. A newer observation of a patch replaces the older one, whose
   repeats then silence nobody, and starts the relay's wait again.
 - A reporter sends at once, wherever it is. A vehicle has to be on the road when it reports.

@@ -84,7 +84,7 @@ means to be on a spot, and to drive to the ice, is defined by the roads' ends an
   hasn't been raised yet, and the next check that it asks for isn't too late. No crossing has a second
   alert, whatever is heard later. That checks are made when they're asked for is only tested.
 - **Branches.** A repeat cancels a relay's turn on an approach that it's on only if a shortest drive from
-  the sender's spot to the ice passes the spot where the relay began to wait. So a repeat on one
+  the sender's spot to the ice passes the spot where the relay is when it hears it. So a repeat on one
   branch never silences the relay on another. A newer observation starts the relay's turns afresh.
 - **Hearing.** A relay keeps each live warning that's news to it. If a driver could reach the ice from its
   spot within the warning distance, it takes a turn, unless the sender is behind it in that same sense.

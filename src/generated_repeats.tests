@@ -130,25 +130,31 @@ data Model {
   node: Int,
   approaches: List<Approach>,
   seen_at: Moment? = none,
-  since: Moment = Moment.epoch(),  // When it last began to wait, or its turns ran out.
-  turns: Map<Int, Int> = Map(),    // Its position on each approach that it's waiting to repeat for.
+  since: Moment = Moment.epoch(),   // When it last began to wait, or its turns ran out.
+  turns: Map<Int, Moment> = Map(),  // When it's to repeat, for each approach that it's waiting for.
+  taken: Set<Int> = Set(),          // The approaches for which it has taken a turn in this wait.
   acts: List<Act> = [],
 }
 
 fn Model.begin_waiting(edit self, town: Town, now: Moment, spot: Spot) {
   @since = now
-  @turns = town.positions(@approaches, spot)
+  @turns.clear()
+  @taken.clear()
+  @take_turns(town, now, spot)
+}
+
+fn Model.take_turns(edit self, town: Town, now: Moment, spot: Spot) {
+  for approach, position in town.positions(@approaches, spot) {
+    if not @taken.has(approach) { @turns[approach] = now + (town.reach - position + 1) * 100us }
+    @taken.add(approach)
+  }
 }
 
 // Takes the relay's turns and rounds that come before `until`.
 fn Model.run_until(edit self, town: Town, until: Moment) {
   seen_at = @seen_at else return
   loop {
-    now = match @turns.values().max() {
-      some(farthest) => @since + (town.reach - farthest + 1) * 100us
-      none => seen_at + ((@since - seen_at) / town.round + 1) * town.round
-    }
-
+    now = @turns.values().min() else (seen_at + ((@since - seen_at) / town.round + 1) * town.round)
     if now >= until or now >= seen_at + town.lifetime { return }
     spot = town.spot_of(@node, now) else return
     if @turns.is_empty() {
@@ -183,18 +189,21 @@ fn Model.hear(edit self, town: Town, now: Moment, seen_at: Moment, sender: Int) 
   has_had_its_turn = seen_at < now and @node < sender
   @run_until(town, if has_had_its_turn { now + 1us } else { now })
 
+  spot = town.spot_of(@node, now) else panic("a listener is on the road")
   if not (@seen_at is some(known) and known >= seen_at) {
     @seen_at = seen_at
-    @begin_waiting(town, now, town.spot_of(@node, now) else panic("a listener is on the road"))
+    @begin_waiting(town, now, spot)
   }
 
   if @seen_at != seen_at or @turns.is_empty() { return }
 
   served =
     town.positions(@approaches, town.spot_of(sender, now) else panic("a sender is on the road"))
-  @turns.retain(
-    (approach, position) => not (served.get(approach) is some(back) and back >= position)
-  )
+  @take_turns(town, now, spot)
+  for approach, position in town.positions(@approaches, spot) {
+    if served.get(approach) is some(back) and back >= position { _ = @turns.swap_remove(approach) }
+  }
+
   if @turns.is_empty() {
     @since = now
     @acts.push(Act { at: now, seen_at, deed: :is_silenced_by(sender) })

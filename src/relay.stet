@@ -1,8 +1,9 @@
 // The rules in every truck and roadside unit, which keep a watch for each patch that they know of.
 import ./drives
-import ./roads { Metres, Place, RoadMap }
+import ./roads { Place, RoadMap }
 import ./warnings { Patch, Settings, Warning }
-import ./watch { Duty, Watch }
+import ./watch { Watch }
+import ./approaches { ApproachId }
 
 // All that goes over the air. A repeat has a new sender and the same warning.
 pub data Message { warning: Warning, sender: Place }
@@ -75,26 +76,14 @@ pub fn Relay.hear(
     held.warning == message.warning or (old self).holds(held.warning)
   }
 
-  // Short of a newer observation, a message only cancels duties for its own warning, on approaches
-  // that its sender is on or that come from across the ice.
-  claim every patch, before in old @watches {
-    if patch != message.warning.patch or message.warning.observed_at <= before.warning.observed_at {
-      every duty in before.duties {
-        (before.warning == message.warning
-            and (duty.distance < 0 or before.approaches.at(map, message.sender).has(duty.approach)))
-          or (@watches.get(patch) is some(after) and after.duties.has(duty))
-      }
-    }
-  }
-
-  // The same on the map itself: a repeat from another branch cancels no duty for the relay's own.
+  // Short of a newer observation, a repeat from another branch cancels no duty for the relay's own.
   claim if (old self).follows(map, settings)
       and not (old self).is_news(settings, now, message.warning) {
     every patch, before in old @watches {
-      every duty in before.duties {
-        duty.distance < 0
-          or before.has_behind(map, message.sender, duty)
-          or (@watches.get(patch) is some(after) and after.duties.has(duty))
+      every approach, due in before.duties {
+        @watches.get(patch) is some(after)
+          and (after.duties.get(approach) == due
+            or after.may_cancel(approach, map, settings, place, message.sender))
       }
     }
   }
@@ -113,10 +102,12 @@ pub fn Relay.hear(
   claim if message.warning.is_live(settings, now)
       and @watches.get(message.warning.patch) is some(after)
       and after.warning == message.warning {
-    every duty in after.duties {
-      not (after.served_from(map, settings, place).get(duty.approach) is some(own)
-        and after.served_from(map, settings, message.sender).get(duty.approach) is some(sender)
-        and sender >= own)
+    every approach, _ in after.duties {
+      not watch.is_served(
+        approach,
+        after.served_from(map, settings, place),
+        after.served_from(map, settings, message.sender),
+      )
     }
   }
 
@@ -126,21 +117,24 @@ pub fn Relay.hear(
     @watches.get(message.warning.patch) is some(after)
       and after.warning == message.warning
       and after.awaits_round_after(settings, now)
-      and every duty: Duty {
-        after.duties.has(duty)
-          == (watch.is_taken(duty, settings, now, after.served_from(map, settings, place))
-            and not watch.is_served_by(duty, after.served_from(map, settings, message.sender)))
+      and every approach: ApproachId {
+        own = after.served_from(map, settings, place)
+        is_served = watch.is_served(approach, own, after.served_from(map, settings, message.sender))
+        after.cancelled.has(approach) == is_served
+          and (is_served
+            or after.duties.get(approach) == watch.first_due(approach, settings, now, own))
       }
   }
 
   // So on a way to the ice, news sets the relay waiting unless the sender is behind it.
-  claim if (old self).is_news(settings, now, message.warning) {
-    ice = message.warning.patch.place
-    @watches.get(message.warning.patch) is some(after)
-      and after.waits_by_road(map, settings, now, place)
-      and (not drives.is_approaching(map, place, settings.warning_distance, ice)
-        or after.duties.any(duty => duty.distance >= 0)
-        or any distance: Metres { drives.is_behind(map, message.sender, place, distance, ice) })
+  claim if (old self).is_news(settings, now, message.warning)
+      and @watches.get(message.warning.patch) is some(after) {
+    own = after.served_from(map, settings, place)
+    watch.are_by_road(own, map, settings, place, message.warning.patch.place)
+      and every approach, _ in own {
+        after.duties.has(approach)
+          or after.may_cancel(approach, map, settings, place, message.sender)
+      }
   }
 
   // A repeat of the live warning that's held cancels just the duties that its sender served. That
@@ -150,16 +144,7 @@ pub fn Relay.hear(
       and message.warning.is_live(settings, now) {
     @watches.get(message.warning.patch) is some(after)
       and after.warning == before.warning
-      and (if before.duties.is_empty() {
-        identical(after, before)
-      } else {
-        after.awaits_round_after(settings, now)
-      })
-      and every duty: Duty {
-        after.duties.has(duty)
-          == (before.duties.has(duty)
-            and not watch.is_served_by(duty, before.served_from(map, settings, message.sender)))
-      }
+      and after.has_heard(before, map, settings, now, place, message.sender)
   } else if not (old self).is_news(settings, now, message.warning) {
     every patch: Patch { identical(@watches.get(patch), (old @watches).get(patch)) }
   }
@@ -178,7 +163,7 @@ pub fn Relay.hear(
 
   // An older observation can't stand in for the newer one that this relay has to pass on.
   edit held = @watches[warning.patch]
-  held.warning == warning and held.hear_repeat(map, settings, now, message.sender)
+  held.warning == warning and held.hear_repeat(map, settings, now, place, message.sender)
 }
 
 // When to call `wake` next. Any other call may change this.

@@ -152,6 +152,7 @@ test "a truck that drives away from the ice carries, even if its street leads ba
 // When it hears the report, a truck from L is 1 m short of the fork. It's past it before the unit
 // on that branch repeats, and then nobody else can reach the car.
 test "a truck that has left a branch isn't silenced for the others by a repeat on it" {
+  (goal, distance) = each(("R", 587), ("W", 584))
   turning = """
     warn-within 2000
     expire-after 5
@@ -165,12 +166,12 @@ test "a truck that has left a branch isn't silenced for the others by a repeat o
     ice dip on F W 300
     unit sensor on F W 200
     unit left on F L 200
-    truck gritter leaves 0 speed 72 via L F {each("R", "W")}
+    truck gritter leaves 0 speed 72 via L F {goal}
     car ann leaves 0 speed 72 via R F W
     report dip by sensor at 10
     """
   expect run_of(turning).senders() == "sensor left gritter"
-  expect run_of(turning).alerts().starts_with("ann ")
+  expect run_of(turning).alerts().ends_with("ann {distance}")
 }
 
 test "of trucks that drive toward the ice side by side, only one repeats" {

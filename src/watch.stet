@@ -3,7 +3,8 @@
 // A relay contends when it first hears a warning, and again at the start of every round. It takes a
 // duty for each approach that it can serve, which falls due sooner the farther it is from the ice.
 // A repeat from farther back on an approach cancels the duty for that approach alone. If any duty
-// is left when its time comes, the relay repeats, and that serves them all.
+// is left when its time comes, the relay repeats, and that serves them all. A truck moves while it
+// waits, so it judges each repeat from where it is when it hears it.
 //
 // The rounds are also what carry a warning over a gap. A truck contends from wherever it has got
 // to, and in an empty stretch there's nobody to silence it.
@@ -15,17 +16,20 @@ import ./warnings { Settings, Warning }
 // Relays a few metres apart differ by more than the time that a short message takes to send.
 const wait_per_metre = 100us
 
-// `distance` is how far back on the approach the relay was when it took the duty. It's negative
-// for an approach from across the ice.
-pub data Duty { approach: ApproachId, distance: Position, due: Moment }
+// When the relay is to repeat, for each approach that it's still waiting to serve.
+pub type Duties = Map<ApproachId, Moment>
+
+// How far back a spot is for each approach that it serves. From across the ice, that's negative.
+pub type Positions = Map<ApproachId, Position>
 
 pub type Watch {
   pub readonly warning: Warning,
   pub readonly approaches: Approaches,
-  pub readonly duties: List<Duty> = [],
-  pub readonly post: ProofOnly<Place>,  // Where the relay was when it took those duties.
-  pub readonly next_round: Moment,      // It only applies while there are no duties.
+  pub readonly duties: Duties = Map(),
+  pub readonly cancelled: Set<ApproachId> = Set(),  // Since the relay last began to wait.
+  pub readonly next_round: Moment,                  // It only applies while there are no duties.
 }
+  claim every approach, _ in @duties { not @cancelled.has(approach) }
   claim every method {
     @warning == old @warning and identical(@approaches, old @approaches)
   }
@@ -38,7 +42,6 @@ pub fn Watch.new(map: RoadMap, settings: Settings, now: Moment, warning: Warning
   Watch {
     warning,
     approaches: Approaches.to(map, warning.patch.place, settings.warning_distance),
-    post: proof_only(warning.patch.place),
     next_round: round_after(settings, warning, now),
   }
 }
@@ -66,12 +69,7 @@ pub proof fn farthest_is_first(settings: Settings, nearer: Position, farther: Po
   claim 0s < wait_at(settings, farther) < wait_at(settings, nearer)
 }
 
-pub fn Watch.served_from(
-  self,
-  map: RoadMap,
-  settings: Settings,
-  place: Place,
-) -> Map<ApproachId, Position> {
+pub fn Watch.served_from(self, map: RoadMap, settings: Settings, place: Place) -> Positions {
   @approaches.served_from(map, place, settings.radio_range)
 }
 
@@ -79,10 +77,8 @@ pub fn Watch.served_from(
 pub fn Watch.contend(edit self, map: RoadMap, settings: Settings, now: Moment, place: Place) {
   claim @is_contending(map, settings, now, place)
   claim @awaits_round_after(settings, now)
-  claim if (old self).follows(map, settings) {
-    @follows(map, settings) and @stands_by(map, settings, now, place)
-  }
 
+  positions = @served_from(map, settings, place)
   spec (ice, reach) = (@warning.patch.place, settings.warning_distance)
   prove if @follows(map, settings) and drives.is_approaching(map, place, reach, ice) {
     @approaches.includes(map, place, reach)
@@ -90,20 +86,30 @@ pub fn Watch.contend(edit self, map: RoadMap, settings: Settings, now: Moment, p
     approaches.no_approach_is_missed(@approaches, map, ice, reach, place, reach)
   }
 
-  @post = proof_only(place)
-  @duties = @served_from(map, settings, place).map((approach, distance) => {
-    Duty { approach, distance, due: now + wait_at(settings, distance) }
-  })
-
-  @next_round = round_after(settings, @warning, now)
-  prove every duty in @duties {
-    if (old self).follows(map, settings) and duty.distance >= 0 {
-      duty.distance <= reach and drives.is_before(map, place, duty.distance, ice)
+  prove every approach, distance in positions {
+    if @follows(map, settings) and distance >= 0 {
+      distance <= reach and drives.is_before(map, place, distance, ice)
     }
   } by {
-    approaches.distance_is_by_road(
-      @approaches, map, ice, reach, duty.approach, place, duty.distance,
-    )
+    approaches.distance_is_by_road(@approaches, map, ice, reach, approach, place, distance)
+  }
+
+  @duties.clear()
+  @cancelled.clear()
+  @take_duties(settings, now, positions)
+  @next_round = round_after(settings, @warning, now)
+}
+
+// Starts to wait for each of these approaches that's new to the relay.
+fn Watch.take_duties(edit self, settings: Settings, now: Moment, positions: Positions) {
+  claim every approach: ApproachId {
+    @duties.get(approach) == (old self).due_for(approach, settings, now, positions)
+  }
+
+  for approach, distance in positions {
+    if not @duties.has(approach) and not @cancelled.has(approach) {
+      @duties[approach] = now + wait_at(settings, distance)
+    }
   }
 }
 
@@ -113,46 +119,25 @@ pub fn Watch.hear_repeat(
   map: RoadMap,
   settings: Settings,
   now: Moment,
+  place: Place,
   sender: Place,
 ) -> Bool {
-  // A repeat never silences a relay that's on an approach, unless its sender is on that one too.
-  claim every duty in old @duties {
-    if duty.distance >= 0 and not @approaches.at(map, sender).has(duty.approach) {
-      @duties.has(duty)
-    }
-  }
-
-  // The same, without the lookup that the code uses: a driver at the sender would pass the relay.
-  claim if (old self).follows(map, settings) {
-    every duty in old @duties {
-      duty.distance < 0 or @duties.has(duty) or @has_behind(map, sender, duty)
-    }
-  }
-
-  claim @post == old @post
-  claim if (old self).follows(map, settings) { @follows(map, settings) }
-
-  // It cancels just the duties that the sender serves from at least as far back.
-  claim every duty: Duty {
-    @duties.has(duty)
-      == ((old @duties).has(duty) and not is_served_by(duty, @served_from(map, settings, sender)))
-  }
-
+  claim @has_heard(old self, map, settings, now, place, sender)
   claim result == (not (old @duties).is_empty() and @duties.is_empty())
 
-  // Silence lasts only until the next round, and later repeats don't put that off.
-  claim if (old @duties).is_empty() {
-    identical(self, old self)
-  } else {
-    @awaits_round_after(settings, now)
+  // On the map itself, a repeat from another branch cancels no duty for the relay's own.
+  claim if @follows(map, settings) {
+    every approach, _ in old @duties {
+      @duties.has(approach) or @may_cancel(approach, map, settings, place, sender)
+    }
   }
 
   if @duties.is_empty() { return false }
 
-  served = @served_from(map, settings, sender)
-  prove every duty in @duties {
-    if @follows(map, settings) and duty.distance >= 0 and is_served_by(duty, served) {
-      @has_behind(map, sender, duty)
+  (own, senders) = (@served_from(map, settings, place), @served_from(map, settings, sender))
+  prove every approach, distance in own {
+    if @follows(map, settings) and distance >= 0 and is_served(approach, own, senders) {
+      drives.is_behind(map, sender, place, distance, @warning.patch.place)
     }
   } by {
     approaches.one_approach_is_one_drive(
@@ -160,37 +145,45 @@ pub fn Watch.hear_repeat(
       map,
       @warning.patch.place,
       settings.warning_distance,
-      duty.approach,
+      approach,
       sender,
-      served[duty.approach],
-      @post,
-      duty.distance,
+      senders[approach],
+      place,
+      distance,
     )
   }
 
-  @duties.retain(
-    duty => not (served.get(duty.approach) is some(distance) and distance >= duty.distance)
-  )
+  @take_duties(settings, now, own)  // A truck may have passed a junction since it began to wait.
+  for approach, distance in own {
+    invariant every other: ApproachId {
+      @cancelled.has(other)
+        == ((old @cancelled).has(other)
+          or (not _rest.has(other) and is_served(other, own, senders)))
+    }
+
+    if senders.get(approach) is some(back) and back >= distance { @cancelled.add(approach) }
+  }
+
+  @duties.retain((approach, _) => not @cancelled.has(approach))
   @next_round = round_after(settings, @warning, now)
   @duties.is_empty()
 }
 
 pub fn Watch.next_wake(self) -> Moment {
-  claim every duty in @duties { result <= duty.due }
+  claim every _, due in @duties { result <= due }
   claim if @duties.is_empty() {
     result == @next_round
   } else {
-    @duties.any(duty => duty.due == result)
+    any _, due in @duties { due == result }
   }
 
-  @duties.map(duty => duty.due).min() else @next_round
+  @duties.values().min() else @next_round
 }
 
 // Returns whether to repeat the warning now.
 pub fn Watch.wake(edit self, map: RoadMap, settings: Settings, now: Moment, place: Place) -> Bool {
   claim result == (old self).has_duty_due(now)
   claim @has_woken(old self, map, settings, now, place)
-  claim if (old self).follows(map, settings) { @follows(map, settings) }
 
   if now < @next_wake() { return false }
   if @duties.is_empty() {
@@ -206,44 +199,37 @@ pub fn Watch.wake(edit self, map: RoadMap, settings: Settings, now: Moment, plac
 // Whether the watch has been given this map and these settings all along.
 pub spec fn Watch.follows(self, map: RoadMap, settings: Settings) -> Bool {
   @approaches.are_to(map, @warning.patch.place, settings.warning_distance)
-    and every duty in @duties {
-      duty.distance < 0 or @approaches.has_spot(map, @post, duty.approach, duty.distance)
+}
+
+// Whether these positions are what the map calls for. On a way to the ice there is one, and each
+// is the true distance from the ice, unless it's from across it.
+pub spec fn are_by_road(
+  positions: Positions,
+  map: RoadMap,
+  settings: Settings,
+  place: Place,
+  ice: Place,
+) -> Bool {
+  reach = settings.warning_distance
+  (not drives.is_approaching(map, place, reach, ice)
+      or any _, distance in positions { distance >= 0 })
+    and every _, distance in positions {
+      distance < 0 or (distance <= reach and drives.is_before(map, place, distance, ice))
     }
 }
 
-// Whether a sender is behind the relay, on the map itself, for a duty on one of its own approaches.
-pub spec fn Watch.has_behind(self, map: RoadMap, sender: Place, duty: Duty) -> Bool {
-  drives.is_behind(map, sender, @post, duty.distance, @warning.patch.place)
-}
-
-// Whether a relay that began to wait `now`, at this place, does as the map calls for. On a way to
-// the ice it has a duty there, and it waits by its true distance from the ice.
-pub spec fn Watch.stands_by(
+// Whether the relay is across the ice from an approach, or a driver at the sender would pass it.
+pub spec fn Watch.may_cancel(
   self,
+  approach: ApproachId,
   map: RoadMap,
   settings: Settings,
-  now: Moment,
   place: Place,
+  sender: Place,
 ) -> Bool {
-  ice = @warning.patch.place
-  (not drives.is_approaching(map, place, settings.warning_distance, ice)
-      or @duties.any(duty => duty.distance >= 0))
-    and @waits_by_road(map, settings, now, place)
-}
-
-pub spec fn Watch.waits_by_road(
-  self,
-  map: RoadMap,
-  settings: Settings,
-  now: Moment,
-  place: Place,
-) -> Bool {
-  every duty in @duties {
-    duty.due == now + wait_at(settings, duty.distance)
-      and (duty.distance < 0
-        or (duty.distance <= settings.warning_distance
-          and drives.is_before(map, place, duty.distance, @warning.patch.place)))
-  }
+  @served_from(map, settings, place) returns _
+    and @served_from(map, settings, place).get(approach) is some(distance)
+    and (distance < 0 or drives.is_behind(map, sender, place, distance, @warning.patch.place))
 }
 
 // Whether `start` is the first round to begin after `now`. It says nothing before the observation,
@@ -262,7 +248,9 @@ pub spec fn Watch.awaits_round_after(self, settings: Settings, now: Moment) -> B
   is_next_round(@next_round, settings, @warning, now)
 }
 
-pub spec fn Watch.has_duty_due(self, now: Moment) -> Bool { @duties.any(duty => duty.due <= now) }
+pub spec fn Watch.has_duty_due(self, now: Moment) -> Bool {
+  any _, due in @duties { due <= now }
+}
 
 // The duties are just those of a relay that began to wait `now`, at this place.
 spec fn Watch.is_contending(
@@ -272,9 +260,44 @@ spec fn Watch.is_contending(
   now: Moment,
   place: Place,
 ) -> Bool {
-  @post == place and @served_from(map, settings, place) returns _ and every duty: Duty {
-    @duties.has(duty) == is_taken(duty, settings, now, @served_from(map, settings, place))
-  }
+  if not (@served_from(map, settings, place) returns _) { return false }
+
+  positions = @served_from(map, settings, place)
+  (not @follows(map, settings)
+      or are_by_road(positions, map, settings, place, @warning.patch.place))
+    and @cancelled.is_empty()
+    and every approach: ApproachId {
+      @duties.get(approach) == first_due(approach, settings, now, positions)
+    }
+}
+
+// What a repeat does to a relay that's waiting. It cancels the duties that the sender serves from
+// at least as far back as the relay now is. The relay waits on for the rest, and for any approach
+// that it has come onto. Silence lasts only until the next round, and later repeats don't put that
+// off.
+pub spec fn Watch.has_heard(
+  self,
+  before: Watch,
+  map: RoadMap,
+  settings: Settings,
+  now: Moment,
+  place: Place,
+  sender: Place,
+) -> Bool {
+  if before.duties.is_empty() { return identical(self, before) }
+
+  @served_from(map, settings, place) returns _
+    and @served_from(map, settings, sender) returns _
+    and @awaits_round_after(settings, now)
+    and every approach: ApproachId {
+      own = @served_from(map, settings, place)
+      if is_served(approach, own, @served_from(map, settings, sender)) {
+        @cancelled.has(approach)
+      } else {
+        @cancelled.has(approach) == before.cancelled.has(approach)
+          and @duties.get(approach) == before.due_for(approach, settings, now, own)
+      }
+    }
 }
 
 // What waking does. One repeat serves all the duties. With none left, a new round begins on time,
@@ -290,25 +313,35 @@ pub spec fn Watch.has_woken(
   if before.has_duty_due(now) {
     @duties.is_empty() and @awaits_round_after(settings, now)
   } else if before.duties.is_empty() and before.next_round <= now {
-    @is_contending(map, settings, now, place)
-      and @awaits_round_after(settings, now)
-      and (not before.follows(map, settings) or @stands_by(map, settings, now, place))
+    @is_contending(map, settings, now, place) and @awaits_round_after(settings, now)
   } else {
     identical(self, before)
   }
 }
 
-// Whether a relay that begins to wait `now`, at these positions, takes this duty.
-pub spec fn is_taken(
-  duty: Duty,
+// When a relay that begins to wait `now`, at these positions, is due for an approach.
+pub spec fn first_due(
+  approach: ApproachId,
   settings: Settings,
   now: Moment,
-  relay: Map<ApproachId, Position>,
-) -> Bool {
-  relay.get(duty.approach) == duty.distance and duty.due == now + wait_at(settings, duty.distance)
+  relay: Positions,
+) -> Moment? {
+  now + wait_at(settings, try relay.get(approach))
 }
 
-// Whether a repeat from these positions is from at least as far back on the duty's approach.
-pub spec fn is_served_by(duty: Duty, sender: Map<ApproachId, Position>) -> Bool {
-  sender.get(duty.approach) is some(distance) and distance >= duty.distance
+// The same for one that's waiting already, whose duties keep their times.
+spec fn Watch.due_for(
+  self,
+  approach: ApproachId,
+  settings: Settings,
+  now: Moment,
+  relay: Positions,
+) -> Moment? {
+  if @cancelled.has(approach) { return none }
+  @duties.get(approach) else first_due(approach, settings, now, relay)
+}
+
+// Whether a sender is at least as far back on an approach as the relay.
+pub spec fn is_served(approach: ApproachId, relay: Positions, sender: Positions) -> Bool {
+  relay.get(approach) is some(own) and sender.get(approach) is some(back) and back >= own
 }
