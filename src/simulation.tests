@@ -57,6 +57,14 @@ test "a report that nobody heard gets through in the next round" {
     == "sensor sensor u200"
 }
 
+// With this distance, each unit waits for more than a second.
+test "reports that keep coming don't keep the relays from repeating" {
+  reports = List.filled_by(20, second => "report dip by sensor at {second + 1}\n").join("")
+  run = run_of(straight.replace("within 1000", "within 12000"), units_at([250, 500, 750]) + reports)
+  first = run.entries.first_where(entry => run.name(entry) == "u750") else panic("it hears nothing")
+  expect first.at - Moment.epoch() == 1175100us + 1150100us
+}
+
 test "farthest is by road, and not as the crow flies" {
   winding = """
     junction N 100 50
