@@ -76,9 +76,9 @@ pub fn Relay.hear(
     held.warning == message.warning or (old self).holds(held.warning)
   }
 
-  // Short of a newer observation, a repeat from another branch cancels no duty for the relay's own.
-  claim if (old self).follows(map, settings)
-      and not (old self).is_news(settings, now, message.warning) {
+  // No message puts a duty off, even with a newer observation. And one from another branch cancels
+  // no duty for the relay's own.
+  claim if (old self).follows(map, settings) {
     every patch, before in old @watches {
       every approach, due in before.duties {
         @watches.get(patch) is some(after)
