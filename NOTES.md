@@ -34,7 +34,7 @@
 - A truck judges a repeat from where it is when it hears it, and first takes a turn for any approach that
   it has come onto while waiting. Nothing cancels its turn for an approach that it no longer serves.
 - Rounds are counted from the observation. A newer observation of a patch replaces the older one, whose
-  repeats then silence nobody, and starts the relay's wait again.
+  repeats then silence nobody. A turn that's still waiting keeps its time, unless its warning has expired.
 - A reporter sends at once, wherever it is. A vehicle has to be on the road when it reports.
 - A vehicle has a steady speed, and takes part only from its departure to its arrival.
 - A run lasts until the last warning has expired, and transmissions count even if nobody hears them.

@@ -85,13 +85,13 @@ means to be on a spot, and to drive to the ice, is defined by the roads' ends an
   alert, whatever is heard later. That checks are made when they're asked for is only tested.
 - **Branches.** A repeat cancels a relay's turn on an approach that it's on only if a shortest drive from
   the sender's spot to the ice passes the spot where the relay is when it hears it. So a repeat on one
-  branch never silences the relay on another. A newer observation starts the relay's turns afresh.
+  branch never silences the relay on another.
 - **Hearing.** A relay keeps each live warning that's news to it. If a driver could reach the ice from its
   spot within the warning distance, it takes a turn, unless the sender is behind it in that same sense.
   A relay on the ice, or in the lane just past it, is only tested.
 - **Waiting.** On an approach that it's on, a relay's wait goes by the length of the shortest drive from
-  its spot. Of two that start waiting together, the farther is due first. The relay asks to be woken
-  in time, and when a turn is due, a live warning is sent.
+  its spot. Of two that start waiting together, the farther is due first. No message puts a turn off, even
+  with a newer observation. The relay asks to be woken in time, and when a turn is due, a live warning is sent.
 - **Carrying.** A relay keeps its newest warning while that's live. Once it has repeated or been silenced, it
   asks to be woken for the very next round, and further repeats don't put that off. It then takes a turn
   again if the ice can be reached from where it is by then, as for news. That it's woken when it asks, and

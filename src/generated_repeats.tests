@@ -138,8 +138,7 @@ data Model {
 
 fn Model.begin_waiting(edit self, town: Town, now: Moment, spot: Spot) {
   @since = now
-  @turns.clear()
-  @taken.clear()
+  @taken = Set.of(@turns.keys())
   @take_turns(town, now, spot)
 }
 
@@ -191,6 +190,7 @@ fn Model.hear(edit self, town: Town, now: Moment, seen_at: Moment, sender: Int) 
 
   spot = town.spot_of(@node, now) else panic("a listener is on the road")
   if not (@seen_at is some(known) and known >= seen_at) {
+    if @seen_at is some(older) and now >= older + town.lifetime { @turns.clear() }
     @seen_at = seen_at
     @begin_waiting(town, now, spot)
   }

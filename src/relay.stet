@@ -2,7 +2,7 @@
 import ./drives
 import ./roads { Place, RoadMap }
 import ./warnings { Patch, Settings, Warning }
-import ./watch { Watch }
+import ./watch { Duties, Watch }
 import ./approaches { ApproachId }
 
 // All that goes over the air. A repeat has a new sender and the same warning.
@@ -76,14 +76,16 @@ pub fn Relay.hear(
     held.warning == message.warning or (old self).holds(held.warning)
   }
 
-  // No message puts a duty off, even with a newer observation. And one from another branch cancels
-  // no duty for the relay's own.
+  // No message puts off a live duty, even with a newer observation. And one from another branch
+  // cancels no duty for the relay's own.
   claim if (old self).follows(map, settings) {
     every patch, before in old @watches {
       every approach, due in before.duties {
-        @watches.get(patch) is some(after)
-          and (after.duties.get(approach) == due
-            or after.may_cancel(approach, map, settings, place, message.sender))
+        if before.warning.is_live(settings, now) {
+          @watches.get(patch) is some(after)
+            and (after.duties.get(approach) == due
+              or after.may_cancel(approach, map, settings, place, message.sender))
+        }
       }
     }
   }
@@ -114,6 +116,7 @@ pub fn Relay.hear(
   // News is kept. The relay takes every duty that it can from here, but those that the sender
   // served.
   claim if (old self).is_news(settings, now, message.warning) {
+    pending = (old self).pending(settings, now, message.warning.patch)
     @watches.get(message.warning.patch) is some(after)
       and after.warning == message.warning
       and after.awaits_round_after(settings, now)
@@ -122,7 +125,7 @@ pub fn Relay.hear(
         is_served = watch.is_served(approach, own, after.served_from(map, settings, message.sender))
         after.cancelled.has(approach) == is_served
           and (is_served
-            or after.duties.get(approach) == watch.first_due(approach, settings, now, own))
+            or after.duties.get(approach) == watch.due_for(approach, pending, settings, now, own))
       }
   }
 
@@ -157,13 +160,23 @@ pub fn Relay.hear(
 
   if not (@watches.get(warning.patch) is some(known) and not warning.is_newer_than(known.warning)) {
     var fresh = Watch(map, settings, now, warning)
-    fresh.contend(map, settings, now, place)
+    fresh.contend(map, settings, now, place, @pending(settings, now, warning.patch))
     @watches[warning.patch] = fresh
   }
 
   // An older observation can't stand in for the newer one that this relay has to pass on.
   edit held = @watches[warning.patch]
   held.warning == warning and held.hear_repeat(map, settings, now, place, message.sender)
+}
+
+// The duties that a newer observation takes over. If it started the wait again, frequent reports
+// could keep the relay from ever repeating.
+fn Relay.pending(self, settings: Settings, now: Moment, patch: Patch) -> Duties {
+  if @watches.get(patch) is some(held) and held.warning.is_live(settings, now) {
+    held.duties
+  } else {
+    Map()
+  }
 }
 
 // When to call `wake` next. Any other call may change this.

@@ -60,6 +60,19 @@ test "a newer observation replaces an older one, which can no longer silence the
   expect relay.run_out() == [(19, seen_at(2))]
 }
 
+// The older observation expires at 21 s, and the relay waits for 50.1 ms.
+test "a newer observation takes over the turn of an older one, unless that has expired" {
+  (heard_at, due) = each((20_999ms, 21_040_100us), (21s, 21_050_100us))
+  var relay = Relay()
+  for (at, warning) in [(20_990ms, seen_at(1)), (heard_at, seen_at(20))] {
+    message = Message { warning, sender: place(fork(), "CB", 900) }
+    expect not relay.hear(fork(), settings, Moment.epoch() + at, here(), message)
+  }
+
+  expect relay.next_wake() == Moment.epoch() + due
+  expect relay.run_out()[0] == (21, seen_at(20))
+}
+
 test "a repeat about one patch doesn't silence the relay about another" {
   var relay = Relay()
   expect not relay.hears(19, seen_at(1, number: 0)) and not relay.hears(19, seen_at(1, number: 1))

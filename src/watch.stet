@@ -73,9 +73,17 @@ pub fn Watch.served_from(self, map: RoadMap, settings: Settings, place: Place) -
   @approaches.served_from(map, place, settings.radio_range)
 }
 
-// A relay that's on no approach is of no use there, and takes no duty.
-pub fn Watch.contend(edit self, map: RoadMap, settings: Settings, now: Moment, place: Place) {
-  claim @is_contending(map, settings, now, place)
+// A relay that's on no approach is of no use there, and takes no duty. The `pending` ones, which
+// it still had for an older observation, keep their times.
+pub fn Watch.contend(
+  edit self,
+  map: RoadMap,
+  settings: Settings,
+  now: Moment,
+  place: Place,
+  take pending: Duties = Map(),
+) {
+  claim @is_contending(map, settings, now, place, pending)
   claim @awaits_round_after(settings, now)
 
   positions = @served_from(map, settings, place)
@@ -94,7 +102,7 @@ pub fn Watch.contend(edit self, map: RoadMap, settings: Settings, now: Moment, p
     approaches.distance_is_by_road(@approaches, map, ice, reach, approach, place, distance)
   }
 
-  @duties.clear()
+  @duties = pending
   @cancelled.clear()
   @take_duties(settings, now, positions)
   @next_round = round_after(settings, @warning, now)
@@ -103,7 +111,8 @@ pub fn Watch.contend(edit self, map: RoadMap, settings: Settings, now: Moment, p
 // Starts to wait for each of these approaches that's new to the relay.
 fn Watch.take_duties(edit self, settings: Settings, now: Moment, positions: Positions) {
   claim every approach: ApproachId {
-    @duties.get(approach) == (old self).due_for(approach, settings, now, positions)
+    @cancelled.has(approach)
+      or @duties.get(approach) == due_for(approach, old @duties, settings, now, positions)
   }
 
   for approach, distance in positions {
@@ -252,13 +261,15 @@ pub spec fn Watch.has_duty_due(self, now: Moment) -> Bool {
   any _, due in @duties { due <= now }
 }
 
-// The duties are just those of a relay that began to wait `now`, at this place.
+// The duties are just the pending ones, and those of a relay that began to wait `now`, at this
+// place.
 spec fn Watch.is_contending(
   self,
   map: RoadMap,
   settings: Settings,
   now: Moment,
   place: Place,
+  pending: Duties,
 ) -> Bool {
   if not (@served_from(map, settings, place) returns _) { return false }
 
@@ -267,7 +278,7 @@ spec fn Watch.is_contending(
       or are_by_road(positions, map, settings, place, @warning.patch.place))
     and @cancelled.is_empty()
     and every approach: ApproachId {
-      @duties.get(approach) == first_due(approach, settings, now, positions)
+      @duties.get(approach) == due_for(approach, pending, settings, now, positions)
     }
 }
 
@@ -290,13 +301,11 @@ pub spec fn Watch.has_heard(
     and @served_from(map, settings, sender) returns _
     and @awaits_round_after(settings, now)
     and every approach: ApproachId {
-      own = @served_from(map, settings, place)
-      if is_served(approach, own, @served_from(map, settings, sender)) {
-        @cancelled.has(approach)
-      } else {
-        @cancelled.has(approach) == before.cancelled.has(approach)
-          and @duties.get(approach) == before.due_for(approach, settings, now, own)
-      }
+      (own, senders) = (@served_from(map, settings, place), @served_from(map, settings, sender))
+      is_cancelled = before.cancelled.has(approach) or is_served(approach, own, senders)
+      @cancelled.has(approach) == is_cancelled
+        and (is_cancelled
+          or @duties.get(approach) == due_for(approach, before.duties, settings, now, own))
     }
 }
 
@@ -313,32 +322,22 @@ pub spec fn Watch.has_woken(
   if before.has_duty_due(now) {
     @duties.is_empty() and @awaits_round_after(settings, now)
   } else if before.duties.is_empty() and before.next_round <= now {
-    @is_contending(map, settings, now, place) and @awaits_round_after(settings, now)
+    @is_contending(map, settings, now, place, Map()) and @awaits_round_after(settings, now)
   } else {
     identical(self, before)
   }
 }
 
-// When a relay that begins to wait `now`, at these positions, is due for an approach.
-pub spec fn first_due(
+// When a relay at these positions is due for an approach. Its wait begins `now`, unless it has a
+// duty pending.
+pub spec fn due_for(
   approach: ApproachId,
+  pending: Duties,
   settings: Settings,
   now: Moment,
   relay: Positions,
 ) -> Moment? {
-  now + wait_at(settings, try relay.get(approach))
-}
-
-// The same for one that's waiting already, whose duties keep their times.
-spec fn Watch.due_for(
-  self,
-  approach: ApproachId,
-  settings: Settings,
-  now: Moment,
-  relay: Positions,
-) -> Moment? {
-  if @cancelled.has(approach) { return none }
-  @duties.get(approach) else first_due(approach, settings, now, relay)
+  pending.get(approach) else (now + wait_at(settings, try relay.get(approach)))
 }
 
 // Whether a sender is at least as far back on an approach as the relay.
