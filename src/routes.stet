@@ -1,8 +1,11 @@
 // The roads that a vehicle drives, and where it is on them at a given time.
 import ./roads { JunctionId, Place, RoadId, RoadMap }
 
+pub const max_length = 1_000_000_000
+
 // `ends` says how far along the route each road ends, in metres.
 pub type Route { pub readonly roads: List<RoadId>, ends: List<Size> }
+  claim every end in @ends { end <= max_length }
 
 // There's no road from the junction at this position in a route to the next.
 pub data NoRoad { position: Size }
