@@ -10,6 +10,8 @@ pub type Route { pub readonly roads: List<RoadId>, ends: List<Size> }
 // There's no road from the junction at this position in a route to the next.
 pub data NoRoad { position: Size }
 
+pub data TooLong {}
+
 pub fn Route.through(map: RoadMap, junctions: [JunctionId]) -> Route {
   require junctions.size >= 2
 
@@ -18,6 +20,7 @@ pub fn Route.through(map: RoadMap, junctions: [JunctionId]) -> Route {
     road = map.road_between(junctions[position], junctions[position + 1])
       else fail NoRoad { position }
     length += map.roads[road].length
+    if length > max_length { fail TooLong {} }
     route.roads.push(road)
     route.ends.push(length)
   }

@@ -159,11 +159,10 @@ fn Reader.place(self, from: Str, to: Str, offset: Str) -> Place {
 fn Reader.trip(self, departure: Str, speed: Str, stops: [Str]) -> Trip {
   junctions = stops.map(name => @junctions.find(name))
   route = Route.through(@scenario.map, junctions) catch e {
-    fail no_road(stops[e.position], stops[e.position + 1])
-  }
-
-  if route.length() > max_metres {
-    fail Mistake { reason: "a route can be at most {max_metres} m long" }
+    fail match e {
+      routes.NoRoad(gap) => no_road(stops[gap.position], stops[gap.position + 1])
+      routes.TooLong(_) => Mistake { reason: "a route can be at most {routes.max_length} m long" }
+    }
   }
 
   Trip { route, departure: moment(departure), speed: number(speed, 1, 1000) }
