@@ -53,12 +53,13 @@ pub spec fn is_at(map: RoadMap, route: [RoadId], along: Int, spot: Place) -> Boo
 pub fn Route.crossings(self, map: RoadMap, spot: Place) -> List<Size> {
   claim every along: Size { result.has(along) == is_at(map, @roads, along, spot) }
 
-  claim result.all_distinct(along => along)
+  claim result.all_distinct(along => along) and result.is_sorted()
 
   lanes = map.lanes_at(spot)
   var found = List<Size>(), start: Size = 0
   for index, road in @roads {
     invariant start == length_of(map, @roads[..index])
+    invariant every along in found { along <= start }
 
     for lane_index, lane in lanes {
       invariant every along: Size {
@@ -67,8 +68,12 @@ pub fn Route.crossings(self, map: RoadMap, spot: Place) -> List<Size> {
             or lanes[..lane_index].any(done => done.road == road and along == start + done.offset))
       }
 
+      invariant found.is_sorted()
+
       // A spot at a junction is at the end of one road and the start of the next, and counts once.
-      if lane.road == road { found.push_unique(start + lane.offset) }
+      if lane.road == road and found.last() != start + lane.offset {
+        found.push(start + lane.offset)
+      }
     }
 
     start += map.roads[road].length
