@@ -35,7 +35,7 @@ ice, and `silenced` counts the repeats that a relay left out because others had 
 
 `--trace` first lists every transmission, reception and alert, and `--seed N` chooses other random
 losses. The file `-` is standard input. The exit code is 1 for a mistake in the scenario, 2 for a wrong
-option or an unreadable file, and 3 if output was lost.
+option or an unreadable file, and 3 if output was lost. A closed pipe ends it quietly with 141.
 
 ## The rules that the nodes follow
 - **Approaches** (src/approaches.stet). From its map, a relay builds the tree of shortest drives to the
@@ -44,9 +44,11 @@ option or an unreadable file, and 3 if output was lost.
   goes by the shorter way.
 - **Repeating** (src/watch.stet). A relay that hears news waits, and the farther back it is by road, the
   shorter its wait. It then repeats, unless every approach that it serves has had a repeat from at least
-  as far back. A relay within radio range of the ice also serves the approaches from across it.
+  as far back. A relay on an approach also serves those from across the ice, if its drive to the ice is
+  shorter than the radio's range.
 - **Carrying.** The contest is held again in every round, from wherever each relay is by then. That makes
-  up for losses, warns later traffic, and lets an oncoming truck take a warning over an empty stretch.
+  up for losses, warns later traffic, and lets an oncoming truck take a warning over an empty stretch of an
+  approach. Beyond the warning distance, or on a separate carriageway, it's silent.
 - **Age** (src/relay.stet). A warning holds the time of its observation, and expires by that.
 - **Alerts** (src/driver.stet). A vehicle keeps what it hears, and alerts its driver when the ice is within
   the warning distance along its own route.
@@ -70,7 +72,7 @@ use it.
 | `truck NAME leaves SECONDS speed KMH via JUNCTION JUNCTION...` | A truck, which relays and has a driver |
 | `car NAME leaves SECONDS speed KMH via JUNCTION JUNCTION...` | A car, which only listens |
 | `report ICE by NODE [at SECONDS]` | An observation. With no time, it's when the truck first drives over the ice |
-| `outage NODE from SECONDS to SECONDS` | A time when that node's radio neither sends nor receives |
+| `outage NODE from SECONDS to SECONDS` | A time when every message to or from that node is lost |
 
 The radio has no delay and no collisions, and all clocks agree.
 
@@ -78,6 +80,8 @@ The radio has no delay and no collisions, and all clocks agree.
 These are about calls that return, on a node that's given the same map and settings each time. What it
 means to be on a spot, and to drive to the ice, is defined by the roads' ends and lengths alone
 (src/roads.stet and src/drives.stet), so those words share no lookup with the code. A drive has no U-turn.
+The shortest drive from a spot is the shortest in any of its lanes. For a node on the ice, or in the lane
+just past it, that comparison and whether it takes a turn are only tested.
 
 - **Alerts.** An alert gives the exact distance to ice that's ahead on the driver's route and within the
   warning distance, and rests on a live warning that was heard. Each check raises every such alert that
@@ -88,10 +92,10 @@ means to be on a spot, and to drive to the ice, is defined by the roads' ends an
   branch never silences the relay on another.
 - **Hearing.** A relay keeps each live warning that's news to it. If a driver could reach the ice from its
   spot within the warning distance, it takes a turn, unless the sender is behind it in that same sense.
-  A relay on the ice, or in the lane just past it, is only tested.
 - **Waiting.** On an approach that it's on, a relay's wait goes by the length of the shortest drive from
-  its spot. Of two that start waiting together, the farther is due first. No message puts a turn off, even
-  with a newer observation. The relay asks to be woken in time, and when a turn is due, a live warning is sent.
+  its spot. Of two that start waiting together, the farther is due first. While a warning is live, no
+  message makes one of its turns later, even with a newer observation. The relay asks to be woken in time,
+  and when a turn is due, a live warning is sent.
 - **Carrying.** A relay keeps its newest warning while that's live. Once it has repeated or been silenced, it
   asks to be woken for the very next round, and further repeats don't put that off. It then takes a turn
   again if the ice can be reached from where it is by then, as for news. That it's woken when it asks, and
@@ -118,6 +122,7 @@ the ice. Tests check all three against models that share nothing with it:
 
 The radio, where a vehicle is on its route, the order of events, reading scenarios and the trace are tested
 too, and not proved. test/large.sh runs 3,600 junctions and about 4,000 nodes, which takes some 10 seconds
-and 70 MB.
+and 70 MB. Each relay keeps its own tree, so with a warning distance of 6 km that town takes 1.3 GB.
+slow/long_route.sh tries a route whose length would overflow, and is run by hand.
 
 That a place lies on its road is checked at run time, besides when the scenario is read.

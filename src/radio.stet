@@ -4,7 +4,7 @@ import ./roads { Length, Point }
 
 pub type Percent = Int where 0 <= it <= 100
 
-// A time when a node's radio neither sends nor receives. It works again at `until`.
+// A time when every message to or from a node is lost. Its radio works again at `until`.
 pub data Outage { from: Moment, until: Moment }
 
 pub fn is_down(outages: [Outage], now: Moment) -> Bool {
