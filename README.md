@@ -64,6 +64,7 @@ use it.
 | `repeat-every SECONDS` | The length of a round. The default is 5 |
 | `radio-range METRES` | In a straight line. The default is 300 |
 | `radio-loss PERCENT` | The chance that a receiver in range misses a message. The default is 0 |
+| `carry-within METRES` | How far from the ice a truck on no approach still repeats, in a straight line. The default is 5000 |
 | `junction NAME X Y` | A point of the map, in metres |
 | `road FROM TO [METRES]` | A two-way street. Give its length if it winds |
 | `one-way FROM TO [METRES]` | A one-way street |

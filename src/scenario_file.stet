@@ -19,6 +19,7 @@ const forms = [
   "repeat-every SECONDS",
   "radio-range METRES",
   "radio-loss PERCENT",
+  "carry-within METRES",
   "junction NAME X Y",
   "road FROM TO [METRES]",
   "one-way FROM TO [METRES]",
@@ -78,6 +79,8 @@ fn Reader.read_line(edit self, words: [Str]) {
     ["radio-range", metres] =>
       @scenario.settings.radio_range = @setting(words[0], metres, 1, max_metres)
     ["radio-loss", percent] => @scenario.radio_loss = @setting(words[0], percent, 0, 100)
+    ["carry-within", metres] =>
+      @scenario.settings.carry_distance = @setting(words[0], metres, 0, max_metres)
     ["junction", name, x, y] => {
       point = Point { x: coordinate(x), y: coordinate(y) }
       @junctions.declare(name, @scenario.map.add_junction(point))

@@ -25,11 +25,18 @@ test "every kind of line is read" {
       repeat-every 3
       radio-range 250
       radio-loss 15
+      carry-within 2500
       """
   )
   map = read.map
-  expect read.settings
-    == Settings { warning_distance: 900, lifetime: 60s, radio_range: 250, round_length: 3s }
+  expect read.settings == Settings {
+    warning_distance: 900,
+    lifetime: 60s,
+    radio_range: 250,
+    round_length: 3s,
+    carry_distance: 2500,
+  }
+
   expect read.radio_loss == 15
   expect map.junctions[2].point == Point { x: 1000, y: -500 }
   expect map.roads.map(road => Int(road.length)) == [1000, 1000, 800]
@@ -43,6 +50,12 @@ test "every kind of line is read" {
     == [Ice { name: "bend", patch: Patch { number: 0, place: place(map, "BC", 200) } }]
   expect read.reports.map(report => (Int(report.reporter), report.at))
     == [(1, at_second(130)), (0, at_second(7))]
+}
+
+test "carry-within is 5,000 m unless it's set, to anything from 0 to the largest distance" {
+  expect parse(town).settings.carry_distance == 5000
+  metres = each(0, 1_000_000_000)
+  expect parse("carry-within {metres}").settings.carry_distance == metres
 }
 
 test "a file from Windows is read" {
@@ -65,6 +78,10 @@ test mistake_in {
   "repeat-every 0"                     => "expected a whole number from 1 to 1000000000, but found 0"
   "warn-within 1km"                    => "expected a whole number from 1 to 1000000000, but found 1km"
   "radio-loss 1\nradio-loss 2"         => "radio-loss is already set"
+  "carry-within"                       => "expected: carry-within METRES"
+  "carry-within -1"                    => "expected a whole number from 0 to 1000000000, but found -1"
+  "carry-within 1000000001"            => "expected a whole number from 0 to 1000000000, but found 1000000001"
+  "carry-within 0\ncarry-within 2000"  => "carry-within is already set"
   "junction A 5 5"                     => "there's already a junction named A"
   "unit ann on A B 5"                  => "there's already a node named ann"
   "ice bend on A B 5"                  => "there's already ice named bend"

@@ -1,5 +1,5 @@
 // What a warning says, and the settings by which every node judges it.
-import ./roads { Length, Place }
+import ./roads { Length, Metres, Place }
 
 // A patch of ice covers the whole width of its street.
 pub data Patch { number: Size, place: Place }
@@ -14,6 +14,7 @@ pub data Settings {
   lifetime: Period = 10m,           // A warning expires this long after its observation.
   radio_range: Length = 300,        // In a straight line, whatever the roads do.
   round_length: Period = 5s,        // Relays offer a warning again this often.
+  carry_distance: Metres = 5000,    // A truck on no approach repeats this near, in a straight line.
 }
 
 // The only way to make a warning. Only a node that has seen the ice should call it.
