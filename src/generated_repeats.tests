@@ -125,9 +125,13 @@ type Deed = repeats | carries | is_silenced_by(Int)
 // What a relay did at some time, about the observation from `seen_at`.
 data Act { at: Moment, seen_at: Moment, deed: Deed }
 
+// Stands in for an approach's index, for the turn that a relay takes when it's on none.
+const no_approach = -1
+
 // One relay's part in the warnings of one patch.
 data Model {
   node: Int,
+  ice: Spot,
   approaches: List<Approach>,
   seen_at: Moment? = none,
   since: Moment = Moment.epoch(),   // When it last began to wait, or its turns ran out.
@@ -140,6 +144,11 @@ fn Model.begin_waiting(edit self, town: Town, now: Moment, spot: Spot) {
   @since = now
   @taken = Set.of(@turns.keys())
   @take_turns(town, now, spot)
+
+  limit = if @node < town.vehicles.size { town.carry } else { town.range }
+  if town.positions(@approaches, spot).is_empty() and town.are_within(limit, spot, @ice) {
+    @turns[no_approach] = @turns.get(no_approach) else (now + (town.reach + 1) * 100us)
+  }
 }
 
 fn Model.take_turns(edit self, town: Town, now: Moment, spot: Spot) {
@@ -219,7 +228,7 @@ fn expected_acts(
 ) -> List<Act> {
   if town.vehicles.get(node)?.is_truck == false { return [] }
 
-  var model = Model { node, approaches }
+  var model = Model { node, ice: town.ice[ice], approaches }
   for entry in entries {
     match entry.event {
       :sent(message, :report) if message.warning.patch.number == ice => model.report(town, entry.at)

@@ -81,7 +81,7 @@ test "each report is sent, and each message reaches just the nodes that are in r
         for other in 0..town.node_count() {
           if other != node
               and town.spot_of(other, now) is some(spot)
-              and town.are_in_range(origin, spot) {
+              and town.are_within(town.range, origin, spot) {
             expected.push((now, node, other))
           }
         }

@@ -2,19 +2,20 @@
 import ./drives
 import ./roads { Place, RoadMap }
 import ./warnings { Patch, Settings, Warning }
-import ./watch { Duties, Watch }
+import ./watch { Duties, RelayKind, Watch }
 import ./approaches { ApproachId }
 
 // All that goes over the air. A repeat has a new sender and the same warning.
 pub data Message { warning: Warning, sender: Place }
 
-pub type Relay { pub readonly watches: Map<Patch, Watch> = Map() }
+pub type Relay { pub readonly kind: RelayKind, pub readonly watches: Map<Patch, Watch> = Map() }
   claim every patch, held in @watches { held.warning.patch == patch }
+  claim every method { @kind == old @kind }
 
-pub fn Relay.new() -> Relay {
-  claim result.watches.is_empty()
+pub fn Relay.new(kind: RelayKind) -> Relay {
+  claim result.kind == kind and result.watches.is_empty()
 
-  Relay {}
+  Relay { kind }
 }
 
 // Whether the relay has been given this map and these settings all along.
@@ -80,11 +81,11 @@ pub fn Relay.hear(
   // cancels no duty for the relay's own.
   claim if (old self).follows(map, settings) {
     every patch, before in old @watches {
-      every approach, due in before.duties {
+      every duty, due in before.duties {
         if before.warning.is_live(settings, now) {
           @watches.get(patch) is some(after)
-            and (after.duties.get(approach) == due
-              or after.may_cancel(approach, map, settings, place, message.sender))
+            and (after.duties.get(duty) == due
+              or after.may_cancel(duty, map, settings, place, message.sender))
         }
       }
     }
@@ -104,12 +105,13 @@ pub fn Relay.hear(
   claim if message.warning.is_live(settings, now)
       and @watches.get(message.warning.patch) is some(after)
       and after.warning == message.warning {
-    every approach, _ in after.duties {
-      not watch.is_served(
-        approach,
-        after.served_from(map, settings, place),
-        after.served_from(map, settings, message.sender),
-      )
+    every duty, _ in after.duties {
+      not (duty is :serve(approach)
+        and watch.is_served(
+          approach,
+          after.served_from(map, settings, place),
+          after.served_from(map, settings, message.sender),
+        ))
     }
   }
 
@@ -120,12 +122,15 @@ pub fn Relay.hear(
     @watches.get(message.warning.patch) is some(after)
       and after.warning == message.warning
       and after.awaits_round_after(settings, now)
+      and after.duties.get(:off_approach)
+        == after.due_off_approach(pending, map, settings, @kind, now, place)
       and every approach: ApproachId {
         own = after.served_from(map, settings, place)
         is_served = watch.is_served(approach, own, after.served_from(map, settings, message.sender))
         after.cancelled.has(approach) == is_served
           and (is_served
-            or after.duties.get(approach) == watch.due_for(approach, pending, settings, now, own))
+            or after.duties.get(:serve(approach))
+              == watch.due_for(approach, pending, settings, now, own))
       }
   }
 
@@ -135,8 +140,8 @@ pub fn Relay.hear(
     own = after.served_from(map, settings, place)
     watch.are_by_road(own, map, settings, place, message.warning.patch.place)
       and every approach, _ in own {
-        after.duties.has(approach)
-          or after.may_cancel(approach, map, settings, place, message.sender)
+        after.duties.has(:serve(approach))
+          or after.may_cancel(:serve(approach), map, settings, place, message.sender)
       }
   }
 
@@ -160,7 +165,7 @@ pub fn Relay.hear(
 
   if not (@watches.get(warning.patch) is some(known) and not warning.is_newer_than(known.warning)) {
     var fresh = Watch(map, settings, now, warning)
-    fresh.contend(map, settings, now, place, @pending(settings, now, warning.patch))
+    fresh.contend(map, settings, @kind, now, place, @pending(settings, now, warning.patch))
     @watches[warning.patch] = fresh
   }
 
@@ -224,7 +229,7 @@ pub fn Relay.wake(
     if before.warning.is_live(settings, now) {
       @watches.get(patch) is some(after)
         and after.warning == before.warning
-        and after.has_woken(before, map, settings, now, place)
+        and after.has_woken(before, map, settings, @kind, now, place)
     }
   }
 
@@ -246,11 +251,12 @@ pub fn Relay.wake(
         and if _rest.has(patch) {
           identical(after, before)
         } else {
-          after.warning == before.warning and after.has_woken(before, map, settings, now, place)
+          after.warning == before.warning
+            and after.has_woken(before, map, settings, @kind, now, place)
         }
     }
 
-    if held.wake(map, settings, now, place) {
+    if held.wake(map, settings, @kind, now, place) {
       repeats.push(Message { warning: held.warning, sender: place })
     }
   }

@@ -29,32 +29,32 @@ fn Relay.run_out(edit self) -> List<(Int, Warning)> {
 }
 
 test "a warning is repeated unchanged until its observation is too old" {
-  var relay = Relay()
+  var relay = Relay(:unit)
   expect not relay.hears(12, seen_at(1))
   expect relay.run_out() == [(12, seen_at(1)), (16, seen_at(1))]
 }
 
 test "a late repeat doesn't bring an expired warning back" {
-  var relay = Relay()
+  var relay = Relay(:unit)
   expect not relay.hears(21, seen_at(1))
   expect relay.run_out() == []
 }
 
 test "a reporter sends at once, and then joins the rounds" {
-  var relay = Relay()
+  var relay = Relay(:unit)
   expect relay.report(fork(), settings, here(), seen_at(1))
     == Message { warning: seen_at(1), sender: here() }
   expect relay.run_out() == [(6, seen_at(1)), (11, seen_at(1)), (16, seen_at(1))]
 }
 
 test "a relay that first hears from farther back waits for the next round" {
-  var relay = Relay()
+  var relay = Relay(:unit)
   expect relay.hears(12, seen_at(1), from_offset: 500)
   expect relay.run_out() == [(16, seen_at(1))]
 }
 
 test "a newer observation replaces an older one, which can no longer silence the relay" {
-  var relay = Relay()
+  var relay = Relay(:unit)
   expect not relay.hears(19, seen_at(1)) and not relay.hears(19, seen_at(2))
   expect not relay.hears(19, seen_at(1), from_offset: 500)
   expect relay.run_out() == [(19, seen_at(2))]
@@ -63,7 +63,7 @@ test "a newer observation replaces an older one, which can no longer silence the
 // The older observation expires at 21 s, and the relay waits for 50.1 ms.
 test "a newer observation takes over the turn of an older one, unless that has expired" {
   (heard_at, due) = each((20_999ms, 21_040_100us), (21s, 21_050_100us))
-  var relay = Relay()
+  var relay = Relay(:unit)
   for (at, warning) in [(20_990ms, seen_at(1)), (heard_at, seen_at(20))] {
     message = Message { warning, sender: place(fork(), "CB", 900) }
     expect not relay.hear(fork(), settings, Moment.epoch() + at, here(), message)
@@ -74,8 +74,26 @@ test "a newer observation takes over the turn of an older one, unless that has e
 }
 
 test "a repeat about one patch doesn't silence the relay about another" {
-  var relay = Relay()
+  var relay = Relay(:unit)
   expect not relay.hears(19, seen_at(1, number: 0)) and not relay.hears(19, seen_at(1, number: 1))
   expect relay.hears(19, seen_at(1, number: 0), from_offset: 500)
   expect relay.run_out() == [(19, seen_at(1, number: 1))]
+}
+
+// The truck is 1,100 m from the ice by road when it first hears of it, and waits for 100.1 ms.
+test "a newer observation takes over a turn from no approach, wherever the truck is by then" {
+  var relay = Relay(:truck)
+  for (at, warning, offset) in [(19s, seen_at(1), 100), (19_050ms, seen_at(2), each(100, 700))] {
+    message = Message { warning, sender: place(fork(), "CB", 500) }
+    expect not relay.hear(
+      fork(),
+      settings,
+      Moment.epoch() + at,
+      place(fork(), "CB", offset),
+      message,
+    )
+  }
+
+  expect relay.next_wake() == at_second(19) + 100_100us
+  expect relay.run_out() == [(19, seen_at(2))]
 }

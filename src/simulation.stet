@@ -8,7 +8,7 @@ import ./roads { Place }
 import ./scenario { Node, NodeId, Report, Scenario }
 import ./warnings { Warning }
 
-// `carry` is a repeat by a truck that's driving away from the ice, against the approaching traffic.
+// `carry` is a repeat by a truck that's on no approach, or is driving against the traffic on one.
 pub type Purpose = report | repeat | carry
 
 pub type Event =
@@ -36,7 +36,11 @@ pub fn run<E>(scenario: Scenario, seed: Int, record: fn(Entry) fails E) {
   var network = Network { states: SideTable.new() }
   for index, node in scenario.nodes {
     network.states.push(NodeState {
-      relay: if node.body is :car(_) { none } else { Relay() },
+      relay: match node.body {
+        :unit(_) => Relay(:unit)
+        :truck(_) => Relay(:truck)
+        :car(_) => none
+      },
       driver: node.trip().map(trip => Driver(trip.route)),
       noise: random.stream(seed, index),
     })

@@ -21,6 +21,7 @@ pub data Town {
   round: Duration,
   range: Int,
   loss: Int,
+  carry: Int,
   lengths: Map<(Int, Int), Int> = Map(),  // For each direction that can be driven.
   ice: List<Spot> = [],
   vehicles: List<Vehicle> = [],
@@ -129,6 +130,7 @@ pub fn town_of(seed: u32) -> Town {
     round: (3 + rng.below(10)) * 1s,
     range: 100 + 50 * rng.below(9),
     loss: 20 * rng.below(4),
+    carry: 50 * rng.below(16),
   }
 
   town.add("""
@@ -137,6 +139,7 @@ pub fn town_of(seed: u32) -> Town {
     repeat-every {town.round.seconds()}
     radio-range {town.range}
     radio-loss {town.loss}
+    carry-within {town.carry}
     """)
   town.add_streets(edit rng)
   for _ in 0..6 { town.add_vehicle(edit rng) }
@@ -206,9 +209,9 @@ pub fn Town.spot_of(self, node: Int, now: Moment) -> Spot? {
   none
 }
 
-pub fn Town.are_in_range(self, first: Spot, second: Spot) -> Bool {
+pub fn Town.are_within(self, metres: Int, first: Spot, second: Spot) -> Bool {
   ((x1, y1), (x2, y2)) = (@point_of(first), @point_of(second))
-  (x1 - x2).pow(2) + (y1 - y2).pow(2) <= @range.pow(2)
+  (x1 - x2).pow(2) + (y1 - y2).pow(2) <= metres.pow(2)
 }
 
 fn Town.point_of(self, spot: Spot) -> (Int, Int) {

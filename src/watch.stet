@@ -7,17 +7,22 @@
 // waits, so it judges each repeat from where it is when it hears it.
 //
 // The rounds are also what carry a warning over a gap. A truck contends from wherever it has got
-// to, and in an empty stretch there's nobody to silence it.
+// to, and in an empty stretch there's nobody to silence it. A relay that's on no approach, but near
+// enough to the ice, takes a duty that belongs to none, and so nothing cancels it.
 import ./approaches { ApproachId, Approaches, Position }
 import ./drives
-import ./roads { Place, RoadMap }
+import ./roads { Metres, Place, RoadMap }
 import ./warnings { Settings, Warning }
 
 // Relays a few metres apart differ by more than the time that a short message takes to send.
 const wait_per_metre = 100us
 
-// When the relay is to repeat, for each approach that it's still waiting to serve.
-pub type Duties = Map<ApproachId, Moment>
+pub type RelayKind = truck | unit
+
+pub type Duty = serve(ApproachId) | off_approach
+
+// When the relay is to repeat, for each duty that it's still waiting to do.
+pub type Duties = Map<Duty, Moment>
 
 // How far back a spot is for each approach that it serves. From across the ice, that's negative.
 pub type Positions = Map<ApproachId, Position>
@@ -29,7 +34,7 @@ pub type Watch {
   pub readonly cancelled: Set<ApproachId> = Set(),  // Since the relay last began to wait.
   pub readonly next_round: Moment,                  // It only applies while there are no duties.
 }
-  claim every approach, _ in @duties { not @cancelled.has(approach) }
+  claim every approach in @cancelled { not @duties.has(:serve(approach)) }
   claim every method {
     @warning == old @warning and identical(@approaches, old @approaches)
   }
@@ -73,17 +78,34 @@ pub fn Watch.served_from(self, map: RoadMap, settings: Settings, place: Place) -
   @approaches.served_from(map, place, settings.radio_range)
 }
 
-// A relay that's on no approach is of no use there, and takes no duty. The `pending` ones, which
-// it still had for an older observation, keep their times.
+// Whether a relay that's on no approach is near enough to the ice to take a duty.
+fn is_near_enough(
+  map: RoadMap,
+  settings: Settings,
+  kind: RelayKind,
+  place: Place,
+  ice: Place,
+) -> Bool {
+  limit: Metres = match kind {
+    :truck => settings.carry_distance
+    :unit => settings.radio_range
+  }
+
+  map.point_at(place).squared_distance_to(map.point_at(ice)) <= limit * limit
+}
+
+// Takes the duties that this place calls for. The `pending` ones, which the relay still had for an
+// older observation, keep their times.
 pub fn Watch.contend(
   edit self,
   map: RoadMap,
   settings: Settings,
+  kind: RelayKind,
   now: Moment,
   place: Place,
   take pending: Duties = Map(),
 ) {
-  claim @is_contending(map, settings, now, place, pending)
+  claim @is_contending(map, settings, kind, now, place, pending)
   claim @awaits_round_after(settings, now)
 
   positions = @served_from(map, settings, place)
@@ -105,6 +127,12 @@ pub fn Watch.contend(
   @duties = pending
   @cancelled.clear()
   @take_duties(settings, now, positions)
+  if positions.is_empty()
+      and not @duties.has(:off_approach)
+      and is_near_enough(map, settings, kind, place, @warning.patch.place) {
+    @duties[:off_approach] = now + wait_at(settings, 0)
+  }
+
   @next_round = round_after(settings, @warning, now)
 }
 
@@ -112,12 +140,14 @@ pub fn Watch.contend(
 fn Watch.take_duties(edit self, settings: Settings, now: Moment, positions: Positions) {
   claim every approach: ApproachId {
     @cancelled.has(approach)
-      or @duties.get(approach) == due_for(approach, old @duties, settings, now, positions)
+      or @duties.get(:serve(approach)) == due_for(approach, old @duties, settings, now, positions)
   }
 
+  claim @duties.get(:off_approach) == (old @duties).get(:off_approach)
+
   for approach, distance in positions {
-    if not @duties.has(approach) and not @cancelled.has(approach) {
-      @duties[approach] = now + wait_at(settings, distance)
+    if not @duties.has(:serve(approach)) and not @cancelled.has(approach) {
+      @duties[:serve(approach)] = now + wait_at(settings, distance)
     }
   }
 }
@@ -136,8 +166,8 @@ pub fn Watch.hear_repeat(
 
   // On the map itself, a repeat from another branch cancels no duty for the relay's own.
   claim if @follows(map, settings) {
-    every approach, _ in old @duties {
-      @duties.has(approach) or @may_cancel(approach, map, settings, place, sender)
+    every duty, _ in old @duties {
+      @duties.has(duty) or @may_cancel(duty, map, settings, place, sender)
     }
   }
 
@@ -173,7 +203,7 @@ pub fn Watch.hear_repeat(
     if senders.get(approach) is some(back) and back >= distance { @cancelled.add(approach) }
   }
 
-  @duties.retain((approach, _) => not @cancelled.has(approach))
+  @duties.retain((duty, _) => not (duty is :serve(approach) and @cancelled.has(approach)))
   @next_round = round_after(settings, @warning, now)
   @duties.is_empty()
 }
@@ -190,13 +220,20 @@ pub fn Watch.next_wake(self) -> Moment {
 }
 
 // Returns whether to repeat the warning now.
-pub fn Watch.wake(edit self, map: RoadMap, settings: Settings, now: Moment, place: Place) -> Bool {
+pub fn Watch.wake(
+  edit self,
+  map: RoadMap,
+  settings: Settings,
+  kind: RelayKind,
+  now: Moment,
+  place: Place,
+) -> Bool {
   claim result == (old self).has_duty_due(now)
-  claim @has_woken(old self, map, settings, now, place)
+  claim @has_woken(old self, map, settings, kind, now, place)
 
   if now < @next_wake() { return false }
   if @duties.is_empty() {
-    @contend(map, settings, now, place)
+    @contend(map, settings, kind, now, place)
     return false
   }
 
@@ -227,16 +264,18 @@ pub spec fn are_by_road(
     }
 }
 
-// Whether the relay is across the ice from an approach, or a driver at the sender would pass it.
+// Whether a duty is for an approach that the relay is across the ice from, or on which a driver at
+// the sender would pass it.
 pub spec fn Watch.may_cancel(
   self,
-  approach: ApproachId,
+  duty: Duty,
   map: RoadMap,
   settings: Settings,
   place: Place,
   sender: Place,
 ) -> Bool {
-  @served_from(map, settings, place) returns _
+  duty is :serve(approach)
+    and @served_from(map, settings, place) returns _
     and @served_from(map, settings, place).get(approach) is some(distance)
     and (distance < 0 or drives.is_behind(map, sender, place, distance, @warning.patch.place))
 }
@@ -267,6 +306,7 @@ spec fn Watch.is_contending(
   self,
   map: RoadMap,
   settings: Settings,
+  kind: RelayKind,
   now: Moment,
   place: Place,
   pending: Duties,
@@ -277,8 +317,9 @@ spec fn Watch.is_contending(
   (not @follows(map, settings)
       or are_by_road(positions, map, settings, place, @warning.patch.place))
     and @cancelled.is_empty()
+    and @duties.get(:off_approach) == @due_off_approach(pending, map, settings, kind, now, place)
     and every approach: ApproachId {
-      @duties.get(approach) == due_for(approach, pending, settings, now, positions)
+      @duties.get(:serve(approach)) == due_for(approach, pending, settings, now, positions)
     }
 }
 
@@ -300,12 +341,13 @@ pub spec fn Watch.has_heard(
   @served_from(map, settings, place) returns _
     and @served_from(map, settings, sender) returns _
     and @awaits_round_after(settings, now)
+    and @duties.get(:off_approach) == before.duties.get(:off_approach)
     and every approach: ApproachId {
       (own, senders) = (@served_from(map, settings, place), @served_from(map, settings, sender))
       is_cancelled = before.cancelled.has(approach) or is_served(approach, own, senders)
       @cancelled.has(approach) == is_cancelled
         and (is_cancelled
-          or @duties.get(approach) == due_for(approach, before.duties, settings, now, own))
+          or @duties.get(:serve(approach)) == due_for(approach, before.duties, settings, now, own))
     }
 }
 
@@ -316,13 +358,14 @@ pub spec fn Watch.has_woken(
   before: Watch,
   map: RoadMap,
   settings: Settings,
+  kind: RelayKind,
   now: Moment,
   place: Place,
 ) -> Bool {
   if before.has_duty_due(now) {
     @duties.is_empty() and @awaits_round_after(settings, now)
   } else if before.duties.is_empty() and before.next_round <= now {
-    @is_contending(map, settings, now, place, Map()) and @awaits_round_after(settings, now)
+    @is_contending(map, settings, kind, now, place, Map()) and @awaits_round_after(settings, now)
   } else {
     identical(self, before)
   }
@@ -337,7 +380,40 @@ pub spec fn due_for(
   now: Moment,
   relay: Positions,
 ) -> Moment? {
-  pending.get(approach) else (now + wait_at(settings, try relay.get(approach)))
+  pending.get(:serve(approach)) else (now + wait_at(settings, try relay.get(approach)))
+}
+
+// The same for the duty of a relay that's on no approach, which waits as long as one at the ice.
+pub spec fn Watch.due_off_approach(
+  self,
+  pending: Duties,
+  map: RoadMap,
+  settings: Settings,
+  kind: RelayKind,
+  now: Moment,
+  place: Place,
+) -> Moment? {
+  takes_one = @served_from(map, settings, place) returns _
+    and @served_from(map, settings, place).is_empty()
+    and is_within_limit(map, settings, kind, place, @warning.patch.place)
+  pending.get(:off_approach) else if takes_one { some(now + wait_at(settings, 0)) } else { none }
+}
+
+// Whether the straight line to the ice is at most `carry-within` for a truck, or `radio-range` for
+// a unit.
+pub spec fn is_within_limit(
+  map: RoadMap,
+  settings: Settings,
+  kind: RelayKind,
+  place: Place,
+  ice: Place,
+) -> Bool {
+  if not (map.point_at(place) returns _ and map.point_at(ice) returns _) { return false }
+
+  (from, to) = (map.point_at(place), map.point_at(ice))
+  squared = (from.x - to.x) * (from.x - to.x) + (from.y - to.y) * (from.y - to.y)
+  (kind is :truck and squared <= settings.carry_distance * settings.carry_distance)
+    or (kind is :unit and squared <= settings.radio_range * settings.radio_range)
 }
 
 // Whether a sender is at least as far back on an approach as the relay.

@@ -1,5 +1,5 @@
 import ./roads { Metres }
-import ./test_maps { at_second, fork, place }
+import ./test_maps { at_second, fork, junction, place }
 import ./warnings { Patch }
 
 const settings = Settings { warning_distance: 1000, round_length: 5s }
@@ -11,7 +11,7 @@ data Waiting { watch: Watch, place: Place }
 fn contending_at(ends: Str, offset: Metres, map: RoadMap = fork()) -> Waiting {
   warning = warnings.observe(Patch { number: 0, place: place(map, "BA", 200) }, at_second(0))
   var watch = Watch(map, settings, at_second(1), warning)
-  watch.contend(map, settings, at_second(1), place(map, ends, offset))
+  watch.contend(map, settings, :truck, at_second(1), place(map, ends, offset))
   Waiting { watch, place: place(map, ends, offset) }
 }
 
@@ -22,7 +22,7 @@ fn Waiting.is_silenced_from(edit self, ends: Str, offset: Metres) -> Bool {
 }
 
 fn Waiting.repeats_at(edit self, now: Moment, ends: Str, offset: Metres) -> Bool {
-  @watch.wake(fork(), settings, now, place(fork(), ends, offset))
+  @watch.wake(fork(), settings, :truck, now, place(fork(), ends, offset))
 }
 
 test "the farthest relay is due first, whichever way it faces" {
@@ -90,13 +90,44 @@ test "a relay that can reach the ice both ways round goes by the shorter" {
   (map, far) = (fork("A-B B-C B-D C-D"), Settings { warning_distance: 3000 })
   warning = warnings.observe(Patch { number: 0, place: place(map, "BA", 200) }, at_second(0))
   var watch = Watch(map, far, at_second(0), warning)
-  watch.contend(map, far, at_second(0), place(map, "CD", 100))
+  watch.contend(map, far, :truck, at_second(0), place(map, "CD", 100))
   expect watch.served_from(map, far, place(map, "CD", 100)).values() == [1300]
   expect watch.next_wake() == at_second(0) + 170100us
 }
 
-test "a relay on a road that doesn't lead to the ice has no duty" {
-  expect contending_at("BD", 100, fork("A-B C>B B>D")).watch.duties.is_empty()
+test "a relay on a road that doesn't lead to the ice serves none, and waits as if at the ice" {
+  relay = contending_at("BD", 100, fork("A-B C>B B>D"))
+  expect relay.watch.duties.keys() == [:off_approach]
+  expect relay.next_wake() == at_second(1) + 100_100us
+}
+
+// The street is one-way, and winds for twice its straight line. The ice is at its start.
+test "on no approach, a truck goes by carry-within and a unit by its radio, up to the very edge" {
+  (kind, limit) = each((RelayKind.truck, 700), (RelayKind.unit, 300))
+  beyond = each(0, 1)
+  near = Settings { carry_distance: 700, radio_range: 300 }
+  var map = fork("B-C")
+  map.add_street(junction(map, 'A'), junction(map, 'B'), :one_way, 2000)
+  warning = warnings.observe(Patch { number: 0, place: place(map, "AB", 0) }, at_second(0))
+  var watch = Watch(map, near, at_second(0), warning)
+  watch.contend(map, near, kind, at_second(0), place(map, "AB", 2 * (limit + beyond)))
+  expect watch.duties.is_empty() == (beyond == 1)
+}
+
+test "a truck that comes onto an approach while it waits is silenced only for that approach" {
+  var relay = contending_at("CB", 199)
+  due = relay.next_wake()
+  relay.place = place(fork(), "CB", 201)
+  expect not relay.is_silenced_from("CB", 200) and relay.next_wake() == due
+  expect relay.repeats_at(due, "CB", 201)
+}
+
+test "one repeat serves the turn from no approach, and one for an approach that came after it" {
+  var relay = contending_at("CB", 199)
+  relay.place = place(fork(), "CB", 201)
+  expect not relay.is_silenced_from("CB", 900)
+  expect relay.repeats_at(at_second(1) + 200us, "CB", 201)
+  expect relay.next_wake() == at_second(5)
 }
 
 test "a relay repeats once a round, from wherever it is by then" {
@@ -109,6 +140,8 @@ test "a relay repeats once a round, from wherever it is by then" {
   expect relay.repeats_at(at_second(5) + 100us, "BC", 800)
 
   expect not relay.repeats_at(at_second(10), "BC", 801)
+  expect relay.next_wake() == at_second(10) + 100_100us
+  expect relay.repeats_at(at_second(10) + 100_100us, "BC", 801)
   expect relay.next_wake() == at_second(15)
 }
 
@@ -121,8 +154,8 @@ test "a wait that's longer than a round isn't cut short by the next one" {
     at_second(0),
     warnings.observe(Patch { number: 0, place: spot }, at_second(0)),
   )
-  watch.contend(fork(), far, at_second(0), spot)
-  expect not watch.wake(fork(), far, at_second(5), spot)
-  expect watch.wake(fork(), far, at_second(10) + 100us, spot)
+  watch.contend(fork(), far, :truck, at_second(0), spot)
+  expect not watch.wake(fork(), far, :truck, at_second(5), spot)
+  expect watch.wake(fork(), far, :truck, at_second(10) + 100us, spot)
   expect watch.next_wake() == at_second(15)
 }
