@@ -180,3 +180,25 @@ test "a truck warns an oncoming car that it meets on the approach" (
   meeting = car_start * truck_speed / (truck_speed + car_speed)
   expect alerts.size == 1 and alerts[0] >= meeting
 }
+
+// They meet from 1.5 to 4.1 km before the ice, and the warning distance is the default 1 km.
+test "a truck warns an oncoming car that it meets beyond the approach" (
+  truck_speed: Speed,
+  car_speed: Speed,
+  farther: u8,
+) {
+  meeting = 1500 + 10 * Int(farther)
+  alerts = entries_of("""
+    expire-after 2000
+    junction A 0 0
+    junction B {meeting * (truck_speed + car_speed) / truck_speed} 0
+    road A B
+    ice dip on A B 0
+    truck gritter leaves 0 speed {truck_speed} via A B
+    report dip by gritter
+    car ann leaves 0 speed {car_speed} via B A
+    """)
+    .filter_map(entry => if entry.event is :alerted(alert) { alert.distance } else { none })
+
+  expect alerts == [1000]
+}

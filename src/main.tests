@@ -139,6 +139,9 @@ test "mistakes have a message and an exit code" with scenarios {
       stderr: "icewarn: line 2: no line above declares a junction named A\n",
     }
 
+    expect run_command("-", input: "carry-within 0\ncarry-within 2000\n")
+      == CommandResult { exit_code: 1, stderr: "icewarn: line 2: carry-within is already set\n" }
+
     expect run_command("nowhere")
       == CommandResult { exit_code: 2, stderr: "icewarn: \"nowhere\": no such file or folder\n" }
     expect run_command("").exit_code == 2
