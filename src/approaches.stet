@@ -40,7 +40,7 @@ pub type Approaches {
   claim every road, index in @leg_on { @legs.get(index) is some(leg) and leg.road == road }
   claim every leg in @legs { @leg_on.has(leg.road) }
 
-// Whether these are the approaches to this ice on this map. The three lemmas below say what follows
+// Whether these are the approaches to this ice on this map. The four lemmas below say what follows
 // from that.
 pub spec fn Approaches.are_to(self, map: RoadMap, ice: Place, reach: Metres) -> Bool {
   @reach == reach and is_grown(map, ice, reach, @legs)
@@ -150,6 +150,27 @@ pub proof fn no_approach_is_missed(
   }
 }
 
+// And apart from the ice itself, no other spot is on one.
+pub proof fn no_approach_is_made_up(
+  found: Approaches,
+  map: RoadMap,
+  ice: Place,
+  reach: Metres,
+  spot: Place,
+) {
+  require found.are_to(map, ice, reach)
+
+  claim if drives.is_on_no_approach(map, spot, reach, ice) { not found.includes(map, spot, reach) }
+
+  prove every lane: Place {
+    if map.is_on_spot(lane.road, lane.offset, spot) and found.is_within(lane, reach) {
+      not drives.is_on_no_approach(map, spot, reach, ice)
+    }
+  } by {
+    included_lane_is_approaching(found, map, ice, spot, lane)
+  }
+}
+
 // The approaches, as far back as `reach` metres by road.
 pub fn Approaches.to(map: RoadMap, ice: Place, reach: Metres) -> Approaches {
   claim result.are_to(map, ice, reach)
@@ -208,6 +229,8 @@ pub fn Approaches.served_from(
 
   claim if @includes(map, place, @reach) {
     any _, position in result { position >= 0 }
+  } else {
+    result.is_empty()
   }
 
   var positions = Map<ApproachId, Position>()

@@ -87,6 +87,14 @@ pub spec fn is_approaching(map: RoadMap, spot: Place, reach: Int, ice: Place) ->
   }
 }
 
+// Whether a spot is neither on the ice nor on a way to it that's within so many metres.
+pub spec fn is_on_no_approach(map: RoadMap, spot: Place, reach: Int, ice: Place) -> Bool {
+  not is_approaching(map, spot, reach, ice) and every lane: Place {
+    not (map.is_on_spot(lane.road, lane.offset, spot)
+      and map.is_on_spot(lane.road, lane.offset, ice))
+  }
+}
+
 pub spec fn is_leaving(map: RoadMap, lane: Place, ice: Place) -> Bool {
   map.is_on_spot(lane.road, lane.offset, ice)
     or any earlier in 1..lane.offset { map.is_on_spot(lane.road, earlier, ice) }

@@ -91,6 +91,27 @@ pub fn Relay.hear(
     }
   }
 
+  // Nothing stops a repeat that the relay set out to make from no approach, wherever it is by now.
+  claim every patch, before in old @watches {
+    if before.warning.is_live(settings, now) and before.duties.get(:off_approach) is some(due) {
+      @watches.get(patch) is some(after) and after.duties.get(:off_approach) == due
+    }
+  }
+
+  // A message from no approach silences nobody, and cancels no live duty.
+  claim if (old self).follows(map, settings)
+      and drives.is_on_no_approach(
+        map, message.sender, settings.warning_distance, message.warning.patch.place,
+      ) {
+    not result and every patch, before in old @watches {
+      every duty, due in before.duties {
+        if before.warning.is_live(settings, now) {
+          @watches.get(patch) is some(after) and after.duties.get(duty) == due
+        }
+      }
+    }
+  }
+
   // What counts is where the relay is now. Unless it's near enough to serve the other side of the
   // ice, it's only ever silenced by a sender whose drivers will pass it.
   claim if result and (old self).follows(map, settings) {
@@ -143,6 +164,14 @@ pub fn Relay.hear(
         after.duties.has(:serve(approach))
           or after.may_cancel(:serve(approach), map, settings, place, message.sender)
       }
+  }
+
+  // On no approach, but near enough to the ice, it does so whoever the sender is.
+  claim if (old self).is_news(settings, now, message.warning)
+      and watch.is_near_off_approach(map, settings, @kind, place, message.warning.patch.place) {
+    not result
+      and @watches.get(message.warning.patch) is some(after)
+      and after.duties.has(:off_approach)
   }
 
   // A repeat of the live warning that's held cancels just the duties that its sender served. That
@@ -230,6 +259,17 @@ pub fn Relay.wake(
       @watches.get(patch) is some(after)
         and after.warning == before.warning
         and after.has_woken(before, map, settings, @kind, now, place)
+    }
+  }
+
+  // So it takes a duty in a round that finds it on no approach, but near enough to the ice.
+  claim every patch, before in old @watches {
+    if before.follows(map, settings)
+        and before.warning.is_live(settings, now)
+        and before.duties.is_empty()
+        and before.next_round <= now
+        and watch.is_near_off_approach(map, settings, @kind, place, patch.place) {
+      @watches.get(patch) is some(after) and after.duties.has(:off_approach)
     }
   }
 

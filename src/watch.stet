@@ -124,6 +124,12 @@ pub fn Watch.contend(
     approaches.distance_is_by_road(@approaches, map, ice, reach, approach, place, distance)
   }
 
+  prove if @follows(map, settings) and drives.is_on_no_approach(map, place, reach, ice) {
+    positions.is_empty()
+  } by {
+    approaches.no_approach_is_made_up(@approaches, map, ice, reach, place)
+  }
+
   @duties = pending
   @cancelled.clear()
   @take_duties(settings, now, positions)
@@ -171,6 +177,12 @@ pub fn Watch.hear_repeat(
     }
   }
 
+  // And one from no approach cancels none at all.
+  claim if @follows(map, settings)
+      and drives.is_on_no_approach(map, sender, settings.warning_distance, @warning.patch.place) {
+    not result and every duty, due in old @duties { @duties.get(duty) == due }
+  }
+
   if @duties.is_empty() { return false }
 
   (own, senders) = (@served_from(map, settings, place), @served_from(map, settings, sender))
@@ -192,6 +204,15 @@ pub fn Watch.hear_repeat(
     )
   }
 
+  prove if @follows(map, settings)
+      and drives.is_on_no_approach(map, sender, settings.warning_distance, @warning.patch.place) {
+    senders.is_empty()
+  } by {
+    approaches.no_approach_is_made_up(
+      @approaches, map, @warning.patch.place, settings.warning_distance, sender,
+    )
+  }
+
   @take_duties(settings, now, own)  // A truck may have passed a junction since it began to wait.
   for approach, distance in own {
     invariant every other: ApproachId {
@@ -204,6 +225,8 @@ pub fn Watch.hear_repeat(
   }
 
   @duties.retain((duty, _) => not (duty is :serve(approach) and @cancelled.has(approach)))
+  spec first = (old @duties).keys()[0]
+  prove if senders.is_empty() { @duties.has(first) }
   @next_round = round_after(settings, @warning, now)
   @duties.is_empty()
 }
@@ -247,8 +270,8 @@ pub spec fn Watch.follows(self, map: RoadMap, settings: Settings) -> Bool {
   @approaches.are_to(map, @warning.patch.place, settings.warning_distance)
 }
 
-// Whether these positions are what the map calls for. On a way to the ice there is one, and each
-// is the true distance from the ice, unless it's from across it.
+// Whether these positions are what the map calls for. On a way to the ice there is one, and on no
+// approach there's none. Each is the true distance from the ice, unless it's from across it.
 pub spec fn are_by_road(
   positions: Positions,
   map: RoadMap,
@@ -259,6 +282,7 @@ pub spec fn are_by_road(
   reach = settings.warning_distance
   (not drives.is_approaching(map, place, reach, ice)
       or any _, distance in positions { distance >= 0 })
+    and (not drives.is_on_no_approach(map, place, reach, ice) or positions.is_empty())
     and every _, distance in positions {
       distance < 0 or (distance <= reach and drives.is_before(map, place, distance, ice))
     }
@@ -399,9 +423,21 @@ pub spec fn Watch.due_off_approach(
   pending.get(:off_approach) else if takes_one { some(now + wait_at(settings, 0)) } else { none }
 }
 
+// Whether the map puts a relay on no approach, but near enough to the ice to repeat.
+pub spec fn is_near_off_approach(
+  map: RoadMap,
+  settings: Settings,
+  kind: RelayKind,
+  place: Place,
+  ice: Place,
+) -> Bool {
+  drives.is_on_no_approach(map, place, settings.warning_distance, ice)
+    and is_within_limit(map, settings, kind, place, ice)
+}
+
 // Whether the straight line to the ice is at most `carry-within` for a truck, or `radio-range` for
 // a unit.
-pub spec fn is_within_limit(
+spec fn is_within_limit(
   map: RoadMap,
   settings: Settings,
   kind: RelayKind,

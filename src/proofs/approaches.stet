@@ -482,3 +482,23 @@ proof fn lane_is_included(
     leg_is_included(found, map, ice, spot, way, road.length - lane.offset)
   }
 }
+
+proof fn included_lane_is_approaching(
+  found: Approaches,
+  map: RoadMap,
+  ice: Place,
+  spot: Place,
+  lane: Place,
+) {
+  require is_grown(map, ice, found.reach, found.legs)
+  require map.is_on_spot(lane.road, lane.offset, spot) and found.is_within(lane, found.reach)
+
+  claim map.is_on_spot(lane.road, lane.offset, ice)
+    or drives.is_approaching(map, spot, found.reach, ice)
+
+  index = found.leg_on[lane.road]
+  leg_leads_to_ice(map, ice, found.legs, index)
+  to_ice = found.legs[index].start() - lane.offset
+  prove drives.leads_to(map, lane.road, lane.offset + to_ice, ice)
+  prove map.is_on_spot(lane.road, lane.offset, ice) or not drives.is_leaving(map, lane, ice)
+}
