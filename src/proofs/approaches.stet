@@ -498,7 +498,4 @@ proof fn included_lane_is_approaching(
 
   index = found.leg_on[lane.road]
   leg_leads_to_ice(map, ice, found.legs, index)
-  to_ice = found.legs[index].start() - lane.offset
-  prove drives.leads_to(map, lane.road, lane.offset + to_ice, ice)
-  prove map.is_on_spot(lane.road, lane.offset, ice) or not drives.is_leaving(map, lane, ice)
 }
