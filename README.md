@@ -24,14 +24,15 @@ fork            0       55        0         5
 hill-1          0       55        0         5
 hill-2          0        7        0        53
 hill-3          0       60        0         0
-gritter         1        0       13         4
-Used 265 transmissions. Receptions: 693 heard, 75 lost.
+gritter         1        0       37         4
+Used 289 transmissions. Receptions: 695 heard, 75 lost.
 ```
 
 A driver has a row for each time that the route crosses ice. The notice is the time from the alert to
 the ice, and the report's age is as of the alert. `NOT WARNED` means that there was a live report,
 which didn't reach the driver in time. `carried` counts a truck's repeats while it drives away from the
-ice, and `silenced` counts the repeats that a relay left out because others had served its approaches.
+ice or is on no approach, and `silenced` counts the repeats that a relay left out because others had served
+its approaches.
 
 `--trace` first lists every transmission, reception and alert, and `--seed N` chooses other random
 losses. The file `-` is standard input. The exit code is 1 for a mistake in the scenario, 2 for a wrong
@@ -45,10 +46,14 @@ option or an unreadable file, and 3 if output was lost. A closed pipe ends it qu
 - **Repeating** (src/watch.stet). A relay that hears news waits, and the farther back it is by road, the
   shorter its wait. It then repeats, unless every approach that it serves has had a repeat from at least
   as far back. A relay on an approach also serves those from across the ice, if its drive to the ice is
-  shorter than the radio's range.
+  shorter than the radio's range. No rule sends a warning toward the ice, so a report from far back may
+  miss the other branches and the other side.
 - **Carrying.** The contest is held again in every round, from wherever each relay is by then. That makes
   up for losses, warns later traffic, and lets an oncoming truck take a warning over an empty stretch of an
-  approach. Beyond the warning distance, or on a separate carriageway, it's silent.
+  approach.
+- **On no approach,** such as beyond the warning distance or on a separate carriageway, a truck still takes
+  a turn if the ice is within `carry-within`, and a unit does if it's within `radio-range`. Both are straight
+  lines. The relay waits as long as one at the ice would. Nothing silences it, and it silences nobody.
 - **Age** (src/relay.stet). A warning holds the time of its observation, and expires by that.
 - **Alerts** (src/driver.stet). A vehicle keeps what it hears, and alerts its driver when the ice is within
   the warning distance along its own route.
@@ -77,12 +82,22 @@ use it.
 
 The radio has no delay and no collisions, and all clocks agree.
 
+A larger `carry-within` costs transmissions. Each truck that's within it, and on no approach, sends each
+live warning that it has once a round, whether or not anyone hears. With the default round and lifetime,
+that's up to 120 for each truck and observation, or 20 for each further kilometre that a truck drives at
+36 km/h. Trucks side by side all send, and more trucks get to hear the warning.
+
+| Transmissions with `carry-within` | 0 | 5000 | 1000000000 |
+|-|-:|-:|-:|
+| examples/valley.txt, with 1 truck | 265 | 289 | 289 |
+| The town in test/large.sh, with 60 | 73,796 | 109,918 | 143,729 |
+
 ## What's proved
 These are about calls that return, on a node that's given the same map and settings each time. What it
 means to be on a spot, and to drive to the ice, is defined by the roads' ends and lengths alone
 (src/roads.stet and src/drives.stet), so those words share no lookup with the code. A drive has no U-turn.
 The shortest drive from a spot is the shortest in any of its lanes. For a node on the ice, or in the lane
-just past it, that comparison and whether it takes a turn are only tested.
+just past it, that comparison is only tested. So is whether one on the ice takes a turn.
 
 - **Alerts.** An alert gives the exact distance to ice that's ahead on the driver's route and within the
   warning distance, and rests on a live warning that was heard. Each check raises every such alert that
@@ -101,6 +116,11 @@ just past it, that comparison and whether it takes a turn are only tested.
   asks to be woken for the very next round, and further repeats don't put that off. It then takes a turn
   again if the ice can be reached from where it is by then, as for news. That it's woken when it asks, and
   that a truck meets the cars, is only tested.
+- **On no approach.** Say that a relay isn't on the ice, and that no driver could reach the ice from its spot
+  within the warning distance. When it hears news, or a round begins while it isn't waiting, it takes a turn
+  just if it's within its limit, and waits as long as one at the ice. While the warning is live, no message
+  cancels or moves that turn. A message from such a spot silences nobody, and cancels no turn for a live
+  warning. Where a spot is on the ground, and that each relay is told whether it's a truck, are only tested.
 - **Age.** A relay repeats only the very observation that it heard or reported, and never once that has
   expired. The compiler also refuses any code in a node that makes a warning or changes its time.
 - **The drivers' table** has a row for every crossing ahead of a driver, and for no others. With no alert,
@@ -119,11 +139,12 @@ the ice. Tests check all three against models that share nothing with it:
   tests check every alert, who is in range of each message, every repeat, carry and silencing, and every
   word of both tables. Where two drives are equally short, either may be taken, if all relays agree.
 - Other generated runs check that the farthest unit of each hop repeats, that every branch is reached, and
-  that an oncoming truck warns the cars that it meets.
+  that an oncoming truck warns the cars that it meets, on an approach or beyond it.
 
 The radio, where a vehicle is on its route, the order of events, reading scenarios and the trace are tested
-too, and not proved. test/large.sh runs 3,600 junctions and about 4,000 nodes, which takes some 10 seconds
-and 70 MB. Each relay keeps its own tree, so with a warning distance of 6 km that town takes 1.3 GB.
+too, and not proved. test/large.sh runs 3,600 junctions and about 4,000 nodes, which takes some 13 seconds
+and 270 MB. Each relay that hears of a patch keeps its own tree, so that town takes 70 MB with
+`carry-within 0`, and 5 GB with a warning distance of 6 km.
 slow/long_route.sh tries a route whose length would overflow, and is run by hand.
 
 That a place lies on its road is checked at run time, besides when the scenario is read.
