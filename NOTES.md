@@ -5,7 +5,8 @@ None.
 
 ## Rules that must always hold
 1. I'm alerted only when the ice lies ahead of me, within the set road distance.
-2. If I've heard a warning that's still live, I'm alerted as soon as its ice is within that distance.
+2. If I've heard a warning that's still live, and no newer all-clear of its patch, I'm alerted as soon as its
+   ice is within that distance.
 3. A repeat on one branch never silences the relay for another.
 4. Repeating a warning never makes its observation newer, and once the observation is too old, nobody
    repeats it or is alerted by it.
@@ -17,14 +18,26 @@ None.
 8. A repeat that's sent from no approach never silences a relay.
 9. However far a warning is carried, its observation gets no newer, and I'm alerted only when the ice lies
    ahead of me within the warning distance.
+10. Once a node has heard a live all-clear, no older warning of that patch alerts its driver or is repeated by
+    it, whichever truck brings it, and however late.
+11. My alert is lifted only by an all-clear of that same patch, observed strictly later than every warning of
+    it that I've heard.
+12. Repeating an all-clear never makes it newer, and no repeat turns one kind of observation into the other.
+
+An all-clear travels exactly as a warning does, so the rules for relays, above and below, hold for both.
 
 ## Other rules
 - "Ahead" is along the driver's own route. A driver who will turn off before the ice isn't alerted, and
   neither is one whose route reaches it only after more than the set distance, even if the map has a
   shorter way. Relays know nobody's route, and go by the map.
 - Cars only listen.
-- A driver is alerted once for each crossing. A newer observation of the same ice doesn't alert again.
+- While an alert stands for a crossing, there's no second one. After a lifting, a newer warning alerts again.
+- A live all-clear that's news lifts the alerts for its patch that are still ahead, unless the vehicle holds
+  a newer warning by its turn in that instant. Nothing else lifts an alert, not even expiry.
+- A vehicle that lifts some alerts and raises others in one turn lifts first.
 - Ice under the wheels isn't ahead, so ice at the very start of a route has no row.
+- An all-clear from the very instant of arrival doesn't count for that crossing. So the crossing on which a
+  truck gives the all-clear is shown as it would be without it.
 - Ice at a junction is on every road that meets there, and so is a relay.
 - An approach has no U-turn, and doesn't include the lane from the ice on to the next junction, even if a
   way round leads back. On a two-way street, a relay there serves the other lane.
@@ -44,15 +57,18 @@ None.
 - No rule sends a warning toward the ice.
 - A truck judges a repeat from where it is when it hears it, and first takes a turn for any approach that
   it has come onto while waiting. Nothing cancels its turn for an approach that it no longer serves.
-- Rounds are counted from the observation. A newer observation of a patch replaces the older one, whose
-  repeats then silence nobody. A turn that's still waiting keeps its time, unless its warning has expired.
+- Rounds are counted from the observation. A newer observation of a patch, of either kind, replaces the older
+  one, whose repeats then silence nobody. A turn that's still waiting keeps its time, unless its observation
+  has expired.
+- Of a warning and an all-clear from the same instant, the warning is newer. A node that holds such a warning
+  makes no all-clear: nothing is sent, counted or traced, and its turns stay as they were.
 - A reporter sends at once, wherever it is, and takes its first turn in the next round. A vehicle has to be
   on the road when it reports.
 - A truck's repeat counts as `carried` if it's sent from no approach, wherever the truck took its turn. A
   unit's always counts under `repeats`.
 - A vehicle has a steady speed, and takes part only from its departure to its arrival.
-- A run lasts until the last warning has expired, and transmissions count even if nobody hears them. What a
-  node sends during an outage counts as used.
+- A run lasts until the last observation has expired, and transmissions count even if nobody hears them. What
+  a node sends during an outage counts as used.
 - Two junctions are joined by at most one street, which is no shorter than the straight line.
 - To rule out overflow, distances, routes and times are at most 1,000,000,000, coordinates are within
   100,000,000 of zero, and speeds are from 1 to 1,000 km/h.
