@@ -1,20 +1,20 @@
 // The rules in every vehicle, which decide when its driver is alerted.
 import ./roads { RoadMap }
 import ./routes { Route }
-import ./warnings { Patch, Settings, Warning }
+import ./warnings { Observation, Patch, Settings }
 
 // One time that a route drives over a patch, `along` metres from its start.
 pub data Crossing { patch: Patch, along: Size }
 
 // Tells a driver that ice lies `distance` metres ahead.
-pub data Alert { warning: Warning, crossing: Crossing, distance: Int }
+pub data Alert { observation: Observation, crossing: Crossing, distance: Int }
 
 pub type Driver {
   pub readonly route: Route,
-  pub readonly heard: Map<Patch, Warning> = Map(),  // The newest warning of each patch.
+  pub readonly heard: Map<Patch, Observation> = Map(),  // The newest observation of each patch.
   pub readonly alerted: Set<Crossing> = Set(),
 }
-  claim every patch, warning in @heard { warning.patch == patch }
+  claim every patch, observation in @heard { observation.patch == patch }
 
   // Nothing that a driver hears later makes it forget an alert, so `check` can't raise it again.
   claim every method {
@@ -28,24 +28,30 @@ pub fn Driver.new(take route: Route) -> Driver {
   Driver { route }
 }
 
-// Keeps a warning if it's news, and returns whether it was. If so, call `check` next.
-pub fn Driver.hear(edit self, settings: Settings, now: Moment, warning: Warning) -> Bool {
-  // A live warning is kept exactly as it came, unless one that's at least as new is known.
+// Keeps an observation if it's news, and returns whether it was. If so, call `check` next.
+pub fn Driver.hear(edit self, settings: Settings, now: Moment, observation: Observation) -> Bool {
+  // A live observation is kept exactly as it came, unless one that's at least as new is known.
   claim result
-    == (0s <= now - warning.observed_at < settings.lifetime
-      and not ((old @heard).get(warning.patch) is some(known)
-        and known.observed_at >= warning.observed_at))
+    == (0s <= now - observation.observed_at < settings.lifetime
+      and not ((old @heard).get(observation.patch) is some(known)
+        and known.observed_at >= observation.observed_at))
   claim every patch: Patch {
     @heard.get(patch)
-      == if result and patch == warning.patch { some(warning) } else { (old @heard).get(patch) }
+      == if result and patch == observation.patch {
+        some(observation)
+      } else {
+        (old @heard).get(patch)
+      }
   }
 
   claim @alerted == old @alerted
 
-  if not warning.is_live(settings, now) { return false }
-  if @heard.get(warning.patch) is some(known) and not warning.is_newer_than(known) { return false }
+  if not observation.is_live(settings, now) { return false }
+  if @heard.get(observation.patch) is some(known) and not observation.is_newer_than(known) {
+    return false
+  }
 
-  @heard[warning.patch] = warning
+  @heard[observation.patch] = observation
   true
 }
 
@@ -60,23 +66,23 @@ pub fn Driver.check(
   // Every alert is true: after just that many more metres of the route, the driver is on the ice.
   claim every alert in result {
     0 < alert.distance <= settings.warning_distance
-      and routes.is_at(map, @route.roads, travelled + alert.distance, alert.warning.patch.place)
+      and routes.is_at(map, @route.roads, travelled + alert.distance, alert.observation.patch.place)
   }
 
   // It rests on an observation that was heard, and that isn't too old.
   claim every alert in result {
-    @heard.get(alert.warning.patch) == alert.warning
-      and 0s <= now - alert.warning.observed_at < settings.lifetime
+    @heard.get(alert.observation.patch) == alert.observation
+      and 0s <= now - alert.observation.observed_at < settings.lifetime
   }
 
   // No live ice within the distance goes without an alert, now or earlier.
-  claim every patch, warning in @heard {
+  claim every patch, observation in @heard {
     every along: Size {
-      if 0s <= now - warning.observed_at < settings.lifetime
+      if 0s <= now - observation.observed_at < settings.lifetime
           and travelled < along <= travelled + settings.warning_distance
           and routes.is_at(map, @route.roads, along, patch.place) {
         (old @alerted).has(Crossing { patch, along }) or result.has(Alert {
-          warning,
+          observation,
           crossing: Crossing { patch, along },
           distance: along - travelled,
         })
@@ -86,7 +92,7 @@ pub fn Driver.check(
 
   // A crossing has only one alert, in this call or any other.
   claim every alert in result {
-    alert.crossing.patch == alert.warning.patch
+    alert.crossing.patch == alert.observation.patch
       and alert.crossing.along == travelled + alert.distance
       and not (old @alerted).has(alert.crossing)
   }
@@ -118,9 +124,9 @@ pub fn Driver.next_check(
 ) -> Size? {
   // The next check is still to come, and isn't too late for any ice that's known.
   claim if result is some(next) { next > travelled }
-  claim every patch, warning in @heard {
+  claim every patch, observation in @heard {
     every along: Size {
-      if warning.is_live(settings, now)
+      if observation.is_live(settings, now)
           and along > travelled + settings.warning_distance
           and routes.is_at(map, @route.roads, along, patch.place) {
         result is some(next) and next + settings.warning_distance <= along
@@ -134,7 +140,7 @@ pub fn Driver.next_check(
     .min()
 }
 
-// All the ice with a live warning on the rest of the route, however far away.
+// All the ice with a live observation on the rest of the route, however far away.
 fn Driver.ice_ahead(
   self,
   map: RoadMap,
@@ -144,35 +150,43 @@ fn Driver.ice_ahead(
 ) -> List<Alert> {
   claim every alert in result { is_true(alert, map, @route, travelled) }
   claim every alert in result {
-    @heard.get(alert.warning.patch) == alert.warning and alert.warning.is_live(settings, now)
+    @heard.get(alert.observation.patch) == alert.observation
+      and alert.observation.is_live(settings, now)
   }
 
-  claim every _, warning in @heard {
-    if warning.is_live(settings, now) { covers(result, warning, map, @route, travelled) }
+  claim every _, observation in @heard {
+    if observation.is_live(settings, now) { covers(result, observation, map, @route, travelled) }
   }
 
   claim result.all_distinct(alert => alert.crossing)
 
   var ahead = List<Alert>()
-  for _, warning in @heard {
-    if warning.is_live(settings, now) { ahead.append(alerts_for(warning, map, @route, travelled)) }
+  for _, observation in @heard {
+    if observation.is_live(settings, now) {
+      ahead.append(alerts_for(observation, map, @route, travelled))
+    }
   }
 
   ahead
 }
 
-fn alerts_for(warning: Warning, map: RoadMap, route: Route, travelled: Size) -> List<Alert> {
+fn alerts_for(
+  observation: Observation,
+  map: RoadMap,
+  route: Route,
+  travelled: Size,
+) -> List<Alert> {
   claim every alert in result {
-    alert.warning == warning and is_true(alert, map, route, travelled)
+    alert.observation == observation and is_true(alert, map, route, travelled)
   }
 
-  claim covers(result, warning, map, route, travelled)
+  claim covers(result, observation, map, route, travelled)
   claim result.all_distinct(alert => alert.crossing)
 
-  route.crossings(map, warning.patch.place).filter(along => along > travelled).map(along => {
+  route.crossings(map, observation.patch.place).filter(along => along > travelled).map(along => {
     Alert {
-      warning,
-      crossing: Crossing { patch: warning.patch, along },
+      observation,
+      crossing: Crossing { patch: observation.patch, along },
       distance: along - travelled,
     }
   })
@@ -181,24 +195,24 @@ fn alerts_for(warning: Warning, map: RoadMap, route: Route, travelled: Size) -> 
 // After just `alert.distance` more metres of the route, the driver is on the ice.
 spec fn is_true(alert: Alert, map: RoadMap, route: Route, travelled: Size) -> Bool {
   alert.distance > 0
-    and alert.crossing.patch == alert.warning.patch
+    and alert.crossing.patch == alert.observation.patch
     and alert.crossing.along == travelled + alert.distance
-    and routes.is_at(map, route.roads, alert.crossing.along, alert.warning.patch.place)
+    and routes.is_at(map, route.roads, alert.crossing.along, alert.observation.patch.place)
 }
 
-// There's an alert for each time that the rest of the route crosses this warning's ice.
+// There's an alert for each time that the rest of the route crosses this observation's ice.
 spec fn covers(
   alerts: [Alert],
-  warning: Warning,
+  observation: Observation,
   map: RoadMap,
   route: Route,
   travelled: Size,
 ) -> Bool {
   every along: Size {
-    if along > travelled and routes.is_at(map, route.roads, along, warning.patch.place) {
+    if along > travelled and routes.is_at(map, route.roads, along, observation.patch.place) {
       alerts.has(Alert {
-        warning,
-        crossing: Crossing { patch: warning.patch, along },
+        observation,
+        crossing: Crossing { patch: observation.patch, along },
         distance: along - travelled,
       })
     }

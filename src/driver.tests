@@ -3,7 +3,7 @@ import ./test_maps { at_second, fork, place, route }
 const settings = Settings { warning_distance: 800, lifetime: 60s }
 
 // The ice is on the trunk road, 700 m from the fork at B.
-fn seen_at(second: Int) -> Warning {
+fn seen_at(second: Int) -> Observation {
   warnings.observe(Patch { number: 0, place: place(fork(), "BA", 700) }, at_second(second))
 }
 

@@ -231,9 +231,10 @@ fn expected_acts(
   var model = Model { node, ice: town.ice[ice], approaches }
   for entry in entries {
     match entry.event {
-      :sent(message, :report) if message.warning.patch.number == ice => model.report(town, entry.at)
-      :heard(warning, sender) if warning.patch.number == ice =>
-        model.hear(town, entry.at, warning.observed_at, Int(sender))
+      :sent(message, :report) if message.observation.patch.number == ice =>
+        model.report(town, entry.at)
+      :heard(observation, sender) if observation.patch.number == ice =>
+        model.hear(town, entry.at, observation.observed_at, Int(sender))
       else => {}
     }
   }
@@ -244,15 +245,15 @@ fn expected_acts(
 
 fn acts_in(entries: [Entry], ice: Int) -> List<Act> {
   entries.filter_map(entry => {
-    (warning, deed) = match entry.event {
-      :sent(message, :repeat) => (message.warning, Deed.repeats)
-      :sent(message, :carry) => (message.warning, Deed.carries)
+    (observation, deed) = match entry.event {
+      :sent(message, :repeat) => (message.observation, Deed.repeats)
+      :sent(message, :carry) => (message.observation, Deed.carries)
       :silenced(held, sender) => (held, Deed.is_silenced_by(Int(sender)))
       else => return none
     }
 
-    if warning.patch.number == ice {
-      Act { at: entry.at, seen_at: warning.observed_at, deed }
+    if observation.patch.number == ice {
+      Act { at: entry.at, seen_at: observation.observed_at, deed }
     } else {
       none
     }

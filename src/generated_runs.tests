@@ -7,13 +7,13 @@ import ./test_towns { Sighting, entries_of, town_of }
 // When a node heard or reported this ice, and when each of those warnings was seen.
 fn learned_of(ice: Int, entries: [Entry]) -> List<(Moment, Moment)> {
   entries.filter_map(entry => {
-    warning = match entry.event {
+    observation = match entry.event {
       :heard(heard, _) => heard
-      :sent(message, :report) => message.warning
+      :sent(message, :report) => message.observation
       else => return none
     }
 
-    if warning.patch.number == ice { (entry.at, warning.observed_at) } else { none }
+    if observation.patch.number == ice { (entry.at, observation.observed_at) } else { none }
   })
 }
 
@@ -32,7 +32,7 @@ test "each driver gets just the alerts that what it heard calls for" (seed: u32)
 
     alerts = own.filter_map(entry => {
       :alerted(alert) = entry.event else return none
-      (entry.at, Int(alert.warning.patch.number), alert.distance)
+      (entry.at, Int(alert.observation.patch.number), alert.distance)
     })
 
     expect alerts.sorted() == expected.sorted()
@@ -40,8 +40,8 @@ test "each driver gets just the alerts that what it heard calls for" (seed: u32)
     // An alert rests on the newest observation that's known.
     for index, entry in own {
       :alerted(alert) = entry.event else continue
-      known = learned_of(alert.warning.patch.number, own[..index])
-      expect alert.warning.observed_at == known.map(((_, seen_at)) => seen_at).max()
+      known = learned_of(alert.observation.patch.number, own[..index])
+      expect alert.observation.observed_at == known.map(((_, seen_at)) => seen_at).max()
     }
   }
 }
@@ -52,13 +52,13 @@ test "all that's sent is a live observation that someone reported" (seed: u32) {
   expect entries.map(entry => entry.at).is_sorted()
   for entry in entries {
     :sent(message, purpose) = entry.event else continue
-    warning = message.warning
+    observation = message.observation
     expect town.reports.any(report => {
-      warning.patch.number == report.ice and warning.observed_at == report.at
+      observation.patch.number == report.ice and observation.observed_at == report.at
     })
 
-    expect 0s <= entry.at - warning.observed_at < town.lifetime
-    expect (purpose is :report) == (entry.at == warning.observed_at)
+    expect 0s <= entry.at - observation.observed_at < town.lifetime
+    expect (purpose is :report) == (entry.at == observation.observed_at)
     expect town.vehicles.get(Int(entry.node))?.is_truck != false
   }
 }
@@ -74,7 +74,7 @@ test "each report is sent, and each message reaches just the nodes that are in r
     match entry.event {
       :sent(message, purpose) => {
         if purpose is :report {
-          reports.push(Sighting { ice: message.warning.patch.number, node, at: now })
+          reports.push(Sighting { ice: message.observation.patch.number, node, at: now })
         }
 
         origin = town.spot_of(node, now) else panic("a sender is on the road")

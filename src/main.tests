@@ -169,9 +169,9 @@ fn drivers_table(town: Town, entries: [Entry]) -> List<Text> {
       given = entries.filter_map(entry => {
         :alerted(alert) = entry.event else return none
         is_this = Int(entry.node) == node
-          and alert.warning.patch.number == ice
+          and alert.observation.patch.number == ice
           and vehicle.metres_at(entry.at) + alert.distance == metre
-        if is_this { (entry.at, alert.distance, alert.warning.observed_at) } else { none }
+        if is_this { (entry.at, alert.distance, alert.observation.observed_at) } else { none }
       })
 
       reported =

@@ -1,15 +1,15 @@
 // The rules in every truck and roadside unit, which keep a watch for each patch that they know of.
 import ./drives
 import ./roads { Place, RoadMap }
-import ./warnings { Patch, Settings, Warning }
+import ./warnings { Observation, Patch, Settings }
 import ./watch { Duties, RelayKind, Watch }
 import ./approaches { ApproachId }
 
-// All that goes over the air. A repeat has a new sender and the same warning.
-pub data Message { warning: Warning, sender: Place }
+// All that goes over the air. A repeat has a new sender and the same observation.
+pub data Message { observation: Observation, sender: Place }
 
 pub type Relay { pub readonly kind: RelayKind, pub readonly watches: Map<Patch, Watch> = Map() }
-  claim every patch, held in @watches { held.warning.patch == patch }
+  claim every patch, held in @watches { held.observation.patch == patch }
   claim every method { @kind == old @kind }
 
 pub fn Relay.new(kind: RelayKind) -> Relay {
@@ -23,15 +23,15 @@ spec fn Relay.follows(self, map: RoadMap, settings: Settings) -> Bool {
   every _, held in @watches { held.follows(map, settings) }
 }
 
-spec fn Relay.holds(self, warning: Warning) -> Bool {
-  @watches.get(warning.patch) is some(held) and held.warning == warning
+spec fn Relay.holds(self, observation: Observation) -> Bool {
+  @watches.get(observation.patch) is some(held) and held.observation == observation
 }
 
-// Whether a warning is live, and newer than any that the relay has of its patch.
-spec fn Relay.is_news(self, settings: Settings, now: Moment, warning: Warning) -> Bool {
-  0s <= now - warning.observed_at < settings.lifetime
-    and not (@watches.get(warning.patch) is some(held)
-      and held.warning.observed_at >= warning.observed_at)
+// Whether an observation is live, and newer than any that the relay has of its patch.
+spec fn Relay.is_news(self, settings: Settings, now: Moment, observation: Observation) -> Bool {
+  0s <= now - observation.observed_at < settings.lifetime
+    and not (@watches.get(observation.patch) is some(held)
+      and held.observation.observed_at >= observation.observed_at)
 }
 
 spec fn Relay.differs_only_for(self, before: Relay, changed: Patch) -> Bool {
@@ -46,21 +46,23 @@ pub fn Relay.report(
   map: RoadMap,
   settings: Settings,
   place: Place,
-  warning: Warning,
+  observation: Observation,
 ) -> Message {
-  claim result.warning == warning and result.sender == place
-  claim every _, held in @watches { held.warning == warning or (old self).holds(held.warning) }
+  claim result.observation == observation and result.sender == place
+  claim every _, held in @watches {
+    held.observation == observation or (old self).holds(held.observation)
+  }
 
   // The reporter then takes part in the rounds.
-  claim @watches.get(warning.patch) is some(held)
-    and held.warning == warning
+  claim @watches.get(observation.patch) is some(held)
+    and held.observation == observation
     and held.duties.is_empty()
-    and held.awaits_round_after(settings, warning.observed_at)
-  claim @differs_only_for(old self, warning.patch)
+    and held.awaits_round_after(settings, observation.observed_at)
+  claim @differs_only_for(old self, observation.patch)
   claim if (old self).follows(map, settings) { @follows(map, settings) }
 
-  @watches[warning.patch] = Watch(map, settings, warning.observed_at, warning)
-  Message { warning, sender: place }
+  @watches[observation.patch] = Watch(map, settings, observation.observed_at, observation)
+  Message { observation, sender: place }
 }
 
 // Returns whether the message silenced this relay until the next round.
@@ -74,7 +76,7 @@ pub fn Relay.hear(
 ) -> Bool {
   // No observation is made up or changed on its way in.
   claim every _, held in @watches {
-    held.warning == message.warning or (old self).holds(held.warning)
+    held.observation == message.observation or (old self).holds(held.observation)
   }
 
   // No message puts off a live duty, even with a newer observation. And one from another branch
@@ -82,7 +84,7 @@ pub fn Relay.hear(
   claim if (old self).follows(map, settings) {
     every patch, before in old @watches {
       every duty, due in before.duties {
-        if before.warning.is_live(settings, now) {
+        if before.observation.is_live(settings, now) {
           @watches.get(patch) is some(after)
             and (after.duties.get(duty) == due
               or after.may_cancel(duty, map, settings, place, message.sender))
@@ -93,7 +95,7 @@ pub fn Relay.hear(
 
   // Nothing stops a repeat that the relay set out to make from no approach, wherever it is by now.
   claim every patch, before in old @watches {
-    if before.warning.is_live(settings, now) and before.duties.get(:off_approach) is some(due) {
+    if before.observation.is_live(settings, now) and before.duties.get(:off_approach) is some(due) {
       @watches.get(patch) is some(after) and after.duties.get(:off_approach) == due
     }
   }
@@ -101,11 +103,11 @@ pub fn Relay.hear(
   // A message from no approach silences nobody, and cancels no live duty.
   claim if (old self).follows(map, settings)
       and drives.is_on_no_approach(
-        map, message.sender, settings.warning_distance, message.warning.patch.place,
+        map, message.sender, settings.warning_distance, message.observation.patch.place,
       ) {
     not result and every patch, before in old @watches {
       every duty, due in before.duties {
-        if before.warning.is_live(settings, now) {
+        if before.observation.is_live(settings, now) {
           @watches.get(patch) is some(after) and after.duties.get(duty) == due
         }
       }
@@ -115,17 +117,17 @@ pub fn Relay.hear(
   // What counts is where the relay is now. Unless it's near enough to serve the other side of the
   // ice, it's only ever silenced by a sender whose drivers will pass it.
   claim if result and (old self).follows(map, settings) {
-    ice = message.warning.patch.place
-    @watches.get(message.warning.patch) is some(after)
+    ice = message.observation.patch.place
+    @watches.get(message.observation.patch) is some(after)
       and any _, distance in after.served_from(map, settings, place) {
         distance < 0 or drives.is_behind(map, message.sender, place, distance, ice)
       }
   }
 
   // Nor does it go on waiting to repeat for an approach on which the sender is as far back.
-  claim if message.warning.is_live(settings, now)
-      and @watches.get(message.warning.patch) is some(after)
-      and after.warning == message.warning {
+  claim if message.observation.is_live(settings, now)
+      and @watches.get(message.observation.patch) is some(after)
+      and after.observation == message.observation {
     every duty, _ in after.duties {
       not (duty is :serve(approach)
         and watch.is_served(
@@ -138,10 +140,10 @@ pub fn Relay.hear(
 
   // News is kept. The relay takes every duty that it can from here, but those that the sender
   // served.
-  claim if (old self).is_news(settings, now, message.warning) {
-    pending = (old self).pending(settings, now, message.warning.patch)
-    @watches.get(message.warning.patch) is some(after)
-      and after.warning == message.warning
+  claim if (old self).is_news(settings, now, message.observation) {
+    pending = (old self).pending(settings, now, message.observation.patch)
+    @watches.get(message.observation.patch) is some(after)
+      and after.observation == message.observation
       and after.awaits_round_after(settings, now)
       and after.duties.get(:off_approach)
         == after.due_off_approach(pending, map, settings, @kind, now, place)
@@ -156,10 +158,10 @@ pub fn Relay.hear(
   }
 
   // So on a way to the ice, news sets the relay waiting unless the sender is behind it.
-  claim if (old self).is_news(settings, now, message.warning)
-      and @watches.get(message.warning.patch) is some(after) {
+  claim if (old self).is_news(settings, now, message.observation)
+      and @watches.get(message.observation.patch) is some(after) {
     own = after.served_from(map, settings, place)
-    watch.are_by_road(own, map, settings, place, message.warning.patch.place)
+    watch.are_by_road(own, map, settings, place, message.observation.patch.place)
       and every approach, _ in own {
         after.duties.has(:serve(approach))
           or after.may_cancel(:serve(approach), map, settings, place, message.sender)
@@ -167,46 +169,47 @@ pub fn Relay.hear(
   }
 
   // On no approach, but near enough to the ice, it does so whoever the sender is.
-  claim if (old self).is_news(settings, now, message.warning)
-      and watch.is_near_off_approach(map, settings, @kind, place, message.warning.patch.place) {
+  claim if (old self).is_news(settings, now, message.observation)
+      and watch.is_near_off_approach(map, settings, @kind, place, message.observation.patch.place) {
     not result
-      and @watches.get(message.warning.patch) is some(after)
+      and @watches.get(message.observation.patch) is some(after)
       and after.duties.has(:off_approach)
   }
 
-  // A repeat of the live warning that's held cancels just the duties that its sender served. That
-  // doesn't put off the next round.
-  claim if (old @watches).get(message.warning.patch) is some(before)
-      and before.warning == message.warning
-      and message.warning.is_live(settings, now) {
-    @watches.get(message.warning.patch) is some(after)
-      and after.warning == before.warning
+  // A repeat of the live observation that's held cancels just the duties that its sender served.
+  // That doesn't put off the next round.
+  claim if (old @watches).get(message.observation.patch) is some(before)
+      and before.observation == message.observation
+      and message.observation.is_live(settings, now) {
+    @watches.get(message.observation.patch) is some(after)
+      and after.observation == before.observation
       and after.has_heard(before, map, settings, now, place, message.sender)
-  } else if not (old self).is_news(settings, now, message.warning) {
+  } else if not (old self).is_news(settings, now, message.observation) {
     every patch: Patch { identical(@watches.get(patch), (old @watches).get(patch)) }
   }
 
-  claim @differs_only_for(old self, message.warning.patch)
+  claim @differs_only_for(old self, message.observation.patch)
   claim if (old self).follows(map, settings) { @follows(map, settings) }
 
-  warning = message.warning
-  if not warning.is_live(settings, now) { return false }
+  observation = message.observation
+  if not observation.is_live(settings, now) { return false }
 
-  if not (@watches.get(warning.patch) is some(known) and not warning.is_newer_than(known.warning)) {
-    var fresh = Watch(map, settings, now, warning)
-    fresh.contend(map, settings, @kind, now, place, @pending(settings, now, warning.patch))
-    @watches[warning.patch] = fresh
+  if not (@watches.get(observation.patch) is some(known)
+      and not observation.is_newer_than(known.observation)) {
+    var fresh = Watch(map, settings, now, observation)
+    fresh.contend(map, settings, @kind, now, place, @pending(settings, now, observation.patch))
+    @watches[observation.patch] = fresh
   }
 
   // An older observation can't stand in for the newer one that this relay has to pass on.
-  edit held = @watches[warning.patch]
-  held.warning == warning and held.hear_repeat(map, settings, now, place, message.sender)
+  edit held = @watches[observation.patch]
+  held.observation == observation and held.hear_repeat(map, settings, now, place, message.sender)
 }
 
 // The duties that a newer observation takes over. If it started the wait again, frequent reports
 // could keep the relay from ever repeating.
 fn Relay.pending(self, settings: Settings, now: Moment, patch: Patch) -> Duties {
-  if @watches.get(patch) is some(held) and held.warning.is_live(settings, now) {
+  if @watches.get(patch) is some(held) and held.observation.is_live(settings, now) {
     held.duties
   } else {
     Map()
@@ -224,7 +227,7 @@ pub fn Relay.next_wake(self) -> Moment? {
   @watches.map((_, held) => held.next_wake()).min()
 }
 
-// Forgets expired warnings, and returns the repeats that are due.
+// Forgets expired observations, and returns the repeats that are due.
 pub fn Relay.wake(
   edit self,
   map: RoadMap,
@@ -234,30 +237,31 @@ pub fn Relay.wake(
 ) -> List<Message> {
   // A repeat has the very observation that was heard, and only while that isn't too old.
   claim every message in result {
-    (old self).holds(message.warning) and now - message.warning.observed_at < settings.lifetime
+    (old self).holds(message.observation)
+      and now - message.observation.observed_at < settings.lifetime
   }
 
-  claim every _, held in @watches { (old self).holds(held.warning) }
+  claim every _, held in @watches { (old self).holds(held.observation) }
 
-  // A live warning is repeated if any of its duties is due.
+  // A live observation is repeated if any of its duties is due.
   claim every _, held in old @watches {
-    if held.warning.is_live(settings, now) and held.has_duty_due(now) {
-      result.has(Message { warning: held.warning, sender: place })
+    if held.observation.is_live(settings, now) and held.has_duty_due(now) {
+      result.has(Message { observation: held.observation, sender: place })
     }
   }
 
   claim every message in result {
     message.sender == place
-      and (old @watches).get(message.warning.patch) is some(held)
+      and (old @watches).get(message.observation.patch) is some(held)
       and held.has_duty_due(now)
   }
 
-  // A live warning is kept, and each of its rounds begins from wherever the relay is by then.
+  // A live observation is kept, and each of its rounds begins from wherever the relay is by then.
   // That's what carries it over a gap.
   claim every patch, before in old @watches {
-    if before.warning.is_live(settings, now) {
+    if before.observation.is_live(settings, now) {
       @watches.get(patch) is some(after)
-        and after.warning == before.warning
+        and after.observation == before.observation
         and after.has_woken(before, map, settings, @kind, now, place)
     }
   }
@@ -265,7 +269,7 @@ pub fn Relay.wake(
   // So it takes a duty in a round that finds it on no approach, but near enough to the ice.
   claim every patch, before in old @watches {
     if before.follows(map, settings)
-        and before.warning.is_live(settings, now)
+        and before.observation.is_live(settings, now)
         and before.duties.is_empty()
         and before.next_round <= now
         and watch.is_near_off_approach(map, settings, @kind, place, patch.place) {
@@ -275,14 +279,14 @@ pub fn Relay.wake(
 
   claim if (old self).follows(map, settings) { @follows(map, settings) }
 
-  @watches.retain((_, held) => held.warning.is_live(settings, now))
+  @watches.retain((_, held) => held.observation.is_live(settings, now))
 
   var repeats = List<Message>()
   spec live = @watches
   for _, edit held in @watches {
     invariant every patch, before in live {
       if not _rest.has(patch) and before.has_duty_due(now) {
-        repeats.has(Message { warning: before.warning, sender: place })
+        repeats.has(Message { observation: before.observation, sender: place })
       }
     }
 
@@ -291,13 +295,13 @@ pub fn Relay.wake(
         and if _rest.has(patch) {
           identical(after, before)
         } else {
-          after.warning == before.warning
+          after.observation == before.observation
             and after.has_woken(before, map, settings, @kind, now, place)
         }
     }
 
     if held.wake(map, settings, @kind, now, place) {
-      repeats.push(Message { warning: held.warning, sender: place })
+      repeats.push(Message { observation: held.observation, sender: place })
     }
   }
 

@@ -6,22 +6,27 @@ const settings = Settings { warning_distance: 1000, lifetime: 20s, round_length:
 // The relay is on a branch, 500 m from the ice.
 fn here() -> Place { place(fork(), "CB", 700) }
 
-fn seen_at(second: Int, number: Size = 0) -> Warning {
+fn seen_at(second: Int, number: Size = 0) -> Observation {
   warnings.observe(Patch { number, place: place(fork(), "BA", 200) }, at_second(second))
 }
 
-fn Relay.hears(edit self, second: Int, warning: Warning, from_offset: Metres = 900) -> Bool {
-  message = Message { warning, sender: place(fork(), "CB", from_offset) }
+fn Relay.hears(
+  edit self,
+  second: Int,
+  observation: Observation,
+  from_offset: Metres = 900,
+) -> Bool {
+  message = Message { observation, sender: place(fork(), "CB", from_offset) }
   @hear(fork(), settings, at_second(second), here(), message)
 }
 
 // Leaves the relay alone until it has nothing to do, and returns what it sent in which second.
-fn Relay.run_out(edit self) -> List<(Int, Warning)> {
-  var sent = List<(Int, Warning)>()
+fn Relay.run_out(edit self) -> List<(Int, Observation)> {
+  var sent = List<(Int, Observation)>()
   while @next_wake() is some(now) {
     for message in @wake(fork(), settings, now, here()) {
       expect message.sender == here()
-      sent.push((now.seconds(), message.warning))
+      sent.push((now.seconds(), message.observation))
     }
   }
 
@@ -43,7 +48,7 @@ test "a late repeat doesn't bring an expired warning back" {
 test "a reporter sends at once, and then joins the rounds" {
   var relay = Relay(:unit)
   expect relay.report(fork(), settings, here(), seen_at(1))
-    == Message { warning: seen_at(1), sender: here() }
+    == Message { observation: seen_at(1), sender: here() }
   expect relay.run_out() == [(6, seen_at(1)), (11, seen_at(1)), (16, seen_at(1))]
 }
 
@@ -64,8 +69,8 @@ test "a newer observation replaces an older one, which can no longer silence the
 test "a newer observation takes over the turn of an older one, unless that has expired" {
   (heard_at, due) = each((20_999ms, 21_040_100us), (21s, 21_050_100us))
   var relay = Relay(:unit)
-  for (at, warning) in [(20_990ms, seen_at(1)), (heard_at, seen_at(20))] {
-    message = Message { warning, sender: place(fork(), "CB", 900) }
+  for (at, observation) in [(20_990ms, seen_at(1)), (heard_at, seen_at(20))] {
+    message = Message { observation, sender: place(fork(), "CB", 900) }
     expect not relay.hear(fork(), settings, Moment.epoch() + at, here(), message)
   }
 
@@ -83,8 +88,11 @@ test "a repeat about one patch doesn't silence the relay about another" {
 // The truck is 1,100 m from the ice by road when it first hears of it, and waits for 100.1 ms.
 test "a newer observation takes over a turn from no approach, wherever the truck is by then" {
   var relay = Relay(:truck)
-  for (at, warning, offset) in [(19s, seen_at(1), 100), (19_050ms, seen_at(2), each(100, 700))] {
-    message = Message { warning, sender: place(fork(), "CB", 500) }
+  for (at, observation, offset) in [
+    (19s, seen_at(1), 100),
+    (19_050ms, seen_at(2), each(100, 700)),
+  ] {
+    message = Message { observation, sender: place(fork(), "CB", 500) }
     expect not relay.hear(
       fork(),
       settings,

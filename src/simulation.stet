@@ -6,16 +6,16 @@ import ./radio
 import ./relay { Message, Relay }
 import ./roads { Place }
 import ./scenario { Node, NodeId, Report, Scenario }
-import ./warnings { Warning }
+import ./warnings { Observation }
 
 // `carry` is a repeat by a truck that's on no approach, or is driving against the traffic on one.
 pub type Purpose = report | repeat | carry
 
 pub type Event =
   | sent(Message, Purpose)
-  | heard(Warning, sender: NodeId)
-  | lost(Warning, sender: NodeId)  // The node was in range, but missed it.
-  | silenced(Warning, sender: NodeId)
+  | heard(Observation, sender: NodeId)
+  | lost(Observation, sender: NodeId)  // The node was in range, but missed it.
+  | silenced(Observation, sender: NodeId)
   | alerted(Alert)
 
 pub data Entry { at: Moment, node: NodeId, event: Event }
@@ -30,8 +30,8 @@ type NodeState {
 
 type Network { states: SideTable<NodeId, NodeState>, alarms: Heap<(Moment, NodeId)> = Heap() }
 
-// Passes on all that happens, in order, until the last warning has expired. Of things that are due
-// at the same instant, reports come first, and then nodes in the order that they were declared.
+// Passes on all that happens, in order, until the last observation has expired. Of things that are
+// due at the same instant, reports come first, and then nodes in the order that they were declared.
 pub fn run<E>(scenario: Scenario, seed: Int, record: fn(Entry) fails E) {
   var network = Network { states: SideTable.new() }
   for index, node in scenario.nodes {
@@ -60,11 +60,11 @@ pub fn run<E>(scenario: Scenario, seed: Int, record: fn(Entry) fails E) {
 fn Network.report<E>(edit self, scenario: Scenario, report: Report, record: fn(Entry) fails E) {
   (id, now) = (report.reporter, report.at)
   place = scenario.nodes[id].place_at(now) else panic("a reporter is on the road")
-  warning = warnings.observe(report.patch, now)
+  observation = warnings.observe(report.patch, now)
 
   edit relay = @states[id].relay else panic("a reporter is a truck or a unit")
-  message = relay.report(scenario.map, scenario.settings, place, warning)
-  @states[id].tell_driver(scenario, now, warning)
+  message = relay.report(scenario.map, scenario.settings, place, observation)
+  @states[id].tell_driver(scenario, now, observation)
   @set_alarm(id)
   @broadcast(scenario, now, id, message, :report, record)
 }
@@ -116,15 +116,15 @@ fn Network.broadcast<E>(
     if radio.loses(scenario.radio_loss, edit state.noise)
         or is_mute
         or radio.is_down(node.outages, now) {
-      record(Entry { at: now, node: id, event: :lost(message.warning, sender) })
+      record(Entry { at: now, node: id, event: :lost(message.observation, sender) })
       continue
     }
 
-    record(Entry { at: now, node: id, event: :heard(message.warning, sender) })
-    state.tell_driver(scenario, now, message.warning)
+    record(Entry { at: now, node: id, event: :heard(message.observation, sender) })
+    state.tell_driver(scenario, now, message.observation)
     if edit state.relay is some(relay)
         and relay.hear(scenario.map, scenario.settings, now, place, message) {
-      record(Entry { at: now, node: id, event: :silenced(message.warning, sender) })
+      record(Entry { at: now, node: id, event: :silenced(message.observation, sender) })
     }
 
     @set_alarm(id)
@@ -144,8 +144,8 @@ fn earliest(first: Moment?, second: Moment?) -> Moment? {
   if first is some(a) and second is some(b) { min(a, b) } else { first else second }
 }
 
-fn NodeState.tell_driver(edit self, scenario: Scenario, now: Moment, warning: Warning) {
-  if edit @driver is some(driver) and driver.hear(scenario.settings, now, warning) {
+fn NodeState.tell_driver(edit self, scenario: Scenario, now: Moment, observation: Observation) {
+  if edit @driver is some(driver) and driver.hear(scenario.settings, now, observation) {
     @check_at = now
   }
 }
@@ -172,7 +172,7 @@ fn NodeState.wake_relay(
   edit relay = @relay else return []
   relay.wake(scenario.map, scenario.settings, now, place).map(message => {
     is_oncoming = node.body is :truck(_)
-      and not relay.watches[message.warning.patch].approaches.has_lane(scenario.map, place)
+      and not relay.watches[message.observation.patch].approaches.has_lane(scenario.map, place)
     (message, if is_oncoming { Purpose.carry } else { Purpose.repeat })
   })
 }

@@ -240,7 +240,7 @@ test "a report comes before whatever else is due at that instant" {
   near = gap.replace("within 1000", "within 200").replace("at 0", "at 136")
   seen = run_of(near, "report dip by sensor at 140").entries.filter_map(entry => {
     if entry.event is :alerted(alert) {
-      (entry.at.seconds(), alert.warning.observed_at.seconds())
+      (entry.at.seconds(), alert.observation.observed_at.seconds())
     } else {
       none
     }

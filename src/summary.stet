@@ -144,7 +144,7 @@ fn Row.cells(self, scenario: Scenario) -> List<Text> {
     :warned(at, alert) => [
       "{alert.distance} m",
       seconds(@arrival - at),
-      seconds(at - alert.warning.observed_at),
+      seconds(at - alert.observation.observed_at),
     ]
     :missed => ["NOT WARNED"]
     :unreported => ["no live report"]

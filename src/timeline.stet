@@ -2,18 +2,19 @@
 import printf
 import ./scenario { Scenario }
 import ./simulation { Entry, Purpose }
-import ./warnings { Warning }
+import ./warnings { Observation }
 
 pub fn line(scenario: Scenario, entry: Entry) -> Text {
   what = match entry.event {
-    :sent(message, purpose) => "{verb(purpose)} {describe(scenario, message.warning)}"
-    :heard(warning, sender) =>
-      "hears {describe(scenario, warning)} from {scenario.nodes[sender].name}"
-    :lost(warning, sender) =>
-      "misses {describe(scenario, warning)} from {scenario.nodes[sender].name}"
-    :silenced(warning, sender) =>
-      "is silenced on {describe(scenario, warning)} by {scenario.nodes[sender].name}"
-    :alerted(alert) => "is ALERTED to {describe(scenario, alert.warning)}, {alert.distance} m ahead"
+    :sent(message, purpose) => "{verb(purpose)} {describe(scenario, message.observation)}"
+    :heard(observation, sender) =>
+      "hears {describe(scenario, observation)} from {scenario.nodes[sender].name}"
+    :lost(observation, sender) =>
+      "misses {describe(scenario, observation)} from {scenario.nodes[sender].name}"
+    :silenced(observation, sender) =>
+      "is silenced on {describe(scenario, observation)} by {scenario.nodes[sender].name}"
+    :alerted(alert) =>
+      "is ALERTED to {describe(scenario, alert.observation)}, {alert.distance} m ahead"
   }
 
   time = seconds(entry.at, 4).pad_start(10)
@@ -26,8 +27,8 @@ table verb(purpose: Purpose) -> Str {
   :carry  => "carries"
 }
 
-fn describe(scenario: Scenario, warning: Warning) -> Text {
-  "{scenario.ice[warning.patch.number].name} (seen at {seconds(warning.observed_at, 1)} s)"
+fn describe(scenario: Scenario, observation: Observation) -> Text {
+  "{scenario.ice[observation.patch.number].name} (seen at {seconds(observation.observed_at, 1)} s)"
 }
 
 fn seconds(time: Moment, places: u8) -> Text {

@@ -1,18 +1,18 @@
-// What one relay does about one warning: when it repeats it, and when it stays silent.
+// What one relay does about one observation: when it repeats it, and when it stays silent.
 //
-// A relay contends when it first hears a warning, and again at the start of every round. It takes a
-// duty for each approach that it can serve, which falls due sooner the farther it is from the ice.
-// A repeat from farther back on an approach cancels the duty for that approach alone. If any duty
-// is left when its time comes, the relay repeats, and that serves them all. A truck moves while it
-// waits, so it judges each repeat from where it is when it hears it.
+// A relay contends when it first hears an observation, and again at the start of every round. It
+// takes a duty for each approach that it can serve, which falls due sooner the farther it is from
+// the ice. A repeat from farther back on an approach cancels the duty for that approach alone. If
+// any duty is left when its time comes, the relay repeats, and that serves them all. A truck moves
+// while it waits, so it judges each repeat from where it is when it hears it.
 //
-// The rounds are also what carry a warning over a gap. A truck contends from wherever it has got
-// to, and in an empty stretch there's nobody to silence it. A relay that's on no approach, but near
-// enough to the ice, takes a duty that belongs to none, and so nothing cancels it.
+// The rounds are also what carry an observation over a gap. A truck contends from wherever it has
+// got to, and in an empty stretch there's nobody to silence it. A relay that's on no approach, but
+// near enough to the ice, takes a duty that belongs to none, and so nothing cancels it.
 import ./approaches { ApproachId, Approaches, Position }
 import ./drives
 import ./roads { Metres, Place, RoadMap }
-import ./warnings { Settings, Warning }
+import ./warnings { Observation, Settings }
 
 // Relays a few metres apart differ by more than the time that a short message takes to send.
 const wait_per_metre = 100us
@@ -28,7 +28,7 @@ pub type Duties = Map<Duty, Moment>
 pub type Positions = Map<ApproachId, Position>
 
 pub type Watch {
-  pub readonly warning: Warning,
+  pub readonly observation: Observation,
   pub readonly approaches: Approaches,
   pub readonly duties: Duties = Map(),
   pub readonly cancelled: Set<ApproachId> = Set(),  // Since the relay last began to wait.
@@ -36,32 +36,32 @@ pub type Watch {
 }
   claim every approach in @cancelled { not @duties.has(:serve(approach)) }
   claim every method {
-    @warning == old @warning and identical(@approaches, old @approaches)
+    @observation == old @observation and identical(@approaches, old @approaches)
   }
 
 // A watch with nothing to do until the next round.
-pub fn Watch.new(map: RoadMap, settings: Settings, now: Moment, warning: Warning) -> Watch {
-  claim result.warning == warning and result.duties.is_empty()
+pub fn Watch.new(map: RoadMap, settings: Settings, now: Moment, observation: Observation) -> Watch {
+  claim result.observation == observation and result.duties.is_empty()
   claim result.awaits_round_after(settings, now) and result.follows(map, settings)
 
   Watch {
-    warning,
-    approaches: Approaches.to(map, warning.patch.place, settings.warning_distance),
-    next_round: round_after(settings, warning, now),
+    observation,
+    approaches: Approaches.to(map, observation.patch.place, settings.warning_distance),
+    next_round: round_after(settings, observation, now),
   }
 }
 
 // Rounds are counted from the observation, so all relays begin them together.
-fn round_after(settings: Settings, warning: Warning, now: Moment) -> Moment {
-  claim is_next_round(result, settings, warning, now)
+fn round_after(settings: Settings, observation: Observation, now: Moment) -> Moment {
+  claim is_next_round(result, settings, observation, now)
 
-  warning.observed_at
-    + (now - warning.observed_at).round_down(settings.round_length)
+  observation.observed_at
+    + (now - observation.observed_at).round_down(settings.round_length)
     + settings.round_length
 }
 
 fn wait_at(settings: Settings, distance: Position) -> Duration {
-  // The other claims go by this wait, and would all hold for one that outlasts the warning.
+  // The other claims go by this wait, and would all hold for one that outlasts the observation.
   claim result.micros() == 100 * (settings.warning_distance - distance) + 100
 
   (settings.warning_distance - distance + 1) * wait_per_metre
@@ -109,7 +109,7 @@ pub fn Watch.contend(
   claim @awaits_round_after(settings, now)
 
   positions = @served_from(map, settings, place)
-  spec (ice, reach) = (@warning.patch.place, settings.warning_distance)
+  spec (ice, reach) = (@observation.patch.place, settings.warning_distance)
   prove if @follows(map, settings) and drives.is_approaching(map, place, reach, ice) {
     @approaches.includes(map, place, reach)
   } by {
@@ -135,11 +135,11 @@ pub fn Watch.contend(
   @take_duties(settings, now, positions)
   if positions.is_empty()
       and not @duties.has(:off_approach)
-      and is_near_enough(map, settings, kind, place, @warning.patch.place) {
+      and is_near_enough(map, settings, kind, place, @observation.patch.place) {
     @duties[:off_approach] = now + wait_at(settings, 0)
   }
 
-  @next_round = round_after(settings, @warning, now)
+  @next_round = round_after(settings, @observation, now)
 }
 
 // Starts to wait for each of these approaches that's new to the relay.
@@ -179,7 +179,9 @@ pub fn Watch.hear_repeat(
 
   // And one from no approach cancels none at all.
   claim if @follows(map, settings)
-      and drives.is_on_no_approach(map, sender, settings.warning_distance, @warning.patch.place) {
+      and drives.is_on_no_approach(
+        map, sender, settings.warning_distance, @observation.patch.place,
+      ) {
     not result and every duty, due in old @duties { @duties.get(duty) == due }
   }
 
@@ -188,13 +190,13 @@ pub fn Watch.hear_repeat(
   (own, senders) = (@served_from(map, settings, place), @served_from(map, settings, sender))
   prove every approach, distance in own {
     if @follows(map, settings) and distance >= 0 and is_served(approach, own, senders) {
-      drives.is_behind(map, sender, place, distance, @warning.patch.place)
+      drives.is_behind(map, sender, place, distance, @observation.patch.place)
     }
   } by {
     approaches.one_approach_is_one_drive(
       @approaches,
       map,
-      @warning.patch.place,
+      @observation.patch.place,
       settings.warning_distance,
       approach,
       sender,
@@ -205,11 +207,13 @@ pub fn Watch.hear_repeat(
   }
 
   prove if @follows(map, settings)
-      and drives.is_on_no_approach(map, sender, settings.warning_distance, @warning.patch.place) {
+      and drives.is_on_no_approach(
+        map, sender, settings.warning_distance, @observation.patch.place,
+      ) {
     senders.is_empty()
   } by {
     approaches.no_approach_is_made_up(
-      @approaches, map, @warning.patch.place, settings.warning_distance, sender,
+      @approaches, map, @observation.patch.place, settings.warning_distance, sender,
     )
   }
 
@@ -227,7 +231,7 @@ pub fn Watch.hear_repeat(
   @duties.retain((duty, _) => not (duty is :serve(approach) and @cancelled.has(approach)))
   spec first = (old @duties).keys()[0]
   prove if senders.is_empty() { @duties.has(first) }
-  @next_round = round_after(settings, @warning, now)
+  @next_round = round_after(settings, @observation, now)
   @duties.is_empty()
 }
 
@@ -242,7 +246,7 @@ pub fn Watch.next_wake(self) -> Moment {
   @duties.values().min() else @next_round
 }
 
-// Returns whether to repeat the warning now.
+// Returns whether to repeat the observation now.
 pub fn Watch.wake(
   edit self,
   map: RoadMap,
@@ -261,13 +265,13 @@ pub fn Watch.wake(
   }
 
   @duties.clear()
-  @next_round = round_after(settings, @warning, now)
+  @next_round = round_after(settings, @observation, now)
   true
 }
 
 // Whether the watch has been given this map and these settings all along.
 pub spec fn Watch.follows(self, map: RoadMap, settings: Settings) -> Bool {
-  @approaches.are_to(map, @warning.patch.place, settings.warning_distance)
+  @approaches.are_to(map, @observation.patch.place, settings.warning_distance)
 }
 
 // Whether these positions are what the map calls for. On a way to the ice there is one, and on no
@@ -301,23 +305,28 @@ pub spec fn Watch.may_cancel(
   duty is :serve(approach)
     and @served_from(map, settings, place) returns _
     and @served_from(map, settings, place).get(approach) is some(distance)
-    and (distance < 0 or drives.is_behind(map, sender, place, distance, @warning.patch.place))
+    and (distance < 0 or drives.is_behind(map, sender, place, distance, @observation.patch.place))
 }
 
 // Whether `start` is the first round to begin after `now`. It says nothing before the observation,
 // or within a round of the last Moment, some 18,000 years from now.
-spec fn is_next_round(start: Moment, settings: Settings, warning: Warning, now: Moment) -> Bool {
+spec fn is_next_round(
+  start: Moment,
+  settings: Settings,
+  observation: Observation,
+  now: Moment,
+) -> Bool {
   opaque
 
   length = settings.round_length.micros()
-  now < warning.observed_at
+  now < observation.observed_at
     or now.micros() + length > 1 << 59
     or (0 < start.micros() - now.micros() <= length
-      and (start.micros() - warning.observed_at.micros()) % length == 0)
+      and (start.micros() - observation.observed_at.micros()) % length == 0)
 }
 
 pub spec fn Watch.awaits_round_after(self, settings: Settings, now: Moment) -> Bool {
-  is_next_round(@next_round, settings, @warning, now)
+  is_next_round(@next_round, settings, @observation, now)
 }
 
 pub spec fn Watch.has_duty_due(self, now: Moment) -> Bool {
@@ -339,7 +348,7 @@ spec fn Watch.is_contending(
 
   positions = @served_from(map, settings, place)
   (not @follows(map, settings)
-      or are_by_road(positions, map, settings, place, @warning.patch.place))
+      or are_by_road(positions, map, settings, place, @observation.patch.place))
     and @cancelled.is_empty()
     and @duties.get(:off_approach) == @due_off_approach(pending, map, settings, kind, now, place)
     and every approach: ApproachId {
@@ -419,7 +428,7 @@ pub spec fn Watch.due_off_approach(
 ) -> Moment? {
   takes_one = @served_from(map, settings, place) returns _
     and @served_from(map, settings, place).is_empty()
-    and is_within_limit(map, settings, kind, place, @warning.patch.place)
+    and is_within_limit(map, settings, kind, place, @observation.patch.place)
   pending.get(:off_approach) else if takes_one { some(now + wait_at(settings, 0)) } else { none }
 }
 
