@@ -34,7 +34,7 @@ pub fn Driver.hear(edit self, settings: Settings, now: Moment, observation: Obse
   claim result
     == (0s <= now - observation.observed_at < settings.lifetime
       and not ((old @heard).get(observation.patch) is some(known)
-        and known.observed_at >= observation.observed_at))
+        and not warnings.is_newer(observation, known)))
   claim every patch: Patch {
     @heard.get(patch)
       == if result and patch == observation.patch {

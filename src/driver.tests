@@ -4,7 +4,11 @@ const settings = Settings { warning_distance: 800, lifetime: 60s }
 
 // The ice is on the trunk road, 700 m from the fork at B.
 fn seen_at(second: Int) -> Observation {
-  warnings.observe(Patch { number: 0, place: place(fork(), "BA", 700) }, at_second(second))
+  warnings.observe(
+    Patch { number: 0, place: place(fork(), "BA", 700) },
+    :warning,
+    at_second(second),
+  )
 }
 
 fn warned_driver(letters: Str) -> Driver {

@@ -31,7 +31,7 @@ spec fn Relay.holds(self, observation: Observation) -> Bool {
 spec fn Relay.is_news(self, settings: Settings, now: Moment, observation: Observation) -> Bool {
   0s <= now - observation.observed_at < settings.lifetime
     and not (@watches.get(observation.patch) is some(held)
-      and held.observation.observed_at >= observation.observed_at)
+      and not warnings.is_newer(observation, held.observation))
 }
 
 spec fn Relay.differs_only_for(self, before: Relay, changed: Patch) -> Bool {
@@ -40,26 +40,41 @@ spec fn Relay.differs_only_for(self, before: Relay, changed: Patch) -> Bool {
   }
 }
 
-// Announces the relay's own observation. The message is to be sent at once.
+// Announces the relay's own observation, unless it holds a newer one, as a warning from the instant
+// of an all-clear is. The message is to be sent at once.
 pub fn Relay.report(
   edit self,
   map: RoadMap,
   settings: Settings,
   place: Place,
   observation: Observation,
-) -> Message {
-  claim result.observation == observation and result.sender == place
+) -> Message? {
+  claim if (old @watches).get(observation.patch) is some(before)
+      and warnings.is_newer(before.observation, observation) {
+    result is none and identical(self, old self)
+  } else {
+    result == Message { observation, sender: place }
+  }
+
   claim every _, held in @watches {
     held.observation == observation or (old self).holds(held.observation)
   }
 
   // The reporter then takes part in the rounds.
-  claim @watches.get(observation.patch) is some(held)
-    and held.observation == observation
-    and held.duties.is_empty()
-    and held.awaits_round_after(settings, observation.observed_at)
+  claim if result is not none {
+    @watches.get(observation.patch) is some(held)
+      and held.observation == observation
+      and held.duties.is_empty()
+      and held.awaits_round_after(settings, observation.observed_at)
+  }
+
   claim @differs_only_for(old self, observation.patch)
   claim if (old self).follows(map, settings) { @follows(map, settings) }
+
+  if @watches.get(observation.patch) is some(known)
+      and known.observation.is_newer_than(observation) {
+    return none
+  }
 
   @watches[observation.patch] = Watch(map, settings, observation.observed_at, observation)
   Message { observation, sender: place }

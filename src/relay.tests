@@ -7,7 +7,11 @@ const settings = Settings { warning_distance: 1000, lifetime: 20s, round_length:
 fn here() -> Place { place(fork(), "CB", 700) }
 
 fn seen_at(second: Int, number: Size = 0) -> Observation {
-  warnings.observe(Patch { number, place: place(fork(), "BA", 200) }, at_second(second))
+  warnings.observe(Patch { number, place: place(fork(), "BA", 200) }, :warning, at_second(second))
+}
+
+fn clear_at(second: Int) -> Observation {
+  warnings.observe(seen_at(second).patch, :all_clear, at_second(second))
 }
 
 fn Relay.hears(
@@ -104,4 +108,37 @@ test "a newer observation takes over a turn from no approach, wherever the truck
 
   expect relay.next_wake() == at_second(19) + 100_100us
   expect relay.run_out() == [(19, seen_at(2))]
+}
+
+test "an all-clear replaces an older warning, which is never repeated again" {
+  var relay = Relay(:unit)
+  expect not relay.hears(12, seen_at(1)) and not relay.hears(12, clear_at(3))
+  expect not relay.hears(12, seen_at(each(1, 2)), from_offset: each(500, 900))
+  expect relay.run_out() == [(12, clear_at(3)), (13, clear_at(3)), (18, clear_at(3))]
+
+  // The relay has now forgotten the all-clear.
+  expect not relay.hears(23, seen_at(2))
+  expect relay.run_out() == []
+}
+
+test "a warning replaces an all-clear from the same instant, which can't silence the relay" {
+  var relay = Relay(:unit)
+  expect not relay.hears(19, clear_at(1)) and not relay.hears(19, seen_at(1))
+  expect not relay.hears(19, clear_at(1), from_offset: 500)
+  expect relay.run_out() == [(19, seen_at(1))]
+}
+
+test "a relay that holds a warning from this instant makes no all-clear, and keeps its turn" {
+  var relay = Relay(:unit)
+  expect not relay.hears(1, seen_at(1))
+  expect relay.report(fork(), settings, here(), clear_at(1)) is none
+  expect relay.run_out()[0] == (1, seen_at(1))
+}
+
+test "neither an earlier warning nor another all-clear keeps a relay from making its own" {
+  var relay = Relay(:unit)
+  expect not relay.hears(1, each(seen_at(0), clear_at(1)))
+  expect relay.report(fork(), settings, here(), clear_at(1))
+    == Message { observation: clear_at(1), sender: here() }
+  expect relay.run_out() == [(6, clear_at(1)), (11, clear_at(1)), (16, clear_at(1))]
 }

@@ -60,10 +60,10 @@ pub fn run<E>(scenario: Scenario, seed: Int, record: fn(Entry) fails E) {
 fn Network.report<E>(edit self, scenario: Scenario, report: Report, record: fn(Entry) fails E) {
   (id, now) = (report.reporter, report.at)
   place = scenario.nodes[id].place_at(now) else panic("a reporter is on the road")
-  observation = warnings.observe(report.patch, now)
+  observation = warnings.observe(report.patch, :warning, now)
 
   edit relay = @states[id].relay else panic("a reporter is a truck or a unit")
-  message = relay.report(scenario.map, scenario.settings, place, observation)
+  message = relay.report(scenario.map, scenario.settings, place, observation) else return
   @states[id].tell_driver(scenario, now, observation)
   @set_alarm(id)
   @broadcast(scenario, now, id, message, :report, record)

@@ -4,8 +4,15 @@ import ./roads { Length, Metres, Place }
 // A patch of ice covers the whole width of its street.
 pub data Patch { number: Size, place: Place }
 
+// A warning says that the patch is icy, and an all-clear says that it's free of ice.
+pub type Kind = warning | all_clear
+
 // Other modules can pass an observation on, but can't change it.
-pub type Observation { pub readonly patch: Patch, pub readonly observed_at: Moment }
+pub type Observation {
+  pub readonly patch: Patch,
+  pub readonly kind: Kind,
+  pub readonly observed_at: Moment,
+}
 
 pub type Period = Duration where it > 0s
 
@@ -18,12 +25,24 @@ pub data Settings {
 }
 
 // The only way to make an observation. Only a node that has seen the patch should call it.
-pub fn observe(patch: Patch, now: Moment) -> Observation { Observation { patch, observed_at: now } }
+pub fn observe(patch: Patch, kind: Kind, now: Moment) -> Observation {
+  Observation { patch, kind, observed_at: now }
+}
 
 pub fn Observation.is_live(self, settings: Settings, now: Moment) -> Bool {
   0s <= now - @observed_at < settings.lifetime
 }
 
 pub fn Observation.is_newer_than(self, other: Observation) -> Bool {
-  @observed_at > other.observed_at
+  claim result == is_newer(self, other)
+
+  (@observed_at, @kind is :warning) > (other.observed_at, other.kind is :warning)
+}
+
+// Of a warning and an all-clear from the same instant, the warning counts as newer.
+pub spec fn is_newer(first: Observation, second: Observation) -> Bool {
+  first.observed_at > second.observed_at
+    or (first.observed_at == second.observed_at
+      and first.kind is :warning
+      and second.kind is :all_clear)
 }

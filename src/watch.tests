@@ -9,7 +9,8 @@ data Waiting { watch: Watch, place: Place }
 
 // A relay that has just heard of ice on the trunk road, 200 m from the fork at B.
 fn contending_at(ends: Str, offset: Metres, map: RoadMap = fork()) -> Waiting {
-  warning = warnings.observe(Patch { number: 0, place: place(map, "BA", 200) }, at_second(0))
+  warning =
+    warnings.observe(Patch { number: 0, place: place(map, "BA", 200) }, :warning, at_second(0))
   var watch = Watch(map, settings, at_second(1), warning)
   watch.contend(map, settings, :truck, at_second(1), place(map, ends, offset))
   Waiting { watch, place: place(map, ends, offset) }
@@ -88,7 +89,8 @@ test "a truck still repeats for a branch that it has left" {
 // The street from C to D is 1,200 m long, and so is the drive to the ice from each of its ends.
 test "a relay that can reach the ice both ways round goes by the shorter" {
   (map, far) = (fork("A-B B-C B-D C-D"), Settings { warning_distance: 3000 })
-  warning = warnings.observe(Patch { number: 0, place: place(map, "BA", 200) }, at_second(0))
+  warning =
+    warnings.observe(Patch { number: 0, place: place(map, "BA", 200) }, :warning, at_second(0))
   var watch = Watch(map, far, at_second(0), warning)
   watch.contend(map, far, :truck, at_second(0), place(map, "CD", 100))
   expect watch.served_from(map, far, place(map, "CD", 100)).values() == [1300]
@@ -108,7 +110,8 @@ test "on no approach, a truck goes by carry-within and a unit by its radio, up t
   near = Settings { carry_distance: 700, radio_range: 300 }
   var map = fork("B-C")
   map.add_street(junction(map, 'A'), junction(map, 'B'), :one_way, 2000)
-  warning = warnings.observe(Patch { number: 0, place: place(map, "AB", 0) }, at_second(0))
+  warning =
+    warnings.observe(Patch { number: 0, place: place(map, "AB", 0) }, :warning, at_second(0))
   var watch = Watch(map, near, at_second(0), warning)
   watch.contend(map, near, kind, at_second(0), place(map, "AB", 2 * (limit + beyond)))
   expect watch.duties.is_empty() == (beyond == 1)
@@ -152,7 +155,7 @@ test "a wait that's longer than a round isn't cut short by the next one" {
     fork(),
     far,
     at_second(0),
-    warnings.observe(Patch { number: 0, place: spot }, at_second(0)),
+    warnings.observe(Patch { number: 0, place: spot }, :warning, at_second(0)),
   )
   watch.contend(fork(), far, :truck, at_second(0), spot)
   expect not watch.wake(fork(), far, :truck, at_second(5), spot)
