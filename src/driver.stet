@@ -1,24 +1,27 @@
-// The rules in every vehicle, which decide when its driver is alerted.
+// The rules in every vehicle, which decide when its driver is alerted, and when an alert is lifted.
 import ./roads { RoadMap }
 import ./routes { Route }
-import ./warnings { Observation, Patch, Settings }
+import ./warnings { Kind, Observation, Patch, Settings }
 
 // One time that a route drives over a patch, `along` metres from its start.
 pub data Crossing { patch: Patch, along: Size }
 
-// Tells a driver that ice lies `distance` metres ahead.
+// Tells a driver that ice lies `distance` metres ahead or, with an all-clear, that it's gone.
 pub data Alert { observation: Observation, crossing: Crossing, distance: Int }
 
 pub type Driver {
   pub readonly route: Route,
   pub readonly heard: Map<Patch, Observation> = Map(),  // The newest observation of each patch.
-  pub readonly alerted: Set<Crossing> = Set(),
+  pub readonly alerted: Set<Crossing> = Set(),          // Those whose alerts still stand.
 }
   claim every patch, observation in @heard { observation.patch == patch }
 
-  // Nothing that a driver hears later makes it forget an alert, so `check` can't raise it again.
+  // Only an all-clear makes a driver forget an alert, so until then `check` can't raise it again.
   claim every method {
-    every crossing in old @alerted { @alerted.has(crossing) }
+    every crossing in old @alerted {
+      @alerted.has(crossing)
+        or (@heard.get(crossing.patch) is some(held) and held.kind is :all_clear)
+    }
   }
   claim every method { @route == old @route }
 
@@ -28,7 +31,7 @@ pub fn Driver.new(take route: Route) -> Driver {
   Driver { route }
 }
 
-// Keeps an observation if it's news, and returns whether it was. If so, call `check` next.
+// Keeps an observation if it's news, and returns whether it was. If so, call `lift` and `check`.
 pub fn Driver.hear(edit self, settings: Settings, now: Moment, observation: Observation) -> Bool {
   // A live observation is kept exactly as it came, unless one that's at least as new is known.
   claim result
@@ -55,7 +58,50 @@ pub fn Driver.hear(edit self, settings: Settings, now: Moment, observation: Obse
   true
 }
 
-// Alerts the driver, once for each crossing, to the ice that has come within the warning distance.
+// Lifts the alerts that are still ahead, for each patch whose newest observation is an all-clear.
+pub fn Driver.lift(
+  edit self,
+  map: RoadMap,
+  settings: Settings,
+  now: Moment,
+  travelled: Size,
+) -> List<Alert> {
+  // Only an alert that stands is lifted, before its crossing, by a live all-clear of that patch.
+  claim every lifted in result {
+    (old @alerted).has(lifted.crossing)
+      and is_true(lifted, map, @route, travelled)
+      and @heard.get(lifted.crossing.patch) == lifted.observation
+      and lifted.observation.kind is :all_clear
+      and 0s <= now - lifted.observation.observed_at < settings.lifetime
+  }
+
+  // No such alert is left standing.
+  claim every patch, observation in @heard {
+    every along: Size {
+      if observation.kind is :all_clear
+          and 0s <= now - observation.observed_at < settings.lifetime
+          and along > travelled
+          and routes.is_at(map, @route.roads, along, patch.place) {
+        not @alerted.has(Crossing { patch, along })
+      }
+    }
+  }
+
+  claim result.all_distinct(lifted => lifted.crossing)
+  claim identical(@heard, old @heard)
+  claim every crossing: Crossing {
+    @alerted.has(crossing)
+      == ((old @alerted).has(crossing) and not result.any(lifted => lifted.crossing == crossing))
+  }
+
+  alerts = @ice_ahead(:all_clear, map, settings, now, travelled)
+    .filter(alert => @alerted.has(alert.crossing))
+  for alert in alerts { _ = @alerted.swap_remove(alert.crossing) }
+
+  alerts
+}
+
+// Alerts the driver to the ice that has come within the warning distance, unless an alert stands.
 pub fn Driver.check(
   edit self,
   map: RoadMap,
@@ -69,16 +115,18 @@ pub fn Driver.check(
       and routes.is_at(map, @route.roads, travelled + alert.distance, alert.observation.patch.place)
   }
 
-  // It rests on an observation that was heard, and that isn't too old.
+  // It rests on a warning that was heard, and that isn't too old.
   claim every alert in result {
     @heard.get(alert.observation.patch) == alert.observation
+      and alert.observation.kind is :warning
       and 0s <= now - alert.observation.observed_at < settings.lifetime
   }
 
   // No live ice within the distance goes without an alert, now or earlier.
   claim every patch, observation in @heard {
     every along: Size {
-      if 0s <= now - observation.observed_at < settings.lifetime
+      if observation.kind is :warning
+          and 0s <= now - observation.observed_at < settings.lifetime
           and travelled < along <= travelled + settings.warning_distance
           and routes.is_at(map, @route.roads, along, patch.place) {
         (old @alerted).has(Crossing { patch, along }) or result.has(Alert {
@@ -90,7 +138,7 @@ pub fn Driver.check(
     }
   }
 
-  // A crossing has only one alert, in this call or any other.
+  // A crossing has only one alert at a time.
   claim every alert in result {
     alert.crossing.patch == alert.observation.patch
       and alert.crossing.along == travelled + alert.distance
@@ -104,7 +152,7 @@ pub fn Driver.check(
       == ((old @alerted).has(crossing) or result.any(alert => alert.crossing == crossing))
   }
 
-  alerts = @ice_ahead(map, settings, now, travelled).filter(alert => {
+  alerts = @ice_ahead(:warning, map, settings, now, travelled).filter(alert => {
     alert.distance <= settings.warning_distance and not @alerted.has(alert.crossing)
   })
 
@@ -126,7 +174,8 @@ pub fn Driver.next_check(
   claim if result is some(next) { next > travelled }
   claim every patch, observation in @heard {
     every along: Size {
-      if observation.is_live(settings, now)
+      if observation.kind is :warning
+          and observation.is_live(settings, now)
           and along > travelled + settings.warning_distance
           and routes.is_at(map, @route.roads, along, patch.place) {
         result is some(next) and next + settings.warning_distance <= along
@@ -134,15 +183,16 @@ pub fn Driver.next_check(
     }
   }
 
-  @ice_ahead(map, settings, now, travelled)
+  @ice_ahead(:warning, map, settings, now, travelled)
     .filter(alert => alert.distance > settings.warning_distance)
     .map(alert => Size(alert.crossing.along - settings.warning_distance))
     .min()
 }
 
-// All the ice with a live observation on the rest of the route, however far away.
+// All the ice with a live observation of this kind on the rest of the route, however far away.
 fn Driver.ice_ahead(
   self,
+  kind: Kind,
   map: RoadMap,
   settings: Settings,
   now: Moment,
@@ -151,18 +201,21 @@ fn Driver.ice_ahead(
   claim every alert in result { is_true(alert, map, @route, travelled) }
   claim every alert in result {
     @heard.get(alert.observation.patch) == alert.observation
+      and alert.observation.kind == kind
       and alert.observation.is_live(settings, now)
   }
 
   claim every _, observation in @heard {
-    if observation.is_live(settings, now) { covers(result, observation, map, @route, travelled) }
+    if observation.kind == kind and observation.is_live(settings, now) {
+      covers(result, observation, map, @route, travelled)
+    }
   }
 
   claim result.all_distinct(alert => alert.crossing)
 
   var ahead = List<Alert>()
   for _, observation in @heard {
-    if observation.is_live(settings, now) {
+    if observation.kind == kind and observation.is_live(settings, now) {
       ahead.append(alerts_for(observation, map, @route, travelled))
     }
   }

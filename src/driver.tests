@@ -75,3 +75,52 @@ test "a warning from the future can't displace a true one" {
   expect not driver.hear(settings, at_second(1), seen_at(1_000_000))
   expect driver.distances(900) == [800]
 }
+
+fn clear_at(second: Int, number: Size = 0) -> Observation {
+  warnings.observe(Patch { ..seen_at(second).patch, number }, :all_clear, at_second(second))
+}
+
+fn Driver.lifted(edit self, travelled: Size, second: Int = 1) -> List<Int> {
+  @lift(fork(), settings, at_second(second), travelled).map(alert => alert.distance)
+}
+
+test "a driver who holds an all-clear isn't alerted, even if the older warning comes again" {
+  var driver = warned_driver("CBA")
+  expect driver.hear(settings, at_second(1), clear_at(1))
+  expect not driver.hear(settings, at_second(1), seen_at(0))
+  expect driver.lifted(900) == [] and driver.distances(900) == []
+}
+
+// The route crosses the ice after 700 m and 1,300 m.
+test "an all-clear lifts each alert that's still ahead, once" {
+  (travelled, left) = each((699, "[1, 601]"), (700, "[600]"), (1300, "[]"))
+  var driver = warned_driver("BAB")
+  expect driver.distances(600) == [100, 700]
+  expect driver.hear(settings, at_second(1), clear_at(1))
+  expect "{driver.lifted(travelled)}" == left
+  expect driver.lifted(travelled) == []
+}
+
+test "after a lifting, a newer warning alerts again" {
+  var driver = warned_driver("CBA")
+  expect driver.distances(900) == [800]
+  expect driver.hear(settings, at_second(1), clear_at(1)) and driver.lifted(1000) == [700]
+  expect driver.hear(settings, at_second(2), seen_at(each(1, 2)))
+  expect driver.distances(1100, second: 2) == [600]
+}
+
+test "an all-clear that's overridden before the driver's turn leaves the alert standing" {
+  var driver = warned_driver("CBA")
+  expect driver.distances(900) == [800]
+  expect driver.hear(settings, at_second(1), clear_at(1))
+  expect driver.hear(settings, at_second(1), seen_at(1))
+  expect driver.lifted(1000) == [] and driver.distances(1000) == []
+}
+
+test "an all-clear lifts nothing if it's no later than the warning, expired or of another patch" {
+  (all_clear, second) = each((clear_at(0), 1), (clear_at(1), 61), (clear_at(1, number: 1), 1))
+  var driver = warned_driver("CBA")
+  expect driver.distances(900) == [800]
+  _ = driver.hear(settings, at_second(second), all_clear)
+  expect driver.lifted(1000, second) == []
+}
