@@ -91,7 +91,7 @@ test "each report is sent, and each message reaches just the nodes that are in r
         is_down = town.is_down(node, now) or town.is_down(Int(sender), now)
         if is_down or town.loss == 0 { expect (entry.event is :lost(_, _)) == is_down }
       }
-      :silenced(_, _) | :alerted(_) => {}
+      :silenced(_, _) | :alerted(_) | :lifted(_) => {}
     }
   }
 

@@ -2,7 +2,7 @@
 import ./radio { Outage, Percent }
 import ./roads { Place, RoadMap }
 import ./routes { Trip }
-import ./warnings { Patch, Settings }
+import ./warnings { Kind, Patch, Settings }
 
 pub type NodeId = index of Scenario.nodes
 
@@ -13,8 +13,8 @@ pub data Node { name: Text, body: Body, outages: List<Outage> = [] }
 
 pub data Ice { name: Text, patch: Patch }
 
-// The reporter is a truck or a unit, and is on the road at that time.
-pub data Report { patch: Patch, reporter: NodeId, at: Moment }
+// A `report` or a `clear` line. The reporter is a truck or a unit, and is on the road at that time.
+pub data Report { patch: Patch, kind: Kind, reporter: NodeId, at: Moment }
 
 pub data Scenario {
   settings: Settings = Settings {},

@@ -3,7 +3,7 @@ import ./radio { Outage }
 import ./roads { JunctionId, Place, Point, Traffic }
 import ./routes { Route, Trip }
 import ./scenario { Body, Ice, Node, NodeId, Report, Scenario }
-import ./warnings { Patch }
+import ./warnings { Kind, Patch }
 
 pub data BadLine { number: Size, reason: Text }
 
@@ -28,6 +28,7 @@ const forms = [
   "car NAME leaves SECONDS speed KMH via JUNCTION JUNCTION...",
   "ice NAME on FROM TO METRES",
   "report ICE by NODE [at SECONDS]",
+  "clear ICE by NODE [at SECONDS]",
   "outage NODE from SECONDS to SECONDS",
 ]
 
@@ -99,8 +100,10 @@ fn Reader.read_line(edit self, words: [Str]) {
       @patches.declare(name, patch)
       @scenario.ice.push(Ice { name, patch })
     }
-    ["report", ice, "by", reporter] => @add_report(ice, reporter, none)
-    ["report", ice, "by", reporter, "at", at] => @add_report(ice, reporter, moment(at))
+    ["report", ice, "by", reporter] => @add_report(:warning, ice, reporter, none)
+    ["report", ice, "by", reporter, "at", at] => @add_report(:warning, ice, reporter, moment(at))
+    ["clear", ice, "by", reporter] => @add_report(:all_clear, ice, reporter, none)
+    ["clear", ice, "by", reporter, "at", at] => @add_report(:all_clear, ice, reporter, moment(at))
     ["outage", node, "from", from, "to", until] => {
       outage = Outage { from: moment(from), until: moment(until) }
       if outage.until <= outage.from {
@@ -176,23 +179,27 @@ fn Reader.add_node(edit self, name: Str, take body: Body) {
   @nodes.declare(name, NodeId.at(@scenario.nodes, @scenario.nodes.size - 1))
 }
 
-// With no time given, a truck reports when it first drives over the ice.
-fn Reader.add_report(edit self, ice: Str, name: Str, given_time: Moment?) {
+// With no time given, a truck reports ice on its first crossing, and the all-clear on its last.
+fn Reader.add_report(edit self, kind: Kind, ice: Str, name: Str, given_time: Moment?) {
   (patch, reporter) = (@patches.find(ice), @nodes.find(name))
   node = @scenario.nodes[reporter]
   at = match node.body {
     :car(_) => fail Mistake { reason: "{name} is a car, and only trucks and units report" }
     :unit(_) => given_time else fail Mistake { reason: "a unit's report needs a time: at SECONDS" }
-    :truck(trip) => given_time
-      else trip.route.crossings(@scenario.map, patch.place)
-        .first()
-        .map(along => trip.time_at(along))
-      else fail Mistake { reason: "{name} never drives over {ice}" }
+    :truck(trip) => given_time else {
+      crossings = trip.route.crossings(@scenario.map, patch.place)
+      along = match kind {
+        :warning => crossings.first()
+        :all_clear => crossings.last()
+      }
+
+      trip.time_at(along else fail Mistake { reason: "{name} never drives over {ice}" })
+    }
   }
 
   if node.place_at(at) is none {
     fail Mistake { reason: "{name} isn't on the road at that time" }
   }
 
-  @scenario.reports.push(Report { patch, reporter, at })
+  @scenario.reports.push(Report { patch, kind, reporter, at })
 }

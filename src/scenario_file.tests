@@ -58,6 +58,20 @@ test "carry-within is 5,000 m unless it's set, to anything from 0 to the largest
   expect parse("carry-within {metres}").settings.carry_distance == metres
 }
 
+test "with no time, a truck reports on its first crossing, and clears on its last" {
+  read = parse(
+    town + "\n" + """
+      ice dip on A B 100
+      truck shuttle leaves 0 speed 36 via A B A B
+      clear dip by shuttle
+      clear dip by shuttle at 7
+      report dip by shuttle
+      """
+  )
+  expect read.reports.map(report => (report.kind, report.at.seconds()))
+    == [(:all_clear, 210), (:all_clear, 7), (:warning, 10)]
+}
+
 test "a file from Windows is read" {
   expect parse("\u{feff}junction A 0 0\r\njunction B 1 0\r\n").map.junctions.size == 2
 }
@@ -97,6 +111,13 @@ test mistake_in {
   "report bend by gritter at 9"        => "gritter isn't on the road at that time"
   "report bend by gritter at 191"      => "gritter isn't on the road at that time"
   "truck t leaves 0 speed 50 via A B\nreport bend by t" => "t never drives over bend"
+  "clear bend"                         => "expected: clear ICE by NODE [at SECONDS]"
+  "clear dip by mast at 1"             => "no line above declares ice named dip"
+  "clear bend by mast at -1"           => "expected a whole number from 0 to 1000000000, but found -1"
+  "clear bend by ann at 30"            => "ann is a car, and only trucks and units report"
+  "clear bend by mast"                 => "a unit's report needs a time: at SECONDS"
+  "clear bend by gritter at 191"       => "gritter isn't on the road at that time"
+  "truck t leaves 0 speed 50 via A B\nclear bend by t" => "t never drives over bend"
   "outage ann from 5 to 5"             => "an outage has to end after it begins"
 }
 

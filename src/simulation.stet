@@ -17,6 +17,7 @@ pub type Event =
   | lost(Observation, sender: NodeId)  // The node was in range, but missed it.
   | silenced(Observation, sender: NodeId)
   | alerted(Alert)
+  | lifted(Alert)
 
 pub data Entry { at: Moment, node: NodeId, event: Event }
 
@@ -31,7 +32,8 @@ type NodeState {
 type Network { states: SideTable<NodeId, NodeState>, alarms: Heap<(Moment, NodeId)> = Heap() }
 
 // Passes on all that happens, in order, until the last observation has expired. Of things that are
-// due at the same instant, reports come first, and then nodes in the order that they were declared.
+// due at the same instant, reports of ice come first, then all-clears, and then nodes in the order
+// that they were declared.
 pub fn run<E>(scenario: Scenario, seed: Int, record: fn(Entry) fails E) {
   var network = Network { states: SideTable.new() }
   for index, node in scenario.nodes {
@@ -46,7 +48,7 @@ pub fn run<E>(scenario: Scenario, seed: Int, record: fn(Entry) fails E) {
     })
   }
 
-  for report in scenario.reports.sorted_by(report => report.at) {
+  for report in scenario.reports.sorted_by(report => (report.at, report.kind is :all_clear)) {
     while network.alarms.peek() is some((at, _)) and at < report.at {
       network.wake_next(scenario, record)
     }
@@ -60,7 +62,7 @@ pub fn run<E>(scenario: Scenario, seed: Int, record: fn(Entry) fails E) {
 fn Network.report<E>(edit self, scenario: Scenario, report: Report, record: fn(Entry) fails E) {
   (id, now) = (report.reporter, report.at)
   place = scenario.nodes[id].place_at(now) else panic("a reporter is on the road")
-  observation = warnings.observe(report.patch, :warning, now)
+  observation = warnings.observe(report.patch, report.kind, now)
 
   edit relay = @states[id].relay else panic("a reporter is a truck or a unit")
   message = relay.report(scenario.map, scenario.settings, place, observation) else return
@@ -81,8 +83,8 @@ fn Network.wake_next<E>(edit self, scenario: Scenario, record: fn(Entry) fails E
     return
   }
 
-  for alert in state.check_driver(scenario, node, now) {
-    record(Entry { at: now, node: id, event: :alerted(alert) })
+  for event in state.check_driver(scenario, node, now) {
+    record(Entry { at: now, node: id, event })
   }
 
   for (message, purpose) in state.wake_relay(scenario, node, now, place) {
@@ -150,16 +152,17 @@ fn NodeState.tell_driver(edit self, scenario: Scenario, now: Moment, observation
   }
 }
 
-fn NodeState.check_driver(edit self, scenario: Scenario, node: Node, now: Moment) -> List<Alert> {
+fn NodeState.check_driver(edit self, scenario: Scenario, node: Node, now: Moment) -> List<Event> {
   if @check_at != now { return [] }
   edit driver = @driver else panic("only a driver is checked")
   trip = node.trip() else panic("a driver has a trip")
   travelled = trip.travelled_at(now) else panic("the vehicle is on the road")
 
+  lifted = driver.lift(scenario.map, scenario.settings, now, travelled)
   alerts = driver.check(scenario.map, scenario.settings, now, travelled)
   @check_at = driver.next_check(scenario.map, scenario.settings, now, travelled)
     .map(along => trip.time_at(along))
-  alerts
+  lifted.map(alert => Event.lifted(alert)) + alerts.map(alert => Event.alerted(alert))
 }
 
 fn NodeState.wake_relay(

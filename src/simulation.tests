@@ -258,3 +258,19 @@ test "the seed decides what's lost" {
   expect run_of(gap, lossy, seed: 1).entries == run_of(gap, lossy, seed: 1).entries
   expect run_of(gap, lossy, seed: 1).entries != run_of(gap, lossy, seed: 2).entries
 }
+
+test "at one instant, ice is reported first, and only those who missed that give the all-clear" {
+  clears = "clear dip by u2000 at 0\nclear dip by u1500 at 0\nclear dip by u100 at 0\nreport"
+  expect run_of(straight.replace("report", units_at([100, 1500, 2000]) + clears)).senders()
+    == "sensor u2000 u1500 u100"
+}
+
+// The car is alerted at 135 s, and is on the ice at 150 s.
+test "an all-clear lifts an alert until the ice is under the wheels" {
+  (second, left) = each((140, "[200]"), (149, "[20]"), (150, "[]"))
+  lifted = run_of(gap, "clear dip by sensor at {second}").entries.filter_map(entry => {
+    if entry.event is :lifted(alert) { alert.distance } else { none }
+  })
+
+  expect "{lifted}" == left
+}

@@ -38,6 +38,7 @@ pub fn Summary.add(edit self, entry: Entry) {
     :lost(_, _) => counts.lost += 1
     :silenced(_, _) => counts.silenced += 1
     :alerted(alert) => @alerts[(entry.node, alert.crossing)] = (entry.at, alert)
+    :lifted(alert) => _ = @alerts.swap_remove((entry.node, alert.crossing))
   }
 }
 

@@ -2,7 +2,7 @@
 import printf
 import ./scenario { Scenario }
 import ./simulation { Entry, Purpose }
-import ./warnings { Observation }
+import ./warnings { Kind, Observation }
 
 pub fn line(scenario: Scenario, entry: Entry) -> Text {
   what = match entry.event {
@@ -15,6 +15,8 @@ pub fn line(scenario: Scenario, entry: Entry) -> Text {
       "is silenced on {describe(scenario, observation)} by {scenario.nodes[sender].name}"
     :alerted(alert) =>
       "is ALERTED to {describe(scenario, alert.observation)}, {alert.distance} m ahead"
+    :lifted(alert) =>
+      "has an alert LIFTED for {describe(scenario, alert.observation)}, {alert.distance} m ahead"
   }
 
   time = seconds(entry.at, 4).pad_start(10)
@@ -27,8 +29,14 @@ table verb(purpose: Purpose) -> Str {
   :carry  => "carries"
 }
 
+table finding(kind: Kind) -> Str {
+  :warning   => "seen"
+  :all_clear => "clear"
+}
+
 fn describe(scenario: Scenario, observation: Observation) -> Text {
-  "{scenario.ice[observation.patch.number].name} (seen at {seconds(observation.observed_at, 1)} s)"
+  ice = scenario.ice[observation.patch.number]
+  "{ice.name} ({finding(observation.kind)} at {seconds(observation.observed_at, 1)} s)"
 }
 
 fn seconds(time: Moment, places: u8) -> Text {
