@@ -4,6 +4,7 @@ import ./driver { Alert, Crossing }
 import ./routes { Trip }
 import ./scenario { NodeId, Scenario }
 import ./simulation { Entry }
+import ./warnings { Patch }
 
 data Counts {
   reports: Int = 0,
@@ -16,11 +17,15 @@ data Counts {
 
 pub type Summary {
   counts: SideTable<NodeId, Counts>,
-  alerts: Map<(NodeId, Crossing), (Moment, Alert)> = Map(),
+  alerts: Map<(NodeId, Crossing), (Moment, Alert)> = Map(),  // Those that still stand.
+  lifted: Set<(NodeId, Crossing)> = Set(),
 }
 
 // How a driver came to one crossing. It's `missed` only if there was a live report to hear.
-type Outcome = warned(at: Moment, Alert) | missed | unreported
+type Outcome = warned(at: Moment, Alert) | missed | unreported | cleared(AlertState)
+
+// What had become of the alert by the time that the driver reached cleared ice.
+type AlertState = standing | lifted | never_raised
 
 data Row { driver: NodeId, crossing: Crossing, arrival: Moment, outcome: Outcome }
 
@@ -38,7 +43,10 @@ pub fn Summary.add(edit self, entry: Entry) {
     :lost(_, _) => counts.lost += 1
     :silenced(_, _) => counts.silenced += 1
     :alerted(alert) => @alerts[(entry.node, alert.crossing)] = (entry.at, alert)
-    :lifted(alert) => _ = @alerts.swap_remove((entry.node, alert.crossing))
+    :lifted(alert) => {
+      _ = @alerts.swap_remove((entry.node, alert.crossing))
+      @lifted.add((entry.node, alert.crossing))
+    }
   }
 }
 
@@ -50,24 +58,41 @@ pub fn Summary.text(self, scenario: Scenario) -> Text {
 fn Summary.rows(self, scenario: Scenario, driver: NodeId, trip: Trip) -> List<Row> {
   claim result.map(row => row.crossing) == crossings_ahead(scenario, trip)
 
-  // A driver who wasn't alerted is shown as missed just if there was a report to be alerted by.
+  claim every row in result {
+    (row.outcome is :cleared(_))
+      == is_cleared(scenario, row.crossing.patch, trip.time_at(row.crossing.along))
+  }
+
+  // A driver who has no alert is shown as missed just if there was a report to be alerted by.
   claim every row in result {
     match row.outcome {
       :warned(at, alert) => @alerts.get((driver, row.crossing)) == (at, alert)
       :missed | :unreported => not @alerts.has((driver, row.crossing))
         and (trip.time_at(row.crossing.along).micros() == 1 << 59
           or (row.outcome is :missed) == could_be_warned(scenario, trip, row.crossing))
+      :cleared(state) => (state is :standing) == @alerts.has((driver, row.crossing))
+        and (state is :standing or (state is :lifted) == @lifted.has((driver, row.crossing)))
     }
   }
 
   crossings_ahead(scenario, trip).map(crossing => {
-    outcome: Outcome = match @alerts.get((driver, crossing)) {
-      some((at, alert)) => :warned(at, alert)
-      none => if had_live_report(scenario, trip, crossing) { :missed } else { :unreported }
+    arrival = trip.time_at(crossing.along)
+    outcome: Outcome = if had_all_clear(scenario, crossing.patch, arrival) {
+      :cleared(@alert_state(driver, crossing))
+    } else {
+      match @alerts.get((driver, crossing)) {
+        some((at, alert)) => :warned(at, alert)
+        none => if had_live_report(scenario, trip, crossing) { :missed } else { :unreported }
+      }
     }
 
-    Row { driver, crossing, arrival: trip.time_at(crossing.along), outcome }
+    Row { driver, crossing, arrival, outcome }
   })
+}
+
+fn Summary.alert_state(self, driver: NodeId, crossing: Crossing) -> AlertState {
+  if @alerts.has((driver, crossing)) { return :standing }
+  if @lifted.has((driver, crossing)) { :lifted } else { :never_raised }
 }
 
 fn crossings_ahead(scenario: Scenario, trip: Trip) -> List<Crossing> {
@@ -86,10 +111,34 @@ fn crossings_ahead(scenario: Scenario, trip: Trip) -> List<Crossing> {
   crossings.filter(crossing => crossing.along > 0).sorted_by(crossing => crossing.along)
 }
 
-// Whether a report was live at any time while the ice was within the warning distance.
+// Whether an all-clear from before the arrival is later than every warning from before it.
+spec fn is_cleared(scenario: Scenario, patch: Patch, arrival: Moment) -> Bool {
+  any clear in scenario.reports {
+    clear.patch == patch
+      and clear.kind is :all_clear
+      and clear.at < arrival
+      and every report in scenario.reports {
+        if report.patch == patch and report.kind is :warning and report.at < arrival {
+          report.at < clear.at
+        }
+      }
+  }
+}
+
+// A `clear` line that its node didn't act on ties with a warning, so it needn't be left out.
+fn had_all_clear(scenario: Scenario, patch: Patch, arrival: Moment) -> Bool {
+  claim result == is_cleared(scenario, patch, arrival)
+
+  newest = scenario.reports
+    .filter(report => report.patch == patch and report.at < arrival)
+    .max_by(report => (report.at, report.kind is :warning))
+  newest?.kind == :all_clear
+}
+
+// Whether a report of ice was live at any time while the ice was within the warning distance.
 spec fn could_be_warned(scenario: Scenario, trip: Trip, crossing: Crossing) -> Bool {
   any report in scenario.reports {
-    report.patch == crossing.patch and any now: Moment {
+    report.patch == crossing.patch and report.kind is :warning and any now: Moment {
       0s <= now - report.at < scenario.settings.lifetime and is_near(scenario, trip, crossing, now)
     }
   }
@@ -117,6 +166,7 @@ fn had_live_report(scenario: Scenario, trip: Trip, crossing: Crossing) -> Bool {
 
   scenario.reports.any(report => {
     report.patch == crossing.patch
+      and report.kind is :warning
       and report.at < arrival
       and entered - report.at < scenario.settings.lifetime
   })
@@ -138,6 +188,15 @@ fn Summary.drivers_text(self, scenario: Scenario) -> Text {
   missed = all_rows.count(row => row.outcome is :missed)
   unicode.format_table(lines, [:left, :left, :right, :right, :right, :right])
     + "Warned before {warned} of {(warned + missed).with_noun("crossing", "crossings")} of reported ice.\n"
+    + false_alarms_text(scenario, all_rows)
+}
+
+fn false_alarms_text(scenario: Scenario, rows: [Row]) -> Text {
+  if not scenario.reports.any(report => report.kind is :all_clear) { return "" }
+
+  false_alarms = rows.count(row => row.outcome is :cleared(:standing))
+  cleared = rows.count(row => row.outcome is :cleared(_))
+  "False alarms at {false_alarms} of {cleared.with_noun("crossing", "crossings")} of cleared ice.\n"
 }
 
 fn Row.cells(self, scenario: Scenario) -> List<Text> {
@@ -149,6 +208,9 @@ fn Row.cells(self, scenario: Scenario) -> List<Text> {
     ]
     :missed => ["NOT WARNED"]
     :unreported => ["no live report"]
+    :cleared(:standing) => ["FALSE ALARM"]
+    :cleared(:lifted) => ["alert lifted"]
+    :cleared(:never_raised) => ["cleared"]
   }
 
   [
