@@ -1,7 +1,7 @@
 // Checks who repeats and who is silenced in generated towns, against a slow model of the rules in
 // README.md and NOTES.md. Given what a relay heard, the model says all that it should have done.
 import ./simulation { Entry }
-import ./test_towns { Spot, Town, entries_of, town_of }
+import ./test_towns { Seen, Spot, Town, entries_of, seen_in, town_of }
 
 // A street in one direction, as far as `end`, from where it's `left` metres to the ice.
 data Stretch { from: Int, to: Int, end: Int, left: Int }
@@ -122,18 +122,18 @@ fn Town.positions(self, approaches: [Approach], spot: Spot) -> Map<Int, Int> {
 
 type Deed = repeats | carries | is_silenced_by(Int)
 
-// What a relay did at some time, about the observation from `seen_at`.
-data Act { at: Moment, seen_at: Moment, deed: Deed }
+// What a relay did at some time, about one observation.
+data Act { at: Moment, seen: Seen, deed: Deed }
 
 // Stands in for an approach's index, for the turn that a relay takes when it's on none.
 const no_approach = -1
 
-// One relay's part in the warnings of one patch.
+// One relay's part in the observations of one patch.
 data Model {
   node: Int,
   ice: Spot,
   approaches: List<Approach>,
-  seen_at: Moment? = none,
+  seen: Seen? = none,
   since: Moment = Moment.epoch(),   // When it last began to wait, or its turns ran out.
   turns: Map<Int, Moment> = Map(),  // When it's to repeat, for each approach that it's waiting for.
   taken: Set<Int> = Set(),          // The approaches for which it has taken a turn in this wait.
@@ -160,10 +160,10 @@ fn Model.take_turns(edit self, town: Town, now: Moment, spot: Spot) {
 
 // Takes the relay's turns and rounds that come before `until`.
 fn Model.run_until(edit self, town: Town, until: Moment) {
-  seen_at = @seen_at else return
+  seen = @seen else return
   loop {
-    now = @turns.values().min() else (seen_at + ((@since - seen_at) / town.round + 1) * town.round)
-    if now >= until or now >= seen_at + town.lifetime { return }
+    now = @turns.values().min() else (seen.at + ((@since - seen.at) / town.round + 1) * town.round)
+    if now >= until or now >= seen.at + town.lifetime { return }
     spot = town.spot_of(@node, now) else return
     if @turns.is_empty() {
       @begin_waiting(town, now, spot)
@@ -179,32 +179,32 @@ fn Model.run_until(edit self, town: Town, until: Moment) {
       )
     })
 
-    @acts.push(Act { at: now, seen_at, deed: if is_with_traffic { :repeats } else { :carries } })
+    @acts.push(Act { at: now, seen, deed: if is_with_traffic { :repeats } else { :carries } })
     @since = now
     @turns.clear()
   }
 }
 
-fn Model.report(edit self, town: Town, now: Moment) {
-  @run_until(town, now)
-  @seen_at = now
-  @since = now
+fn Model.report(edit self, town: Town, seen: Seen) {
+  @run_until(town, seen.at)
+  @seen = seen
+  @since = seen.at
   @turns.clear()
 }
 
-fn Model.hear(edit self, town: Town, now: Moment, seen_at: Moment, sender: Int) {
+fn Model.hear(edit self, town: Town, now: Moment, seen: Seen, sender: Int) {
   // Within one instant, reports come first, and then the nodes in order.
-  has_had_its_turn = seen_at < now and @node < sender
+  has_had_its_turn = seen.at < now and @node < sender
   @run_until(town, if has_had_its_turn { now + 1us } else { now })
 
   spot = town.spot_of(@node, now) else panic("a listener is on the road")
-  if not (@seen_at is some(known) and known >= seen_at) {
-    if @seen_at is some(older) and now >= older + town.lifetime { @turns.clear() }
-    @seen_at = seen_at
+  if not (@seen is some(known) and known.rank() >= seen.rank()) {
+    if @seen is some(older) and now >= older.at + town.lifetime { @turns.clear() }
+    @seen = seen
     @begin_waiting(town, now, spot)
   }
 
-  if @seen_at != seen_at or @turns.is_empty() { return }
+  if @seen != seen or @turns.is_empty() { return }
 
   served =
     town.positions(@approaches, town.spot_of(sender, now) else panic("a sender is on the road"))
@@ -215,7 +215,7 @@ fn Model.hear(edit self, town: Town, now: Moment, seen_at: Moment, sender: Int) 
 
   if @turns.is_empty() {
     @since = now
-    @acts.push(Act { at: now, seen_at, deed: :is_silenced_by(sender) })
+    @acts.push(Act { at: now, seen, deed: :is_silenced_by(sender) })
   }
 }
 
@@ -232,9 +232,9 @@ fn expected_acts(
   for entry in entries {
     match entry.event {
       :sent(message, :report) if message.observation.patch.number == ice =>
-        model.report(town, entry.at)
+        model.report(town, seen_in(message.observation))
       :heard(observation, sender) if observation.patch.number == ice =>
-        model.hear(town, entry.at, observation.observed_at, Int(sender))
+        model.hear(town, entry.at, seen_in(observation), Int(sender))
       else => {}
     }
   }
@@ -253,7 +253,7 @@ fn acts_in(entries: [Entry], ice: Int) -> List<Act> {
     }
 
     if observation.patch.number == ice {
-      Act { at: entry.at, seen_at: observation.observed_at, deed }
+      Act { at: entry.at, seen: seen_in(observation), deed }
     } else {
       none
     }

@@ -2,19 +2,56 @@
 // call nothing of the map's, the routes' or the nodes'.
 import random
 import ./simulation { Entry }
-import ./test_towns { Sighting, entries_of, town_of }
+import ./test_towns { Seen, Sighting, Town, Vehicle, entries_of, seen_in, town_of }
 
-// When a node heard or reported this ice, and when each of those warnings was seen.
-fn learned_of(ice: Int, entries: [Entry]) -> List<(Moment, Moment)> {
+// An observation that a node heard or made. Within one instant, reports come first, and then the
+// nodes in order, so the node may have had a turn just before.
+data Learned { at: Moment, seen: Seen, has_had_its_turn: Bool }
+
+fn learned_of(ice: Int, entries: [Entry]) -> List<Learned> {
   entries.filter_map(entry => {
-    observation = match entry.event {
-      :heard(heard, _) => heard
-      :sent(message, :report) => message.observation
+    (observation, sender) = match entry.event {
+      :heard(heard, from) => (heard, from)
+      :sent(message, :report) => (message.observation, entry.node)
       else => return none
     }
 
-    if observation.patch.number == ice { (entry.at, observation.observed_at) } else { none }
+    if observation.patch.number != ice { return none }
+    has_had_its_turn = observation.observed_at < entry.at and Int(entry.node) < Int(sender)
+    Learned { at: entry.at, seen: seen_in(observation), has_had_its_turn }
   })
+}
+
+fn newest(learned: [Learned]) -> Seen? { learned.map(one => one.seen).max_by(seen => seen.rank()) }
+
+// An alert or, if it rests on an all-clear, a lifting.
+data Told { at: Moment, seen: Seen, distance: Int }
+
+// All that a driver should be told of the ice at this metre of the route.
+fn told_of(town: Town, vehicle: Vehicle, metre: Int, learned: [Learned]) -> List<Told> {
+  // The time of each turn that could matter, and how much had been learned by then.
+  near_from = vehicle.time_at(max(metre - town.reach, 0))
+  var turns = List<(Moment, Int)>()
+  for at in learned.map(one => one.at) + [near_from] {
+    turns.push((at, learned.count(one => one.at <= at)))
+  }
+
+  for index, one in learned {
+    if one.has_had_its_turn { turns.push((one.at, index)) }
+  }
+
+  var told = List<Told>(), stands = false
+  for (at, count) in turns.sorted() {
+    seen = newest(learned[..count]) else continue
+    distance = metre - vehicle.metres_at(at)
+    is_due = if seen.is_clear { stands } else { not stands and at >= near_from }
+    if is_due and distance > 0 and at < seen.at + town.lifetime {
+      told.push(Told { at, seen, distance })
+      stands = not stands
+    }
+  }
+
+  told
 }
 
 test "each driver gets just the alerts that what it heard calls for" (seed: u32) {
@@ -22,26 +59,50 @@ test "each driver gets just the alerts that what it heard calls for" (seed: u32)
   entries = entries_of(town.text, seed)
   for node, vehicle in town.vehicles {
     own = entries.filter(entry => Int(entry.node) == node)
-    var expected = List<(Moment, Int, Int)>()
-    for number, spot in town.ice {
-      for metre in town.metres_on(vehicle, spot) {
-        time = town.alert_time(vehicle, metre, learned_of(number, own)) else continue
-        expected.push((time, number, metre - vehicle.metres_at(time)))
+    for ice, spot in town.ice {
+      var told = List<Told>()
+      for index, entry in own {
+        :alerted(alert) | :lifted(alert) = entry.event else continue
+        if alert.observation.patch.number != ice { continue }
+        seen = seen_in(alert.observation)
+        told.push(Told { at: entry.at, seen, distance: alert.distance })
+
+        // An alert or a lifting rests on the newest observation that's known.
+        expect seen == newest(learned_of(ice, own[..index]))
+        expect seen.is_clear == (entry.event is :lifted(_))
       }
+
+      expected = town.metres_on(vehicle, spot)
+        .keys()
+        .sorted()
+        .flat_map(metre => { told_of(town, vehicle, metre, learned_of(ice, own)) })
+
+      expect told.sorted_by(one => vehicle.metres_at(one.at) + one.distance) == expected
+    }
+  }
+}
+
+test "no node acts on a warning that it knows to be withdrawn, or lifts an alert too soon" (
+  seed: u32,
+) {
+  // For each node and patch, the latest time of each kind of observation that it has had.
+  var warned = Map<(Int, Int), Moment>(), cleared = Map<(Int, Int), Moment>()
+  for entry in entries_of(town_of(seed).text, seed) {
+    observation = match entry.event {
+      :heard(heard, _) => heard
+      :sent(message, _) => message.observation
+      :alerted(alert) | :lifted(alert) => alert.observation
+      :lost(_, _) | :silenced(_, _) => continue
     }
 
-    alerts = own.filter_map(entry => {
-      :alerted(alert) = entry.event else return none
-      (entry.at, Int(alert.observation.patch.number), alert.distance)
-    })
-
-    expect alerts.sorted() == expected.sorted()
-
-    // An alert rests on the newest observation that's known.
-    for index, entry in own {
-      :alerted(alert) = entry.event else continue
-      known = learned_of(alert.observation.patch.number, own[..index])
-      expect alert.observation.observed_at == known.map(((_, seen_at)) => seen_at).max()
+    key = (Int(entry.node), Int(observation.patch.number))
+    at = observation.observed_at
+    if observation.kind is :warning {
+      expect entry.event is :heard(_, _) or not (cleared.get(key) is some(later) and later > at)
+      warned[key] = max(at, warned.get(key) else at)
+    } else {
+      expect entry.event is not :lifted(_) or at > warned[key]
+      cleared[key] = max(at, cleared.get(key) else at)
     }
   }
 }
@@ -54,7 +115,8 @@ test "all that's sent is a live observation that someone reported" (seed: u32) {
     :sent(message, purpose) = entry.event else continue
     observation = message.observation
     expect town.reports.any(report => {
-      observation.patch.number == report.ice and observation.observed_at == report.at
+      observation.patch.number == report.ice
+        and seen_in(observation) == Seen { at: report.at, is_clear: report.is_clear }
     })
 
     expect 0s <= entry.at - observation.observed_at < town.lifetime
@@ -74,7 +136,8 @@ test "each report is sent, and each message reaches just the nodes that are in r
     match entry.event {
       :sent(message, purpose) => {
         if purpose is :report {
-          reports.push(Sighting { ice: message.observation.patch.number, node, at: now })
+          is_clear = message.observation.kind is :all_clear
+          reports.push(Sighting { ice: message.observation.patch.number, node, at: now, is_clear })
         }
 
         origin = town.spot_of(node, now) else panic("a sender is on the road")
@@ -95,7 +158,7 @@ test "each report is sent, and each message reaches just the nodes that are in r
     }
   }
 
-  expect reports == town.reports.sorted_by(report => report.at)
+  expect reports == town.reports_made(entries)
   expect reached == expected
 }
 

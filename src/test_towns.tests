@@ -3,6 +3,7 @@
 import random
 import ./scenario_file
 import ./simulation { Entry }
+import ./warnings { Observation }
 
 // The town is a grid of 3 by 3 junctions, with winding streets of which some are one-way.
 const block = 250
@@ -12,7 +13,19 @@ pub data Spot { from: Int, to: Int, offset: Int }
 
 pub data Vehicle { stops: List<Int>, departure: Int, speed: Int, is_truck: Bool }
 
-pub data Sighting { ice: Int, node: Int, at: Moment }
+pub data Sighting { ice: Int, node: Int, at: Moment, is_clear: Bool = false }
+
+// What was observed of a patch, and when.
+pub data Seen { at: Moment, is_clear: Bool }
+
+pub fn seen_in(observation: Observation) -> Seen {
+  Seen { at: observation.observed_at, is_clear: observation.kind is :all_clear }
+}
+
+// The newer of two has the higher rank.
+pub fn Seen.rank(self) -> Int {
+  2 * @at.micros() + if @is_clear { 0 } else { 1 }
+}
 
 // The vehicles are the first nodes, and the units follow. Node 3 is named n3, and ice 1 is i1.
 pub data Town {
@@ -115,6 +128,27 @@ fn Town.add_ice(edit self, edit rng: random.Rng) {
   }
 }
 
+// Any unit may give the all-clear, often at the very instant of another line. So may the trucks
+// that drive over the ice.
+fn Town.add_all_clears(edit self, ice: Int, edit rng: random.Rng) {
+  for _ in 0..rng.below(4) {
+    node = @vehicles.size + rng.below(@units.size)
+    other = rng.choice(@reports.filter(report => report.ice == ice)) else panic("ice is reported")
+    second = if rng.chance(0.4) { other.at.seconds() } else { rng.below(90) }
+    @add("clear i{ice} by n{node} at {second}")
+    @reports.push(Sighting { ice, node, at: Moment.from_seconds(second), is_clear: true })
+  }
+
+  for node in 0..@vehicles.size {
+    vehicle = @vehicles[node]
+    metre = @metres_on(vehicle, @ice[ice]).keys().max() else continue
+    if vehicle.is_truck and rng.chance(0.4) {
+      @add("clear i{ice} by n{node}")
+      @reports.push(Sighting { ice, node, at: vehicle.time_at(metre), is_clear: true })
+    }
+  }
+}
+
 fn Town.add_outage(edit self, edit rng: random.Rng) {
   (node, from) = (rng.below(@node_count()), rng.below(60))
   until = from + 1 + rng.below(60)
@@ -146,6 +180,9 @@ pub fn town_of(seed: u32) -> Town {
   for _ in 0..4 + rng.below(8) { town.add_unit(town.pick_spot(edit rng)) }
   for _ in 0..2 { town.add_ice(edit rng) }
   for _ in 0..rng.below(4) { town.add_outage(edit rng) }
+  if rng.chance(0.7) {
+    for ice in 0..2 { town.add_all_clears(ice, edit rng) }
+  }
 
   town
 }
@@ -155,6 +192,25 @@ pub fn entries_of(text: Str, seed: Int = 1) -> List<Entry> {
   var entries = List<Entry>()
   simulation.run(scenario, seed, entry => entries.push(entry))
   entries
+}
+
+// In order. A node that has heard or reported a warning from that instant makes no all-clear.
+pub fn Town.reports_made(self, entries: [Entry]) -> List<Sighting> {
+  all_clears = @reports.filter(
+    report => report.is_clear and not entries.any(entry => {
+      observation = match entry.event {
+        :heard(heard, _) => heard
+        :sent(message, :report) => message.observation
+        else => return false
+      }
+
+      (Int(entry.node), entry.at) == (report.node, report.at)
+        and observation.patch.number == report.ice
+        and seen_in(observation) == Seen { at: report.at, is_clear: false }
+    })
+  )
+
+  (@reports.filter(report => not report.is_clear) + all_clears).sorted_by(report => report.at)
 }
 
 pub fn Town.node_count(self) -> Int { @vehicles.size + @units.size }
@@ -227,9 +283,9 @@ pub fn Town.is_down(self, node: Int, now: Moment) -> Bool {
   @outages.any(((down, from, until)) => down == node and from <= now < until)
 }
 
-// When a driver is due an alert for the ice at this metre of the route: the first moment at which
-// it's near enough and a warning is live. Each warning is given by when it was learned, and when it
-// was seen.
+// With no all-clears, when a driver is due an alert for the ice at this metre of the route: the
+// first moment at which it's near enough and a warning is live. Each warning is given by when it
+// was learned, and when it was seen.
 pub fn Town.alert_time(self, vehicle: Vehicle, metre: Int, learned: [(Moment, Moment)]) -> Moment? {
   learned
     .filter_map(((at, seen_at)) => {
