@@ -12,9 +12,13 @@ pub data Alert { observation: Observation, crossing: Crossing, distance: Int }
 pub type Driver {
   pub readonly route: Route,
   pub readonly heard: Map<Patch, Observation> = Map(),  // The newest observation of each patch.
-  pub readonly alerted: Set<Crossing> = Set(),          // Those whose alerts still stand.
+  pub readonly alerted: Set<Crossing> = Set(),  // Those whose alerts still stand.
+  pub readonly ever_heard: ProofOnly<List<Observation>> = proof_only([]),  // All that came live.
 }
   claim every patch, observation in @heard { observation.patch == patch }
+  claim every earlier in @ever_heard {
+    @heard.get(earlier.patch) is some(held) and not warnings.is_newer(earlier, held)
+  }
 
   // Only an all-clear makes a driver forget an alert, so until then `check` can't raise it again.
   claim every method {
@@ -24,6 +28,9 @@ pub type Driver {
     }
   }
   claim every method { @route == old @route }
+  claim every method {
+    every earlier in old @ever_heard { @ever_heard.has(earlier) }
+  }
 
 pub fn Driver.new(take route: Route) -> Driver {
   claim result.route == route and result.heard.is_empty() and result.alerted.is_empty()
@@ -48,8 +55,10 @@ pub fn Driver.hear(edit self, settings: Settings, now: Moment, observation: Obse
   }
 
   claim @alerted == old @alerted
+  claim if 0s <= now - observation.observed_at < settings.lifetime { @ever_heard.has(observation) }
 
   if not observation.is_live(settings, now) { return false }
+  @ever_heard = proof_only(@ever_heard + [observation])
   if @heard.get(observation.patch) is some(known) and not observation.is_newer_than(known) {
     return false
   }
@@ -75,7 +84,16 @@ pub fn Driver.lift(
       and 0s <= now - lifted.observation.observed_at < settings.lifetime
   }
 
-  // No such alert is left standing.
+  // That all-clear was observed strictly later than every warning of the patch that was heard.
+  claim every lifted in result {
+    every earlier in @ever_heard {
+      if earlier.patch == lifted.crossing.patch and earlier.kind is :warning {
+        lifted.observation.observed_at > earlier.observed_at
+      }
+    }
+  }
+
+  // No alert is left standing ahead while a live all-clear of its patch is held.
   claim every patch, observation in @heard {
     every along: Size {
       if observation.kind is :all_clear
@@ -120,6 +138,15 @@ pub fn Driver.check(
     @heard.get(alert.observation.patch) == alert.observation
       and alert.observation.kind is :warning
       and 0s <= now - alert.observation.observed_at < settings.lifetime
+  }
+
+  // No warning alerts a driver who has ever heard a later all-clear of its patch.
+  claim every alert in result {
+    every earlier in @ever_heard {
+      if earlier.patch == alert.crossing.patch and earlier.kind is :all_clear {
+        alert.observation.observed_at >= earlier.observed_at
+      }
+    }
   }
 
   // No live ice within the distance goes without an alert, now or earlier.

@@ -34,6 +34,28 @@ spec fn Relay.is_news(self, settings: Settings, now: Moment, observation: Observ
       and not warnings.is_newer(observation, held.observation))
 }
 
+// Whether the relay is done with all that's older than this observation. Either it holds one that's
+// at least as new, or this one has expired, and so have the older ones.
+spec fn Relay.is_up_to(self, past: Observation, settings: Settings, now: Moment) -> Bool {
+  now - past.observed_at >= settings.lifetime
+    or (@watches.get(past.patch) is some(held)
+      and held.observation.observed_at <= now
+      and not warnings.is_newer(past, held.observation))
+}
+
+// Time doesn't undo that, and nor does any of the methods below.
+pub proof fn stays_up_to(
+  relay: Relay,
+  past: Observation,
+  settings: Settings,
+  now: Moment,
+  later: Moment,
+) {
+  require relay.is_up_to(past, settings, now), now <= later
+
+  claim relay.is_up_to(past, settings, later)
+}
+
 spec fn Relay.differs_only_for(self, before: Relay, changed: Patch) -> Bool {
   every patch: Patch {
     patch == changed or identical(@watches.get(patch), before.watches.get(patch))
@@ -58,6 +80,12 @@ pub fn Relay.report(
 
   claim every _, held in @watches {
     held.observation == observation or (old self).holds(held.observation)
+  }
+
+  claim every past: Observation {
+    if (old self).is_up_to(past, settings, observation.observed_at) {
+      @is_up_to(past, settings, observation.observed_at)
+    }
   }
 
   // The reporter then takes part in the rounds.
@@ -206,6 +234,18 @@ pub fn Relay.hear(
   claim @differs_only_for(old self, message.observation.patch)
   claim if (old self).follows(map, settings) { @follows(map, settings) }
 
+  // Once it has heard a live observation, the relay never goes back to an older one, so long as its
+  // clock doesn't run backward.
+  claim if message.observation.observed_at <= now
+      and not ((old @watches).get(message.observation.patch) is some(before)
+        and before.observation.observed_at > now) {
+    @is_up_to(message.observation, settings, now)
+  }
+
+  claim every past: Observation {
+    if (old self).is_up_to(past, settings, now) { @is_up_to(past, settings, now) }
+  }
+
   observation = message.observation
   if not observation.is_live(settings, now) { return false }
 
@@ -218,6 +258,7 @@ pub fn Relay.hear(
 
   // An older observation can't stand in for the newer one that this relay has to pass on.
   edit held = @watches[observation.patch]
+  prove if (old self).follows(map, settings) { held.follows(map, settings) }
   held.observation == observation and held.hear_repeat(map, settings, now, place, message.sender)
 }
 
@@ -257,6 +298,15 @@ pub fn Relay.wake(
   }
 
   claim every _, held in @watches { (old self).holds(held.observation) }
+
+  // No warning is repeated after a newer all-clear was heard, even once that has been forgotten.
+  claim every past: Observation {
+    if (old self).is_up_to(past, settings, now) {
+      @is_up_to(past, settings, now) and every message in result {
+        message.observation.patch != past.patch or not warnings.is_newer(past, message.observation)
+      }
+    }
+  }
 
   // A live observation is repeated if any of its duties is due.
   claim every _, held in old @watches {

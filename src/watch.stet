@@ -177,6 +177,12 @@ pub fn Watch.hear_repeat(
     }
   }
 
+  claim if result and @follows(map, settings) {
+    any _, distance in @served_from(map, settings, place) {
+      distance < 0 or drives.is_behind(map, sender, place, distance, @observation.patch.place)
+    }
+  }
+
   // And one from no approach cancels none at all.
   claim if @follows(map, settings)
       and drives.is_on_no_approach(
