@@ -55,7 +55,15 @@ pub fn Summary.text(self, scenario: Scenario) -> Text {
 }
 
 // A row for each time that ice lies ahead of this driver, in the order of the route.
-fn Summary.rows(self, scenario: Scenario, driver: NodeId, trip: Trip) -> List<Row> {
+fn Summary.rows(
+  self,
+  scenario: Scenario,
+  driver: NodeId,
+  trip: Trip,
+  has_all_clears: Bool,
+) -> List<Row> {
+  proved require has_all_clears == scenario.reports.any(report => report.kind is :all_clear)
+
   claim result.map(row => row.crossing) == crossings_ahead(scenario, trip)
 
   claim every row in result {
@@ -77,7 +85,7 @@ fn Summary.rows(self, scenario: Scenario, driver: NodeId, trip: Trip) -> List<Ro
 
   crossings_ahead(scenario, trip).map(crossing => {
     arrival = trip.time_at(crossing.along)
-    outcome: Outcome = if had_all_clear(scenario, crossing.patch, arrival) {
+    outcome: Outcome = if has_all_clears and had_all_clear(scenario, crossing.patch, arrival) {
       :cleared(@alert_state(driver, crossing))
     } else {
       match @alerts.get((driver, crossing)) {
@@ -176,9 +184,10 @@ fn Summary.drivers_text(self, scenario: Scenario) -> Text {
   var lines: List<List<Text>> = [
     ["driver", "ice", "reached at", "warning distance", "notice", "report's age"],
   ]
+  has_all_clears = scenario.reports.any(report => report.kind is :all_clear)
   var all_rows = List<Row>()
   for id: NodeId, node in scenario.nodes {
-    rows = @rows(scenario, id, node.trip() else continue)
+    rows = @rows(scenario, id, node.trip() else continue, has_all_clears)
     if rows.is_empty() { lines.push([node.name, "-", "-", "no ice ahead"]) }
     for row in rows { lines.push(row.cells(scenario)) }
     all_rows.append(rows)
@@ -188,12 +197,10 @@ fn Summary.drivers_text(self, scenario: Scenario) -> Text {
   missed = all_rows.count(row => row.outcome is :missed)
   unicode.format_table(lines, [:left, :left, :right, :right, :right, :right])
     + "Warned before {warned} of {(warned + missed).with_noun("crossing", "crossings")} of reported ice.\n"
-    + false_alarms_text(scenario, all_rows)
+    + if has_all_clears { false_alarms_text(all_rows) } else { "" }
 }
 
-fn false_alarms_text(scenario: Scenario, rows: [Row]) -> Text {
-  if not scenario.reports.any(report => report.kind is :all_clear) { return "" }
-
+fn false_alarms_text(rows: [Row]) -> Text {
   false_alarms = rows.count(row => row.outcome is :cleared(:standing))
   cleared = rows.count(row => row.outcome is :cleared(_))
   "False alarms at {false_alarms} of {cleared.with_noun("crossing", "crossings")} of cleared ice.\n"
