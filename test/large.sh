@@ -32,3 +32,21 @@ grep -E '^(Warned|Used)' out
 test "$(awk '/^Warned/ { exit } /^v/ { rows++ } END { print rows }' out)" = 3060
 awk '/^Warned/ { exit !($5 > 500 && $3 >= 0.95 * $5) }' out
 awk '$6 == "m" && ($5 < 1 || $5 > 1500) { print; exit 1 }' out
+
+# At 650 s, after the last report, a unit near each patch gives the all-clear.
+awk 'BEGIN {
+  for (n = 0; n < 20; n++) {
+    x = 5 + n * 7 % 30
+    y = n * 3
+    print "clear", "i" n, "by", "u" (x - x % 2) "," (y - y % 2), "at", 650
+  }
+}' >> town.txt
+
+"$PROGRAM" town.txt > gritted
+grep -E '^(Warned|False|Used)' gritted
+
+# The crossings until then are as they were. All later ones are of cleared ice, with few false alarms.
+awk '$4 == "s" && $3 < 650 { $1 = $1; print }' out > before
+awk '$4 == "s" && $3 < 650 { $1 = $1; print }' gritted | diff before -
+awk '$4 == "s" && $3 > 650 && !/(FALSE ALARM|alert lifted|cleared)$/ { print; exit 1 }' gritted
+awk '/^False/ { is_few = $6 > 400 && $4 <= 0.01 * $6 } END { exit !is_few }' gritted
