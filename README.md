@@ -34,9 +34,46 @@ which didn't reach the driver in time. `carried` counts a truck's repeats while 
 ice or is on no approach, and `silenced` counts the repeats that a relay left out because others had served
 its approaches.
 
-`--trace` first lists every transmission, reception and alert, and `--seed N` chooses other random
+`--trace` first lists every transmission, reception, alert and lifting, and `--seed N` chooses other random
 losses. The file `-` is standard input. The exit code is 1 for a mistake in the scenario, 2 for a wrong
 option or an unreadable file, and 3 if output was lost. A closed pipe ends it quietly with 141.
+
+## The all-clear
+A `clear` line withdraws the warning once the road is gritted. examples/gritted.txt has:
+
+    report black by sensor at 0
+    clear black by sensor at 150
+
+```text
+driver  ice    reached at  warning distance  notice  report's age
+early   black     100.0 s             800 m  40.0 s        60.0 s
+told    black     180.0 s      alert lifted
+deaf    black     180.0 s       FALSE ALARM
+later   black     220.0 s           cleared
+Warned before 1 of 1 crossing of reported ice.
+False alarms at 1 of 3 crossings of cleared ice.
+
+relay   reports  repeats  carried  silenced
+sensor        2       88        0         0
+mid           0        2        0        88
+back          0       91        0         0
+Used 183 transmissions. Receptions: 215 heard, 8 lost.
+```
+
+An all-clear travels and expires just as a warning does, and counts in the same columns. Each node keeps only
+the newest observation of each patch, so a later report of ice overrides an all-clear. Of two from the same
+instant, the warning is newer, and a node that already holds that warning makes no all-clear.
+
+A vehicle that holds an all-clear raises no alert for that patch, and lifts those that are still ahead. A
+newer warning alerts its driver again. The trace shows a lifting with the distance that's left:
+
+    150.1132  told has an alert LIFTED for black (clear at 150.0 s), 598 m ahead
+
+A crossing is of cleared ice if the newest observation that anyone made of the patch, strictly before the
+driver reached it, is an all-clear, however old. Its row says `FALSE ALARM` if an alert still stood, as for
+`deaf`, whose radio was down. It says `alert lifted` if there had been one, and `cleared` if there never was.
+These crossings are left out of `Warned before`, and have their own line if the scenario has a `clear`. At
+any other crossing, a lifted alert counts as none, so a driver who misses a later report is `NOT WARNED`.
 
 ## The rules that the nodes follow
 - **Approaches** (src/approaches.stet). From its map, a relay builds the tree of shortest drives to the
@@ -56,7 +93,7 @@ option or an unreadable file, and 3 if output was lost. A closed pipe ends it qu
   lines. The relay waits as long as one at the ice would. Nothing silences it, and it silences nobody.
 - **Age** (src/relay.stet). A warning holds the time of its observation, and expires by that.
 - **Alerts** (src/driver.stet). A vehicle keeps what it hears, and alerts its driver when the ice is within
-  the warning distance along its own route.
+  the warning distance along its own route. Only an all-clear lifts an alert, and expiry doesn't.
 
 ## Scenarios
 Numbers are whole, and times are seconds from the start. `#` begins a comment. Declare a name before you
@@ -77,7 +114,8 @@ use it.
 | `ice NAME on FROM TO METRES` | A patch of ice, across the whole street |
 | `truck NAME leaves SECONDS speed KMH via JUNCTION JUNCTION...` | A truck, which relays and has a driver |
 | `car NAME leaves SECONDS speed KMH via JUNCTION JUNCTION...` | A car, which only listens |
-| `report ICE by NODE [at SECONDS]` | An observation. With no time, it's when the truck first drives over the ice |
+| `report ICE by NODE [at SECONDS]` | An observation of ice. With no time, it's when the truck first drives over the ice |
+| `clear ICE by NODE [at SECONDS]` | An all-clear, which needs no earlier report. With no time, it's when the truck last drives over the ice |
 | `outage NODE from SECONDS to SECONDS` | A time when every message to or from that node is lost |
 
 The radio has no delay and no collisions, and all clocks agree.
@@ -93,16 +131,24 @@ that's up to 120 for each truck and observation, or 20 for each further kilometr
 | The town in test/large.sh, with 60 | 73,796 | 109,918 | 143,729 |
 
 ## What's proved
-These are about calls that return, on a node that's given the same map and settings each time. What it
-means to be on a spot, and to drive to the ice, is defined by the roads' ends and lengths alone
-(src/roads.stet and src/drives.stet), so those words share no lookup with the code. A drive has no U-turn.
-The shortest drive from a spot is the shortest in any of its lanes. For a node on the ice, or in the lane
-just past it, that comparison is only tested. So is whether one on the ice takes a turn.
+These are about calls that return, on a node that's given the same map and settings each time. What they say
+of a relay's warnings goes for its all-clears too. What it means to be on a spot, and to drive to the ice,
+is defined by the roads' ends and lengths alone (src/roads.stet and src/drives.stet), so those words share
+no lookup with the code. A drive has no U-turn. The shortest drive from a spot is the shortest in any of its
+lanes. For a node on the ice, or in the lane just past it, that comparison is only tested. So is whether one
+on the ice takes a turn.
 
 - **Alerts.** An alert gives the exact distance to ice that's ahead on the driver's route and within the
-  warning distance, and rests on a live warning that was heard. Each check raises every such alert that
-  hasn't been raised yet, and the next check that it asks for isn't too late. No crossing has a second
-  alert, whatever is heard later. That checks are made when they're asked for is only tested.
+  warning distance, and rests on a live warning that's the newest observation heard of its patch. Each check
+  raises every such alert that doesn't already stand, and the next check that it asks for isn't too late.
+  While an alert stands, its crossing has no second one. That checks are made when they're asked for is only
+  tested.
+- **Lifting.** An alert is lifted only by a live all-clear of the same patch, observed strictly later than
+  every live warning of it that the vehicle ever heard, and only while the ice is ahead. When it's asked to,
+  a vehicle that holds a live all-clear lifts every such alert. That it's asked at once is only tested.
+- **Withdrawn warnings.** Once a node has heard a live all-clear, no older warning of that patch alerts its
+  driver or is repeated by it, even after the all-clear has expired. For a relay, that's proved a call at a
+  time, and assumes that its clock never runs backward.
 - **Branches.** A repeat cancels a relay's turn on an approach that it's on only if a shortest drive from
   the sender's spot to the ice passes the spot where the relay is when it hears it. So a repeat on one
   branch never silences the relay on another.
@@ -112,7 +158,7 @@ just past it, that comparison is only tested. So is whether one on the ice takes
   its spot. Of two that start waiting together, the farther is due first. While a warning is live, no
   message makes one of its turns later, even with a newer observation. The relay asks to be woken in time,
   and when a turn is due, a live warning is sent.
-- **Carrying.** A relay keeps its newest warning while that's live. Once it has repeated or been silenced, it
+- **Carrying.** A relay keeps its newest observation while that's live. Once it has repeated or been silenced, it
   asks to be woken for the very next round, and further repeats don't put that off. It then takes a turn
   again if the ice can be reached from where it is by then, as for news. That it's woken when it asks, and
   that a truck meets the cars, is only tested.
@@ -121,11 +167,14 @@ just past it, that comparison is only tested. So is whether one on the ice takes
   just if it's within its limit, and waits as long as one at the ice. While the warning is live, no message
   cancels or moves that turn. A message from such a spot silences nobody, and cancels no turn for a live
   warning. Where a spot is on the ground, and that each relay is told whether it's a truck, are only tested.
-- **Age.** A relay repeats only the very observation that it heard or reported, and never once that has
-  expired. The compiler also refuses any code in a node that makes a warning or changes its time.
-- **The drivers' table** has a row for every crossing ahead of a driver, and for no others. With no alert,
-  it's `NOT WARNED` just if a report was live at some moment while that ice was within the warning distance.
-  Collecting the alerts, and turning a row into text, is only tested.
+- **Age.** A relay repeats only the very observation that it heard or reported, with the same time and
+  kind, and never once that has expired. The compiler also refuses any code in a node that makes an
+  observation or changes one.
+- **The drivers' table** has a row for every crossing ahead of a driver, and for no others. A row is of
+  cleared ice just if a `clear` of that patch, from before the arrival, is later than every `report` of it
+  from before the arrival. Any other row with no standing alert is `NOT WARNED` just if a report of ice was
+  live at some moment while that ice was within the warning distance. Collecting the alerts and liftings,
+  turning a row into text, and the totals are only tested.
 
 The claims about rounds and that table leave out times some 18,000 years away, which no scenario can give.
 
@@ -135,16 +184,18 @@ branch, are proved only in terms of the code's own lookup of approaches. The sam
 the ice. Tests check all three against models that share nothing with it:
 
 - The approaches are compared with a map that's walked metre by metre.
-- Generated towns have loops, one-way streets, trucks, losses, outages and several reports. In each, the
-  tests check every alert, who is in range of each message, every repeat, carry and silencing, and every
-  word of both tables. Where two drives are equally short, either may be taken, if all relays agree.
+- Generated towns have loops, one-way streets, trucks, losses, outages and several reports, and most have
+  all-clears. In each, the tests check every alert and lifting, who is in range of each message, every repeat,
+  carry and silencing, and every word of both tables. Where two drives are equally short, either may be taken,
+  if all relays agree.
 - Other generated runs check that the farthest unit of each hop repeats, that every branch is reached, and
   that an oncoming truck warns the cars that it meets, on an approach or beyond it.
 
 The radio, where a vehicle is on its route, the order of events, reading scenarios and the trace are tested
 too, and not proved. test/large.sh runs 3,600 junctions and about 4,000 nodes, which takes some 13 seconds
 and 270 MB. Each relay that hears of a patch keeps its own tree, so that town takes 70 MB with
-`carry-within 0`, and 5 GB with a warning distance of 6 km.
+`carry-within 0`, and 5 GB with a warning distance of 6 km. The script then runs it again with an all-clear
+for each patch, which takes about 15 seconds and the same memory.
 slow/long_route.sh tries a route whose length would overflow, and is run by hand.
 
 That a place lies on its road is checked at run time, besides when the scenario is read.
