@@ -19,12 +19,15 @@ None.
 9. However far a warning is carried, its observation gets no newer, and I'm alerted only when the ice lies
    ahead of me within the warning distance.
 10. Once a node has heard a live all-clear, no older warning of that patch alerts its driver or is repeated by
-    it, whichever truck brings it, and however late.
+    it, whichever truck brings it, and however late, even after the all-clear has expired.
 11. My alert is lifted only by an all-clear of that same patch, observed strictly later than every warning of
     it that I've heard.
 12. Repeating an all-clear never makes it newer, and no repeat turns one kind of observation into the other.
+13. Once an all-clear has expired, nobody repeats it, and it lifts no alert.
+14. `clear-expire-after` never makes a warning expire sooner or later.
 
-An all-clear travels exactly as a warning does, so the rules for relays, above and below, hold for both.
+Until it expires, an all-clear travels exactly as a warning does, so the rules for relays, above and below, hold
+for both.
 
 ## Other rules
 - "Ahead" is along the driver's own route. A driver who will turn off before the ice isn't alerted, and
@@ -60,6 +63,9 @@ An all-clear travels exactly as a warning does, so the rules for relays, above a
 - Rounds are counted from the observation. A newer observation of a patch, of either kind, replaces the older
   one, whose repeats then silence nobody. A turn that's still waiting keeps its time, unless its observation
   has expired.
+- An all-clear expires after `clear-expire-after` or `expire-after`, whichever is sooner, and from that very
+  instant. A turn that falls due from then on sends nothing, even one that it took over from a warning.
+- A node that an all-clear didn't reach in time goes on with the older warning until that expires.
 - Of a warning and an all-clear from the same instant, the warning is newer. A node that holds such a warning
   makes no all-clear: nothing is sent, counted or traced, and its turns stay as they were.
 - A reporter sends at once, wherever it is, and takes its first turn in the next round. A vehicle has to be
