@@ -8,12 +8,27 @@ import ./approaches { ApproachId }
 // All that goes over the air. A repeat has a new sender and the same observation.
 pub data Message { observation: Observation, sender: Place }
 
-pub type Relay { pub readonly kind: RelayKind, pub readonly watches: Map<Patch, Watch> = Map() }
-  claim every patch, held in @watches { held.observation.patch == patch }
+// A watch ends when its observation expires. The observation stays in `newest`, since an all-clear
+// has to keep out the older warnings for as long as they're live.
+pub type Relay {
+  pub readonly kind: RelayKind,
+  pub readonly watches: Map<Patch, Watch> = Map(),
+  pub readonly newest: Map<Patch, Observation> = Map(),
+}
+  claim every patch, held in @watches {
+    held.observation.patch == patch and @newest.get(patch) == held.observation
+  }
   claim every method { @kind == old @kind }
 
+  // The relay never goes back to an older observation, whatever its clock says.
+  claim every method {
+    every past: Observation {
+      if (old self).is_up_to(past) { @is_up_to(past) }
+    }
+  }
+
 pub fn Relay.new(kind: RelayKind) -> Relay {
-  claim result.kind == kind and result.watches.is_empty()
+  claim result.kind == kind and result.watches.is_empty() and result.newest.is_empty()
 
   Relay { kind }
 }
@@ -27,38 +42,21 @@ spec fn Relay.holds(self, observation: Observation) -> Bool {
   @watches.get(observation.patch) is some(held) and held.observation == observation
 }
 
-// Whether an observation is live, and newer than any that the relay has of its patch.
+// Whether an observation is live, and newer than any that the relay has had of its patch.
 spec fn Relay.is_news(self, settings: Settings, now: Moment, observation: Observation) -> Bool {
-  0s <= now - observation.observed_at < settings.lifetime
-    and not (@watches.get(observation.patch) is some(held)
-      and not warnings.is_newer(observation, held.observation))
+  0s <= now - observation.observed_at < settings.lifetime and not @is_up_to(observation)
 }
 
-// Whether the relay is done with all that's older than this observation. Either it holds one that's
-// at least as new, or this one has expired, and so have the older ones.
-spec fn Relay.is_up_to(self, past: Observation, settings: Settings, now: Moment) -> Bool {
-  now - past.observed_at >= settings.lifetime
-    or (@watches.get(past.patch) is some(held)
-      and held.observation.observed_at <= now
-      and not warnings.is_newer(past, held.observation))
-}
-
-// Time doesn't undo that, and nor does any of the methods below.
-pub proof fn stays_up_to(
-  relay: Relay,
-  past: Observation,
-  settings: Settings,
-  now: Moment,
-  later: Moment,
-) {
-  require relay.is_up_to(past, settings, now), now <= later
-
-  claim relay.is_up_to(past, settings, later)
+// Whether the relay has had this observation, or a newer one of its patch.
+spec fn Relay.is_up_to(self, past: Observation) -> Bool {
+  @newest.get(past.patch) is some(known) and not warnings.is_newer(past, known)
 }
 
 spec fn Relay.differs_only_for(self, before: Relay, changed: Patch) -> Bool {
   every patch: Patch {
-    patch == changed or identical(@watches.get(patch), before.watches.get(patch))
+    patch == changed
+      or (identical(@watches.get(patch), before.watches.get(patch))
+        and @newest.get(patch) == before.newest.get(patch))
   }
 }
 
@@ -71,8 +69,8 @@ pub fn Relay.report(
   place: Place,
   observation: Observation,
 ) -> Message? {
-  claim if (old @watches).get(observation.patch) is some(before)
-      and warnings.is_newer(before.observation, observation) {
+  claim if (old @newest).get(observation.patch) is some(before)
+      and warnings.is_newer(before, observation) {
     result is none and identical(self, old self)
   } else {
     result == Message { observation, sender: place }
@@ -80,12 +78,6 @@ pub fn Relay.report(
 
   claim every _, held in @watches {
     held.observation == observation or (old self).holds(held.observation)
-  }
-
-  claim every past: Observation {
-    if (old self).is_up_to(past, settings, observation.observed_at) {
-      @is_up_to(past, settings, observation.observed_at)
-    }
   }
 
   // The reporter then takes part in the rounds.
@@ -99,12 +91,12 @@ pub fn Relay.report(
   claim @differs_only_for(old self, observation.patch)
   claim if (old self).follows(map, settings) { @follows(map, settings) }
 
-  if @watches.get(observation.patch) is some(known)
-      and known.observation.is_newer_than(observation) {
+  if @newest.get(observation.patch) is some(known) and known.is_newer_than(observation) {
     return none
   }
 
   @watches[observation.patch] = Watch(map, settings, observation.observed_at, observation)
+  @newest[observation.patch] = observation
   Message { observation, sender: place }
 }
 
@@ -234,30 +226,27 @@ pub fn Relay.hear(
   claim @differs_only_for(old self, message.observation.patch)
   claim if (old self).follows(map, settings) { @follows(map, settings) }
 
-  // Once it has heard a live observation, the relay never goes back to an older one, so long as its
-  // clock doesn't run backward.
-  claim if message.observation.observed_at <= now
-      and not ((old @watches).get(message.observation.patch) is some(before)
-        and before.observation.observed_at > now) {
-    @is_up_to(message.observation, settings, now)
+  // Only news is remembered, and the relay is up to date with every live observation that it hears.
+  claim if not (old self).is_news(settings, now, message.observation) {
+    identical(@newest, old @newest)
   }
 
-  claim every past: Observation {
-    if (old self).is_up_to(past, settings, now) { @is_up_to(past, settings, now) }
+  claim if 0s <= now - message.observation.observed_at < settings.lifetime {
+    @is_up_to(message.observation)
   }
 
   observation = message.observation
   if not observation.is_live(settings, now) { return false }
 
-  if not (@watches.get(observation.patch) is some(known)
-      and not observation.is_newer_than(known.observation)) {
+  if not (@newest.get(observation.patch) is some(known) and not observation.is_newer_than(known)) {
     var fresh = Watch(map, settings, now, observation)
     fresh.contend(map, settings, @kind, now, place, @pending(settings, now, observation.patch))
     @watches[observation.patch] = fresh
+    @newest[observation.patch] = observation
   }
 
   // An older observation can't stand in for the newer one that this relay has to pass on.
-  edit held = @watches[observation.patch]
+  edit held = @watches.get(observation.patch) else return false
   prove if (old self).follows(map, settings) { held.follows(map, settings) }
   held.observation == observation and held.hear_repeat(map, settings, now, place, message.sender)
 }
@@ -283,7 +272,7 @@ pub fn Relay.next_wake(self) -> Moment? {
   @watches.map((_, held) => held.next_wake()).min()
 }
 
-// Forgets expired observations, and returns the repeats that are due.
+// Ends the watches of expired observations, and returns the repeats that are due.
 pub fn Relay.wake(
   edit self,
   map: RoadMap,
@@ -299,10 +288,11 @@ pub fn Relay.wake(
 
   claim every _, held in @watches { (old self).holds(held.observation) }
 
-  // No warning is repeated after a newer all-clear was heard, even once that has been forgotten.
+  // No warning is repeated after a newer all-clear was heard, even once that has expired.
+  claim identical(@newest, old @newest)
   claim every past: Observation {
-    if (old self).is_up_to(past, settings, now) {
-      @is_up_to(past, settings, now) and every message in result {
+    if (old self).is_up_to(past) {
+      every message in result {
         message.observation.patch != past.patch or not warnings.is_newer(past, message.observation)
       }
     }
