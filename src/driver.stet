@@ -42,7 +42,7 @@ pub fn Driver.new(take route: Route) -> Driver {
 pub fn Driver.hear(edit self, settings: Settings, now: Moment, observation: Observation) -> Bool {
   // A live observation is kept exactly as it came, unless one that's at least as new is known.
   claim result
-    == (0s <= now - observation.observed_at < settings.lifetime
+    == (warnings.is_in_date(observation, settings, now)
       and not ((old @heard).get(observation.patch) is some(known)
         and not warnings.is_newer(observation, known)))
   claim every patch: Patch {
@@ -55,7 +55,7 @@ pub fn Driver.hear(edit self, settings: Settings, now: Moment, observation: Obse
   }
 
   claim @alerted == old @alerted
-  claim if 0s <= now - observation.observed_at < settings.lifetime { @ever_heard.has(observation) }
+  claim if warnings.is_in_date(observation, settings, now) { @ever_heard.has(observation) }
 
   if not observation.is_live(settings, now) { return false }
   @ever_heard = proof_only(@ever_heard + [observation])
@@ -81,7 +81,7 @@ pub fn Driver.lift(
       and is_true(lifted, map, @route, travelled)
       and @heard.get(lifted.crossing.patch) == lifted.observation
       and lifted.observation.kind is :all_clear
-      and 0s <= now - lifted.observation.observed_at < settings.lifetime
+      and warnings.is_in_date(lifted.observation, settings, now)
   }
 
   // That all-clear was observed strictly later than every warning of the patch that was heard.
@@ -97,7 +97,7 @@ pub fn Driver.lift(
   claim every patch, observation in @heard {
     every along: Size {
       if observation.kind is :all_clear
-          and 0s <= now - observation.observed_at < settings.lifetime
+          and warnings.is_in_date(observation, settings, now)
           and along > travelled
           and routes.is_at(map, @route.roads, along, patch.place) {
         not @alerted.has(Crossing { patch, along })

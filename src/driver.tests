@@ -124,3 +124,24 @@ test "an all-clear lifts nothing if it's no later than the warning, expired or o
   _ = driver.hear(settings, at_second(second), all_clear)
   expect driver.lifted(1000, second) == []
 }
+
+const brief = Settings { ..settings, clear_lifetime: 10s }
+
+test "an all-clear that expires sooner lifts an alert until that very instant" {
+  (now, count) = each((at_second(11) - 1us, 1), (at_second(11), 0))
+  var driver = warned_driver("CBA")
+  expect driver.distances(900) == [800]
+  _ = driver.hear(brief, each(at_second(1), now), clear_at(1))
+  expect driver.lift(fork(), brief, now, 1000).size == count
+}
+
+test "once that all-clear has expired, only a newer warning alerts, and for its whole lifetime" {
+  var driver = warned_driver("CBA")
+  expect driver.hear(brief, at_second(1), clear_at(1))
+  expect not driver.hear(brief, at_second(20), seen_at(0))
+  expect driver.check(fork(), brief, at_second(20), 900).is_empty()
+
+  (second, count) = each((61, 1), (62, 0))
+  expect driver.hear(brief, at_second(20), seen_at(2))
+  expect driver.check(fork(), brief, at_second(second), 900).size == count
+}

@@ -44,7 +44,7 @@ spec fn Relay.holds(self, observation: Observation) -> Bool {
 
 // Whether an observation is live, and newer than any that the relay has had of its patch.
 spec fn Relay.is_news(self, settings: Settings, now: Moment, observation: Observation) -> Bool {
-  0s <= now - observation.observed_at < settings.lifetime and not @is_up_to(observation)
+  warnings.is_in_date(observation, settings, now) and not @is_up_to(observation)
 }
 
 // Whether the relay has had this observation, or a newer one of its patch.
@@ -231,7 +231,7 @@ pub fn Relay.hear(
     identical(@newest, old @newest)
   }
 
-  claim if 0s <= now - message.observation.observed_at < settings.lifetime {
+  claim if warnings.is_in_date(message.observation, settings, now) {
     @is_up_to(message.observation)
   }
 
@@ -283,7 +283,7 @@ pub fn Relay.wake(
   // A repeat has the very observation that was heard, and only while that isn't too old.
   claim every message in result {
     (old self).holds(message.observation)
-      and now - message.observation.observed_at < settings.lifetime
+      and warnings.is_in_date(message.observation, settings, now)
   }
 
   claim every _, held in @watches { (old self).holds(held.observation) }

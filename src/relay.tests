@@ -19,16 +19,17 @@ fn Relay.hears(
   second: Int,
   observation: Observation,
   from_offset: Metres = 900,
+  rules: Settings = settings,
 ) -> Bool {
   message = Message { observation, sender: place(fork(), "CB", from_offset) }
-  @hear(fork(), settings, at_second(second), here(), message)
+  @hear(fork(), rules, at_second(second), here(), message)
 }
 
 // Leaves the relay alone until it has nothing to do, and returns what it sent in which second.
-fn Relay.run_out(edit self) -> List<(Int, Observation)> {
+fn Relay.run_out(edit self, rules: Settings = settings) -> List<(Int, Observation)> {
   var sent = List<(Int, Observation)>()
   while @next_wake() is some(now) {
-    for message in @wake(fork(), settings, now, here()) {
+    for message in @wake(fork(), rules, now, here()) {
       expect message.sender == here()
       sent.push((now.seconds(), message.observation))
     }
@@ -142,4 +143,32 @@ test "neither an earlier warning nor another all-clear keeps a relay from making
   expect relay.report(fork(), settings, here(), clear_at(1))
     == Message { observation: clear_at(1), sender: here() }
   expect relay.run_out() == [(6, clear_at(1)), (11, clear_at(1)), (16, clear_at(1))]
+}
+
+const brief = Settings { ..settings, clear_lifetime: 6s }
+
+test "an all-clear that expires sooner has no round from then on, and leaves nothing to wake for" {
+  var relay = Relay(:unit)
+  _ = relay.report(fork(), brief, here(), clear_at(1))
+  expect relay.run_out(brief) == [(6, clear_at(1))]
+  expect relay.watches.is_empty()
+}
+
+test "an all-clear that has expired still keeps out the older warnings, but no newer one" {
+  var relay = Relay(:unit)
+  expect not relay.hears(4, clear_at(3), rules: brief)
+  expect relay.run_out(brief) == [(4, clear_at(3)), (8, clear_at(3))]
+
+  expect not relay.hears(14, each(seen_at(2), clear_at(3)), each(500, 900), brief)
+  expect relay.next_wake() is none
+
+  expect not relay.hears(14, seen_at(3), rules: brief)
+  expect relay.run_out(brief) == [(14, seen_at(3)), (18, seen_at(3))]
+}
+
+test "an all-clear that's first heard once it has expired withdraws nothing" {
+  var relay = Relay(:unit)
+  expect not relay.hears(12, seen_at(1), rules: brief)
+  expect not relay.hears(12, clear_at(6), each(500, 900), brief)
+  expect relay.run_out(brief) == [(12, seen_at(1)), (16, seen_at(1))]
 }

@@ -19,6 +19,7 @@ pub type Period = Duration where it > 0s
 pub data Settings {
   warning_distance: Length = 1000,  // A driver is alerted this far before the ice, by road.
   lifetime: Period = 10m,           // An observation expires this long after it's made.
+  clear_lifetime: Period? = none,   // An all-clear expires after this long, if that's sooner.
   radio_range: Length = 300,        // In a straight line, whatever the roads do.
   round_length: Period = 5s,        // Relays offer an observation again this often.
   carry_distance: Metres = 5000,    // A truck on no approach repeats this near, in a straight line.
@@ -30,7 +31,26 @@ pub fn observe(patch: Patch, kind: Kind, now: Moment) -> Observation {
 }
 
 pub fn Observation.is_live(self, settings: Settings, now: Moment) -> Bool {
-  0s <= now - @observed_at < settings.lifetime
+  claim result == is_in_date(self, settings, now)
+
+  // However long all-clears last, a warning expires no sooner and no later.
+  claim if @kind is :warning { result == (0s <= now - @observed_at < settings.lifetime) }
+
+  lifetime = match (@kind, settings.clear_lifetime) {
+    (:all_clear, some(limit)) => min(limit, settings.lifetime)
+    else => settings.lifetime
+  }
+
+  0s <= now - @observed_at < lifetime
+}
+
+// Whether an observation has been made, and hasn't reached any age at which its kind expires.
+pub spec fn is_in_date(observation: Observation, settings: Settings, now: Moment) -> Bool {
+  age = now - observation.observed_at
+  0s <= age < settings.lifetime
+    and not (observation.kind is :all_clear
+      and settings.clear_lifetime is some(limit)
+      and age >= limit)
 }
 
 pub fn Observation.is_newer_than(self, other: Observation) -> Bool {
