@@ -16,6 +16,7 @@ const max_seconds = 1_000_000_000
 const forms = [
   "warn-within METRES",
   "expire-after SECONDS",
+  "clear-expire-after SECONDS",
   "repeat-every SECONDS",
   "radio-range METRES",
   "radio-loss PERCENT",
@@ -75,6 +76,8 @@ fn Reader.read_line(edit self, words: [Str]) {
       @scenario.settings.warning_distance = @setting(words[0], metres, 1, max_metres)
     ["expire-after", seconds] =>
       @scenario.settings.lifetime = @setting(words[0], seconds, 1, max_seconds) * 1s
+    ["clear-expire-after", seconds] =>
+      @scenario.settings.clear_lifetime = @setting(words[0], seconds, 1, max_seconds) * 1s
     ["repeat-every", seconds] =>
       @scenario.settings.round_length = @setting(words[0], seconds, 1, max_seconds) * 1s
     ["radio-range", metres] =>

@@ -22,6 +22,7 @@ test "every kind of line is read" {
       outage ann from 1 to 2
       warn-within 900
       expire-after 60
+      clear-expire-after 20
       repeat-every 3
       radio-range 250
       radio-loss 15
@@ -32,6 +33,7 @@ test "every kind of line is read" {
   expect read.settings == Settings {
     warning_distance: 900,
     lifetime: 60s,
+    clear_lifetime: 20s,
     radio_range: 250,
     round_length: 3s,
     carry_distance: 2500,
@@ -96,6 +98,10 @@ test mistake_in {
   "carry-within -1"                    => "expected a whole number from 0 to 1000000000, but found -1"
   "carry-within 1000000001"            => "expected a whole number from 0 to 1000000000, but found 1000000001"
   "carry-within 0\ncarry-within 2000"  => "carry-within is already set"
+  "clear-expire-after"                 => "expected: clear-expire-after SECONDS"
+  "clear-expire-after 1 2"             => "expected: clear-expire-after SECONDS"
+  "clear-expire-after 0"               => "expected a whole number from 1 to 1000000000, but found 0"
+  "clear-expire-after 1000000001"      => "expected a whole number from 1 to 1000000000, but found 1000000001"
   "junction A 5 5"                     => "there's already a junction named A"
   "unit ann on A B 5"                  => "there's already a node named ann"
   "ice bend on A B 5"                  => "there's already ice named bend"
