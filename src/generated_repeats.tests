@@ -163,7 +163,7 @@ fn Model.run_until(edit self, town: Town, until: Moment) {
   seen = @seen else return
   loop {
     now = @turns.values().min() else (seen.at + ((@since - seen.at) / town.round + 1) * town.round)
-    if now >= until or now >= seen.at + town.lifetime { return }
+    if now >= until or now >= town.expiry_of(seen) { return }
     spot = town.spot_of(@node, now) else return
     if @turns.is_empty() {
       @begin_waiting(town, now, spot)
@@ -199,7 +199,7 @@ fn Model.hear(edit self, town: Town, now: Moment, seen: Seen, sender: Int) {
 
   spot = town.spot_of(@node, now) else panic("a listener is on the road")
   if not (@seen is some(known) and known.rank() >= seen.rank()) {
-    if @seen is some(older) and now >= older.at + town.lifetime { @turns.clear() }
+    if @seen is some(older) and now >= town.expiry_of(older) { @turns.clear() }
     @seen = seen
     @begin_waiting(town, now, spot)
   }

@@ -45,7 +45,7 @@ fn told_of(town: Town, vehicle: Vehicle, metre: Int, learned: [Learned]) -> List
     seen = newest(learned[..count]) else continue
     distance = metre - vehicle.metres_at(at)
     is_due = if seen.is_clear { stands } else { not stands and at >= near_from }
-    if is_due and distance > 0 and at < seen.at + town.lifetime {
+    if is_due and distance > 0 and at < town.expiry_of(seen) {
       told.push(Told { at, seen, distance })
       stands = not stands
     }
@@ -119,10 +119,15 @@ test "all that's sent is a live observation that someone reported" (seed: u32) {
         and seen_in(observation) == Seen { at: report.at, is_clear: report.is_clear }
     })
 
-    expect 0s <= entry.at - observation.observed_at < town.lifetime
+    expect observation.observed_at <= entry.at < town.expiry_of(seen_in(observation))
     expect (purpose is :report) == (entry.at == observation.observed_at)
     expect town.vehicles.get(Int(entry.node))?.is_truck != false
   }
+}
+
+test "with no all-clear, clear-expire-after changes nothing" (seed: u32) {
+  text = town_of(seed).text.lines().filter(line => not line.starts_with("clear")).join("\n")
+  expect entries_of("{text}\nclear-expire-after 1", seed) == entries_of(text, seed)
 }
 
 test "each report is sent, and each message reaches just the nodes that are in range" (seed: u32) {

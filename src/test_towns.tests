@@ -35,6 +35,7 @@ pub data Town {
   range: Int,
   loss: Int,
   carry: Int,
+  clear_lifetime: Duration? = none,
   lengths: Map<(Int, Int), Int> = Map(),  // For each direction that can be driven.
   ice: List<Spot> = [],
   vehicles: List<Vehicle> = [],
@@ -184,7 +185,20 @@ pub fn town_of(seed: u32) -> Town {
     for ice in 0..2 { town.add_all_clears(ice, edit rng) }
   }
 
+  // It's often a whole number of rounds, and sometimes longer than the lifetime.
+  if rng.chance(0.6) {
+    limit = if rng.chance(0.3) { (1 + rng.below(3)) * town.round } else { (1 + rng.below(20)) * 1s }
+    town.add("clear-expire-after {limit.seconds()}")
+    town.clear_lifetime = limit
+  }
+
   town
+}
+
+// The first instant at which an observation is expired.
+pub fn Town.expiry_of(self, seen: Seen) -> Moment {
+  usual = seen.at + @lifetime
+  if seen.is_clear and @clear_lifetime is some(limit) { min(seen.at + limit, usual) } else { usual }
 }
 
 pub fn entries_of(text: Str, seed: Int = 1) -> List<Entry> {
