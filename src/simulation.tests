@@ -275,15 +275,16 @@ test "an all-clear lifts an alert until the ice is under the wheels" {
   expect "{lifted}" == left
 }
 
-// The truck misses the all-clear, and carries the warning within the sensor's range until 200 s.
+// The truck misses the all-clear, and carries the warning within range of both units until 200 s.
 test "a relay whose all-clear has expired doesn't take up a truck's older warning" {
   run = run_of(gap, """
     clear-expire-after 2
     clear dip by sensor at 3
+    unit back on W E 200
     truck slow leaves 0 speed 1 via W E
     outage slow from 2 to 10
     """)
-  expect run.senders() == "sensor sensor" + " slow".repeat(39)
+  expect run.senders() == "sensor back sensor back" + " slow".repeat(39)
 }
 
 test "a run ends with its all-clear, however long a warning would last" {
