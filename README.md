@@ -60,9 +60,9 @@ back          0       91        0         0
 Used 183 transmissions. Receptions: 215 heard, 8 lost.
 ```
 
-An all-clear travels and expires just as a warning does, and counts in the same columns. Each node keeps only
-the newest observation of each patch, so a later report of ice overrides an all-clear. Of two from the same
-instant, the warning is newer, and a node that already holds that warning makes no all-clear.
+Until it expires, an all-clear travels just as a warning does, and counts in the same columns. Each node keeps
+only the newest observation of each patch, so a later report of ice overrides an all-clear. Of two from the
+same instant, the warning is newer, and a node that already holds that warning makes no all-clear.
 
 A vehicle that holds an all-clear raises no alert for that patch, and lifts those that are still ahead. A
 newer warning alerts its driver again. The trace shows a lifting with the distance that's left:
@@ -74,6 +74,22 @@ driver reached it, is an all-clear, however old. Its row says `FALSE ALARM` if a
 `deaf`, whose radio was down. It says `alert lifted` if there had been one, and `cleared` if there never was.
 These crossings are left out of `Warned before`, and have their own line if the scenario has a `clear`. At
 any other crossing, a lifted alert counts as none, so a driver who misses a later report is `NOT WARNED`.
+
+### A shorter life for all-clears
+An all-clear lasts as long as a warning, unless `clear-expire-after` is shorter than `expire-after`. From the
+instant when it expires, nobody repeats it and it lifts no alert. A node that heard it in time still ignores
+the older warnings of that patch. Warnings go by `expire-after` alone.
+
+A short one saves the transmissions of all the later rounds. It costs false alarms. A driver whom it didn't
+reach in time keeps an alert that already stands. A truck or a unit that missed it goes on repeating the old
+warning until that expires, and so can alert other drivers who missed it too, such as those who set out later.
+
+| With `clear-expire-after` | Not set | 120 | 30 | 10 |
+|-|-:|-:|-:|-:|
+| examples/gritted.txt: transmissions | 183 | 111 | 75 | 67 |
+| False alarms, at 3 crossings | 1 | 1 | 1 | 1 |
+| The gritted town in test/large.sh: transmissions | 156,611 | 99,372 | 88,470 | 86,251 |
+| False alarms, at 460 crossings | 0 | 24 | 76 | 100 |
 
 ## The rules that the nodes follow
 - **Approaches** (src/approaches.stet). From its map, a relay builds the tree of shortest drives to the
@@ -103,6 +119,7 @@ use it.
 |-|-|
 | `warn-within METRES` | The warning distance, by road. The default is 1000 |
 | `expire-after SECONDS` | How long an observation stays live. The default is 600 |
+| `clear-expire-after SECONDS` | How long an all-clear stays live, if that's shorter than `expire-after`. By default, it lasts as long as a warning |
 | `repeat-every SECONDS` | The length of a round. The default is 5 |
 | `radio-range METRES` | In a straight line. The default is 300 |
 | `radio-loss PERCENT` | The chance that a receiver in range misses a message. The default is 0 |
@@ -147,8 +164,10 @@ on the ice takes a turn.
   every live warning of it that the vehicle ever heard, and only while the ice is ahead. When it's asked to,
   a vehicle that holds a live all-clear lifts every such alert. That it's asked at once is only tested.
 - **Withdrawn warnings.** Once a node has heard a live all-clear, no older warning of that patch alerts its
-  driver or is repeated by it, even after the all-clear has expired. For a relay, that's proved a call at a
-  time, and assumes that its clock never runs backward.
+  driver or is repeated by it, even after the all-clear has expired.
+- **Expiry.** A warning is live for just `expire-after`, whatever `clear-expire-after` is. An all-clear is live
+  for just the shorter of the two, and from then on no relay repeats it, and it lifts no alert. That the
+  scenario's lines set those two times is only tested.
 - **Branches.** A repeat cancels a relay's turn on an approach that it's on only if a shortest drive from
   the sender's spot to the ice passes the spot where the relay is when it hears it. So a repeat on one
   branch never silences the relay on another.
@@ -185,9 +204,9 @@ the ice. Tests check all three against models that share nothing with it:
 
 - The approaches are compared with a map that's walked metre by metre.
 - Generated towns have loops, one-way streets, trucks, losses, outages and several reports, and most have
-  all-clears. In each, the tests check every alert and lifting, who is in range of each message, every repeat,
-  carry and silencing, and every word of both tables. Where two drives are equally short, either may be taken,
-  if all relays agree.
+  all-clears, which often expire sooner than the warnings. In each, the tests check every alert and lifting, who
+  is in range of each message, every repeat, carry and silencing, and every word of both tables. Where two
+  drives are equally short, either may be taken, if all relays agree.
 - Other generated runs check that the farthest unit of each hop repeats, that every branch is reached, and
   that an oncoming truck warns the cars that it meets, on an approach or beyond it.
 
@@ -196,6 +215,7 @@ too, and not proved. test/large.sh runs 3,600 junctions and about 4,000 nodes, w
 and 270 MB. Each relay that hears of a patch keeps its own tree, so that town takes 70 MB with
 `carry-within 0`, and 5 GB with a warning distance of 6 km. The script then runs it again with an all-clear
 for each patch, which takes about 15 seconds and the same memory.
-slow/long_route.sh tries a route whose length would overflow, and is run by hand.
+Two scripts are run by hand. slow/short_all_clear.sh adds a run of that town with `clear-expire-after 120`, and
+slow/long_route.sh tries a route whose length would overflow.
 
 That a place lies on its road is checked at run time, besides when the scenario is read.
