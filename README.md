@@ -148,54 +148,57 @@ that's up to 120 for each truck and observation, or 20 for each further kilometr
 | The town in test/large.sh, with 60 | 73,796 | 109,918 | 143,729 |
 
 ## What's proved
-These are about calls that return, on a node that's given the same map and settings each time. What they say
-of a relay's warnings goes for its all-clears too. What it means to be on a spot, and to drive to the ice,
-is defined by the roads' ends and lengths alone (src/roads.stet and src/drives.stet), so those words share
-no lookup with the code. A drive has no U-turn. The shortest drive from a spot is the shortest in any of its
-lanes. For a node on the ice, or in the lane just past it, that comparison is only tested. So is whether one
-on the ice takes a turn.
+The proofs cover the rules inside one node, and the rows of the drivers' table. They don't say that a warning
+will reach a driver. The simulation around the nodes is only tested: that it gives each one the scenario's map and
+settings, tells it where it is and whether it's a truck, passes on what it hears, and wakes it on time.
 
-- **Alerts.** An alert gives the exact distance to ice that's ahead on the driver's route and within the
-  warning distance, and rests on a live warning that's the newest observation heard of its patch. Each check
-  raises every such alert that doesn't already stand, and the next check that it asks for isn't too late.
-  While an alert stands, its crossing has no second one. That checks are made when they're asked for is only
-  tested.
-- **Lifting.** An alert is lifted only by a live all-clear of the same patch, observed strictly later than
-  every live warning of it that the vehicle ever heard, and only while the ice is ahead. When it's asked to,
-  a vehicle that holds a live all-clear lifts every such alert. That it's asked at once is only tested.
+Below, a *turn* is a relay's plan to repeat once its wait is over. What's said of a relay's warnings goes for its
+all-clears too. A relay is *before the ice* if a driver could get from its spot to the ice within the warning
+distance, with no U-turn. The lane from the ice on to the next junction doesn't count, even if a way round leads
+back. But where the ice is at a junction, the code and the proofs both count that lane, which is bug 1 in
+REVIEWS.md. For a relay on the ice or in that lane, that it goes by the shortest drive is only tested. So is whether
+one on the ice takes a turn.
+
+- **Alerts.** A driver is alerted only to ice that's ahead on the route and within the warning distance, and is
+  told the exact distance. The alert rests on a live warning, which is the newest observation of that patch that
+  the vehicle has heard. Each time a vehicle checks, it raises every such alert that doesn't already stand, and asks
+  to check again in time for the next. While an alert stands, its crossing has no second one.
+- **Lifting.** An alert is lifted only while the ice is ahead, and only by a live all-clear of that patch,
+  observed strictly later than every live warning of it that the vehicle ever heard. When a vehicle that holds a
+  live all-clear checks, it lifts every such alert.
 - **Withdrawn warnings.** Once a node has heard a live all-clear, no older warning of that patch alerts its
   driver or is repeated by it, even after the all-clear has expired.
 - **Expiry.** A warning is live for just `expire-after`, whatever `clear-expire-after` is. An all-clear is live
-  for just the shorter of the two, and from then on no relay repeats it, and it lifts no alert. That the
-  scenario's lines set those two times is only tested.
-- **Branches.** A repeat cancels a relay's turn on an approach that it's on only if a shortest drive from
-  the sender's spot to the ice passes the spot where the relay is when it hears it. So a repeat on one
-  branch never silences the relay on another.
-- **Hearing.** A relay keeps each live warning that's news to it. If a driver could reach the ice from its
-  spot within the warning distance, it takes a turn, unless the sender is behind it in that same sense.
-- **Waiting.** On an approach that it's on, a relay's wait goes by the length of the shortest drive from
-  its spot. Of two that start waiting together, the farther is due first. While a warning is live, no
-  message makes one of its turns later, even with a newer observation. The relay asks to be woken in time,
-  and when a turn is due, a live warning is sent.
+  for just the shorter of the two. From then on no relay repeats it, and it lifts no alert.
+- **Branches.** A repeat on one branch never silences a relay on another. It cancels a turn for an approach that
+  the relay is on only if the sender is *behind* the relay: a shortest drive from the sender to the ice passes the
+  spot where the relay then is.
+- **Hearing.** A relay keeps each live warning that's news to it. If it's before the ice, it takes a turn,
+  unless the sender is behind it.
+- **Waiting.** On an approach that it's on, a relay's wait goes by its shortest drive to the ice. Of two that start
+  waiting together, the farther is due first. While a warning is live, no message makes one of its turns later,
+  even with a newer observation. The relay asks to be woken in time, and when a turn is due, it sends the warning
+  if that's still live. A long wait can outlast a short-lived one.
 - **Carrying.** A relay keeps its newest observation while that's live. Once it has repeated or been silenced, it
-  asks to be woken for the very next round, and further repeats don't put that off. It then takes a turn
-  again if the ice can be reached from where it is by then, as for news. That it's woken when it asks, and
-  that a truck meets the cars, is only tested.
-- **On no approach.** Say that a relay isn't on the ice, and that no driver could reach the ice from its spot
-  within the warning distance. When it hears news, or a round begins while it isn't waiting, it takes a turn
-  just if it's within its limit, and waits as long as one at the ice. While the warning is live, no message
-  cancels or moves that turn. A message from such a spot silences nobody, and cancels no turn for a live
-  warning. Where a spot is on the ground, and that each relay is told whether it's a truck, are only tested.
+  asks to be woken for the very next round, and further repeats don't put that off. If it's before the ice by
+  then, it takes a turn again. That a truck meets the cars is only tested.
+- **On no approach.** Take a relay that's neither on the ice nor before it. When it hears news, or a round begins
+  while it isn't waiting, it takes a turn just if the ice is within `carry-within` for a truck, or `radio-range` for
+  a unit. It waits as long as one at the ice. While the warning is live, no message cancels or moves that turn. A
+  message from such a spot silences nobody, and cancels no turn for a live warning. Where a spot on a road is on
+  the ground, for those straight lines, is only tested.
 - **Age.** A relay repeats only the very observation that it heard or reported, with the same time and
   kind, and never once that has expired. The compiler also refuses any code in a node that makes an
   observation or changes one.
 - **The drivers' table** has a row for every crossing ahead of a driver, and for no others. A row is of
-  cleared ice just if a `clear` of that patch, from before the arrival, is later than every `report` of it
-  from before the arrival. Any other row with no standing alert is `NOT WARNED` just if a report of ice was
-  live at some moment while that ice was within the warning distance. Collecting the alerts and liftings,
-  turning a row into text, and the totals are only tested.
+  cleared ice just if, before the arrival, that patch had a `clear` that was later than every `report` of it.
+  Any other row with no standing alert is `NOT WARNED` just if a report of ice was live at some moment while
+  that ice was within the warning distance. Collecting the alerts and liftings, turning a row into text, and the
+  totals are only tested.
 
-The claims about rounds and that table leave out times some 18,000 years away, which no scenario can give.
+The proofs are about calls that return, so they don't rule out a crash. They define spots and drives by the roads'
+ends and lengths alone (src/roads.stet and src/drives.stet), and not by the code's own lookups. Those about rounds
+and the table leave out times some 18,000 years away, which no scenario can give.
 
 ## What's only tested
 That a repeat from farther back does silence a relay, and that a relay before a fork takes a turn for each
