@@ -78,3 +78,83 @@ These follow the rules as written, but could hurt a user.
 6. **Large settings cost a lot, with no warning.** The town in test/large.sh with `warn-within 6000` took 105 s and
    5.2 GB. A run goes on after the last vehicle has arrived, so three units with `expire-after 10000000` take 1.3 s.
    At that rate, 1000000000, as someone might write for "never", would take over two minutes.
+
+## 2027-01-08, second review, at a5298d4
+I found three more bugs, all smaller than the first two. The numbers go on from the review above.
+
+**What I tried.** I read the code and its claims, apart from src/proofs/. I looked hardest at silencing, slanting
+roads and the relays' table, which the first review's checker left out or doesn't mention. I ran the built program on:
+- 10,000 random towns with no loops or losses, each compared with itself written in other ways: turned by a right
+  angle and moved to the edge of the coordinates, with places measured from the street's other end, with a street
+  cut in two by a junction, and without the other patch's reports. The traces, silencings included, differed only by bug 5.
+- 20,000 random towns with no losses and a sensor on the ice, some with loops. No driver who had been on the road
+  for over 5.3 s was `NOT WARNED`. Item 7 is a case that I then built by hand.
+- examples/valley.txt cut short at each byte, control characters in names, and extreme seeds. There was no panic.
+- 80 patches at once among 400 junctions (10 s), a report every 10 s for an hour (1 s), and 50 m blocks (1 s).
+
+### Bug 3. On a slanting road, a unit that's in range hears nothing, and a driver isn't warned
+    junction A 0 0
+    junction B 500 1200
+    road A B
+    ice black on A B 600
+    unit sign on A B 600
+    unit sensor on A B 900
+    report black by sensor at 0
+    car ann leaves 10 speed 72 via A B
+
+**The right answer** is that `sign` repeats 120 times, and `ann` is warned at about 298 m. The road is straight and
+exactly 1,300 m long, so the units are exactly 300 m apart. That's the default range, which includes its edge. The
+program gives that answer for the same road laid east to west, with `junction B 1300 0`. A planner might well space
+units by the radio's range, and neither README.md nor NOTES.md says that the range depends on the direction.
+
+**The program** has `sign` hear none of the 120 messages, with none counted as lost, and `ann` is `NOT WARNED`. It
+isn't only the very edge. With `junction B 1200 1100`, `sign` at 28 m never hears `sensor` at 327 m, 299.2 m away. With
+`junction B 600 800`, `sign` at 600 m hears every message from 901 m, which is out of range.
+
+### Bug 4. A road in many short pieces comes out too short, so a driver is alerted beyond the set distance
+This is one straight road with a junction about every 20 m, as a map traced from survey points might have:
+
+    awk 'BEGIN { print "radio-range 2000"
+      for (i = 0; i <= 52; i++) {
+        print "junction j" i, 13 * i, 15 * i; if (i) print "road j" i - 1, "j" i; route = " j" i route }
+      print "ice black on j0 j1 0\nunit sensor on j0 j1 0\nreport black by sensor at 0"
+      print "car ann leaves 0 speed 72 via" route }' | tmp/main -
+
+**The right answer** is an alert at 1000 m, 1.6 s after `ann` sets out, and the ice reached at 51.6 s. She starts
+1,032 m from the ice in a straight line, and NOTES.md says that a street is no shorter than that. The program gives
+that answer for a single street from `j0` to `j52`, and refuses a length of 988 for it as impossible.
+
+**The program** alerts her at once, calls the distance 988 m, and has her reach the ice at 49.4 s. Each piece is
+short by less than a metre, but here that adds up to 4% of the distance and the time.
+
+### Bug 5. A truck that's driving toward the ice on an approach has a repeat counted as `carried`
+    junction A 0 0
+    junction B 1000 0
+    junction C 1200 0
+    road A B
+    road B C
+    ice black on A B 0
+    truck t leaves 0 speed 72 via C B A
+    report black by t at 0
+
+**The right answer** is 10 repeats and 1 carried. At 10 s the truck is just 1,000 m before the ice and heading for it.
+By README.md, `carried` is only for a truck that drives away from the ice or is on no approach. The program gives that
+answer for a single street from A to C.
+
+**The program** gives 9 and 2. The trace has `10.0001  t carries`, though that's the wait of a relay on an approach.
+Only the count and that word are wrong.
+
+### For the owner to decide
+7. **On a hairpin, a unit that the driver has already passed silences the sensor at the ice.** Take one road through
+   A (0, 0), B (350, 0), C (350, 295) and D (0, 295). The ice and a sensor are at A, and a unit is at D, which is 995 m
+   back by road but in the sensor's range. A car leaves D at 0 s at 72 km/h, and the sensor reports at 20 s. The unit
+   silences it in all 119 rounds, so the car drives up to it 30 s later and is `NOT WARNED`, with no loss at all.
+   Without the unit, the car is warned at 293 m. This follows the spec, and unlike item 2, it needs no loop. Should a
+   repeat silence a relay when the road between them leaves the sender's range?
+8. **With `radio-loss`, a car that takes no part changes the other drivers' results.** In examples/valley.txt, put
+   `car extra leaves 100000 speed 50 via town fork` before the units. With `--seed 4`, `from-town` goes from 170 m to
+   73 m, and some other driver's row changes for 53 of the seeds from 1 to 100. At the end of the file, the line
+   changes none. Someone who compares two layouts with one seed could take such luck for an effect. Should a node's
+   losses be independent of its place in the file, or should README.md say to compare over many seeds?
+9. **A scenario that comes to nothing is a success.** With CR alone for its line ends, examples/valley.txt is read as
+   one comment, and gives `Warned before 0 of 0 crossings` and exit code 0. Should a scenario with no nodes be refused?
