@@ -1,12 +1,7 @@
 // Runs the real main on scenarios that have an all-clear.
 import server/scenarios { CommandResult, run_command }
 import ./main
-
-fn expect_output(scenario: Str, stdout: Str, args: Str = "-") {
-  scenarios.run(main.main, autostart: false, () => {
-    expect run_command(args, input: scenario) == CommandResult { stdout }
-  })
-}
+import ./test_command { expect_output }
 
 test "a crossing of cleared ice shows what became of the alert" with scenarios {
   expect_output(

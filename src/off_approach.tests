@@ -1,12 +1,6 @@
 // Runs the real main on scenarios in which a relay that's on no approach has the warning.
-import server/scenarios { CommandResult, run_command }
-import ./main
-
-fn expect_output(scenario: Str, stdout: Str, args: Str = "-") {
-  scenarios.run(main.main, autostart: false, () => {
-    expect run_command(args, input: scenario) == CommandResult { stdout }
-  })
-}
+import server/scenarios
+import ./test_command { expect_output }
 
 // Ann meets the gritter 2.7 km from the ice, and Bob meets it 4.7 km out.
 const long_road = """
