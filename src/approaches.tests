@@ -42,8 +42,9 @@ test "the lane just past the ice is no approach, even if a way round leads back 
   var map = fork("B>C C>D")
   (b, d) = (junction(map, 'B'), junction(map, 'D'))
   map.add_street(d, b, :two_way, 9000)
-  found = Approaches.to(map, place(map, "DB", 100), 5000)
-  expect found.at(map, place(map, "DB", 9000)).values() == [2300]
+  offset = each(0, 100)
+  found = Approaches.to(map, place(map, "DB", offset), 5000)
+  expect found.at(map, place(map, "DB", 9000)).values() == [2200 + offset]
   expect found.at(map, place(map, "DB", 8999)).is_empty()
 }
 
@@ -108,6 +109,14 @@ fn Model.distances_to(self, goal: Int, reach: Int) -> Map<Int, Int> {
   distances
 }
 
+// Whether a spot is on a one-way street, between the goal and the next junction.
+fn Model.is_just_past(self, spot: Int, goal: Int) -> Bool {
+  ways_in = @steps.filter(((_, to)) => to == spot)
+  [(before, _)] = ways_in else return false
+  is_junction = spot < 6
+  not is_junction and (before == goal or @is_just_past(before, goal))
+}
+
 test "approaches agree with a map that's walked metre by metre" (
   streets: Streets,
   choice: u8,
@@ -126,14 +135,10 @@ test "approaches agree with a map that's walked metre by metre" (
 
   shortest = model.distances_to(goal, limit)
 
-  ice_road = model.map.roads[ice.road]
   var taken = Set<(ApproachId, Int)>()
   for spot, distances in found {
-    place = model.spots[spot] else continue
-    has_just_crossed = ice_road.opposite is none
-      and place.road == ice.road
-      and 0 < ice.offset < place.offset < ice_road.length
-    if has_just_crossed {
+    if model.spots[spot] is none { continue }
+    if model.is_just_past(spot, goal) {
       expect distances.is_empty()
     } else if spot != goal {
       expect distances.values().map(distance => Int(distance)).min() == shortest.get(spot)

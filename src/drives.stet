@@ -40,9 +40,11 @@ pub spec fn leads_past(
     })
 }
 
-// Whether the shortest drive on from this lane to the ice is just so long.
+// Whether the shortest drive on from this lane to the ice is just so long. A way round doesn't
+// count for a lane that's leaving the ice.
 pub spec fn is_shortest(map: RoadMap, lane: Place, metres: Int, ice: Place) -> Bool {
-  leads_to(map, lane.road, lane.offset + metres, ice)
+  (metres == 0 or not is_leaving(map, lane, ice))
+    and leads_to(map, lane.road, lane.offset + metres, ice)
     and every fewer in 1..metres { not leads_to(map, lane.road, lane.offset + fewer, ice) }
 }
 
@@ -76,7 +78,7 @@ pub spec fn is_behind(map: RoadMap, back: Place, front: Place, distance: Int, ic
 }
 
 // Whether a driver at this spot can reach the ice within so many metres. One who's on the ice, or
-// has crossed it since the last junction, is leaving it.
+// has crossed it at or since the last junction, is leaving it.
 pub spec fn is_approaching(map: RoadMap, spot: Place, reach: Int, ice: Place) -> Bool {
   any lane: Place {
     any to_ice in 0..=reach {
@@ -95,7 +97,8 @@ pub spec fn is_on_no_approach(map: RoadMap, spot: Place, reach: Int, ice: Place)
   }
 }
 
+// Whether a lane is on the ice, or between it and the next junction. Ice at a junction is at the
+// start of every lane that leaves it.
 pub spec fn is_leaving(map: RoadMap, lane: Place, ice: Place) -> Bool {
-  map.is_on_spot(lane.road, lane.offset, ice)
-    or any earlier in 1..lane.offset { map.is_on_spot(lane.road, earlier, ice) }
+  any passed in 0..=lane.offset { map.is_on_spot(lane.road, passed, ice) }
 }

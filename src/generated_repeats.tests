@@ -74,7 +74,7 @@ fn Town.approaches(self, ice: Spot, ways: Ways) -> List<Approach> {
     .flat_map(stretch => @extended([stretch], ice, ways))
 }
 
-// All the approaches that end with this drive.
+// All the approaches that end with this drive. None begins on a street that has been over the ice.
 fn Town.extended(self, drive: Approach, ice: Spot, ways: Ways) -> List<Approach> {
   first = drive[drive.size - 1]
   var found = List<Approach>()
@@ -82,7 +82,7 @@ fn Town.extended(self, drive: Approach, ice: Spot, ways: Ways) -> List<Approach>
     if to == first.from
         and ways.get(to) == first.to
         and from != first.to
-        and @onto_ice(from, to, ice) is none {
+        and @offset_on(from, to, ice) is none {
       stretch = Stretch { from, to, end: length, left: first.left + first.end }
       found.append(@extended(drive + [stretch], ice, ways))
     }
