@@ -15,7 +15,7 @@ None.
 6. An oncoming truck carries a live warning over an empty stretch of an approach.
 7. A truck that's on no approach, but within `carry-within` of the ice, takes its turn with a live
    warning, and no message stops it from repeating.
-8. A repeat that's sent from no approach never silences a relay.
+8. A repeat that's sent from no approach, such as the lane just past the ice, never silences a relay.
 9. However far a warning is carried, its observation gets no newer, and I'm alerted only when the ice lies
    ahead of me within the warning distance.
 10. Once a node has heard a live all-clear, no older warning of that patch alerts its driver or is repeated by
@@ -43,7 +43,8 @@ for both.
   truck gives the all-clear is shown as it would be without it.
 - Ice at a junction is on every road that meets there, and so is a relay.
 - An approach has no U-turn, and doesn't include the lane from the ice on to the next junction, even if a
-  way round leads back. On a two-way street, a relay there serves the other lane.
+  way round leads back. With ice at a junction, that goes for every lane that leaves it. On a two-way street, a
+  relay there serves the other lane.
 - A relay looks at where it is when it hears news, and at the start of each round. One that's still
   waiting when a round begins keeps the turns that it has, and takes none for that round.
 - If it's then on no approach, it takes a turn if the ice is within `carry-within` for a truck, whichever

@@ -155,9 +155,8 @@ settings, tells it where it is and whether it's a truck, passes on what it hears
 Below, a *turn* is a relay's plan to repeat once its wait is over. What's said of a relay's warnings goes for its
 all-clears too. A relay is *before the ice* if a driver could get from its spot to the ice within the warning
 distance, with no U-turn. The lane from the ice on to the next junction doesn't count, even if a way round leads
-back. But where the ice is at a junction, the code and the proofs both count that lane, which is bug 1 in
-REVIEWS.md. For a relay on the ice or in that lane, that it goes by the shortest drive is only tested. So is whether
-one on the ice takes a turn.
+back, and with ice at a junction, nor does any lane that leaves it. That a relay on the ice takes a turn is only
+tested.
 
 - **Alerts.** A driver is alerted only to ice that's ahead on the route and within the warning distance, and is
   told the exact distance. The alert rests on a live warning, which is the newest observation of that patch that

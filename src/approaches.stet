@@ -278,8 +278,8 @@ fn Approaches.locate(self, lane: Place) -> (Metres, RoadId, Span)? {
 fn grow_tree(map: RoadMap, ice: Place, reach: Metres) -> List<Leg> {
   claim is_grown(map, ice, reach, result)
 
-  ice_lanes = map.lanes_at(ice).filter(lane => lane.offset > 0)
-  var legs = ice_lanes.map(lane => Leg {
+  ice_lanes = map.lanes_at(ice)
+  var legs = ice_lanes.filter(lane => lane.offset > 0).map(lane => Leg {
     road: lane.road,
     end: lane.offset,
     distance: 0,
@@ -305,7 +305,7 @@ fn grow_tree(map: RoadMap, ice: Place, reach: Metres) -> List<Leg> {
     }
 
     invariant every junction, way in ways_on {
-      are_fed_in(map, legs, map.junctions[junction].arriving, legs[way].road)
+      are_fed_in(map, ice, legs, map.junctions[junction].arriving, legs[way].road)
     }
 
     onward = map.roads[legs[index].road]
@@ -321,10 +321,16 @@ fn grow_tree(map: RoadMap, ice: Place, reach: Metres) -> List<Leg> {
         and map.roads[legs[index].road] == onward
       invariant every junction, way in ways_on {
         junction == onward.from
-          or are_fed_in(map, legs, map.junctions[junction].arriving, legs[way].road)
+          or are_fed_in(map, ice, legs, map.junctions[junction].arriving, legs[way].road)
       }
 
-      invariant are_fed_in(map, legs, map.junctions[onward.from].arriving[..done], legs[index].road)
+      invariant are_fed_in(
+        map,
+        ice,
+        legs,
+        map.junctions[onward.from].arriving[..done],
+        legs[index].road,
+      )
 
       // Traffic that would need a U-turn, or that has just crossed the ice, is leaving.
       if road == onward.opposite or ice_lanes.any(lane => lane.road == road) { continue }
@@ -339,7 +345,7 @@ fn grow_tree(map: RoadMap, ice: Place, reach: Metres) -> List<Leg> {
     leg.start() >= reach or ways_on.has(map.roads[leg.road].from)
   }
 
-  proof settled_tree_is_complete(map, reach, legs, ways_on)
+  proof settled_tree_is_complete(map, ice, reach, legs, ways_on)
 
   legs
 }

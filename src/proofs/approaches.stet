@@ -166,7 +166,8 @@ spec fn begins_at(map: RoadMap, id: RoadId, junction: JunctionId) -> Bool {
   map.roads.get(Int(id)) is some(road) and road.from == junction
 }
 
-// Each road that runs onto the ice has a leg that ends there. The other legs end within reach.
+// Each road that runs onto the ice has a leg that ends there. The other legs end within reach, and
+// their roads don't touch the ice.
 spec fn meets_the_ice(map: RoadMap, ice: Place, reach: Metres, legs: [Leg]) -> Bool {
   (every lane: Place {
     if lane.offset > 0 and map.is_on_spot(lane.road, lane.offset, ice) {
@@ -176,7 +177,7 @@ spec fn meets_the_ice(map: RoadMap, ice: Place, reach: Metres, legs: [Leg]) -> B
     and every leg in legs {
       leg.next is none
         or (leg.distance < reach
-          and every offset: Metres { offset == 0 or not map.is_on_spot(leg.road, offset, ice) })
+          and every offset: Metres { not map.is_on_spot(leg.road, offset, ice) })
     }
 }
 
@@ -191,14 +192,16 @@ spec fn takes_shortest_ways(map: RoadMap, legs: [Leg]) -> Bool {
   }
 }
 
-// Each road into a junction that's within reach has a leg, unless it's the reverse of the way on.
-spec fn is_complete(map: RoadMap, reach: Metres, legs: [Leg]) -> Bool {
+// Each road into a junction that's within reach has a leg, unless it starts on the ice or is the
+// reverse of the way on.
+spec fn is_complete(map: RoadMap, ice: Place, reach: Metres, legs: [Leg]) -> Bool {
   every leg in legs {
     every id: RoadId {
       if leg.start() < reach
           and map.roads.get(Int(id)) is some(road)
           and begins_at(map, leg.road, road.to) {
         has_leg_on(legs, id)
+          or map.is_on_spot(id, 0, ice)
           or any way in legs { road.opposite == way.road and way.start() <= leg.start() }
       }
     }
@@ -251,9 +254,17 @@ spec fn are_ways_on(map: RoadMap, legs: [Leg], ways_on: Map<JunctionId, Size>) -
     }
 }
 
-spec fn are_fed_in(map: RoadMap, legs: [Leg], arriving: [RoadId], way_on: RoadId) -> Bool {
+spec fn are_fed_in(
+  map: RoadMap,
+  ice: Place,
+  legs: [Leg],
+  arriving: [RoadId],
+  way_on: RoadId,
+) -> Bool {
   every id in arriving {
-    has_leg_on(legs, id) or (map.roads.get(Int(way_on)) is some(onward) and onward.opposite == id)
+    has_leg_on(legs, id)
+      or map.is_on_spot(id, 0, ice)
+      or (map.roads.get(Int(way_on)) is some(onward) and onward.opposite == id)
   }
 }
 
@@ -261,11 +272,12 @@ spec fn is_grown(map: RoadMap, ice: Place, reach: Metres, legs: [Leg]) -> Bool {
   is_tree(map, ice, legs)
     and meets_the_ice(map, ice, reach, legs)
     and takes_shortest_ways(map, legs)
-    and is_complete(map, reach, legs)
+    and is_complete(map, ice, reach, legs)
 }
 
 proof fn settled_tree_is_complete(
   map: RoadMap,
+  ice: Place,
   reach: Metres,
   legs: [Leg],
   ways_on: Map<JunctionId, Size>,
@@ -276,10 +288,10 @@ proof fn settled_tree_is_complete(
   }
 
   require every junction, way in ways_on {
-    are_fed_in(map, legs, map.junctions[junction].arriving, legs[way].road)
+    are_fed_in(map, ice, legs, map.junctions[junction].arriving, legs[way].road)
   }
 
-  claim is_complete(map, reach, legs)
+  claim is_complete(map, ice, reach, legs)
 }
 
 // Whether some leg from this junction is at most so far from the ice.
@@ -340,7 +352,8 @@ proof fn ice_has_leg(
   claim every leg in legs { leg.road != id or (leg.distance == 0 and leg.end == offset) }
 }
 
-// A road into a junction that's within reach is on the tree, in one direction or the other.
+// A road into a junction that's within reach is on the tree, in one direction or the other, unless
+// it starts on the ice.
 proof fn road_is_on_tree(
   map: RoadMap,
   ice: Place,
@@ -354,6 +367,7 @@ proof fn road_is_on_tree(
 
   claim every leg in legs { leg.road != id or leg.distance <= metres }
   claim has_leg_on(legs, id)
+    or map.is_on_spot(id, 0, ice)
     or any way in legs { map.roads[id].opposite == way.road and way.start() <= metres }
 }
 
