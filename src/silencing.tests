@@ -66,3 +66,99 @@ test "nor does it if the way round is within the radio's range" with scenarios {
       """,
   )
 }
+
+test "on a hairpin, a unit that the driver has passed doesn't silence the sensor" with scenarios {
+  expect_output(
+    """
+      junction A 0 0
+      junction B 350 0
+      junction C 350 290
+      junction D 0 290
+      road A B
+      road B C
+      road C D
+      ice black on A B 0
+      unit sensor on A B 0
+      unit top on D C 0
+      report black by sensor at 20
+      car ann leaves 0 speed 72 via D C B A
+      """,
+    """
+      driver  ice    reached at  warning distance  notice  report's age
+      ann     black      49.5 s             288 m  14.4 s        15.1 s
+      Warned before 1 of 1 crossing of reported ice.
+
+      relay   reports  repeats  carried  silenced
+      sensor        1      119        0         0
+      top           0      120        0         0
+      Used 240 transmissions. Receptions: 243 heard, 0 lost.
+
+      """,
+  )
+}
+
+// On each map, the road between two units is 300 m or 301 m. On a and b they're on one side of the
+// ice, and on c and d they're on opposite sides.
+test "a repeat silences from as far by road as the radio's range, and no farther" with scenarios {
+  expect_output(
+    """
+      expire-after 60
+      junction a1 0 0
+      junction a2 200 0
+      junction a3 200 800
+      road a1 a2
+      road a2 a3
+      ice a on a1 a2 0
+      unit sensor-a on a1 a2 0
+      unit back-a on a2 a3 100
+      report a by sensor-a at 0
+      junction b1 0 5000
+      junction b2 200 5000
+      junction b3 200 5800
+      road b1 b2
+      road b2 b3
+      ice b on b1 b2 0
+      unit sensor-b on b1 b2 0
+      unit back-b on b2 b3 101
+      report b by sensor-b at 0
+      junction c1 800 10000
+      junction c2 0 10000
+      junction c3 0 10800
+      road c1 c2
+      road c2 c3
+      ice c on c2 c3 0
+      unit east-c on c2 c1 200
+      unit behind-c on c2 c1 450
+      unit north-c on c2 c3 100
+      report c by east-c at 0
+      junction d1 800 15000
+      junction d2 0 15000
+      junction d3 0 15800
+      road d1 d2
+      road d2 d3
+      ice d on d2 d3 0
+      unit east-d on d2 d1 200
+      unit behind-d on d2 d1 450
+      unit north-d on d2 d3 101
+      report d by east-d at 0
+      """,
+    """
+      driver  ice  reached at  warning distance  notice  report's age
+      Warned before 0 of 0 crossings of reported ice.
+
+      relay     reports  repeats  carried  silenced
+      sensor-a        1        0        0        11
+      back-a          0       12        0         0
+      sensor-b        1       11        0         0
+      back-b          0       12        0         0
+      east-c          1        0        0        11
+      behind-c        0       12        0         0
+      north-c         0       12        0         0
+      east-d          1       11        0         0
+      behind-d        0       12        0         0
+      north-d         0       12        0         0
+      Used 98 transmissions. Receptions: 111 heard, 0 lost.
+
+      """,
+  )
+}

@@ -291,3 +291,24 @@ test "a run ends with its all-clear, however long a warning would last" {
   endless = straight.replace("after 5", "after 1000000000").replace("report", "clear")
   expect run_of(endless, "clear-expire-after 11").senders() == "sensor sensor sensor"
 }
+
+// The unit is 281 m past the ice, and is on its approach by the way round.
+test "a unit beyond the next junction doesn't silence the sensor by a way round" {
+  run = run_of("""
+    warn-within 1500
+    junction W -400 0
+    junction A 0 0
+    junction B 300 0
+    junction C 0 100
+    one-way W A
+    one-way A B
+    one-way B C
+    one-way C W
+    ice black on W A 399
+    unit sensor on W A 390
+    unit past on A B 280
+    report black by sensor at 0
+    car ann leaves 12 speed 72 via W A B
+    """)
+  expect run.alerts() == "ann 237"
+}

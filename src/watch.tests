@@ -162,3 +162,17 @@ test "a wait that's longer than a round isn't cut short by the next one" {
   expect watch.wake(fork(), far, :truck, at_second(10) + 100us, spot)
   expect watch.next_wake() == at_second(15)
 }
+
+// The ice is at the fork, so each of the three streets is a side. The relay is 200 m down the
+// trunk.
+test "from another side, the road between them is the sum of their drives, for a third side too" {
+  (map, beyond) = (fork(), each(0, 1))
+  warning =
+    warnings.observe(Patch { number: 0, place: place(map, "BA", 0) }, :warning, at_second(0))
+  var watch = Watch(map, settings, at_second(0), warning)
+  (relay, sender) = (place(map, "BA", 200), place(map, "BC", 100 + beyond))
+  watch.contend(map, settings, :unit, at_second(0), relay)
+  expect watch.duties.size == 3
+  expect not watch.hear_repeat(map, settings, at_second(0), relay, sender)
+  expect watch.duties.size == if beyond == 0 { 1 } else { 3 }
+}
