@@ -78,12 +78,13 @@ pub proof fn one_approach_is_one_drive(
   back_distance: Int,
   front: Place,
   front_distance: Int,
+  gap: Int,
 ) {
-  require found.are_to(map, ice, reach) and front_distance <= back_distance
+  require found.are_to(map, ice, reach) and 0 <= back_distance - front_distance <= gap
   require found.has_spot(map, back, approach, back_distance)
   require found.has_spot(map, front, approach, front_distance)
 
-  claim drives.is_behind(map, back, front, front_distance, ice)
+  claim drives.is_behind(map, back, front, front_distance, gap, ice)
 
   no_approach_is_missed(found, map, ice, reach, back, back_distance - 1)
   prove every back_lane: Place {
@@ -92,12 +93,13 @@ pub proof fn one_approach_is_one_drive(
           and found.is_lane_of(back_lane, approach, back_distance)
           and map.is_on_spot(front_lane.road, front_lane.offset, front)
           and found.is_lane_of(front_lane, approach, front_distance) {
-        drives.is_behind(map, back, front, front_distance, ice)
+        drives.is_behind(map, back, front, front_distance, gap, ice)
       }
     }
   } by {
     lane_is_behind(
       found, map, ice, approach, back, back_lane, back_distance, front, front_lane, front_distance,
+      gap,
     )
   }
 }

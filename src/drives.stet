@@ -57,12 +57,19 @@ pub spec fn is_before(map: RoadMap, spot: Place, metres: Int, ice: Place) -> Boo
 }
 
 // Whether a shortest drive from `back`, of all those in any of its lanes, passes `front` with
-// `distance` metres left to the ice.
-pub spec fn is_behind(map: RoadMap, back: Place, front: Place, distance: Int, ice: Place) -> Bool {
+// `distance` metres left to the ice, and does so within its first `gap` metres.
+pub spec fn is_behind(
+  map: RoadMap,
+  back: Place,
+  front: Place,
+  distance: Int,
+  gap: Int,
+  ice: Place,
+) -> Bool {
   any lane: Place {
     any to_ice: Metres {
       map.is_on_spot(lane.road, lane.offset, back)
-        and distance <= to_ice
+        and distance <= to_ice <= distance + gap
         and is_shortest(map, lane, to_ice, ice)
         and not is_approaching(map, back, to_ice - 1, ice)
         and leads_past(

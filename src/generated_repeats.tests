@@ -120,6 +120,28 @@ fn Town.positions(self, approaches: [Approach], spot: Spot) -> Map<Int, Int> {
   positions
 }
 
+// The road between two spots that each serve some approach: the difference between their drives to
+// the ice, or the sum if they meet it on different sides.
+fn Town.road_between(self, approaches: [Approach], first: Spot, second: Spot) -> Int {
+  (first_drive, first_sides) = @drive_from(approaches, first)
+  (second_drive, second_sides) = @drive_from(approaches, second)
+  if first_sides.any(side => second_sides.has(side)) {
+    (first_drive - second_drive).abs()
+  } else {
+    first_drive + second_drive
+  }
+}
+
+// The length of the shortest drive to the ice, and the stretches by which it may meet the ice.
+fn Town.drive_from(self, approaches: [Approach], spot: Spot) -> (Int, List<Stretch>) {
+  positions = @positions(approaches, spot)
+  drive = positions.values().max() else panic("the spot is on an approach")
+  (
+    drive,
+    positions.keys().filter(index => positions[index] == drive).map(index => approaches[index][0]),
+  )
+}
+
 type Deed = repeats | carries | is_silenced_by(Int)
 
 // What a relay did at some time, about one observation.
@@ -206,11 +228,15 @@ fn Model.hear(edit self, town: Town, now: Moment, seen: Seen, sender: Int) {
 
   if @seen != seen or @turns.is_empty() { return }
 
-  served =
-    town.positions(@approaches, town.spot_of(sender, now) else panic("a sender is on the road"))
+  origin = town.spot_of(sender, now) else panic("a sender is on the road")
+  served = town.positions(@approaches, origin)
   @take_turns(town, now, spot)
   for approach, position in town.positions(@approaches, spot) {
-    if served.get(approach) is some(back) and back >= position { _ = @turns.swap_remove(approach) }
+    if served.get(approach) is some(back)
+        and back >= position
+        and town.road_between(@approaches, spot, origin) <= town.range {
+      _ = @turns.swap_remove(approach)
+    }
   }
 
   if @turns.is_empty() {

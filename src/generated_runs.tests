@@ -203,6 +203,40 @@ test "with no losses, the first wave reaches every unit on every branch" (seed: 
   for node in 1..unit_count { expect reached.has(node) }
 }
 
+// The road wanders to and fro, so units that are far apart on it hear each other. The car misses
+// the report, 300 m from the ice. It drives 100 m until the next round, and up to 6 m while relays
+// wait.
+test "however the road bends, no unit keeps a driver from the sensor's warning" (seed: u32) {
+  var rng = random.new(seed)
+  for _ in 0..20 {
+    var text = "warn-within 3000\nexpire-after 20\njunction 0 0 0\n", route = "0", length = 0
+    var x = 0, y = 0
+    for end in 1..=3 + rng.below(4) {
+      metres = 100 + 20 * rng.below(16)
+      edit moved = if end % 2 == 0 { x } else { y }
+      moved += if moved > 0 { -metres } else { metres }
+      text.add("junction {end} {x} {y}\nroad {end} {end - 1}\n")
+      if rng.chance(0.5) {
+        text.add("unit u{end} on {end} {end - 1} {rng.below(metres)}\n")
+      }
+
+      route = "{end} {route}"
+      length += metres
+    }
+
+    text.add("""
+      ice dip on 0 1 0
+      unit sensor on 0 1 0
+      report dip by sensor at {(length - 300) / 20}
+      car ann leaves 0 speed 72 via {route}
+      outage ann from 0 to {(length - 300) / 20 + 1}
+      """)
+    alerts = entries_of(text)
+      .filter_map(entry => if entry.event is :alerted(alert) { alert.distance } else { none })
+    expect alerts.size == 1 and alerts[0] >= 194
+  }
+}
+
 type Gap = Int where 1 <= it <= 320
 type Gaps = List<Gap> where it.size <= 12
 

@@ -114,8 +114,8 @@ pub fn Relay.hear(
     held.observation == message.observation or (old self).holds(held.observation)
   }
 
-  // No message puts off a live duty, even with a newer observation. And one from another branch
-  // cancels no duty for the relay's own.
+  // No message puts off a live duty, even with a newer observation. And one from another branch,
+  // or from beyond the radio's range by road, cancels no duty for the relay's own.
   claim if (old self).follows(map, settings) {
     every patch, before in old @watches {
       every duty, due in before.duties {
@@ -150,12 +150,13 @@ pub fn Relay.hear(
   }
 
   // What counts is where the relay is now. Unless it's near enough to serve the other side of the
-  // ice, it's only ever silenced by a sender whose drivers will pass it.
+  // ice, it's only ever silenced by a sender whose drivers will pass it within the radio's range.
   claim if result and (old self).follows(map, settings) {
     ice = message.observation.patch.place
     @watches.get(message.observation.patch) is some(after)
       and any _, distance in after.served_from(map, settings, place) {
-        distance < 0 or drives.is_behind(map, message.sender, place, distance, ice)
+        distance < 0
+          or drives.is_behind(map, message.sender, place, distance, settings.radio_range, ice)
       }
   }
 

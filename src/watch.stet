@@ -170,7 +170,8 @@ pub fn Watch.hear_repeat(
   claim @has_heard(old self, map, settings, now, place, sender)
   claim result == (not (old @duties).is_empty() and @duties.is_empty())
 
-  // On the map itself, a repeat from another branch cancels no duty for the relay's own.
+  // On the map itself, a repeat from another branch, or from beyond the radio's range by road,
+  // cancels no duty for the relay's own.
   claim if @follows(map, settings) {
     every duty, _ in old @duties {
       @duties.has(duty) or @may_cancel(duty, map, settings, place, sender)
@@ -179,7 +180,10 @@ pub fn Watch.hear_repeat(
 
   claim if result and @follows(map, settings) {
     any _, distance in @served_from(map, settings, place) {
-      distance < 0 or drives.is_behind(map, sender, place, distance, @observation.patch.place)
+      distance < 0
+        or drives.is_behind(
+          map, sender, place, distance, settings.radio_range, @observation.patch.place,
+        )
     }
   }
 
@@ -196,7 +200,7 @@ pub fn Watch.hear_repeat(
   (own, senders) = (@served_from(map, settings, place), @served_from(map, settings, sender))
   prove every approach, distance in own {
     if @follows(map, settings) and distance >= 0 and is_served(approach, own, senders) {
-      drives.is_behind(map, sender, place, distance, @observation.patch.place)
+      drives.is_behind(map, sender, place, distance, settings.radio_range, @observation.patch.place)
     }
   } by {
     approaches.one_approach_is_one_drive(
@@ -209,6 +213,7 @@ pub fn Watch.hear_repeat(
       senders[approach],
       place,
       distance,
+      settings.radio_range,
     )
   }
 
@@ -299,7 +304,7 @@ pub spec fn are_by_road(
 }
 
 // Whether a duty is for an approach that the relay is across the ice from, or on which a driver at
-// the sender would pass it.
+// the sender would pass it within the radio's range by road.
 pub spec fn Watch.may_cancel(
   self,
   duty: Duty,
@@ -311,7 +316,10 @@ pub spec fn Watch.may_cancel(
   duty is :serve(approach)
     and @served_from(map, settings, place) returns _
     and @served_from(map, settings, place).get(approach) is some(distance)
-    and (distance < 0 or drives.is_behind(map, sender, place, distance, @observation.patch.place))
+    and (distance < 0
+      or drives.is_behind(
+        map, sender, place, distance, settings.radio_range, @observation.patch.place,
+      ))
 }
 
 // Whether `start` is the first round to begin after `now`. It says nothing before the observation,

@@ -133,15 +133,16 @@ proof fn lane_is_behind(
   front: Place,
   front_lane: Place,
   front_distance: Int,
+  gap: Int,
 ) {
-  require is_grown(map, ice, found.reach, found.legs) and front_distance <= back_distance
+  require is_grown(map, ice, found.reach, found.legs) and 0 <= back_distance - front_distance <= gap
   require map.is_on_spot(back_lane.road, back_lane.offset, back)
   require map.is_on_spot(front_lane.road, front_lane.offset, front)
   require found.is_lane_of(back_lane, approach, back_distance)
   require found.is_lane_of(front_lane, approach, front_distance)
   require not drives.is_approaching(map, back, back_distance - 1, ice)
 
-  claim drives.is_behind(map, back, front, front_distance, ice)
+  claim drives.is_behind(map, back, front, front_distance, gap, ice)
 
   (back_leg, front_leg) = (found.leg_on[back_lane.road], found.leg_on[front_lane.road])
   if front_leg <= back_leg {
