@@ -1,7 +1,9 @@
 # Notes
 
 ## Open questions
-None.
+- Two relays on different branches of one side may both serve the other side of the ice. For that side, the road
+  between them is taken as the difference between their drives to the ice, as the owner defined it, though the
+  way by the fork is longer. Should it be the way by the fork? Their own branches aren't affected.
 
 ## Rules that must always hold
 1. I'm alerted only when the ice lies ahead of me, within the set road distance.
@@ -11,7 +13,8 @@ None.
 4. Repeating a warning never makes its observation newer, and once the observation is too old, nobody
    repeats it or is alerted by it.
 5. Of the relays on an approach that hear a warning, the one farthest from the ice by road repeats
-   first, and the nearer ones that hear it stay silent for that approach.
+   first, and the nearer ones that hear it stay silent for that approach, if they're within `radio-range` of it
+   by road.
 6. An oncoming truck carries a live warning over an empty stretch of an approach.
 7. A truck that's on no approach, but within `carry-within` of the ice, takes its turn with a live
    warning, and no message stops it from repeating.
@@ -25,6 +28,7 @@ None.
 12. Repeating an all-clear never makes it newer, and no repeat turns one kind of observation into the other.
 13. Once an all-clear has expired, nobody repeats it, and it lifts no alert.
 14. `clear-expire-after` never makes a warning expire sooner or later.
+15. A repeat from more than `radio-range` away by road silences nobody, and cancels no turn.
 
 Until it expires, an all-clear travels exactly as a warning does, so the rules for relays, above and below, hold
 for both.
@@ -56,8 +60,10 @@ for both.
   approach, it waits as long as one at the ice. The wait has no limit.
 - A relay before a fork is silent only once every branch behind it has been served.
 - A relay on an approach also serves the other side of the ice, if its drive to the ice is shorter than the
-  radio's range. A repeat from that side, or from nearer the ice, silences it for that side. There's no
-  such rule across a fork.
+  radio's range. A repeat from that side, or from nearer the ice, silences it for that side, within the limit
+  of rule 15. There's no such rule across a fork.
+- Each road that runs onto the ice is a side of it. The road between two relays is the sum of their drives for
+  any two different sides, even when it's their turns for a third side that are in question.
 - No rule sends a warning toward the ice.
 - A truck judges a repeat from where it is when it hears it, and first takes a turn for any approach that
   it has come onto while waiting. Nothing cancels its turn for an approach that it no longer serves.

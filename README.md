@@ -98,9 +98,11 @@ warning until that expires, and so can alert other drivers who missed it too, su
   goes by the shorter way.
 - **Repeating** (src/watch.stet). A relay that hears news waits, and the farther back it is by road, the
   shorter its wait. It then repeats, unless every approach that it serves has had a repeat from at least
-  as far back. A relay on an approach also serves those from across the ice, if its drive to the ice is
-  shorter than the radio's range. No rule sends a warning toward the ice, so a report from far back may
-  miss the other branches and the other side.
+  as far back, and from no more than `radio-range` away by road. That road is the difference between the
+  two drives to the ice, or the sum from opposite sides of it. A repeat from farther away, as across a
+  hairpin, is heard but cancels nothing. A relay on an approach also serves those from across the ice, if
+  its drive to the ice is shorter than the radio's range. No rule sends a warning toward the ice, so a
+  report from far back may miss the other branches and the other side.
 - **Carrying.** The contest is held again in every round, from wherever each relay is by then. That makes
   up for losses, warns later traffic, and lets an oncoming truck take a warning over an empty stretch of an
   approach.
@@ -171,7 +173,7 @@ tested.
   for just the shorter of the two. From then on no relay repeats it, and it lifts no alert.
 - **Branches.** A repeat on one branch never silences a relay on another. It cancels a turn for an approach that
   the relay is on only if the sender is *behind* the relay: a shortest drive from the sender to the ice passes the
-  spot where the relay then is.
+  spot where the relay then is, and does so within `radio-range` metres.
 - **Hearing.** A relay keeps each live warning that's news to it. If it's before the ice, it takes a turn,
   unless the sender is behind it.
 - **Waiting.** On an approach that it's on, a relay's wait goes by its shortest drive to the ice. Of two that start
@@ -202,15 +204,16 @@ and the table leave out times some 18,000 years away, which no scenario can give
 ## What's only tested
 That a repeat from farther back does silence a relay, and that a relay before a fork takes a turn for each
 branch, are proved only in terms of the code's own lookup of approaches. The same goes for turns from across
-the ice. Tests check all three against models that share nothing with it:
+the ice, and the road between relays that cancels them. Tests check all three against models that share nothing with it:
 
 - The approaches are compared with a map that's walked metre by metre.
 - Generated towns have loops, one-way streets, trucks, losses, outages and several reports, and most have
   all-clears, which often expire sooner than the warnings. In each, the tests check every alert and lifting, who
   is in range of each message, every repeat, carry and silencing, and every word of both tables. Where two
   drives are equally short, either may be taken, if all relays agree.
-- Other generated runs check that the farthest unit of each hop repeats, that every branch is reached, and
-  that an oncoming truck warns the cars that it meets, on an approach or beyond it.
+- Other generated runs check that the farthest unit of each hop repeats, that every branch is reached, that
+  no unit on a winding road keeps a driver from being warned, and that an oncoming truck warns the cars that
+  it meets, on an approach or beyond it.
 
 The radio, where a vehicle is on its route, the order of events, reading scenarios and the trace are tested
 too, and not proved. test/large.sh runs 3,600 junctions and about 4,000 nodes, which takes some 13 seconds

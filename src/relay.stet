@@ -160,7 +160,7 @@ pub fn Relay.hear(
       }
   }
 
-  // Nor does it go on waiting to repeat for an approach on which the sender is as far back.
+  // Nor does it go on waiting to repeat for an approach that the sender has served.
   claim if message.observation.is_live(settings, now)
       and @watches.get(message.observation.patch) is some(after)
       and after.observation == message.observation {
@@ -168,6 +168,7 @@ pub fn Relay.hear(
       not (duty is :serve(approach)
         and watch.is_served(
           approach,
+          settings,
           after.served_from(map, settings, place),
           after.served_from(map, settings, message.sender),
         ))
@@ -185,7 +186,8 @@ pub fn Relay.hear(
         == after.due_off_approach(pending, map, settings, @kind, now, place)
       and every approach: ApproachId {
         own = after.served_from(map, settings, place)
-        is_served = watch.is_served(approach, own, after.served_from(map, settings, message.sender))
+        is_served =
+          watch.is_served(approach, settings, own, after.served_from(map, settings, message.sender))
         after.cancelled.has(approach) == is_served
           and (is_served
             or after.duties.get(:serve(approach))
@@ -193,7 +195,7 @@ pub fn Relay.hear(
       }
   }
 
-  // So on a way to the ice, news sets the relay waiting unless the sender is behind it.
+  // So on a way to the ice, news sets the relay waiting unless the sender is close behind it.
   claim if (old self).is_news(settings, now, message.observation)
       and @watches.get(message.observation.patch) is some(after) {
     own = after.served_from(map, settings, place)

@@ -72,7 +72,8 @@ test "farthest is by road, and not as the crow flies" {
     unit in-sight on W N 0
     unit round-the-bend on W N 600
     """
-  expect run_of(straight, winding).senders() == "sensor round-the-bend"
+  expect run_of(straight, winding).senders() == "sensor round-the-bend in-sight"
+  expect run_of(straight, winding.replace("600", "300")).senders() == "sensor round-the-bend"
 }
 
 test "both sides of the ice are served, though their relays hear each other" {

@@ -2,9 +2,11 @@
 //
 // A relay contends when it first hears an observation, and again at the start of every round. It
 // takes a duty for each approach that it can serve, which falls due sooner the farther it is from
-// the ice. A repeat from farther back on an approach cancels the duty for that approach alone. If
-// any duty is left when its time comes, the relay repeats, and that serves them all. A truck moves
-// while it waits, so it judges each repeat from where it is when it hears it.
+// the ice. A repeat from farther back on an approach cancels the duty for that approach alone, and
+// only if the road between them is no longer than the radio's range. Round a bend, a longer one may
+// have drivers who can't hear the sender. If any duty is left when its time comes, the relay
+// repeats, and that serves them all. A truck moves while it waits, so it judges each repeat from
+// where it is when it hears it.
 //
 // The rounds are also what carry an observation over a gap. A truck contends from wherever it has
 // got to, and in an empty stretch there's nobody to silence it. A relay that's on no approach, but
@@ -199,7 +201,7 @@ pub fn Watch.hear_repeat(
 
   (own, senders) = (@served_from(map, settings, place), @served_from(map, settings, sender))
   prove every approach, distance in own {
-    if @follows(map, settings) and distance >= 0 and is_served(approach, own, senders) {
+    if @follows(map, settings) and distance >= 0 and is_served(approach, settings, own, senders) {
       drives.is_behind(map, sender, place, distance, settings.radio_range, @observation.patch.place)
     }
   } by {
@@ -229,21 +231,34 @@ pub fn Watch.hear_repeat(
   }
 
   @take_duties(settings, now, own)  // A truck may have passed a junction since it began to wait.
+  is_across = is_across_the_ice(own, senders)
   for approach, distance in own {
     invariant every other: ApproachId {
       @cancelled.has(other)
         == ((old @cancelled).has(other)
-          or (not _rest.has(other) and is_served(other, own, senders)))
+          or (not _rest.has(other) and is_served(other, settings, own, senders)))
     }
 
-    if senders.get(approach) is some(back) and back >= distance { @cancelled.add(approach) }
+    back = senders.get(approach) else continue
+    road = if back < 0 and is_across { -back - distance } else { back - distance }
+    if back >= distance and road <= settings.radio_range { @cancelled.add(approach) }
   }
 
   @duties.retain((duty, _) => not (duty is :serve(approach) and @cancelled.has(approach)))
   spec first = (old @duties).keys()[0]
   prove if senders.is_empty() { @duties.has(first) }
+  prove @duties.has(first)
+    or (first is :serve(approach) and is_served(approach, settings, own, senders))
   @next_round = round_after(settings, @observation, now)
   @duties.is_empty()
+}
+
+// Whether the sender is on another side of the ice than the relay. Where three or more roads meet
+// at the ice, both may be across it from one approach, and still not on the same side.
+fn is_across_the_ice(relay: Positions, sender: Positions) -> Bool {
+  claim result == not are_on_one_side(relay, sender)
+
+  relay.all((approach, own) => own < 0 or (sender.get(approach) is some(back) and back < 0))
 }
 
 pub fn Watch.next_wake(self) -> Moment {
@@ -370,10 +385,9 @@ spec fn Watch.is_contending(
     }
 }
 
-// What a repeat does to a relay that's waiting. It cancels the duties that the sender serves from
-// at least as far back as the relay now is. The relay waits on for the rest, and for any approach
-// that it has come onto. Silence lasts only until the next round, and later repeats don't put that
-// off.
+// What a repeat does to a relay that's waiting. It cancels the duties that the sender serves, as
+// judged from where the relay now is. The relay waits on for the rest, and for any approach that it
+// has come onto. Silence lasts only until the next round, and later repeats don't put that off.
 pub spec fn Watch.has_heard(
   self,
   before: Watch,
@@ -391,7 +405,7 @@ pub spec fn Watch.has_heard(
     and @duties.get(:off_approach) == before.duties.get(:off_approach)
     and every approach: ApproachId {
       (own, senders) = (@served_from(map, settings, place), @served_from(map, settings, sender))
-      is_cancelled = before.cancelled.has(approach) or is_served(approach, own, senders)
+      is_cancelled = before.cancelled.has(approach) or is_served(approach, settings, own, senders)
       @cancelled.has(approach) == is_cancelled
         and (is_cancelled
           or @duties.get(:serve(approach)) == due_for(approach, before.duties, settings, now, own))
@@ -475,7 +489,25 @@ spec fn is_within_limit(
     or (kind is :unit and squared <= settings.radio_range * settings.radio_range)
 }
 
-// Whether a sender is at least as far back on an approach as the relay.
-pub spec fn is_served(approach: ApproachId, relay: Positions, sender: Positions) -> Bool {
-  relay.get(approach) is some(own) and sender.get(approach) is some(back) and back >= own
+// Whether a sender is at least as far back on an approach as the relay, and within the radio's
+// range of it by road. That road is the difference between their drives to the ice, or the sum if
+// they're on different sides of it.
+pub spec fn is_served(
+  approach: ApproachId,
+  settings: Settings,
+  relay: Positions,
+  sender: Positions,
+) -> Bool {
+  own = relay.get(approach) else return false
+  back = sender.get(approach) else return false
+  is_one_side = own >= 0 or (back < 0 and are_on_one_side(relay, sender))
+  road = if is_one_side { (back.abs() - own.abs()).abs() } else { back.abs() + own.abs() }
+  back >= own and road <= settings.radio_range
+}
+
+// For two that serve the other sides of the ice, whether the sender is on the relay's own.
+spec fn are_on_one_side(relay: Positions, sender: Positions) -> Bool {
+  any approach, own in relay {
+    own >= 0 and not (sender.get(approach) is some(back) and back < 0)
+  }
 }

@@ -32,11 +32,12 @@ test "the farthest relay is due first, whichever way it faces" {
   expect contending_at("CB", 900).next_wake() == at_second(1) + 70100us
 }
 
-test "a relay is silenced from as far back or farther, but not from nearer the ice" {
+test "a relay is silenced from up to a radio's range farther back, but not from nearer the ice" {
   var relay = contending_at("CB", 700)
   expect not relay.is_silenced_from("CB", 701)
   expect not relay.is_silenced_from("BA", 100)
-  expect relay.is_silenced_from("CB", each(700, 699, 200))
+  expect not relay.is_silenced_from("CB", 399) and not relay.is_silenced_from("CB", 200)
+  expect relay.is_silenced_from("CB", each(700, 699, 400))
   expect relay.next_wake() == at_second(5)
 }
 
