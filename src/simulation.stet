@@ -5,6 +5,7 @@ import ./driver { Alert, Driver }
 import ./radio
 import ./relay { Message, Relay }
 import ./roads { Place }
+import ./roster { Roster }
 import ./scenario { Node, NodeId, Report, Scenario }
 import ./warnings { Observation }
 
@@ -29,13 +30,17 @@ type NodeState {
   alarm: Moment? = none,     // The node's other times in `alarms` have been called off.
 }
 
-type Network { states: SideTable<NodeId, NodeState>, alarms: Heap<(Moment, NodeId)> = Heap() }
+type Network {
+  states: SideTable<NodeId, NodeState>,
+  roster: Roster,
+  alarms: Heap<(Moment, NodeId)> = Heap(),
+}
 
 // Passes on all that happens, in order, until the last observation has expired. Of things that are
 // due at the same instant, reports of ice come first, then all-clears, and then nodes in the order
 // that they were declared.
 pub fn run<E>(scenario: Scenario, seed: Int, record: fn(Entry) fails E) {
-  var network = Network { states: SideTable.new() }
+  var network = Network { states: SideTable.new(), roster: Roster(scenario) }
   for index, node in scenario.nodes {
     network.states.push(NodeState {
       relay: match node.body {
@@ -107,8 +112,10 @@ fn Network.broadcast<E>(
   origin = scenario.map.point_at(message.sender)
   is_mute = radio.is_down(scenario.nodes[sender].outages, now)
 
-  for id: NodeId, node in scenario.nodes {
-    place = node.place_at(now) else continue
+  @roster.advance(scenario, now)
+  for id in copy @roster.present {
+    node = scenario.nodes[id]
+    place = node.place_at(now) else panic("a node on the roster is on the road")
     if id == sender
         or not radio.reaches(scenario.settings.radio_range, origin, scenario.map.point_at(place)) {
       continue
