@@ -220,6 +220,8 @@ too, and not proved. test/large.sh runs 3,600 junctions and about 4,000 nodes, w
 and 270 MB. Each relay that hears of a patch keeps its own tree, so that town takes 70 MB with
 `carry-within 0`, and 5 GB with a warning distance of 6 km. The script then runs it again with an all-clear
 for each patch, which takes about 15 seconds and the same memory.
+A message costs time only for the nodes that are on the road. test/day.sh runs a day with 100,000 cars, which takes
+about 4 seconds, and test/growth.sh checks that a run's time grows in step with its length.
 Two scripts are run by hand. slow/short_all_clear.sh adds a run of that town with `clear-expire-after 120`, and
 slow/long_route.sh tries a route whose length would overflow.
 

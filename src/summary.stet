@@ -1,6 +1,7 @@
 // Adds up a run: each driver's warning distance, and the transmissions used.
 import unicode
 import ./driver { Alert, Crossing }
+import ./history { History }
 import ./routes { Trip }
 import ./scenario { NodeId, Scenario }
 import ./simulation { Entry }
@@ -58,11 +59,11 @@ pub fn Summary.text(self, scenario: Scenario) -> Text {
 fn Summary.rows(
   self,
   scenario: Scenario,
+  history: History,
   driver: NodeId,
   trip: Trip,
-  has_all_clears: Bool,
 ) -> List<Row> {
-  proved require has_all_clears == scenario.reports.any(report => report.kind is :all_clear)
+  proved require history.is_of(scenario.reports)
 
   claim result.map(row => row.crossing) == crossings_ahead(scenario, trip)
 
@@ -85,12 +86,16 @@ fn Summary.rows(
 
   crossings_ahead(scenario, trip).map(crossing => {
     arrival = trip.time_at(crossing.along)
-    outcome: Outcome = if has_all_clears and had_all_clear(scenario, crossing.patch, arrival) {
+    outcome: Outcome = if had_all_clear(scenario, history, crossing.patch, arrival) {
       :cleared(@alert_state(driver, crossing))
     } else {
       match @alerts.get((driver, crossing)) {
         some((at, alert)) => :warned(at, alert)
-        none => if had_live_report(scenario, trip, crossing) { :missed } else { :unreported }
+        none => if had_live_report(scenario, history, trip, crossing) {
+          :missed
+        } else {
+          :unreported
+        }
       }
     }
 
@@ -134,13 +139,13 @@ spec fn is_cleared(scenario: Scenario, patch: Patch, arrival: Moment) -> Bool {
 }
 
 // A `clear` line that its node didn't act on ties with a warning, so it needn't be left out.
-fn had_all_clear(scenario: Scenario, patch: Patch, arrival: Moment) -> Bool {
+fn had_all_clear(scenario: Scenario, history: History, patch: Patch, arrival: Moment) -> Bool {
+  proved require history.is_of(scenario.reports)
+
   claim result == is_cleared(scenario, patch, arrival)
 
-  newest = scenario.reports
-    .filter(report => report.patch == patch and report.at < arrival)
-    .max_by(report => (report.at, report.kind is :warning))
-  newest?.kind == :all_clear
+  cleared = history.last_before(patch, :all_clear, arrival) else return false
+  not (history.last_before(patch, :warning, arrival) is some(warned) and warned >= cleared)
 }
 
 // Whether a report of ice was live at any time while the ice was within the warning distance.
@@ -157,7 +162,9 @@ spec fn is_near(scenario: Scenario, trip: Trip, crossing: Crossing, now: Moment)
     and 0 < crossing.along - trip.metres_by(now) <= scenario.settings.warning_distance
 }
 
-fn had_live_report(scenario: Scenario, trip: Trip, crossing: Crossing) -> Bool {
+fn had_live_report(scenario: Scenario, history: History, trip: Trip, crossing: Crossing) -> Bool {
+  proved require history.is_of(scenario.reports)
+
   claim if crossing.along > 0 and trip.time_at(crossing.along).micros() < 1 << 59 {
     result == could_be_warned(scenario, trip, crossing)
   }
@@ -172,12 +179,8 @@ fn had_live_report(scenario: Scenario, trip: Trip, crossing: Crossing) -> Bool {
     }
   }
 
-  scenario.reports.any(report => {
-    report.patch == crossing.patch
-      and report.kind is :warning
-      and report.at < arrival
-      and entered - report.at < scenario.settings.lifetime
-  })
+  history.last_before(crossing.patch, :warning, arrival) is some(warned)
+    and entered - warned < scenario.settings.lifetime
 }
 
 fn Summary.drivers_text(self, scenario: Scenario) -> Text {
@@ -185,9 +188,10 @@ fn Summary.drivers_text(self, scenario: Scenario) -> Text {
     ["driver", "ice", "reached at", "warning distance", "notice", "report's age"],
   ]
   has_all_clears = scenario.reports.any(report => report.kind is :all_clear)
+  history = History(scenario.reports)
   var all_rows = List<Row>()
   for id: NodeId, node in scenario.nodes {
-    rows = @rows(scenario, id, node.trip() else continue, has_all_clears)
+    rows = @rows(scenario, history, id, node.trip() else continue)
     if rows.is_empty() { lines.push([node.name, "-", "-", "no ice ahead"]) }
     for row in rows { lines.push(row.cells(scenario)) }
     all_rows.append(rows)
