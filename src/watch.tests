@@ -177,3 +177,15 @@ test "from another side, the road between them is the sum of their drives, for a
   expect not watch.hear_repeat(map, settings, at_second(0), relay, sender)
   expect watch.duties.size == if beyond == 0 { 1 } else { 3 }
 }
+
+// The street is one-way and 1,300 m long, and the ice is 600 m along it.
+test "the limits on no approach are exact on a slanting road too" {
+  (kind, beyond) = (each(RelayKind.truck, RelayKind.unit), each(0, 1))
+  near = Settings { carry_distance: 300, radio_range: 300 }
+  map = test_maps.map_of([roads.Point { x: 0, y: 0 }, roads.Point { x: 500, y: 1200 }], "A>B")
+  warning =
+    warnings.observe(Patch { number: 0, place: place(map, "AB", 600) }, :warning, at_second(0))
+  var watch = Watch(map, near, at_second(0), warning)
+  watch.contend(map, near, kind, at_second(0), place(map, "AB", 900 + beyond))
+  expect watch.duties.is_empty() == (beyond == 1)
+}

@@ -1,0 +1,64 @@
+// Runs the real main on roads that go neither east to west nor north to south.
+import server/scenarios
+import ./test_command { expect_output }
+
+test "a unit that's exactly the radio's range away hears" with scenarios {
+  expect_output(
+    """
+      junction A 0 0
+      junction B 500 1200
+      road A B
+      ice black on A B 600
+      unit sign on A B 600
+      unit sensor on A B 900
+      report black by sensor at 0
+      car ann leaves 10 speed 72 via A B
+      """,
+    """
+      driver  ice    reached at  warning distance  notice  report's age
+      ann     black      40.0 s             298 m  14.9 s        25.1 s
+      Warned before 1 of 1 crossing of reported ice.
+
+      relay   reports  repeats  carried  silenced
+      sign          0      120        0         0
+      sensor        1      119        0         0
+      Used 240 transmissions. Receptions: 252 heard, 0 lost.
+
+      """,
+  )
+}
+
+// `out` is 301 m from its sensor, and `in` is just under 299 m from its own.
+test "a unit just inside the range hears, and one just outside doesn't" with scenarios {
+  expect_output(
+    """
+      expire-after 60
+      junction A 0 0
+      junction B 600 800
+      junction C 0 5000
+      junction D 1200 6100
+      road A B
+      road C D
+      ice one on A B 600
+      ice two on C D 28
+      unit out on A B 600
+      unit sensor-1 on A B 901
+      unit in on C D 28
+      unit sensor-2 on C D 327
+      report one by sensor-1 at 0
+      report two by sensor-2 at 0
+      """,
+    """
+      driver  ice  reached at  warning distance  notice  report's age
+      Warned before 0 of 0 crossings of reported ice.
+
+      relay     reports  repeats  carried  silenced
+      out             0        0        0         0
+      sensor-1        1       11        0         0
+      in              0       12        0         0
+      sensor-2        1       11        0         0
+      Used 36 transmissions. Receptions: 24 heard, 0 lost.
+
+      """,
+  )
+}
