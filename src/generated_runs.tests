@@ -167,6 +167,37 @@ test "each report is sent, and each message reaches just the nodes that are in r
   expect reached == expected
 }
 
+// A right triangle with whole sides gives the road an exact length, so the units are just as far
+// apart as their places. The larger roads run for thousands of kilometres.
+test "whether a unit is in range depends only on how far away it is" (seed: u32) {
+  var rng = random.new(seed)
+  largest = each(100, 300_000)
+  for _ in 0..20 {
+    (m, n) = (1 + rng.below(9), rng.below(9))
+    scale = 10 + rng.below(largest)
+    (across, along) = ((m * m - n * n) * scale, 2 * m * n * scale * (2 * rng.below(2) - 1))
+    length = (m * m + n * n) * scale
+    (x, y) = (rng.below(100_000_000) - 50_000_000, rng.below(100_000_000) - 50_000_000)
+    range = 1 + rng.below(length - 1)
+    start = rng.below(length - range)
+    heard = entries_of("""
+      expire-after 1
+      radio-range {range}
+      junction A {x} {y}
+      junction B {x + across} {y + along}
+      road A B
+      unit sensor on A B {start}
+      unit inside on A B {start + range - 1}
+      unit edge on B A {length - start - range}
+      unit outside on A B {start + range + 1}
+      ice dip on A B {start}
+      report dip by sensor at 0
+      """)
+      .filter(entry => entry.at == Moment.epoch() and entry.event is :heard(_, _))
+    expect heard.map(entry => Int(entry.node)) == [1, 2]
+  }
+}
+
 // Straight branches fan out from the end of a trunk road, at any angle, so they overhear each
 // other. Each unit is within range of the one before it, so none has an excuse for missing the
 // warning.

@@ -79,6 +79,27 @@ spec fn junction_at(road: Road, offset: Int) -> JunctionId? {
   if offset == 0 { road.from } else if offset == road.length { road.to } else { none }
 }
 
+// Whether the straight line between two places is at most so long, with nothing rounded. Places are
+// spread evenly along the straight line between their road's ends.
+pub spec fn RoadMap.are_within(self, metres: Int, first: Place, second: Place) -> Bool {
+  (x1, y1, parts1) = @fraction_at(first) else return false
+  (x2, y2, parts2) = @fraction_at(second) else return false
+  fits_circle(x1 * parts2 - x2 * parts1, y1 * parts2 - y2 * parts1, metres * parts1 * parts2)
+}
+
+// A place's two coordinates, and the number that they're to be divided by.
+spec fn RoadMap.fraction_at(self, place: Place) -> (Int, Int, Int)? {
+  road = try @roads.get(Int(place.road))
+  start = (try @junctions.get(Int(road.from))).point
+  end = (try @junctions.get(Int(road.to))).point
+  (behind, ahead) = (place.offset, road.length - place.offset)
+  (start.x * ahead + end.x * behind, start.y * ahead + end.y * behind, road.length)
+}
+
+spec fn fits_circle(across: Int, along: Int, radius: Int) -> Bool {
+  across * across + along * along <= radius * radius
+}
+
 pub fn RoadMap.new() -> RoadMap { RoadMap {} }
 
 pub fn Point.squared_distance_to(self, other: Point) -> Int {

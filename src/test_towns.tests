@@ -8,6 +8,9 @@ import ./warnings { Observation }
 // The town is a grid of 3 by 3 junctions, with winding streets of which some are one-way.
 const block = 250
 
+// Every place on a street of 250, 300, 350 or 400 m is at a whole number of these parts of a metre.
+const parts = 6 * 7 * 8
+
 // A point on the street between two neighboring junctions.
 pub data Spot { from: Int, to: Int, offset: Int }
 
@@ -281,15 +284,16 @@ pub fn Town.spot_of(self, node: Int, now: Moment) -> Spot? {
 
 pub fn Town.are_within(self, metres: Int, first: Spot, second: Spot) -> Bool {
   ((x1, y1), (x2, y2)) = (@point_of(first), @point_of(second))
-  (x1 - x2).pow(2) + (y1 - y2).pow(2) <= metres.pow(2)
+  (x1 - x2).pow(2) + (y1 - y2).pow(2) <= (metres * parts).pow(2)
 }
 
+// In parts of a metre.
 fn Town.point_of(self, spot: Spot) -> (Int, Int) {
   length = @lengths[(spot.from, spot.to)]
   (before, after) = (spot.offset, length - spot.offset)
   (
-    (spot.from % 3 * after + spot.to % 3 * before) * block / length,
-    (spot.from / 3 * after + spot.to / 3 * before) * block / length,
+    (spot.from % 3 * after + spot.to % 3 * before) * block * parts / length,
+    (spot.from / 3 * after + spot.to / 3 * before) * block * parts / length,
   )
 }
 

@@ -88,6 +88,8 @@ fn is_near_enough(
   place: Place,
   ice: Place,
 ) -> Bool {
+  claim result == is_within_limit(map, settings, kind, place, ice)
+
   limit: Metres = match kind {
     :truck => settings.carry_distance
     :unit => settings.radio_range
@@ -481,12 +483,8 @@ spec fn is_within_limit(
   place: Place,
   ice: Place,
 ) -> Bool {
-  if not (map.point_at(place) returns _ and map.point_at(ice) returns _) { return false }
-
-  (from, to) = (map.point_at(place), map.point_at(ice))
-  squared = (from.x - to.x) * (from.x - to.x) + (from.y - to.y) * (from.y - to.y)
-  (kind is :truck and squared <= settings.carry_distance * settings.carry_distance)
-    or (kind is :unit and squared <= settings.radio_range * settings.radio_range)
+  (kind is :truck and map.are_within(settings.carry_distance, place, ice))
+    or (kind is :unit and map.are_within(settings.radio_range, place, ice))
 }
 
 // Whether a sender is at least as far back on an approach as the relay, and within the radio's
