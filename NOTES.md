@@ -29,6 +29,7 @@
 13. Once an all-clear has expired, nobody repeats it, and it lifts no alert.
 14. `clear-expire-after` never makes a warning expire sooner or later.
 15. A repeat from more than `radio-range` away by road silences nobody, and cancels no turn.
+16. Whether two nodes are in range depends only on how far apart they are.
 
 Until it expires, an all-clear travels exactly as a warning does, so the rules for relays, above and below, hold
 for both.

@@ -137,7 +137,9 @@ use it.
 | `clear ICE by NODE [at SECONDS]` | An all-clear, which needs no earlier report. With no time, it's when the truck last drives over the ice |
 | `outage NODE from SECONDS to SECONDS` | A time when every message to or from that node is lost |
 
-The radio has no delay and no collisions, and all clocks agree.
+Places along a road are whole metres, spread evenly along the straight line between its ends. `radio-range` and
+`carry-within` go by the exact points on the ground, and include the edge. The radio has no delay and no
+collisions, and all clocks agree.
 
 A larger `carry-within` costs transmissions. Each truck that's within it, and on no approach, sends each
 live warning that it has once a round, whether or not anyone hears. With the default round and lifetime,
@@ -186,8 +188,9 @@ tested.
 - **On no approach.** Take a relay that's neither on the ice nor before it. When it hears news, or a round begins
   while it isn't waiting, it takes a turn just if the ice is within `carry-within` for a truck, or `radio-range` for
   a unit. It waits as long as one at the ice. While the warning is live, no message cancels or moves that turn. A
-  message from such a spot silences nobody, and cancels no turn for a live warning. Where a spot on a road is on
-  the ground, for those straight lines, is only tested.
+  message from such a spot silences nobody, and cancels no turn for a live warning.
+- **Range.** Two places count as within `radio-range` or `carry-within` just if the exact straight line between
+  them is no longer than that. That the simulation asks this for each node on the road is only tested.
 - **Age.** A relay repeats only the very observation that it heard or reported, with the same time and
   kind, and never once that has expired. The compiler also refuses any code in a node that makes an
   observation or changes one.
@@ -215,7 +218,7 @@ the ice, and the road between relays that cancels them. Tests check all three ag
   no unit on a winding road keeps a driver from being warned, and that an oncoming truck warns the cars that
   it meets, on an approach or beyond it.
 
-The radio, where a vehicle is on its route, the order of events, reading scenarios and the trace are tested
+The radio's losses, where a vehicle is on its route, the order of events, reading scenarios and the trace are tested
 too, and not proved. test/large.sh runs 3,600 junctions and about 4,000 nodes, which takes some 13 seconds
 and 270 MB. Each relay that hears of a patch keeps its own tree, so that town takes 70 MB with
 `carry-within 0`, and 5 GB with a warning distance of 6 km. The script then runs it again with an all-clear

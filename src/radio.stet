@@ -1,6 +1,5 @@
 // The simulated radio. A message arrives at once, or not at all.
 import random
-import ./roads { Length, Point }
 
 pub type Percent = Int where 0 <= it <= 100
 
@@ -11,17 +10,8 @@ pub fn is_down(outages: [Outage], now: Moment) -> Bool {
   outages.any(outage => outage.from <= now < outage.until)
 }
 
-pub fn reaches(range: Length, sender: Point, receiver: Point) -> Bool {
-  sender.squared_distance_to(receiver) <= range * range
-}
-
 // Draws whether one receiver misses one message.
 pub fn loses(loss: Percent, edit noise: random.Rng) -> Bool { noise.below(100) < loss }
-
-test "the range is a circle that includes its edge" {
-  expect reaches(500, Point { x: -100, y: 0 }, Point { x: 200, y: 400 })
-  expect not reaches(500, Point { x: -100, y: 0 }, Point { x: 200, y: 401 })
-}
 
 test "an outage includes its start but not its end" {
   start = Moment.epoch()

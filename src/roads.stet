@@ -1,4 +1,5 @@
 // The directed road map that every node carries. A two-way street is two roads, one each way.
+import big { Integer }
 
 // These ranges are far beyond any real map. They keep sums and squares from overflowing.
 pub type Metres = Int where 0 <= it <= 1_000_000_000
@@ -9,6 +10,9 @@ pub type JunctionId = index of RoadMap.junctions
 pub type RoadId = index of RoadMap.roads
 
 pub data Point { x: Coordinate, y: Coordinate }
+
+// A point that needn't be at whole metres. Its coordinates are `x / parts` and `y / parts`.
+data ExactPoint { x: Int, y: Int, parts: Length }
 
 pub data Junction { point: Point, arriving: List<RoadId> = [], leaving: List<RoadId> = [] }
 
@@ -102,7 +106,7 @@ spec fn fits_circle(across: Int, along: Int, radius: Int) -> Bool {
 
 pub fn RoadMap.new() -> RoadMap { RoadMap {} }
 
-pub fn Point.squared_distance_to(self, other: Point) -> Int {
+fn Point.squared_distance_to(self, other: Point) -> Int {
   (across, along) = (@x - other.x, @y - other.y)
   across * across + along * along
 }
@@ -163,15 +167,48 @@ pub fn RoadMap.road_between(self, from: JunctionId, to: JunctionId) -> RoadId? {
   @junctions[from].leaving.first_where(id => @roads[id].to == to)
 }
 
-// Where a place is on the ground, to the metre. A winding road is spread evenly along the straight
-// line between its ends.
-pub fn RoadMap.point_at(self, place: Place) -> Point {
+// Whether the straight line between two places is at most so long.
+pub fn RoadMap.is_in_range(self, metres: Metres, first: Place, second: Place) -> Bool {
+  claim result == @are_within(metres, first, second)
+
+  @point_at(first).is_within(metres, @point_at(second))
+}
+
+// Where a place is on the ground. A road's metres are spread evenly along the straight line between
+// its ends, even if it winds.
+fn RoadMap.point_at(self, place: Place) -> ExactPoint {
   road = @roads[place.road]
   (start, end) = (@junctions[road.from].point, @junctions[road.to].point)
-  Point {
-    x: start.x + ((end.x - start.x) * place.offset).floor_div(road.length),
-    y: start.y + ((end.y - start.y) * place.offset).floor_div(road.length),
+  ExactPoint {
+    x: start.x * road.length + (end.x - start.x) * place.offset,
+    y: start.y * road.length + (end.y - start.y) * place.offset,
+    parts: road.length,
   }
+}
+
+fn ExactPoint.is_within(self, metres: Metres, other: ExactPoint) -> Bool {
+  is_in_circle(
+    i128(@x) * other.parts - i128(other.x) * @parts,
+    i128(@y) * other.parts - i128(other.y) * @parts,
+    i128(metres) * @parts * other.parts,
+  )
+}
+
+fn is_in_circle(across: i128, along: i128, radius: i128) -> Bool {
+  proved require radius >= 0
+
+  claim result == fits_circle(across, along, radius)
+
+  if across.abs() > radius or along.abs() > radius { return false }
+  if radius <= 1 << 62 { return across * across + along * along <= radius * radius }
+
+  // On roads of many kilometres, the squares may not fit in an i128.
+  square(across).add(square(along)).compare(square(radius)) <= 0
+}
+
+fn square(number: i128) -> Integer {
+  wide = Integer.from_i128(number)
+  wide.mul(wide)
 }
 
 // All the places that share this one's spot on the ground: both directions of a two-way street, or

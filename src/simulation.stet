@@ -109,7 +109,6 @@ fn Network.broadcast<E>(
   record: fn(Entry) fails E,
 ) {
   record(Entry { at: now, node: sender, event: :sent(message, purpose) })
-  origin = scenario.map.point_at(message.sender)
   is_mute = radio.is_down(scenario.nodes[sender].outages, now)
 
   @roster.advance(scenario, now)
@@ -117,7 +116,7 @@ fn Network.broadcast<E>(
     node = scenario.nodes[id]
     place = node.place_at(now) else panic("a node on the roster is on the road")
     if id == sender
-        or not radio.reaches(scenario.settings.radio_range, origin, scenario.map.point_at(place)) {
+        or not scenario.map.is_in_range(scenario.settings.radio_range, message.sender, place) {
       continue
     }
 

@@ -95,7 +95,7 @@ fn is_near_enough(
     :unit => settings.radio_range
   }
 
-  map.point_at(place).squared_distance_to(map.point_at(ice)) <= limit * limit
+  map.is_in_range(limit, place, ice)
 }
 
 // Takes the duties that this place calls for. The `pending` ones, which the relay still had for an
