@@ -1,5 +1,6 @@
 // Runs the real main on roads that go neither east to west nor north to south.
-import server/scenarios
+import server/scenarios { CommandResult, run_command }
+import ./main
 import ./test_command { expect_output }
 
 test "a unit that's exactly the radio's range away hears" with scenarios {
@@ -61,4 +62,49 @@ test "a unit just inside the range hears, and one just outside doesn't" with sce
 
       """,
   )
+}
+
+// Each of the 52 streets is 19.85 m in a straight line, so Ann starts 1,032 m from the ice.
+test "a road in many short pieces is no shorter than the straight line" with scenarios {
+  var text = "radio-range 2000\njunction j0 0 0\n", route = "j0"
+  for i in 1..=52 {
+    text.add("junction j{i} {13 * i} {15 * i}\nroad j{i - 1} j{i}\n")
+    route = "j{i} {route}"
+  }
+
+  text.add("""
+    ice black on j0 j1 0
+    unit sensor on j0 j1 0
+    report black by sensor at 0
+    car ann leaves 0 speed 72 via {route}
+    """)
+  expect_output(text, """
+    driver  ice    reached at  warning distance  notice  report's age
+    ann     black      52.0 s            1000 m  50.0 s         2.0 s
+    Warned before 1 of 1 crossing of reported ice.
+
+    relay   reports  repeats  carried  silenced
+    sensor        1      119        0         0
+    Used 120 transmissions. Receptions: 11 heard, 0 lost.
+
+    """)
+}
+
+test "a length that's short of the straight line by a fraction is refused" with scenarios {
+  short = """
+    junction A 0 0
+    junction B 13 15
+    road A B 19
+    ice black on A B 0
+    unit sensor on A B 0
+    report black by sensor at 0
+    """
+  scenarios.run(main.main, autostart: false, () => {
+    expect run_command("-", input: short) == CommandResult {
+      exit_code: 1,
+      stderr: "icewarn: line 3: a road can't be shorter than the straight line between its ends\n",
+    }
+
+    expect run_command("-", input: short.replace("19", "20")).exit_code == 0
+  })
 }
