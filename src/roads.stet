@@ -39,6 +39,9 @@ pub type RoadMap {
     Int(road.from) < @junctions.size and Int(road.to) < @junctions.size and road.from != road.to
   }
 
+  // No road is shorter than the straight line between its ends.
+  claim every road in @roads { spans_its_ends(@junctions, road) }
+
   // A junction lists just the roads that end or start there.
   claim every at, junction in @junctions {
     every id: RoadId {
@@ -61,6 +64,12 @@ pub type RoadMap {
       not is_reverse(first, second) or first.length == second.length
     }
   }
+
+spec fn spans_its_ends(junctions: [Junction], road: Road) -> Bool {
+  start = junctions.get(Int(road.from)) else return false
+  end = junctions.get(Int(road.to)) else return false
+  fits_circle(end.point.x - start.point.x, end.point.y - start.point.y, road.length)
+}
 
 pub spec fn is_reverse(first: Road, second: Road) -> Bool {
   first.from == second.to and first.to == second.from
@@ -140,7 +149,7 @@ pub fn RoadMap.add_street(
 }
 
 fn RoadMap.add_road(edit self, road: Road) -> RoadId {
-  proved require road.from != road.to
+  proved require road.from != road.to and spans_its_ends(@junctions, road)
   proved require every other in @roads { other.from != road.from or other.to != road.to }
   proved require every id: RoadId {
     (road.opposite == id) == (@roads.get(Int(id)) is some(other) and is_reverse(road, other))

@@ -39,3 +39,23 @@ test "a vehicle reaches each metre just when it's said to" (speed: Speed, metres
   expect trip.travelled_at(trip.time_at(travelled)) == travelled
   expect trip.travelled_at(trip.time_at(travelled) - 1us) == travelled - 1
 }
+
+type Step = Int where -40 <= it <= 40
+type Steps = List<(Step, Step)> where 1 <= it.size <= 20
+
+test "no drive is shorter than the straight line, and no street is a metre too long" (
+  steps: Steps,
+) {
+  var map = RoadMap(), x = 0, y = 0
+  var stops: List<JunctionId> = [map.add_junction(roads.Point { x, y })]
+  for (across, along) in steps {
+    if (across, along) == (0, 0) { continue }
+    x += across
+    y += along
+    stops.push(map.add_junction(roads.Point { x, y }))
+    last_two = stops.last_items(2)
+    map.add_street(last_two[0], last_two[1], :one_way)
+    expect (Route.through(map, last_two).length() - 1).pow(2) < across * across + along * along
+    expect Route.through(map, stops).length().pow(2) >= x * x + y * y
+  }
+}
