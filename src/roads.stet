@@ -115,9 +115,15 @@ spec fn fits_circle(across: Int, along: Int, radius: Int) -> Bool {
 
 pub fn RoadMap.new() -> RoadMap { RoadMap {} }
 
-fn Point.squared_distance_to(self, other: Point) -> Int {
-  (across, along) = (@x - other.x, @y - other.y)
-  across * across + along * along
+// The straight line, rounded up to a whole metre.
+fn Point.metres_to(self, other: Point) -> Int {
+  claim fits_circle(other.x - @x, other.y - @y, result)
+  claim result == 0 or not fits_circle(other.x - @x, other.y - @y, result - 1)
+
+  (across, along) = (other.x - @x, other.y - @y)
+  squared = across * across + along * along
+  root = squared.isqrt()
+  if root * root < squared { root + 1 } else { root }
 }
 
 pub fn RoadMap.add_junction(edit self, point: Point) -> JunctionId {
@@ -138,7 +144,7 @@ pub fn RoadMap.add_street(
     fail RoadError.already_joined
   }
 
-  straight = @junctions[from].point.squared_distance_to(@junctions[to].point).isqrt()
+  straight = @junctions[from].point.metres_to(@junctions[to].point)
   metres = Length.of(length else straight) else fail RoadError.too_short
   if metres < straight { fail RoadError.too_short }
 
