@@ -1,16 +1,26 @@
 // Keeps track of which nodes are on the road, so that a message costs nothing for the vehicles that
-// haven't left yet, or have arrived.
+// haven't left yet, or have arrived, and little for the nodes whose roads are all far away.
+import ./roads { Coordinate, Metres, Place, RoadId, RoadMap }
 import ./scenario { NodeId, Scenario }
 
+// A rectangle that has every place on some roads.
+data Bounds { west: Coordinate, east: Coordinate, south: Coordinate, north: Coordinate }
+
 pub type Roster {
-  pub readonly present: List<NodeId>,  // In the order that they were declared.
+  bounds: SideTable<NodeId, Bounds>,
+  present: List<NodeId>,               // In the order that they were declared.
   departures: Heap<(Moment, NodeId)>,  // Those that are still to come.
   arrivals: Heap<Moment>,              // Those of the vehicles that are present.
 }
 
 // The roster before any vehicle has left.
 pub fn Roster.new(scenario: Scenario) -> Roster {
-  var roster = Roster { present: [], departures: Heap(), arrivals: Heap() }
+  bounds = SideTable<NodeId, Bounds>.filled_by(scenario.nodes, node => match node.body {
+    :unit(place) => bounds_of(scenario.map, [place.road])
+    :truck(trip) | :car(trip) => bounds_of(scenario.map, trip.route.roads)
+  })
+
+  var roster = Roster { bounds, present: [], departures: Heap(), arrivals: Heap() }
   for id: NodeId, node in scenario.nodes {
     match node.trip() {
       some(trip) => roster.departures.push((trip.departure, id), (a, b) => a < b)
@@ -40,4 +50,32 @@ pub fn Roster.advance(edit self, scenario: Scenario, now: Moment) {
   if not has_changed { return }
   @present.retain(id => scenario.nodes[id].place_at(now) is not none)
   @present.sort()
+}
+
+// The nodes that are present and may be within range of a place, in the order that they were
+// declared.
+pub fn Roster.near(self, map: RoadMap, place: Place, range: Metres) -> List<NodeId> {
+  origin = bounds_of(map, [place.road])
+  @present.filter(id => {
+    other = @bounds[id]
+    max(other.west - origin.east, origin.west - other.east) <= range
+      and max(other.south - origin.north, origin.south - other.north) <= range
+  })
+}
+
+// Each of the roads has to lead into the next.
+fn bounds_of(map: RoadMap, ids: [RoadId]) -> Bounds {
+  start = map.junctions[map.roads[ids[0]].from].point
+  var bounds = Bounds { west: start.x, east: start.x, south: start.y, north: start.y }
+  for id in ids {
+    end = map.junctions[map.roads[id].to].point
+    bounds = Bounds {
+      west: min(bounds.west, end.x),
+      east: max(bounds.east, end.x),
+      south: min(bounds.south, end.y),
+      north: max(bounds.north, end.y),
+    }
+  }
+
+  bounds
 }

@@ -28,3 +28,19 @@ test "the roster has just the nodes that are on the road, in their order" (
     expect roster.present.map(id => given.nodes[id].name) == expected
   }
 }
+
+test "a node is near if its road comes within range, up to the very edge" {
+  (x, y) = each((400, 0), (-400, 0), (0, 400), (0, -400))
+  given = scenario_file.parse("""
+    junction A 0 0
+    junction B {x / 4} {y / 4}
+    junction C {x} {y}
+    junction D {2 * x} {2 * y}
+    road A B
+    road C D
+    unit far on D C 400
+    """)
+  place = Place { road: RoadId.at(given.map.roads, 0), offset: 100 }
+  expect Roster(given).near(given.map, place, 300).size == 1
+  expect Roster(given).near(given.map, place, 299).is_empty()
+}

@@ -112,13 +112,11 @@ fn Network.broadcast<E>(
   is_mute = radio.is_down(scenario.nodes[sender].outages, now)
 
   @roster.advance(scenario, now)
-  for id in copy @roster.present {
+  range = scenario.settings.radio_range
+  for id in @roster.near(scenario.map, message.sender, range) {
     node = scenario.nodes[id]
     place = node.place_at(now) else panic("a node on the roster is on the road")
-    if id == sender
-        or not scenario.map.is_in_range(scenario.settings.radio_range, message.sender, place) {
-      continue
-    }
+    if id == sender or not scenario.map.is_in_range(range, message.sender, place) { continue }
 
     edit state = @states[id]
     if radio.loses(scenario.radio_loss, edit state.noise)
