@@ -4,6 +4,8 @@
 - Two relays on different branches of one side may both serve the other side of the ice. For that side, the road
   between them is taken as the difference between their drives to the ice, as the owner defined it, though the
   way by the fork is longer. Should it be the way by the fork? Their own branches aren't affected.
+- A truck that's heading for the ice, at a junction just at the warning distance, has its repeat counted as
+  `carried` (bug 5 in REVIEWS.md). The owner has asked for the other answers to stay. Should this one change?
 
 ## Rules that must always hold
 1. I'm alerted only when the ice lies ahead of me, within the set road distance.
@@ -30,6 +32,7 @@
 14. `clear-expire-after` never makes a warning expire sooner or later.
 15. A repeat from more than `radio-range` away by road silences nobody, and cancels no turn.
 16. Whether two nodes are in range depends only on how far apart they are.
+17. No drive is shorter than the straight line between its ends.
 
 Until it expires, an all-clear travels exactly as a warning does, so the rules for relays, above and below, hold
 for both.
@@ -83,6 +86,6 @@ for both.
 - A vehicle has a steady speed, and takes part only from its departure to its arrival.
 - A run lasts until the last observation has expired, and transmissions count even if nobody hears them. What
   a node sends during an outage counts as used.
-- Two junctions are joined by at most one street, which is no shorter than the straight line.
+- Two junctions are joined by at most one street. One between two junctions at the same point needs a length.
 - To rule out overflow, distances, routes and times are at most 1,000,000,000, coordinates are within
   100,000,000 of zero, and speeds are from 1 to 1,000 km/h.

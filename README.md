@@ -11,7 +11,7 @@ driver's warning distance and the transmissions used.
 driver     ice     reached at  warning distance  notice  report's age
 gritter    bridge     144.0 s    no live report
 early      bridge      90.0 s    no live report
-from-hill  bridge     275.4 s            1195 m  61.4 s        70.0 s
+from-hill  bridge     275.5 s            1196 m  61.5 s        70.0 s
 from-lake  bridge     299.1 s            1200 m  61.7 s        93.4 s
 from-town  bridge     252.9 s             170 m   8.7 s       100.1 s
 turns-off  -                -      no ice ahead
@@ -137,6 +137,10 @@ use it.
 | `clear ICE by NODE [at SECONDS]` | An all-clear, which needs no earlier report. With no time, it's when the truck last drives over the ice |
 | `outage NODE from SECONDS to SECONDS` | A time when every message to or from that node is lost |
 
+A street with no given length is its straight line rounded up to a whole metre. So each street can be up to a metre
+too long, and that adds up along a road in many short pieces. A given length that's short of the exact straight
+line, even by a fraction, is refused.
+
 Places along a road are whole metres, spread evenly along the straight line between its ends. `radio-range` and
 `carry-within` go by the exact points on the ground, and include the edge. The radio has no delay and no
 collisions, and all clocks agree.
@@ -152,7 +156,7 @@ that's up to 120 for each truck and observation, or 20 for each further kilometr
 | The town in test/large.sh, with 60 | 73,796 | 109,918 | 143,729 |
 
 ## What's proved
-The proofs cover the rules inside one node, and the rows of the drivers' table. They don't say that a warning
+The proofs cover the rules inside one node, the map's distances, and the rows of the drivers' table. They don't say that a warning
 will reach a driver. The simulation around the nodes is only tested: that it gives each one the scenario's map and
 settings, tells it where it is and whether it's a truck, passes on what it hears, and wakes it on time.
 
@@ -191,6 +195,8 @@ tested.
   message from such a spot silences nobody, and cancels no turn for a live warning.
 - **Range.** Two places count as within `radio-range` or `carry-within` just if the exact straight line between
   them is no longer than that. That the simulation asks this for each node on the road is only tested.
+- **Lengths.** No street is shorter than the straight line between its ends. That no whole drive is either, and that
+  a street with no given length is less than a metre too long, is only tested.
 - **Age.** A relay repeats only the very observation that it heard or reported, with the same time and
   kind, and never once that has expired. The compiler also refuses any code in a node that makes an
   observation or changes one.
@@ -219,12 +225,12 @@ the ice, and the road between relays that cancels them. Tests check all three ag
   it meets, on an approach or beyond it.
 
 The radio's losses, where a vehicle is on its route, the order of events, reading scenarios and the trace are tested
-too, and not proved. test/large.sh runs 3,600 junctions and about 4,000 nodes, which takes some 13 seconds
+too, and not proved. test/large.sh runs 3,600 junctions and about 4,000 nodes, which takes some 5 seconds
 and 270 MB. Each relay that hears of a patch keeps its own tree, so that town takes 70 MB with
 `carry-within 0`, and 5 GB with a warning distance of 6 km. The script then runs it again with an all-clear
-for each patch, which takes about 15 seconds and the same memory.
+for each patch, which takes about 6 seconds and the same memory.
 A message costs time only for the nodes that are on the road. test/day.sh runs a day with 100,000 cars, which takes
-about 4 seconds, and test/growth.sh checks that a run's time grows in step with its length.
+about 2 seconds, and test/growth.sh checks that a run's time grows in step with its length.
 Two scripts are run by hand. slow/short_all_clear.sh adds a run of that town with `clear-expire-after 120`, and
 slow/long_route.sh tries a route whose length would overflow.
 
