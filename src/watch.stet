@@ -131,6 +131,7 @@ pub fn Watch.contend(
   prove if @follows(map, settings) and drives.is_on_no_approach(map, place, reach, ice) {
     positions.is_empty()
   } by {
+    // The tree has no spot that the map doesn't put on a way to the ice.
     approaches.no_approach_is_made_up(@approaches, map, ice, reach, place)
   }
 
