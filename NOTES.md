@@ -67,7 +67,8 @@ for both.
   radio's range. A repeat from that side, or from nearer the ice, silences it for that side, within the limit
   of rule 15. There's no such rule across a fork.
 - Each road that runs onto the ice is a side of it. The road between two relays is the sum of their drives for
-  any two different sides, even when it's their turns for a third side that are in question.
+  any two different sides, even when it's their turns for a third side that are in question. A sender
+  that's equally far from the ice by two sides counts as on the side of the approach in question.
 - No rule sends a warning toward the ice.
 - A truck judges a repeat from where it is when it hears it, and first takes a turn for any approach that
   it has come onto while waiting. Nothing cancels its turn for an approach that it no longer serves.

@@ -156,9 +156,10 @@ that's up to 120 for each truck and observation, or 20 for each further kilometr
 | The town in test/large.sh, with 60 | 73,796 | 109,918 | 143,729 |
 
 ## What's proved
-The proofs cover the rules inside one node, the map's distances, and the rows of the drivers' table. They don't say that a warning
-will reach a driver. The simulation around the nodes is only tested: that it gives each one the scenario's map and
-settings, tells it where it is and whether it's a truck, passes on what it hears, and wakes it on time.
+The proofs cover the rules inside one node, the map's distances, and the rows of the drivers' table. They don't say
+that a warning will reach a driver. The simulation around the nodes is only tested: that it gives each one the
+scenario's map and settings, tells it where it is and whether it's a truck, passes on what it hears, and wakes it on
+time.
 
 Below, a *turn* is a relay's plan to repeat once its wait is over. What's said of a relay's warnings goes for its
 all-clears too. A relay is *before the ice* if a driver could get from its spot to the ice within the warning
@@ -213,7 +214,8 @@ and the table leave out times some 18,000 years away, which no scenario can give
 ## What's only tested
 That a repeat from farther back does silence a relay, and that a relay before a fork takes a turn for each
 branch, are proved only in terms of the code's own lookup of approaches. The same goes for turns from across
-the ice, and the road between relays that cancels them. Tests check all three against models that share nothing with it:
+the ice, and the road between relays that cancels them. Tests check all of these against models that share nothing
+with it:
 
 - The approaches are compared with a map that's walked metre by metre.
 - Generated towns have loops, one-way streets, trucks, losses, outages and several reports, and most have

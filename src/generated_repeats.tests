@@ -120,26 +120,25 @@ fn Town.positions(self, approaches: [Approach], spot: Spot) -> Map<Int, Int> {
   positions
 }
 
-// The road between two spots that each serve some approach: the difference between their drives to
+// The road between two spots that both serve an approach: the difference between their drives to
 // the ice, or the sum if they meet it on different sides.
-fn Town.road_between(self, approaches: [Approach], first: Spot, second: Spot) -> Int {
-  (first_drive, first_sides) = @drive_from(approaches, first)
-  (second_drive, second_sides) = @drive_from(approaches, second)
-  if first_sides.any(side => second_sides.has(side)) {
+fn Town.road_between(self, approaches: [Approach], served: Int, first: Spot, second: Spot) -> Int {
+  (first_drive, first_side) = @drive_from(approaches, served, first)
+  (second_drive, second_side) = @drive_from(approaches, served, second)
+  if first_side == second_side {
     (first_drive - second_drive).abs()
   } else {
     first_drive + second_drive
   }
 }
 
-// The length of the shortest drive to the ice, and the stretches by which it may meet the ice.
-fn Town.drive_from(self, approaches: [Approach], spot: Spot) -> (Int, List<Stretch>) {
+// The length of the shortest drive to the ice, and the stretch by which it meets the ice. A spot
+// that's equally far by two sides counts as on that of the approach in question.
+fn Town.drive_from(self, approaches: [Approach], served: Int, spot: Spot) -> (Int, Stretch) {
   positions = @positions(approaches, spot)
-  drive = positions.values().max() else panic("the spot is on an approach")
-  (
-    drive,
-    positions.keys().filter(index => positions[index] == drive).map(index => approaches[index][0]),
-  )
+  own = positions.keys().max_by(index => (positions[index], index == served))
+    else panic("the spot is on an approach")
+  (positions[own], approaches[own][0])
 }
 
 type Deed = repeats | carries | is_silenced_by(Int)
@@ -234,7 +233,7 @@ fn Model.hear(edit self, town: Town, now: Moment, seen: Seen, sender: Int) {
   for approach, position in town.positions(@approaches, spot) {
     if served.get(approach) is some(back)
         and back >= position
-        and town.road_between(@approaches, spot, origin) <= town.range {
+        and town.road_between(@approaches, approach, spot, origin) <= town.range {
       _ = @turns.swap_remove(approach)
     }
   }
@@ -286,7 +285,7 @@ fn acts_in(entries: [Entry], ice: Int) -> List<Act> {
   })
 }
 
-test "each relay repeats, carries and is silenced just when the rules say" (seed: u32) {
+fn expect_acts_by_the_rules(seed: u32) {
   town = town_of(seed)
   entries = entries_of(town.text, seed)
   by_node =
@@ -303,4 +302,13 @@ test "each relay repeats, carries and is silenced just when the rules say" (seed
 
     expect allowed.has(by_node.map(own => acts_in(own, ice)))
   }
+}
+
+test "each relay repeats, carries and is silenced just when the rules say" (seed: u32) {
+  expect_acts_by_the_rules(seed)
+}
+
+// Junction 4 is 600 m from ice i1 by either side, and its unit is 346 m behind another on one.
+test "a sender that's equally far by two sides is across the ice for the other side's approach" {
+  expect_acts_by_the_rules(4208818772)
 }
