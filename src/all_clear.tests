@@ -557,3 +557,38 @@ test "clear-expire-after can be set only once" with scenarios {
     }
   })
 }
+
+test "a truck that missed the all-clear alerts a driver, but no unit takes up its warning"
+    with scenarios {
+  expect_output(
+    """
+      expire-after 200
+      clear-expire-after 8
+      junction A 0 0
+      junction B 3000 0
+      road A B
+      ice black on A B 0
+      unit sensor on A B 0
+      unit back on A B 200
+      truck slow leaves 0 speed 2 via A B
+      report black by sensor at 0
+      clear black by sensor at 3
+      outage slow from 2 to 12
+      car ann leaves 0 speed 72 via B A
+      """,
+    """
+      driver  ice    reached at  warning distance  notice  report's age
+      slow    -               -      no ice ahead
+      ann     black     150.0 s       FALSE ALARM
+      Warned before 0 of 0 crossings of reported ice.
+      False alarms at 1 of 1 crossing of cleared ice.
+
+      relay   reports  repeats  carried  silenced
+      sensor        2        0        0         1
+      back          0        3        0         0
+      slow          0        0       39         1
+      Used 44 transmissions. Receptions: 84 heard, 7 lost.
+
+      """,
+  )
+}

@@ -238,3 +238,31 @@ test "the largest carry-within reaches across the largest map" with scenarios {
 
     """)
 }
+
+test "a truck's repeats count as carried until it's on an approach, and once it's past the ice"
+    with scenarios {
+  expect_output(
+    """
+      expire-after 400
+      repeat-every 20
+      junction A 0 0
+      junction B 3000 0
+      road A B
+      ice black on A B 1500
+      unit sensor on A B 1500
+      truck gritter leaves 0 speed 36 via A B
+      report black by gritter at 10
+      """,
+    """
+      driver   ice    reached at  warning distance   notice  report's age
+      gritter  black     150.0 s            1000 m  100.0 s        40.0 s
+      Warned before 1 of 1 crossing of reported ice.
+
+      relay    reports  repeats  carried  silenced
+      sensor         0       14        0         0
+      gritter        1        5        9         0
+      Used 29 transmissions. Receptions: 6 heard, 0 lost.
+
+      """,
+  )
+}

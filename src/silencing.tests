@@ -162,3 +162,100 @@ test "a repeat silences from as far by road as the radio's range, and no farther
       """,
   )
 }
+
+// On map a, east is 300 m by road from north. On map b, it's 350 m from north and from south.
+test "where three roads meet at the ice, the road between any two sides is the sum of the drives"
+    with scenarios {
+  expect_output(
+    """
+      expire-after 60
+      junction a 0 0
+      junction a-east 800 0
+      junction a-north 0 800
+      junction a-south 0 -800
+      road a a-east
+      road a a-north
+      road a a-south
+      ice a on a a-east 0
+      unit east-a on a a-east 200
+      unit behind-a on a a-east 450
+      unit north-a on a a-north 100
+      report a by east-a at 0
+      junction b 5000 0
+      junction b-east 5800 0
+      junction b-north 5000 800
+      junction b-south 5000 -800
+      road b b-east
+      road b b-north
+      road b b-south
+      ice b on b b-east 0
+      unit east-b on b b-east 200
+      unit behind-b on b b-east 450
+      unit north-b on b b-north 150
+      unit south-b on b b-south 150
+      report b by east-b at 0
+      """,
+    """
+      driver  ice  reached at  warning distance  notice  report's age
+      Warned before 0 of 0 crossings of reported ice.
+
+      relay     reports  repeats  carried  silenced
+      east-a          1        0        0        11
+      behind-a        0       12        0         0
+      north-a         0       12        0         0
+      east-b          1       11        0         0
+      behind-b        0       12        0         0
+      north-b         0       12        0         0
+      south-b         0       12        0         0
+      Used 73 transmissions. Receptions: 122 heard, 0 lost.
+
+      """,
+  )
+}
+
+// `left` and `right` are 250 m and 240 m from the ice, and 470 m apart by the fork.
+test "between two branches of one side, the road is the difference between the drives"
+    with scenarios {
+  expect_output(
+    """
+      expire-after 10
+      junction W -500 0
+      junction F 10 0
+      junction L 970 280
+      junction R 970 -280
+      road W F
+      road F L
+      road F R
+      ice black on W F 500
+      unit left on F L 240
+      unit behind on F L 490
+      unit right on F R 230
+      report black by left at 0
+      """,
+    """
+          0.0000  left reports black (seen at 0.0 s)
+          0.0000  behind hears black (seen at 0.0 s) from left
+          0.0000  right hears black (seen at 0.0 s) from left
+          0.0501  behind repeats black (seen at 0.0 s)
+          0.0501  left hears black (seen at 0.0 s) from behind
+          0.0761  right repeats black (seen at 0.0 s)
+          0.0761  left hears black (seen at 0.0 s) from right
+          5.0501  behind repeats black (seen at 0.0 s)
+          5.0501  left hears black (seen at 0.0 s) from behind
+          5.0761  right repeats black (seen at 0.0 s)
+          5.0761  left hears black (seen at 0.0 s) from right
+          5.0761  left is silenced on black (seen at 0.0 s) by right
+
+      driver  ice  reached at  warning distance  notice  report's age
+      Warned before 0 of 0 crossings of reported ice.
+
+      relay   reports  repeats  carried  silenced
+      left          1        0        0         1
+      behind        0        2        0         0
+      right         0        2        0         0
+      Used 5 transmissions. Receptions: 6 heard, 0 lost.
+
+      """,
+    args: "- --trace",
+  )
+}
