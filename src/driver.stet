@@ -16,9 +16,7 @@ pub type Driver {
   pub readonly ever_heard: ProofOnly<List<Observation>> = proof_only([]),  // All that came live.
 }
   claim every patch, observation in @heard { observation.patch == patch }
-  claim every earlier in @ever_heard {
-    @heard.get(earlier.patch) is some(held) and not warnings.is_newer(earlier, held)
-  }
+  claim every earlier in @ever_heard { warnings.is_up_to(@heard.get(earlier.patch), earlier) }
 
   // Only an all-clear makes a driver forget an alert, so until then `check` can't raise it again.
   claim every method {
@@ -43,8 +41,7 @@ pub fn Driver.hear(edit self, settings: Settings, now: Moment, observation: Obse
   // A live observation is kept exactly as it came, unless one that's at least as new is known.
   claim result
     == (warnings.is_in_date(observation, settings, now)
-      and not ((old @heard).get(observation.patch) is some(known)
-        and not warnings.is_newer(observation, known)))
+      and not warnings.is_up_to((old @heard).get(observation.patch), observation))
   claim every patch: Patch {
     @heard.get(patch)
       == if result and patch == observation.patch {
@@ -57,11 +54,14 @@ pub fn Driver.hear(edit self, settings: Settings, now: Moment, observation: Obse
   claim @alerted == old @alerted
   claim if warnings.is_in_date(observation, settings, now) { @ever_heard.has(observation) }
 
-  if not observation.is_live(settings, now) { return false }
-  @ever_heard = proof_only(@ever_heard + [observation])
-  if @heard.get(observation.patch) is some(known) and not observation.is_newer_than(known) {
-    return false
-  }
+  @ever_heard = proof_only(
+    if warnings.is_in_date(observation, settings, now) {
+      @ever_heard + [observation]
+    } else {
+      @ever_heard
+    }
+  )
+  if not observation.is_news(settings, now, @heard.get(observation.patch)) { return false }
 
   @heard[observation.patch] = observation
   true

@@ -8,15 +8,15 @@ import ./approaches { ApproachId }
 // All that goes over the air. A repeat has a new sender and the same observation.
 pub data Message { observation: Observation, sender: Place }
 
-// A watch ends when its observation expires. The observation stays in `newest`, since an all-clear
-// has to keep out the older warnings for as long as they're live.
+// A watch ends when its observation expires. The observation then moves to `expired`, since an
+// all-clear has to keep out the older warnings for as long as they're live.
 pub type Relay {
   pub readonly kind: RelayKind,
   pub readonly watches: Map<Patch, Watch> = Map(),
-  pub readonly newest: Map<Patch, Observation> = Map(),
+  pub readonly expired: Map<Patch, Observation> = Map(),
 }
   claim every patch, held in @watches {
-    held.observation.patch == patch and @newest.get(patch) == held.observation
+    held.observation.patch == patch and not @expired.has(patch)
   }
   claim every method { @kind == old @kind }
 
@@ -28,9 +28,20 @@ pub type Relay {
   }
 
 pub fn Relay.new(kind: RelayKind) -> Relay {
-  claim result.kind == kind and result.watches.is_empty() and result.newest.is_empty()
+  claim result.kind == kind and result.watches.is_empty() and result.expired.is_empty()
 
   Relay { kind }
+}
+
+// The newest observation that the relay has had of a patch, whether or not it's still live.
+fn Relay.newest(self, patch: Patch) -> Observation? {
+  claim result == @newest_known(patch)
+
+  if @watches.get(patch) is some(held) { held.observation } else { @expired.get(patch) }
+}
+
+spec fn Relay.newest_known(self, patch: Patch) -> Observation? {
+  @watches.get(patch)?.observation else @expired.get(patch)
 }
 
 // Whether the relay has been given this map and these settings all along.
@@ -49,14 +60,14 @@ spec fn Relay.is_news(self, settings: Settings, now: Moment, observation: Observ
 
 // Whether the relay has had this observation, or a newer one of its patch.
 spec fn Relay.is_up_to(self, past: Observation) -> Bool {
-  @newest.get(past.patch) is some(known) and not warnings.is_newer(past, known)
+  warnings.is_up_to(@newest_known(past.patch), past)
 }
 
 spec fn Relay.differs_only_for(self, before: Relay, changed: Patch) -> Bool {
   every patch: Patch {
     patch == changed
       or (identical(@watches.get(patch), before.watches.get(patch))
-        and @newest.get(patch) == before.newest.get(patch))
+        and @expired.get(patch) == before.expired.get(patch))
   }
 }
 
@@ -69,7 +80,7 @@ pub fn Relay.report(
   place: Place,
   observation: Observation,
 ) -> Message? {
-  claim if (old @newest).get(observation.patch) is some(before)
+  claim if (old self).newest_known(observation.patch) is some(before)
       and warnings.is_newer(before, observation) {
     result is none and identical(self, old self)
   } else {
@@ -91,12 +102,9 @@ pub fn Relay.report(
   claim @differs_only_for(old self, observation.patch)
   claim if (old self).follows(map, settings) { @follows(map, settings) }
 
-  if @newest.get(observation.patch) is some(known) and known.is_newer_than(observation) {
-    return none
-  }
+  if @newest(observation.patch) is some(known) and known.is_newer_than(observation) { return none }
 
-  @watches[observation.patch] = Watch(map, settings, observation.observed_at, observation)
-  @newest[observation.patch] = observation
+  @keep(Watch(map, settings, observation.observed_at, observation))
   Message { observation, sender: place }
 }
 
@@ -231,7 +239,7 @@ pub fn Relay.hear(
 
   // Only news is remembered, and the relay is up to date with every live observation that it hears.
   claim if not (old self).is_news(settings, now, message.observation) {
-    identical(@newest, old @newest)
+    every patch: Patch { @newest_known(patch) == (old self).newest_known(patch) }
   }
 
   claim if warnings.is_in_date(message.observation, settings, now) {
@@ -239,19 +247,28 @@ pub fn Relay.hear(
   }
 
   observation = message.observation
-  if not observation.is_live(settings, now) { return false }
-
-  if not (@newest.get(observation.patch) is some(known) and not observation.is_newer_than(known)) {
+  if observation.is_news(settings, now, @newest(observation.patch)) {
     var fresh = Watch(map, settings, now, observation)
     fresh.contend(map, settings, @kind, now, place, @pending(settings, now, observation.patch))
-    @watches[observation.patch] = fresh
-    @newest[observation.patch] = observation
+    @keep(fresh)
   }
 
   // An older observation can't stand in for the newer one that this relay has to pass on.
   edit held = @watches.get(observation.patch) else return false
   prove if (old self).follows(map, settings) { held.follows(map, settings) }
-  held.observation == observation and held.hear_repeat(map, settings, now, place, message.sender)
+  held.observation == observation
+    and observation.is_live(settings, now)
+    and held.hear_repeat(map, settings, now, place, message.sender)
+}
+
+// Replaces all that the relay had for this watch's patch.
+fn Relay.keep(edit self, take fresh: Watch) {
+  proved require not (@newest_known(fresh.observation.patch) is some(known)
+    and warnings.is_newer(known, fresh.observation))
+
+  patch = fresh.observation.patch
+  _ = @expired.swap_remove(patch)
+  @watches[patch] = fresh
 }
 
 // The duties that a newer observation takes over. If it started the wait again, frequent reports
@@ -292,7 +309,7 @@ pub fn Relay.wake(
   claim every _, held in @watches { (old self).holds(held.observation) }
 
   // No warning is repeated after a newer all-clear was heard, even once that has expired.
-  claim identical(@newest, old @newest)
+  claim every patch: Patch { @newest_known(patch) == (old self).newest_known(patch) }
   claim every past: Observation {
     if (old self).is_up_to(past) {
       every message in result {
@@ -337,7 +354,7 @@ pub fn Relay.wake(
 
   claim if (old self).follows(map, settings) { @follows(map, settings) }
 
-  @watches.retain((_, held) => held.observation.is_live(settings, now))
+  @end_expired_watches(settings, now)
 
   var repeats = List<Message>()
   spec live = @watches
@@ -364,4 +381,32 @@ pub fn Relay.wake(
   }
 
   repeats
+}
+
+fn Relay.end_expired_watches(edit self, settings: Settings, now: Moment) {
+  claim every patch: Patch { @newest_known(patch) == (old self).newest_known(patch) }
+  claim every patch, held in @watches {
+    held.observation.is_live(settings, now) and identical((old @watches).get(patch), some(held))
+  }
+
+  claim every patch, before in old @watches {
+    if before.observation.is_live(settings, now) { @watches.has(patch) }
+  }
+
+  for patch, held in @watches {
+    invariant every other: Patch {
+      @expired.get(other)
+        == if not _rest.has(other)
+            and @watches.get(other) is some(done)
+            and not done.observation.is_live(settings, now) {
+              some(done.observation)
+            } else {
+              (old @expired).get(other)
+            }
+    }
+
+    if not held.observation.is_live(settings, now) { @expired[patch] = held.observation }
+  }
+
+  @watches.retain((_, held) => held.observation.is_live(settings, now))
 }

@@ -118,7 +118,7 @@ test "an all-clear replaces an older warning, which is never repeated again" {
   expect relay.run_out() == [(12, clear_at(3)), (13, clear_at(3)), (18, clear_at(3))]
 
   // The all-clear has now expired, and is all that the relay remembers.
-  expect relay.watches.is_empty() and relay.newest.values() == [clear_at(3)]
+  expect relay.watches.is_empty() and relay.expired.values() == [clear_at(3)]
   expect not relay.hears(23, seen_at(2))
   expect relay.run_out() == []
 }

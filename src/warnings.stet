@@ -66,3 +66,17 @@ pub spec fn is_newer(first: Observation, second: Observation) -> Bool {
       and first.kind is :warning
       and second.kind is :all_clear)
 }
+
+// Whether a node should keep this observation, given the newest that it has of the same patch.
+pub fn Observation.is_news(self, settings: Settings, now: Moment, newest: Observation?) -> Bool {
+  claim result == (is_in_date(self, settings, now) and not is_up_to(newest, self))
+
+  if not @is_live(settings, now) { return false }
+  known = newest else return true
+  @is_newer_than(known)
+}
+
+// Whether a node whose newest observation of a patch is this one has had `past`, or a newer one.
+pub spec fn is_up_to(newest: Observation?, past: Observation) -> Bool {
+  newest is some(known) and not is_newer(past, known)
+}
