@@ -1,5 +1,4 @@
 // The rules in every truck and roadside unit, which keep a watch for each patch that they know of.
-import ./drives
 import ./roads { Place, RoadMap }
 import ./warnings { Observation, Patch, Settings }
 import ./watch { Duties, RelayKind, Watch }
@@ -38,37 +37,6 @@ fn Relay.newest(self, patch: Patch) -> Observation? {
   claim result == @newest_known(patch)
 
   if @watches.get(patch) is some(held) { held.observation } else { @expired.get(patch) }
-}
-
-spec fn Relay.newest_known(self, patch: Patch) -> Observation? {
-  @watches.get(patch)?.observation else @expired.get(patch)
-}
-
-// Whether the relay has been given this map and these settings all along.
-spec fn Relay.follows(self, map: RoadMap, settings: Settings) -> Bool {
-  every _, held in @watches { held.follows(map, settings) }
-}
-
-spec fn Relay.holds(self, observation: Observation) -> Bool {
-  @watches.get(observation.patch) is some(held) and held.observation == observation
-}
-
-// Whether an observation is live, and newer than any that the relay has had of its patch.
-spec fn Relay.is_news(self, settings: Settings, now: Moment, observation: Observation) -> Bool {
-  warnings.is_in_date(observation, settings, now) and not @is_up_to(observation)
-}
-
-// Whether the relay has had this observation, or a newer one of its patch.
-spec fn Relay.is_up_to(self, past: Observation) -> Bool {
-  warnings.is_up_to(@newest_known(past.patch), past)
-}
-
-spec fn Relay.differs_only_for(self, before: Relay, changed: Patch) -> Bool {
-  every patch: Patch {
-    patch == changed
-      or (identical(@watches.get(patch), before.watches.get(patch))
-        and @expired.get(patch) == before.expired.get(patch))
-  }
 }
 
 // Announces the relay's own observation, unless it holds a newer one, as a warning from the instant
@@ -117,134 +85,28 @@ pub fn Relay.hear(
   place: Place,
   message: Message,
 ) -> Bool {
-  // No observation is made up or changed on its way in.
-  claim every _, held in @watches {
-    held.observation == message.observation or (old self).holds(held.observation)
-  }
-
-  // No message puts off a live duty, even with a newer observation. And one from another branch,
-  // or from beyond the radio's range by road, cancels no duty for the relay's own.
-  claim if (old self).follows(map, settings) {
-    every patch, before in old @watches {
-      every duty, due in before.duties {
-        if before.observation.is_live(settings, now) {
-          @watches.get(patch) is some(after)
-            and (after.duties.get(duty) == due
-              or after.may_cancel(duty, map, settings, place, message.sender))
-        }
-      }
-    }
-  }
-
-  // Nothing stops a repeat that the relay set out to make from no approach, wherever it is by now.
-  claim every patch, before in old @watches {
-    if before.observation.is_live(settings, now) and before.duties.get(:off_approach) is some(due) {
-      @watches.get(patch) is some(after) and after.duties.get(:off_approach) == due
-    }
-  }
-
-  // A message from no approach silences nobody, and cancels no live duty.
-  claim if (old self).follows(map, settings)
-      and drives.is_on_no_approach(
-        map, message.sender, settings.warning_distance, message.observation.patch.place,
-      ) {
-    not result and every patch, before in old @watches {
-      every duty, due in before.duties {
-        if before.observation.is_live(settings, now) {
-          @watches.get(patch) is some(after) and after.duties.get(duty) == due
-        }
-      }
-    }
-  }
-
-  // What counts is where the relay is now. Unless it's near enough to serve the other side of the
-  // ice, it's only ever silenced by a sender whose drivers will pass it within the radio's range.
-  claim if result and (old self).follows(map, settings) {
-    ice = message.observation.patch.place
-    @watches.get(message.observation.patch) is some(after)
-      and any _, distance in after.served_from(map, settings, place) {
-        distance < 0
-          or drives.is_behind(map, message.sender, place, distance, settings.radio_range, ice)
-      }
-  }
-
-  // Nor does it go on waiting to repeat for an approach that the sender has served.
-  claim if message.observation.is_live(settings, now)
-      and @watches.get(message.observation.patch) is some(after)
-      and after.observation == message.observation {
-    every duty, _ in after.duties {
-      not (duty is :serve(approach)
-        and watch.is_served(
-          approach,
-          settings,
-          after.served_from(map, settings, place),
-          after.served_from(map, settings, message.sender),
-        ))
-    }
-  }
-
-  // News is kept. The relay takes every duty that it can from here, but those that the sender
-  // served.
+  // Hearing: news is taken up, a live repeat is judged by its watch, and nothing else has an
+  // effect.
   claim if (old self).is_news(settings, now, message.observation) {
-    pending = (old self).pending(settings, now, message.observation.patch)
+    @has_taken_up(old self, map, settings, now, place, message)
+  } else if (old self).holds(message.observation)
+      and warnings.is_in_date(message.observation, settings, now) {
+    @has_heard_repeat(old self, map, settings, now, place, message)
+  } else {
+    not result and identical(self, old self)
+  }
+
+  // Waiting: no message puts off a live duty, even with a newer observation.
+  claim @keeps_live_duties(old self, map, settings, now, place, message)
+
+  // Branches: a relay is silenced only by a sender that may cancel one of its duties.
+  claim if result {
     @watches.get(message.observation.patch) is some(after)
-      and after.observation == message.observation
-      and after.awaits_round_after(settings, now)
-      and after.duties.get(:off_approach)
-        == after.due_off_approach(pending, map, settings, @kind, now, place)
-      and every approach: ApproachId {
-        own = after.served_from(map, settings, place)
-        is_served =
-          watch.is_served(approach, settings, own, after.served_from(map, settings, message.sender))
-        after.cancelled.has(approach) == is_served
-          and (is_served
-            or after.duties.get(:serve(approach))
-              == watch.due_for(approach, pending, settings, now, own))
-      }
-  }
-
-  // So on a way to the ice, news sets the relay waiting unless the sender is close behind it.
-  claim if (old self).is_news(settings, now, message.observation)
-      and @watches.get(message.observation.patch) is some(after) {
-    own = after.served_from(map, settings, place)
-    watch.are_by_road(own, map, settings, place, message.observation.patch.place)
-      and every approach, _ in own {
-        after.duties.has(:serve(approach))
-          or after.may_cancel(:serve(approach), map, settings, place, message.sender)
-      }
-  }
-
-  // On no approach, but near enough to the ice, it does so whoever the sender is.
-  claim if (old self).is_news(settings, now, message.observation)
-      and watch.is_near_off_approach(map, settings, @kind, place, message.observation.patch.place) {
-    not result
-      and @watches.get(message.observation.patch) is some(after)
-      and after.duties.has(:off_approach)
-  }
-
-  // A repeat of the live observation that's held cancels just the duties that its sender served.
-  // That doesn't put off the next round.
-  claim if (old @watches).get(message.observation.patch) is some(before)
-      and before.observation == message.observation
-      and message.observation.is_live(settings, now) {
-    @watches.get(message.observation.patch) is some(after)
-      and after.observation == before.observation
-      and after.has_heard(before, map, settings, now, place, message.sender)
-  } else if not (old self).is_news(settings, now, message.observation) {
-    every patch: Patch { identical(@watches.get(patch), (old @watches).get(patch)) }
+      and after.is_silenced_by(map, settings, place, message.sender)
   }
 
   claim @differs_only_for(old self, message.observation.patch)
   claim if (old self).follows(map, settings) { @follows(map, settings) }
-
-  // Only news is remembered, and the relay is up to date with every live observation that it hears.
-  claim if not (old self).is_news(settings, now, message.observation) {
-    every patch: Patch { @newest_known(patch) == (old self).newest_known(patch) }
-  }
-
-  claim if warnings.is_in_date(message.observation, settings, now) {
-    @is_up_to(message.observation)
-  }
 
   observation = message.observation
   if observation.is_news(settings, now, @newest(observation.patch)) {
@@ -255,7 +117,6 @@ pub fn Relay.hear(
 
   // An older observation can't stand in for the newer one that this relay has to pass on.
   edit held = @watches.get(observation.patch) else return false
-  prove if (old self).follows(map, settings) { held.follows(map, settings) }
   held.observation == observation
     and observation.is_live(settings, now)
     and held.hear_repeat(map, settings, now, place, message.sender)
@@ -409,4 +270,93 @@ fn Relay.end_expired_watches(edit self, settings: Settings, now: Moment) {
   }
 
   @watches.retain((_, held) => held.observation.is_live(settings, now))
+}
+
+spec fn Relay.newest_known(self, patch: Patch) -> Observation? {
+  @watches.get(patch)?.observation else @expired.get(patch)
+}
+
+// Whether the relay has been given this map and these settings all along.
+spec fn Relay.follows(self, map: RoadMap, settings: Settings) -> Bool {
+  every _, held in @watches { held.follows(map, settings) }
+}
+
+spec fn Relay.holds(self, observation: Observation) -> Bool {
+  @watches.get(observation.patch) is some(held) and held.observation == observation
+}
+
+// Whether an observation is live, and newer than any that the relay has had of its patch.
+spec fn Relay.is_news(self, settings: Settings, now: Moment, observation: Observation) -> Bool {
+  warnings.is_in_date(observation, settings, now) and not @is_up_to(observation)
+}
+
+// Whether the relay has had this observation, or a newer one of its patch.
+spec fn Relay.is_up_to(self, past: Observation) -> Bool {
+  warnings.is_up_to(@newest_known(past.patch), past)
+}
+
+spec fn Relay.differs_only_for(self, before: Relay, changed: Patch) -> Bool {
+  every patch: Patch {
+    patch == changed
+      or (identical(@watches.get(patch), before.watches.get(patch))
+        and @expired.get(patch) == before.expired.get(patch))
+  }
+}
+
+// The relay has a new watch for the message's observation, which takes over the pending duties.
+spec fn Relay.has_taken_up(
+  self,
+  before: Relay,
+  map: RoadMap,
+  settings: Settings,
+  now: Moment,
+  place: Place,
+  message: Message,
+) -> Bool {
+  patch = message.observation.patch
+  @watches.get(patch) is some(after)
+    and after.observation == message.observation
+    and before.pending(settings, now, patch) returns _
+    and after.has_begun(
+      before.pending(settings, now, patch),
+      map,
+      settings,
+      @kind,
+      now,
+      place,
+      message.sender,
+    )
+}
+
+// The watch that the relay already had for the message's observation has heard it again.
+spec fn Relay.has_heard_repeat(
+  self,
+  before: Relay,
+  map: RoadMap,
+  settings: Settings,
+  now: Moment,
+  place: Place,
+  message: Message,
+) -> Bool {
+  before.watches.get(message.observation.patch) is some(held)
+    and @watches.get(message.observation.patch) is some(after)
+    and after.observation == held.observation
+    and after.has_heard(held, map, settings, now, place, message.sender)
+}
+
+// If the relay had a live observation of the message's patch, its duties are kept.
+spec fn Relay.keeps_live_duties(
+  self,
+  before: Relay,
+  map: RoadMap,
+  settings: Settings,
+  now: Moment,
+  place: Place,
+  message: Message,
+) -> Bool {
+  held = before.watches.get(message.observation.patch) else return true
+  if not warnings.is_in_date(held.observation, settings, now) { return true }
+
+  @watches.get(message.observation.patch) is some(after)
+    and after.keeps(held.duties, map, settings, place, message.sender)
 }

@@ -175,30 +175,9 @@ pub fn Watch.hear_repeat(
   claim @has_heard(old self, map, settings, now, place, sender)
   claim result == (not (old @duties).is_empty() and @duties.is_empty())
 
-  // On the map itself, a repeat from another branch, or from beyond the radio's range by road,
-  // cancels no duty for the relay's own.
-  claim if @follows(map, settings) {
-    every duty, _ in old @duties {
-      @duties.has(duty) or @may_cancel(duty, map, settings, place, sender)
-    }
-  }
-
-  claim if result and @follows(map, settings) {
-    any _, distance in @served_from(map, settings, place) {
-      distance < 0
-        or drives.is_behind(
-          map, sender, place, distance, settings.radio_range, @observation.patch.place,
-        )
-    }
-  }
-
-  // And one from no approach cancels none at all.
-  claim if @follows(map, settings)
-      and drives.is_on_no_approach(
-        map, sender, settings.warning_distance, @observation.patch.place,
-      ) {
-    not result and every duty, due in old @duties { @duties.get(duty) == due }
-  }
+  // Those go by the code's own lookup of approaches, and these by the map itself.
+  claim @keeps(old @duties, map, settings, place, sender)
+  claim if result { @is_silenced_by(map, settings, place, sender) }
 
   if @duties.is_empty() { return false }
 
@@ -305,7 +284,7 @@ pub spec fn Watch.follows(self, map: RoadMap, settings: Settings) -> Bool {
 
 // Whether these positions are what the map calls for. On a way to the ice there is one, and on no
 // approach there's none. Each is the true distance from the ice, unless it's from across it.
-pub spec fn are_by_road(
+spec fn are_by_road(
   positions: Positions,
   map: RoadMap,
   settings: Settings,
@@ -321,23 +300,52 @@ pub spec fn are_by_road(
     }
 }
 
-// Whether a duty is for an approach that the relay is across the ice from, or on which a driver at
-// the sender would pass it within the radio's range by road.
-pub spec fn Watch.may_cancel(
+// Whether the map lets a sender cancel a relay's duty for an approach. One that's on no approach
+// never may. On an approach that the relay is on, a driver at the sender has to pass it within the
+// radio's range by road, which rules out the other branches.
+spec fn Watch.may_cancel(
   self,
-  duty: Duty,
+  approach: ApproachId,
   map: RoadMap,
   settings: Settings,
   place: Place,
   sender: Place,
 ) -> Bool {
-  duty is :serve(approach)
+  if not @follows(map, settings) { return true }
+
+  ice = @observation.patch.place
+  not drives.is_on_no_approach(map, sender, settings.warning_distance, ice)
     and @served_from(map, settings, place) returns _
     and @served_from(map, settings, place).get(approach) is some(distance)
-    and (distance < 0
-      or drives.is_behind(
-        map, sender, place, distance, settings.radio_range, @observation.patch.place,
-      ))
+    and (distance < 0 or drives.is_behind(map, sender, place, distance, settings.radio_range, ice))
+}
+
+// Whether each of these duties is still due at the same time, unless the sender may cancel it. No
+// sender may cancel one from no approach, wherever the relay is by now.
+pub spec fn Watch.keeps(
+  self,
+  duties: Duties,
+  map: RoadMap,
+  settings: Settings,
+  place: Place,
+  sender: Place,
+) -> Bool {
+  every duty, due in duties {
+    @duties.get(duty) == due
+      or (duty is :serve(approach) and @may_cancel(approach, map, settings, place, sender))
+  }
+}
+
+// Whether the relay has no duty left, and the sender may cancel one.
+pub spec fn Watch.is_silenced_by(
+  self,
+  map: RoadMap,
+  settings: Settings,
+  place: Place,
+  sender: Place,
+) -> Bool {
+  @duties.is_empty()
+    and any approach: ApproachId { @may_cancel(approach, map, settings, place, sender) }
 }
 
 // Whether `start` is the first round to begin after `now`. It says nothing before the observation,
@@ -385,6 +393,38 @@ spec fn Watch.is_contending(
     and @duties.get(:off_approach) == @due_off_approach(pending, map, settings, kind, now, place)
     and every approach: ApproachId {
       @duties.get(:serve(approach)) == due_for(approach, pending, settings, now, positions)
+    }
+}
+
+// What news does. The relay takes every duty that it can from here, but those that the sender
+// served.
+pub spec fn Watch.has_begun(
+  self,
+  pending: Duties,
+  map: RoadMap,
+  settings: Settings,
+  kind: RelayKind,
+  now: Moment,
+  place: Place,
+  sender: Place,
+) -> Bool {
+  if not (@served_from(map, settings, place) returns _) { return false }
+
+  (own, ice) = (@served_from(map, settings, place), @observation.patch.place)
+  @follows(map, settings)
+    and are_by_road(own, map, settings, place, ice)
+    and @awaits_round_after(settings, now)
+    and @duties.get(:off_approach) == @due_off_approach(pending, map, settings, kind, now, place)
+    and (not is_near_off_approach(map, settings, kind, place, ice) or @duties.has(:off_approach))
+    and (own.is_empty() or @served_from(map, settings, sender) returns _)
+    and every approach: ApproachId {
+      if own.has(approach)
+          and is_served(approach, settings, own, @served_from(map, settings, sender)) {
+        @cancelled.has(approach) and @may_cancel(approach, map, settings, place, sender)
+      } else {
+        not @cancelled.has(approach)
+          and @duties.get(:serve(approach)) == due_for(approach, pending, settings, now, own)
+      }
     }
 }
 
@@ -437,7 +477,7 @@ pub spec fn Watch.has_woken(
 
 // When a relay at these positions is due for an approach. Its wait begins `now`, unless it has a
 // duty pending.
-pub spec fn due_for(
+spec fn due_for(
   approach: ApproachId,
   pending: Duties,
   settings: Settings,
@@ -448,7 +488,7 @@ pub spec fn due_for(
 }
 
 // The same for the duty of a relay that's on no approach, which waits as long as one at the ice.
-pub spec fn Watch.due_off_approach(
+spec fn Watch.due_off_approach(
   self,
   pending: Duties,
   map: RoadMap,
@@ -491,7 +531,7 @@ spec fn is_within_limit(
 // Whether a sender is at least as far back on an approach as the relay, and within the radio's
 // range of it by road. That road is the difference between their drives to the ice, or the sum if
 // they're on different sides of it.
-pub spec fn is_served(
+spec fn is_served(
   approach: ApproachId,
   settings: Settings,
   relay: Positions,
