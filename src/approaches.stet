@@ -10,31 +10,44 @@
 part proofs/approaches
 
 import ./drives
-import ./roads { JunctionId, Metres, Place, RoadId, RoadMap }
+import ./roads { JunctionId, Length, Metres, Place, RoadId, RoadMap }
 
 pub type ApproachId = distinct Int
 
-// How far before the ice a spot is, by road. It's negative for one that's past the ice.
-pub type Position = Int where -1_000_000_000 <= it <= 1_000_000_000
+// Each road that runs onto the ice is a side of it.
+pub type Side = RoadId
+
+// Where a spot is, for one approach that it serves: on that approach, or across the ice from it.
+// Both have the length of the spot's own shortest drive to the ice.
+pub type Position = on(Metres) | across(Length)
+
+// What a relay can serve from one spot. On no approach, both fields are empty.
+pub data Coverage {
+  positions: Map<ApproachId, Position>,
+  sides: List<Side>,  // Those by which the spot is nearest to the ice. Only a tie gives several.
+}
 
 // One road of the tree, as far as `end`, which is the whole road unless the ice is on it.
 data Leg {
   road: RoadId,
   end: Metres,
   distance: Metres,  // From `end` to the ice.
-  side: RoadId,      // The road on which its traffic meets the ice.
+  side: Side,        // Where its traffic meets the ice.
   next: Size?,       // The index of the leg that it leads into, which comes before it.
 }
 
 // The approaches through a leg are numbered in a row, so that a large tree stays small.
 data Span { first: Size, count: Size }
 
+// The tree's drive from one lane to the ice, and the approaches that it's on.
+data Way { distance: Metres, side: Side, span: Span }
+
 pub type Approaches {
   reach: Metres,
   legs: List<Leg>,
   spans: List<Span>,  // One for each leg.
   leg_on: Map<RoadId, Size>,
-  sides: List<(RoadId, Span)>,
+  sides: List<(Side, Span)>,
 }
   claim are_numbered(@legs, @spans)
   claim every road, index in @leg_on { @legs.get(index) is some(leg) and leg.road == road }
@@ -179,7 +192,7 @@ pub fn Approaches.to(map: RoadMap, ice: Place, reach: Metres) -> Approaches {
 
   legs = grow_tree(map, ice, reach)
   spans = number_approaches(legs)
-  var leg_on = Map<RoadId, Size>(), sides = List<(RoadId, Span)>()
+  var leg_on = Map<RoadId, Size>(), sides = List<(Side, Span)>()
   for index, leg in legs {
     leg_on[leg.road] = index
     if leg.next is none { sides.push((leg.side, spans[index])) }
@@ -194,20 +207,15 @@ pub fn Approaches.at(self, map: RoadMap, place: Place) -> Map<ApproachId, Metres
   claim every approach, distance in result { @has_spot(map, place, approach, distance) }
   claim if @includes(map, place, @reach) { not result.is_empty() }
 
-  (nearest, _) = @way_from(map, place) else return Map()
   var distances = Map<ApproachId, Metres>()
-  lanes = map.lanes_at(place)
-  for index, lane in lanes {
-    invariant not distances.is_empty()
-      or every done in lanes[..index] { not @is_within(done, nearest) }
+  for index, way in @shortest_ways(map, place) {
+    invariant index == 0 or not distances.is_empty()
 
-    (distance, _, span) = @locate(lane) else continue
-    if distance > nearest { continue }
-    for number in span.first..span.first + span.count {
-      invariant number == span.first or not distances.is_empty()
+    for number in way.span.first..way.span.first + way.span.count {
+      invariant number == way.span.first or not distances.is_empty()
       invariant every approach, known in distances { @has_spot(map, place, approach, known) }
 
-      distances[ApproachId(number)] = distance
+      distances[ApproachId(number)] = way.distance
     }
   }
 
@@ -217,62 +225,67 @@ pub fn Approaches.at(self, map: RoadMap, place: Place) -> Map<ApproachId, Metres
 // The approaches that a relay can serve from a spot. Besides its own, it can serve those from the
 // other sides of the ice if its radio reaches across. Otherwise one lost report could leave a whole
 // side unwarned, while the relays that could reach it were silenced for their own side.
-pub fn Approaches.served_from(
-  self,
-  map: RoadMap,
-  place: Place,
-  radio_range: Metres,
-) -> Map<ApproachId, Position> {
-  claim every approach, distance in @at(map, place) { result.get(approach) == distance }
-  claim every approach, position in result { position < 0 or @at(map, place).has(approach) }
-  claim every approach, position in result {
-    position < 0 or @has_spot(map, place, approach, position)
+pub fn Approaches.served_from(self, map: RoadMap, place: Place, radio_range: Metres) -> Coverage {
+  claim every approach, distance in @at(map, place) {
+    result.positions.get(approach) == Position.on(distance)
+  }
+
+  claim every approach, position in result.positions {
+    if position is :on(distance) {
+      @at(map, place).has(approach) and @has_spot(map, place, approach, distance)
+    }
   }
 
   claim if @includes(map, place, @reach) {
-    any _, position in result { position >= 0 }
+    any _, position in result.positions { position is :on(_) }
   } else {
-    result.is_empty()
+    result.positions.is_empty()
   }
 
+  ways = @shortest_ways(map, place)
   var positions = Map<ApproachId, Position>()
-  if @way_from(map, place) is some((distance, own_side)) and 0 < distance < radio_range {
+  if ways.first() is some(own) and 0 < own.distance < radio_range {
     for (side, span) in @sides {
-      if side == own_side { continue }
+      if side == own.side { continue }
       for number in span.first..span.first + span.count {
-        positions[ApproachId(number)] = -distance
+        positions[ApproachId(number)] = :across(own.distance)
       }
     }
   }
 
-  for approach, distance in @at(map, place) { positions[approach] = distance }
+  for approach, distance in @at(map, place) { positions[approach] = :on(distance) }
 
-  positions
+  Coverage { positions, sides: ways.map(way => way.side) }
 }
 
 // Whether traffic in this very direction is on a shortest drive to the ice.
 pub fn Approaches.has_lane(self, map: RoadMap, lane: Place) -> Bool {
-  (distance, _, _) = @locate(lane) else return false
-  @way_from(map, lane) is some((nearest, _)) and distance == nearest
+  @way_along(lane) is some(way) and @shortest_ways(map, lane).has(way)
 }
 
-// The length of the shortest drive from a spot, and the side on which that meets the ice.
-fn Approaches.way_from(self, map: RoadMap, place: Place) -> (Metres, RoadId)? {
-  claim every metres: Int {
-    @includes(map, place, metres) == (result is some((nearest, _)) and nearest <= metres)
+// The ways from those of a spot's lanes by which it's nearest to the ice.
+fn Approaches.shortest_ways(self, map: RoadMap, place: Place) -> List<Way> {
+  claim result.is_empty() == not @includes(map, place, @reach)
+  claim every way in result {
+    not @includes(map, place, way.distance - 1)
+      and any lane in map.lanes_at(place) { @way_along(lane) == way }
   }
 
-  ways = map.lanes_at(place).filter_map(lane => @locate(lane))
-  (distance, side, _) = try ways.min_by(way => way.0)
-  (distance, side)
+  ways = map.lanes_at(place).filter_map(lane => @way_along(lane))
+  nearest = ways.min_by(way => way.distance) else return []
+  prove every metres: Int {
+    @includes(map, place, metres) == (nearest.distance <= metres)
+  }
+
+  ways.filter(way => way.distance == nearest.distance)
 }
 
-fn Approaches.locate(self, lane: Place) -> (Metres, RoadId, Span)? {
+fn Approaches.way_along(self, lane: Place) -> Way? {
   index = try @leg_on.get(lane.road)
   leg = @legs[index]
   distance = leg.distance + leg.end - lane.offset
   if lane.offset > leg.end or distance > @reach { return none }
-  (Metres(distance), leg.side, @spans[index])
+  Way { distance, side: leg.side, span: @spans[index] }
 }
 
 // Dijkstra's algorithm, backward from the ice. The first leg to reach a junction is the way on from

@@ -1,5 +1,5 @@
 import ./roads { Point }
-import ./test_maps { fork, junction, place }
+import ./test_maps { fork, junction, place, road }
 
 // The distances to ice on the trunk road, 200 m from the fork.
 fn distances_at(map: RoadMap, ends: Str, offset: Metres) -> Map<ApproachId, Metres> {
@@ -25,9 +25,11 @@ test "a spot serves the other side of the ice only if its radio reaches across" 
   map = fork()
   found = Approaches.to(map, place(map, "BA", 200), 1000)
   far_side = distances_at(map, "AB", 700).keys()[0]
-  expect found.served_from(map, place(map, "CB", 901), 300).values().sorted() == [-299, 299]
-  expect found.served_from(map, place(map, "BC", 99), 300).get(far_side) == -299
-  expect found.served_from(map, place(map, "CB", 900), 300).values() == [300]
+  near = found.served_from(map, place(map, "CB", 901), 300)
+  expect near.positions.values() == [:across(299), :on(299)] and near.sides == [road(map, "BA")]
+  expect found.served_from(map, place(map, "BC", 99), 300).positions.get(far_side)
+    == Position.across(299)
+  expect found.served_from(map, place(map, "CB", 900), 300).positions.values() == [:on(300)]
 }
 
 test "a one-way road that leads away from the ice is no approach" {

@@ -11,7 +11,7 @@
 // The rounds are also what carry an observation over a gap. A truck contends from wherever it has
 // got to, and in an empty stretch there's nobody to silence it. A relay that's on no approach, but
 // near enough to the ice, takes a duty that belongs to none, and so nothing cancels it.
-import ./approaches { ApproachId, Approaches, Position }
+import ./approaches { ApproachId, Approaches, Coverage, Position }
 import ./drives
 import ./roads { Metres, Place, RoadMap }
 import ./warnings { Observation, Settings }
@@ -25,9 +25,6 @@ pub type Duty = serve(ApproachId) | off_approach
 
 // When the relay is to repeat, for each duty that it's still waiting to do.
 pub type Duties = Map<Duty, Moment>
-
-// How far back a spot is for each approach that it serves. From across the ice, that's negative.
-pub type Positions = Map<ApproachId, Position>
 
 pub type Watch {
   pub readonly observation: Observation,
@@ -62,21 +59,31 @@ fn round_after(settings: Settings, observation: Observation, now: Moment) -> Mom
     + settings.round_length
 }
 
-fn wait_at(settings: Settings, distance: Position) -> Duration {
+// From across the ice, a relay is that much farther from the start of the approach.
+fn wait_at(settings: Settings, position: Position) -> Duration {
   // The other claims go by this wait, and would all hold for one that outlasts the observation.
-  claim result.micros() == 100 * (settings.warning_distance - distance) + 100
+  claim result.micros() == match position {
+    :on(distance) => 100 * (settings.warning_distance - distance) + 100
+    :across(distance) => 100 * (settings.warning_distance + distance) + 100
+  }
 
-  (settings.warning_distance - distance + 1) * wait_per_metre
+  from_start = match position {
+    :on(distance) => settings.warning_distance - distance
+    :across(distance) => settings.warning_distance + distance
+  }
+
+  (from_start + 1) * wait_per_metre
 }
 
 // Nobody repeats without listening first, and even one metre farther back is sooner.
 pub proof fn farthest_is_first(settings: Settings, nearer: Position, farther: Position) {
-  require nearer < farther <= settings.warning_distance
+  require is_farther_back(farther, nearer)
+  require not (farther is :on(distance) and distance > settings.warning_distance)
 
   claim 0s < wait_at(settings, farther) < wait_at(settings, nearer)
 }
 
-pub fn Watch.served_from(self, map: RoadMap, settings: Settings, place: Place) -> Positions {
+pub fn Watch.served_from(self, map: RoadMap, settings: Settings, place: Place) -> Coverage {
   @approaches.served_from(map, place, settings.radio_range)
 }
 
@@ -112,7 +119,7 @@ pub fn Watch.contend(
   claim @is_contending(map, settings, kind, now, place, pending)
   claim @awaits_round_after(settings, now)
 
-  positions = @served_from(map, settings, place)
+  own = @served_from(map, settings, place)
   spec (ice, reach) = (@observation.patch.place, settings.warning_distance)
   prove if @follows(map, settings) and drives.is_approaching(map, place, reach, ice) {
     @approaches.includes(map, place, reach)
@@ -120,16 +127,24 @@ pub fn Watch.contend(
     approaches.no_approach_is_missed(@approaches, map, ice, reach, place, reach)
   }
 
-  prove every approach, distance in positions {
-    if @follows(map, settings) and distance >= 0 {
+  prove every approach, position in own.positions {
+    if @follows(map, settings) and position is :on(distance) {
       distance <= reach and drives.is_before(map, place, distance, ice)
     }
   } by {
-    approaches.distance_is_by_road(@approaches, map, ice, reach, approach, place, distance)
+    approaches.distance_is_by_road(
+      @approaches,
+      map,
+      ice,
+      reach,
+      approach,
+      place,
+      drive_from(position),
+    )
   }
 
   prove if @follows(map, settings) and drives.is_on_no_approach(map, place, reach, ice) {
-    positions.is_empty()
+    own.positions.is_empty()
   } by {
     // The tree has no spot that the map doesn't put on a way to the ice.
     approaches.no_approach_is_made_up(@approaches, map, ice, reach, place)
@@ -137,28 +152,28 @@ pub fn Watch.contend(
 
   @duties = pending
   @cancelled.clear()
-  @take_duties(settings, now, positions)
-  if positions.is_empty()
+  @take_duties(settings, now, own)
+  if own.positions.is_empty()
       and not @duties.has(:off_approach)
       and is_near_enough(map, settings, kind, place, @observation.patch.place) {
-    @duties[:off_approach] = now + wait_at(settings, 0)
+    @duties[:off_approach] = now + wait_at(settings, :on(0))
   }
 
   @next_round = round_after(settings, @observation, now)
 }
 
 // Starts to wait for each of these approaches that's new to the relay.
-fn Watch.take_duties(edit self, settings: Settings, now: Moment, positions: Positions) {
+fn Watch.take_duties(edit self, settings: Settings, now: Moment, own: Coverage) {
   claim every approach: ApproachId {
     @cancelled.has(approach)
-      or @duties.get(:serve(approach)) == due_for(approach, old @duties, settings, now, positions)
+      or @duties.get(:serve(approach)) == due_for(approach, old @duties, settings, now, own)
   }
 
   claim @duties.get(:off_approach) == (old @duties).get(:off_approach)
 
-  for approach, distance in positions {
+  for approach, position in own.positions {
     if not @duties.has(:serve(approach)) and not @cancelled.has(approach) {
-      @duties[:serve(approach)] = now + wait_at(settings, distance)
+      @duties[:serve(approach)] = now + wait_at(settings, position)
     }
   }
 }
@@ -182,8 +197,10 @@ pub fn Watch.hear_repeat(
   if @duties.is_empty() { return false }
 
   (own, senders) = (@served_from(map, settings, place), @served_from(map, settings, sender))
-  prove every approach, distance in own {
-    if @follows(map, settings) and distance >= 0 and is_served(approach, settings, own, senders) {
+  prove every approach, position in own.positions {
+    if @follows(map, settings)
+        and position is :on(distance)
+        and is_served(approach, settings, own, senders) {
       drives.is_behind(map, sender, place, distance, settings.radio_range, @observation.patch.place)
     }
   } by {
@@ -194,9 +211,9 @@ pub fn Watch.hear_repeat(
       settings.warning_distance,
       approach,
       sender,
-      senders[approach],
+      drive_from(senders.positions[approach]),
       place,
-      distance,
+      drive_from(position),
       settings.radio_range,
     )
   }
@@ -205,7 +222,7 @@ pub fn Watch.hear_repeat(
       and drives.is_on_no_approach(
         map, sender, settings.warning_distance, @observation.patch.place,
       ) {
-    senders.is_empty()
+    senders.positions.is_empty()
   } by {
     approaches.no_approach_is_made_up(
       @approaches, map, @observation.patch.place, settings.warning_distance, sender,
@@ -213,34 +230,51 @@ pub fn Watch.hear_repeat(
   }
 
   @take_duties(settings, now, own)  // A truck may have passed a junction since it began to wait.
-  is_across = is_across_the_ice(own, senders)
-  for approach, distance in own {
+  share_a_side = is_on_own_side(own, senders)
+  for approach, position in own.positions {
     invariant every other: ApproachId {
       @cancelled.has(other)
         == ((old @cancelled).has(other)
           or (not _rest.has(other) and is_served(other, settings, own, senders)))
     }
 
-    back = senders.get(approach) else continue
-    road = if back < 0 and is_across { -back - distance } else { back - distance }
-    if back >= distance and road <= settings.radio_range { @cancelled.add(approach) }
+    back = senders.positions.get(approach) else continue
+    if road_back(position, back, share_a_side) is some(road) and road <= settings.radio_range {
+      @cancelled.add(approach)
+    }
   }
 
   @duties.retain((duty, _) => not (duty is :serve(approach) and @cancelled.has(approach)))
   spec first = (old @duties).keys()[0]
-  prove if senders.is_empty() { @duties.has(first) }
+  prove if senders.positions.is_empty() { @duties.has(first) }
   prove @duties.has(first)
     or (first is :serve(approach) and is_served(approach, settings, own, senders))
   @next_round = round_after(settings, @observation, now)
   @duties.is_empty()
 }
 
-// Whether the sender is on another side of the ice than the relay. Where three or more roads meet
-// at the ice, both may be across it from one approach, and still not on the same side.
-fn is_across_the_ice(relay: Positions, sender: Positions) -> Bool {
-  claim result == not are_on_one_side(relay, sender)
+// The road between a relay and a sender that's at least as far back on an approach that both serve.
+// It's none if the sender is farther forward.
+fn road_back(relay: Position, sender: Position, share_a_side: Bool) -> Int? {
+  match (relay, sender) {
+    (:on(own), :on(other)) if other >= own => other - own
+    (:across(own), :on(other)) => own + other
+    (:across(own), :across(other)) if other <= own => if share_a_side {
+      own - other
+    } else {
+      own + other
+    }
+    else => none
+  }
+}
 
-  relay.all((approach, own) => own < 0 or (sender.get(approach) is some(back) and back < 0))
+// Where three or more roads meet at the ice, two relays may both be across it from one approach,
+// and still be on different sides. In a tie, the relay is on each of its sides, and the sender on
+// its first.
+fn is_on_own_side(relay: Coverage, sender: Coverage) -> Bool {
+  claim result == are_on_one_side(relay, sender)
+
+  sender.sides.first() is some(side) and relay.sides.has(side)
 }
 
 pub fn Watch.next_wake(self) -> Moment {
@@ -282,10 +316,10 @@ pub spec fn Watch.follows(self, map: RoadMap, settings: Settings) -> Bool {
   @approaches.are_to(map, @observation.patch.place, settings.warning_distance)
 }
 
-// Whether these positions are what the map calls for. On a way to the ice there is one, and on no
-// approach there's none. Each is the true distance from the ice, unless it's from across it.
-spec fn are_by_road(
-  positions: Positions,
+// Whether this coverage is what the map calls for. On a way to the ice, the relay is on an
+// approach, at its true distance. On no approach, it serves none.
+spec fn is_by_road(
+  own: Coverage,
   map: RoadMap,
   settings: Settings,
   place: Place,
@@ -293,10 +327,12 @@ spec fn are_by_road(
 ) -> Bool {
   reach = settings.warning_distance
   (not drives.is_approaching(map, place, reach, ice)
-      or any _, distance in positions { distance >= 0 })
-    and (not drives.is_on_no_approach(map, place, reach, ice) or positions.is_empty())
-    and every _, distance in positions {
-      distance < 0 or (distance <= reach and drives.is_before(map, place, distance, ice))
+      or any _, position in own.positions { position is :on(_) })
+    and (not drives.is_on_no_approach(map, place, reach, ice) or own.positions.is_empty())
+    and every _, position in own.positions {
+      if position is :on(distance) {
+        distance <= reach and drives.is_before(map, place, distance, ice)
+      }
     }
 }
 
@@ -316,8 +352,11 @@ spec fn Watch.may_cancel(
   ice = @observation.patch.place
   not drives.is_on_no_approach(map, sender, settings.warning_distance, ice)
     and @served_from(map, settings, place) returns _
-    and @served_from(map, settings, place).get(approach) is some(distance)
-    and (distance < 0 or drives.is_behind(map, sender, place, distance, settings.radio_range, ice))
+    and @served_from(map, settings, place).positions.get(approach) is some(position)
+    and match position {
+      :on(distance) => drives.is_behind(map, sender, place, distance, settings.radio_range, ice)
+      :across(_) => true
+    }
 }
 
 // Whether each of these duties is still due at the same time, unless the sender may cancel it. No
@@ -386,13 +425,12 @@ spec fn Watch.is_contending(
 ) -> Bool {
   if not (@served_from(map, settings, place) returns _) { return false }
 
-  positions = @served_from(map, settings, place)
-  (not @follows(map, settings)
-      or are_by_road(positions, map, settings, place, @observation.patch.place))
+  own = @served_from(map, settings, place)
+  (not @follows(map, settings) or is_by_road(own, map, settings, place, @observation.patch.place))
     and @cancelled.is_empty()
     and @duties.get(:off_approach) == @due_off_approach(pending, map, settings, kind, now, place)
     and every approach: ApproachId {
-      @duties.get(:serve(approach)) == due_for(approach, pending, settings, now, positions)
+      @duties.get(:serve(approach)) == due_for(approach, pending, settings, now, own)
     }
 }
 
@@ -412,13 +450,13 @@ pub spec fn Watch.has_begun(
 
   (own, ice) = (@served_from(map, settings, place), @observation.patch.place)
   @follows(map, settings)
-    and are_by_road(own, map, settings, place, ice)
+    and is_by_road(own, map, settings, place, ice)
     and @awaits_round_after(settings, now)
     and @duties.get(:off_approach) == @due_off_approach(pending, map, settings, kind, now, place)
     and (not is_near_off_approach(map, settings, kind, place, ice) or @duties.has(:off_approach))
-    and (own.is_empty() or @served_from(map, settings, sender) returns _)
+    and (own.positions.is_empty() or @served_from(map, settings, sender) returns _)
     and every approach: ApproachId {
-      if own.has(approach)
+      if own.positions.has(approach)
           and is_served(approach, settings, own, @served_from(map, settings, sender)) {
         @cancelled.has(approach) and @may_cancel(approach, map, settings, place, sender)
       } else {
@@ -475,16 +513,16 @@ pub spec fn Watch.has_woken(
   }
 }
 
-// When a relay at these positions is due for an approach. Its wait begins `now`, unless it has a
+// When a relay with this coverage is due for an approach. Its wait begins `now`, unless it has a
 // duty pending.
 spec fn due_for(
   approach: ApproachId,
   pending: Duties,
   settings: Settings,
   now: Moment,
-  relay: Positions,
+  relay: Coverage,
 ) -> Moment? {
-  pending.get(:serve(approach)) else (now + wait_at(settings, try relay.get(approach)))
+  pending.get(:serve(approach)) else (now + wait_at(settings, try relay.positions.get(approach)))
 }
 
 // The same for the duty of a relay that's on no approach, which waits as long as one at the ice.
@@ -498,9 +536,10 @@ spec fn Watch.due_off_approach(
   place: Place,
 ) -> Moment? {
   takes_one = @served_from(map, settings, place) returns _
-    and @served_from(map, settings, place).is_empty()
+    and @served_from(map, settings, place).positions.is_empty()
     and is_within_limit(map, settings, kind, place, @observation.patch.place)
-  pending.get(:off_approach) else if takes_one { some(now + wait_at(settings, 0)) } else { none }
+  pending.get(:off_approach)
+    else if takes_one { some(now + wait_at(settings, :on(0))) } else { none }
 }
 
 // Whether the map puts a relay on no approach, but near enough to the ice to repeat.
@@ -534,19 +573,36 @@ spec fn is_within_limit(
 spec fn is_served(
   approach: ApproachId,
   settings: Settings,
-  relay: Positions,
-  sender: Positions,
+  relay: Coverage,
+  sender: Coverage,
 ) -> Bool {
-  own = relay.get(approach) else return false
-  back = sender.get(approach) else return false
-  is_one_side = own >= 0 or (back < 0 and are_on_one_side(relay, sender))
-  road = if is_one_side { (back.abs() - own.abs()).abs() } else { back.abs() + own.abs() }
-  back >= own and road <= settings.radio_range
+  own = relay.positions.get(approach) else return false
+  back = sender.positions.get(approach) else return false
+  is_one_side = own is :on(_) or (back is :across(_) and are_on_one_side(relay, sender))
+  road = if is_one_side {
+    (drive_from(back) - drive_from(own)).abs()
+  } else {
+    drive_from(back) + drive_from(own)
+  }
+
+  not is_farther_back(own, back) and road <= settings.radio_range
 }
 
-// For two that serve the other sides of the ice, whether the sender is on the relay's own.
-spec fn are_on_one_side(relay: Positions, sender: Positions) -> Bool {
-  any approach, own in relay {
-    own >= 0 and not (sender.get(approach) is some(back) and back < 0)
+spec fn are_on_one_side(relay: Coverage, sender: Coverage) -> Bool {
+  any side in relay.sides { sender.sides.get(0) == side }
+}
+
+spec fn drive_from(position: Position) -> Int {
+  match position {
+    :on(distance) => distance
+    :across(distance) => distance
+  }
+}
+
+// Whether a driver on the approach, who goes on over the ice, comes to `first` before `second`.
+spec fn is_farther_back(first: Position, second: Position) -> Bool {
+  match first {
+    :on(distance) => second is :across(_) or distance > drive_from(second)
+    :across(distance) => second is :across(other) and distance < other
   }
 }

@@ -94,7 +94,7 @@ test "a relay that can reach the ice both ways round goes by the shorter" {
     warnings.observe(Patch { number: 0, place: place(map, "BA", 200) }, :warning, at_second(0))
   var watch = Watch(map, far, at_second(0), warning)
   watch.contend(map, far, :truck, at_second(0), place(map, "CD", 100))
-  expect watch.served_from(map, far, place(map, "CD", 100)).values() == [1300]
+  expect watch.served_from(map, far, place(map, "CD", 100)).positions.values() == [:on(1300)]
   expect watch.next_wake() == at_second(0) + 170100us
 }
 
@@ -176,6 +176,21 @@ test "from another side, the road between them is the sum of their drives, for a
   expect watch.duties.size == 3
   expect not watch.hear_repeat(map, settings, at_second(0), relay, sender)
   expect watch.duties.size == if beyond == 0 { 1 } else { 3 }
+}
+
+// The ice is at A. D is 140 m from it by B or by C, and E is on a third side. The sender is 70 m
+// from the ice, so the road between them is 70 m on one side, but would be 210 m across the ice.
+test "a relay that's equally far by two sides is on the same side as a sender on either" {
+  points = [(0, 0), (70, 0), (0, 70), (70, 70), (-500, 0)].map(((x, y)) => roads.Point { x, y })
+  (map, near) = (test_maps.map_of(points, "A-B A-C B-D C-D A-E"), Settings { radio_range: 150 })
+  warning =
+    warnings.observe(Patch { number: 0, place: place(map, "AE", 0) }, :warning, at_second(0))
+  var watch = Watch(map, near, at_second(0), warning)
+  (relay, sender) = (place(map, "BD", 70), place(map, each("AB", "AC"), 70))
+  third_side = watch.approaches.at(map, place(map, "AE", 100)).keys()[0]
+  watch.contend(map, near, :unit, at_second(0), relay)
+  expect not watch.hear_repeat(map, near, at_second(0), relay, sender)
+  expect watch.cancelled.has(third_side)
 }
 
 // The street is one-way and 1,300 m long, and the ice is 600 m along it.
