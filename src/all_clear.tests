@@ -1,7 +1,6 @@
 // Runs the real main on scenarios that have an all-clear.
-import server/scenarios { CommandResult, run_command }
-import ./main
-import ./test_command { expect_output }
+import server/scenarios
+import ./test_command { expect_output, expect_refusal }
 
 test "a crossing of cleared ice shows what became of the alert" with scenarios {
   expect_output(
@@ -299,12 +298,7 @@ test "a car can't give the all-clear" with scenarios {
     car ann leaves 0 speed 72 via B A
     clear black by ann
     """
-  scenarios.run(main.main, autostart: false, () => {
-    expect run_command("-", input: by_car) == CommandResult {
-      exit_code: 1,
-      stderr: "icewarn: line 6: ann is a car, and only trucks and units report\n",
-    }
-  })
+  expect_refusal(by_car, "line 6: ann is a car, and only trucks and units report")
 }
 
 test "a short all-clear saves transmissions, and the ice stays cleared" with scenarios {
@@ -550,12 +544,7 @@ test "clear-expire-after can be set only once" with scenarios {
     ice black on bridge village 0
     unit sensor on bridge village 0
     """
-  scenarios.run(main.main, autostart: false, () => {
-    expect run_command("-", input: twice) == CommandResult {
-      exit_code: 1,
-      stderr: "icewarn: line 3: clear-expire-after is already set\n",
-    }
-  })
+  expect_refusal(twice, "line 3: clear-expire-after is already set")
 }
 
 test "a truck that missed the all-clear alerts a driver, but no unit takes up its warning"

@@ -1,7 +1,8 @@
 // Checks who repeats and who is silenced in generated towns, against a slow model of the rules in
 // README.md and NOTES.md. Given what a relay heard, the model says all that it should have done.
 import ./simulation { Entry }
-import ./test_towns { Seen, Spot, Town, entries_of, seen_in, town_of }
+import ./test_runs { run_of }
+import ./test_towns { Seen, Spot, Town, seen_in, town_of }
 
 // A street in one direction, as far as `end`, from where it's `left` metres to the ice.
 data Stretch { from: Int, to: Int, end: Int, left: Int }
@@ -287,7 +288,7 @@ fn acts_in(entries: [Entry], ice: Int) -> List<Act> {
 
 fn expect_acts_by_the_rules(seed: u32) {
   town = town_of(seed)
-  entries = entries_of(town.text, seed)
+  entries = run_of(town.text, seed: seed).entries
   by_node =
     List.filled_by(town.node_count(), node => entries.filter(entry => Int(entry.node) == node))
   for ice, spot in town.ice {

@@ -2,7 +2,8 @@
 // call nothing of the map's, the routes' or the nodes'.
 import random
 import ./simulation { Entry }
-import ./test_towns { Seen, Sighting, Town, Vehicle, entries_of, seen_in, town_of }
+import ./test_runs { run_of }
+import ./test_towns { Seen, Sighting, Town, Vehicle, seen_in, town_of }
 
 // An observation that a node heard or made. Within one instant, reports come first, and then the
 // nodes in order, so the node may have had a turn just before.
@@ -56,7 +57,7 @@ fn told_of(town: Town, vehicle: Vehicle, metre: Int, learned: [Learned]) -> List
 
 test "each driver gets just the alerts that what it heard calls for" (seed: u32) {
   town = town_of(seed)
-  entries = entries_of(town.text, seed)
+  entries = run_of(town.text, seed: seed).entries
   for node, vehicle in town.vehicles {
     own = entries.filter(entry => Int(entry.node) == node)
     for ice, spot in town.ice {
@@ -87,7 +88,7 @@ test "no node acts on a warning that it knows to be withdrawn, or lifts an alert
 ) {
   // For each node and patch, the latest time of each kind of observation that it has had.
   var warned = Map<(Int, Int), Moment>(), cleared = Map<(Int, Int), Moment>()
-  for entry in entries_of(town_of(seed).text, seed) {
+  for entry in run_of(town_of(seed).text, seed: seed).entries {
     observation = match entry.event {
       :heard(heard, _) => heard
       :sent(message, _) => message.observation
@@ -109,7 +110,7 @@ test "no node acts on a warning that it knows to be withdrawn, or lifts an alert
 
 test "all that's sent is a live observation that someone reported" (seed: u32) {
   town = town_of(seed)
-  entries = entries_of(town.text, seed)
+  entries = run_of(town.text, seed: seed).entries
   expect entries.map(entry => entry.at).is_sorted()
   for entry in entries {
     :sent(message, purpose) = entry.event else continue
@@ -127,12 +128,13 @@ test "all that's sent is a live observation that someone reported" (seed: u32) {
 
 test "with no all-clear, clear-expire-after changes nothing" (seed: u32) {
   text = town_of(seed).text.lines().filter(line => not line.starts_with("clear")).join("\n")
-  expect entries_of("{text}\nclear-expire-after 1", seed) == entries_of(text, seed)
+  expect run_of("{text}\nclear-expire-after 1", seed: seed).entries
+    == run_of(text, seed: seed).entries
 }
 
 test "each report is sent, and each message reaches just the nodes that are in range" (seed: u32) {
   town = town_of(seed)
-  entries = entries_of(town.text, seed)
+  entries = run_of(town.text, seed: seed).entries
   var reports = List<Sighting>()
   var expected = List<(Moment, Int, Int)>()
   var reached = List<(Moment, Int, Int)>()
@@ -180,7 +182,7 @@ test "whether a unit is in range depends only on how far away it is" (seed: u32)
     (x, y) = (rng.below(100_000_000) - 50_000_000, rng.below(100_000_000) - 50_000_000)
     range = 1 + rng.below(length - 1)
     start = rng.below(length - range)
-    heard = entries_of("""
+    heard = run_of("""
       expire-after 1
       radio-range {range}
       junction A {x} {y}
@@ -192,7 +194,7 @@ test "whether a unit is in range depends only on how far away it is" (seed: u32)
       unit outside on A B {start + range + 1}
       ice dip on A B {start}
       report dip by sensor at 0
-      """)
+      """).entries
       .filter(entry => entry.at == Moment.epoch() and entry.event is :heard(_, _))
     expect heard.map(entry => Int(entry.node)) == [1, 2]
   }
@@ -229,7 +231,7 @@ test "with no losses, the first wave reaches every unit on every branch" (seed: 
   }
 
   reached = Set.of(
-    entries_of(text).filter(entry => entry.event is :heard(_, _)).map(entry => Int(entry.node))
+    run_of(text).entries.filter(entry => entry.event is :heard(_, _)).map(entry => Int(entry.node))
   )
   for node in 1..unit_count { expect reached.has(node) }
 }
@@ -262,8 +264,7 @@ test "however the road bends, no unit keeps a driver from the sensor's warning" 
       car ann leaves 0 speed 72 via {route}
       outage ann from 0 to {(length - 300) / 20 + 1}
       """)
-    alerts = entries_of(text)
-      .filter_map(entry => if entry.event is :alerted(alert) { alert.distance } else { none })
+    alerts = run_of(text).alert_distances()
     expect alerts.size == 1 and alerts[0] >= 194
   }
 }
@@ -284,7 +285,7 @@ test "on one road, the senders are the farthest unit in range of each hop" (gaps
     last = next
   }
 
-  senders = entries_of(text).filter(entry => entry.event is :sent(_, _))
+  senders = run_of(text).entries.filter(entry => entry.event is :sent(_, _))
   expect senders.map(entry => distances[Int(entry.node)]) == expected
 }
 
@@ -297,7 +298,7 @@ test "a truck warns an oncoming car that it meets on the approach" (
   head_start: u8,
 ) {
   car_start = 3000 + 10 * Int(head_start)
-  alerts = entries_of("""
+  alerts = run_of("""
     warn-within 6000
     expire-after 1000
     junction A 0 0
@@ -308,7 +309,7 @@ test "a truck warns an oncoming car that it meets on the approach" (
     report dip by gritter
     car ann leaves 0 speed {car_speed} via B A
     """)
-    .filter_map(entry => if entry.event is :alerted(alert) { alert.distance } else { none })
+    .alert_distances()
 
   meeting = car_start * truck_speed / (truck_speed + car_speed)
   expect alerts.size == 1 and alerts[0] >= meeting
@@ -321,7 +322,7 @@ test "a truck warns an oncoming car that it meets beyond the approach" (
   farther: u8,
 ) {
   meeting = 1500 + 10 * Int(farther)
-  alerts = entries_of("""
+  alerts = run_of("""
     expire-after 2000
     junction A 0 0
     junction B {meeting * (truck_speed + car_speed) / truck_speed} 0
@@ -331,7 +332,7 @@ test "a truck warns an oncoming car that it meets beyond the approach" (
     report dip by gritter
     car ann leaves 0 speed {car_speed} via B A
     """)
-    .filter_map(entry => if entry.event is :alerted(alert) { alert.distance } else { none })
+    .alert_distances()
 
   expect alerts == [1000]
 }

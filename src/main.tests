@@ -1,7 +1,8 @@
 // These tests run the real main on a simulated machine.
 import server/scenarios { CommandResult, run_command }
 import ./simulation { Entry }
-import ./test_command { expect_output, expect_refusal }
+import ./test_command { expect_output, expect_refusal, lines_shown, with_tool }
+import ./test_runs { run_of }
 import ./test_towns { Seen, Town }
 
 const valley: [u8] = embed "../examples/valley.txt"
@@ -30,17 +31,8 @@ const lane = """
   car elsewhere leaves 100 speed 72 via A C
   """
 
-fn with_tool(scene: fn()) {
-  scenarios.run(
-    main,
-    autostart: false,
-    files: [("valley.txt", valley), ("lane.txt", lane.bytes)],
-    scene,
-  )
-}
-
 test "each driver's warning distance and the transmissions are shown" with scenarios {
-  with_tool(() => {
+  with_tool([("lane.txt", lane.bytes)], () => {
     expect run_command("lane.txt") == CommandResult {
       stdout: """
         driver     ice  reached at  warning distance  notice  report's age
@@ -64,7 +56,7 @@ test "each driver's warning distance and the transmissions are shown" with scena
 }
 
 test "a seed repeats a run, from a file or from standard input" with scenarios {
-  with_tool(() => {
+  with_tool([("valley.txt", valley)], () => {
     seven = run_command("valley.txt --seed 7")
     expect seven.exit_code == 0 and seven == run_command("- --seed 7", input: valley)
     expect seven != run_command("valley.txt --seed 8")
@@ -119,11 +111,9 @@ test "the largest numbers that a scenario may have don't overflow" with scenario
     truck slow leaves 1000000000 speed 1 via A B
     car fast leaves 1000000000 speed 1000 via A B
     """
-  with_tool(() => {
-    lines = run_command("-", input: huge).stdout.lines().map(line => line.words().list().join(" "))
-    expect lines[1] == "slow dip 4600000000.0 s 1000000000 m 3600000000.0 s 0.0 s"
-    expect lines[2] == "fast dip 1003600000.0 s 1000000000 m 3600000.0 s 0.0 s"
-  })
+  lines = lines_shown(huge)
+  expect lines[1] == "slow dip 4600000000.0 s 1000000000 m 3600000000.0 s 0.0 s"
+  expect lines[2] == "fast dip 1003600000.0 s 1000000000 m 3600000.0 s 0.0 s"
 }
 
 test "an empty scenario has nothing to show" with scenarios {
@@ -134,15 +124,9 @@ test "an empty scenario has nothing to show" with scenarios {
 }
 
 test "mistakes have a message and an exit code" with scenarios {
+  expect_refusal("\nroad A B\n", "line 2: no line above declares a junction named A")
+  expect_refusal("carry-within 0\ncarry-within 2000\n", "line 2: carry-within is already set")
   with_tool(() => {
-    expect run_command("-", input: "\nroad A B\n") == CommandResult {
-      exit_code: 1,
-      stderr: "icewarn: line 2: no line above declares a junction named A\n",
-    }
-
-    expect run_command("-", input: "carry-within 0\ncarry-within 2000\n")
-      == CommandResult { exit_code: 1, stderr: "icewarn: line 2: carry-within is already set\n" }
-
     expect run_command("nowhere")
       == CommandResult { exit_code: 2, stderr: "icewarn: \"nowhere\": no such file or folder\n" }
     expect run_command("").exit_code == 2
@@ -250,13 +234,9 @@ fn relays_table(town: Town, entries: [Entry]) -> List<Text> {
 // The run's entries have their own checks, in generated_runs.tests and generated_repeats.tests.
 test "the tables say what happened in a generated town" (seed: u32) with scenarios {
   town = test_towns.town_of(seed)
-  entries = test_towns.entries_of(town.text, seed)
-  with_tool(() => {
-    shown = run_command("- --seed {seed}", input: town.text)
-    expect shown.exit_code == 0 and shown.stderr == ""
-    expect shown.stdout.lines().map(line => line.words().list().join(" "))
-      == drivers_table(town, entries) + [""] + relays_table(town, entries)
-  })
+  entries = run_of(town.text, seed: seed).entries
+  expect lines_shown(town.text, "- --seed {seed}")
+    == drivers_table(town, entries) + [""] + relays_table(town, entries)
 }
 
 // Ann is within the warning distance from 175 s, and on the ice at 200 s. She hears nothing.
@@ -275,10 +255,7 @@ test "a driver is NOT WARNED only if a report was live while the ice was near" w
     report dip by sensor at {reported_at}
     car ann leaves 100 speed 72 via A B
     """
-  with_tool(() => {
-    expect run_command("-", input: deaf).stdout.lines()[1].words().list().join(" ")
-      == "ann dip 200.0 s {outcome}"
-  })
+  expect lines_shown(deaf)[1] == "ann dip 200.0 s {outcome}"
 }
 
 test "each driver is alerted by the route that it takes, at each crossing" with scenarios {

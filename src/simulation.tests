@@ -1,4 +1,4 @@
-import ./scenario_file
+import ./test_runs { run_of }
 
 // A straight road with ice near its west end, which a unit reports at the start.
 const straight = """
@@ -12,29 +12,6 @@ const straight = """
   unit sensor on W E 100
   report dip by sensor at 0
   """
-
-data Run { scenario: Scenario, entries: List<Entry> }
-
-fn run_of(base: Str, more: Str = "", seed: Int = 1) -> Run {
-  scenario = scenario_file.parse("{base}\n{more}") catch e { panic("line {e.number}: {e.reason}") }
-  var entries = List<Entry>()
-  run(scenario, seed, entry => entries.push(entry))
-  Run { scenario, entries }
-}
-
-fn Run.name(self, entry: Entry) -> Text { @scenario.nodes[entry.node].name }
-
-fn Run.senders(self) -> Text {
-  @entries.filter(entry => entry.event is :sent(_, _)).map(entry => @name(entry)).join(" ")
-}
-
-fn Run.alerts(self) -> Text {
-  @entries
-    .filter_map(entry => {
-      if entry.event is :alerted(alert) { "{@name(entry)} {alert.distance}" } else { none }
-    })
-    .join(", ")
-}
 
 // Units named for their distance from the ice.
 fn units_at(distances: [Int]) -> Text {

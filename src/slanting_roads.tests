@@ -1,7 +1,6 @@
 // Runs the real main on roads that go neither east to west nor north to south.
-import server/scenarios { CommandResult, run_command }
-import ./main
-import ./test_command { expect_output }
+import server/scenarios
+import ./test_command { expect_output, expect_refusal, lines_shown }
 
 test "a unit that's exactly the radio's range away hears" with scenarios {
   expect_output(
@@ -99,12 +98,6 @@ test "a length that's short of the straight line by a fraction is refused" with 
     unit sensor on A B 0
     report black by sensor at 0
     """
-  scenarios.run(main.main, autostart: false, () => {
-    expect run_command("-", input: short) == CommandResult {
-      exit_code: 1,
-      stderr: "icewarn: line 3: a road can't be shorter than the straight line between its ends\n",
-    }
-
-    expect run_command("-", input: short.replace("19", "20")).exit_code == 0
-  })
+  expect_refusal(short, "line 3: a road can't be shorter than the straight line between its ends")
+  expect not lines_shown(short.replace("19", "20")).is_empty()
 }

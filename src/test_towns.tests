@@ -1,7 +1,6 @@
 // Generated towns, for tests of whole runs. What a town says of itself is worked out from the
 // generated values, and calls nothing of the map's, the routes' or the nodes'.
 import random
-import ./scenario_file
 import ./simulation { Entry }
 import ./warnings { Observation }
 
@@ -202,13 +201,6 @@ pub fn town_of(seed: u32) -> Town {
 pub fn Town.expiry_of(self, seen: Seen) -> Moment {
   usual = seen.at + @lifetime
   if seen.is_clear and @clear_lifetime is some(limit) { min(seen.at + limit, usual) } else { usual }
-}
-
-pub fn entries_of(text: Str, seed: Int = 1) -> List<Entry> {
-  scenario = scenario_file.parse(text) catch e { panic("line {e.number}: {e.reason}") }
-  var entries = List<Entry>()
-  simulation.run(scenario, seed, entry => entries.push(entry))
-  entries
 }
 
 // In order. A node that has heard or reported a warning from that instant makes no all-clear.
