@@ -4,26 +4,34 @@ import ./warnings { Patch }
 
 const settings = Settings { warning_distance: 1000, round_length: 5s }
 
-// A relay, and where it is.
-data Waiting { watch: Watch, place: Place }
+// A relay, with its map, its settings and where it is.
+data Waiting { watch: Watch, map: RoadMap, rules: Settings, kind: RelayKind, place: Place }
 
-// A relay that has just heard of ice on the trunk road, 200 m from the fork at B.
-fn contending_at(ends: Str, offset: Metres, map: RoadMap = fork()) -> Waiting {
-  warning =
-    warnings.observe(Patch { number: 0, place: place(map, "BA", 200) }, :warning, at_second(0))
-  var watch = Watch(map, settings, at_second(1), warning)
-  watch.contend(map, settings, :truck, at_second(1), place(map, ends, offset))
-  Waiting { watch, place: place(map, ends, offset) }
+// A relay that has just heard a warning from the start of the run. Unless it's given another place,
+// the ice is on the trunk road, 200 m from the fork at B.
+fn contending_at(
+  ends: Str,
+  offset: Metres,
+  map: RoadMap = fork(),
+  ice: (Str, Metres) = ("BA", 200),
+  rules: Settings = settings,
+  kind: RelayKind = :truck,
+  second: Int = 1,
+) -> Waiting {
+  patch = Patch { number: 0, place: place(map, ice.0, ice.1) }
+  var watch = Watch(map, rules, at_second(second), warnings.observe(patch, :warning, at_second(0)))
+  watch.contend(map, rules, kind, at_second(second), place(map, ends, offset))
+  Waiting { watch, map, rules, kind, place: place(map, ends, offset) }
 }
 
 fn Waiting.next_wake(self) -> Moment { @watch.next_wake() }
 
 fn Waiting.is_silenced_from(edit self, ends: Str, offset: Metres) -> Bool {
-  @watch.hear_repeat(fork(), settings, at_second(1), @place, place(fork(), ends, offset))
+  @watch.hear_repeat(@map, @rules, at_second(1), @place, place(@map, ends, offset))
 }
 
 fn Waiting.repeats_at(edit self, now: Moment, ends: Str, offset: Metres) -> Bool {
-  @watch.wake(fork(), settings, :truck, now, place(fork(), ends, offset))
+  @watch.wake(@map, @rules, @kind, now, place(@map, ends, offset))
 }
 
 test "the farthest relay is due first, whichever way it faces" {
@@ -90,12 +98,9 @@ test "a truck still repeats for a branch that it has left" {
 // The street from C to D is 1,200 m long, and so is the drive to the ice from each of its ends.
 test "a relay that can reach the ice both ways round goes by the shorter" {
   (map, far) = (fork("A-B B-C B-D C-D"), Settings { warning_distance: 3000 })
-  warning =
-    warnings.observe(Patch { number: 0, place: place(map, "BA", 200) }, :warning, at_second(0))
-  var watch = Watch(map, far, at_second(0), warning)
-  watch.contend(map, far, :truck, at_second(0), place(map, "CD", 100))
-  expect watch.served_from(map, far, place(map, "CD", 100)).positions.values() == [:on(1300)]
-  expect watch.next_wake() == at_second(0) + 170100us
+  relay = contending_at("CD", 100, map, rules: far, second: 0)
+  expect relay.watch.served_from(map, far, relay.place).positions.values() == [:on(1300)]
+  expect relay.next_wake() == at_second(0) + 170100us
 }
 
 test "a relay on a road that doesn't lead to the ice serves none, and waits as if at the ice" {
@@ -111,11 +116,8 @@ test "on no approach, a truck goes by carry-within and a unit by its radio, up t
   near = Settings { carry_distance: 700, radio_range: 300 }
   var map = fork("B-C")
   map.add_street(junction(map, 'A'), junction(map, 'B'), :one_way, 2000)
-  warning =
-    warnings.observe(Patch { number: 0, place: place(map, "AB", 0) }, :warning, at_second(0))
-  var watch = Watch(map, near, at_second(0), warning)
-  watch.contend(map, near, kind, at_second(0), place(map, "AB", 2 * (limit + beyond)))
-  expect watch.duties.is_empty() == (beyond == 1)
+  relay = contending_at("AB", 2 * (limit + beyond), map, ("AB", 0), near, kind)
+  expect relay.watch.duties.is_empty() == (beyond == 1)
 }
 
 test "a truck that comes onto an approach while it waits is silenced only for that approach" {
@@ -151,31 +153,20 @@ test "a relay repeats once a round, from wherever it is by then" {
 
 test "a wait that's longer than a round isn't cut short by the next one" {
   far = Settings { warning_distance: 100_000, round_length: 5s }
-  spot = place(fork(), "BA", 200)
-  var watch = Watch(
-    fork(),
-    far,
-    at_second(0),
-    warnings.observe(Patch { number: 0, place: spot }, :warning, at_second(0)),
-  )
-  watch.contend(fork(), far, :truck, at_second(0), spot)
-  expect not watch.wake(fork(), far, :truck, at_second(5), spot)
-  expect watch.wake(fork(), far, :truck, at_second(10) + 100us, spot)
-  expect watch.next_wake() == at_second(15)
+  var relay = contending_at("BA", 200, rules: far, second: 0)
+  expect not relay.repeats_at(at_second(5), "BA", 200)
+  expect relay.repeats_at(at_second(10) + 100us, "BA", 200)
+  expect relay.next_wake() == at_second(15)
 }
 
 // The ice is at the fork, so each of the three streets is a side. The relay is 200 m down the
 // trunk.
 test "from another side, the road between them is the sum of their drives, for a third side too" {
-  (map, beyond) = (fork(), each(0, 1))
-  warning =
-    warnings.observe(Patch { number: 0, place: place(map, "BA", 0) }, :warning, at_second(0))
-  var watch = Watch(map, settings, at_second(0), warning)
-  (relay, sender) = (place(map, "BA", 200), place(map, "BC", 100 + beyond))
-  watch.contend(map, settings, :unit, at_second(0), relay)
-  expect watch.duties.size == 3
-  expect not watch.hear_repeat(map, settings, at_second(0), relay, sender)
-  expect watch.duties.size == if beyond == 0 { 1 } else { 3 }
+  beyond = each(0, 1)
+  var relay = contending_at("BA", 200, ice: ("BA", 0), kind: :unit)
+  expect relay.watch.duties.size == 3
+  expect not relay.is_silenced_from("BC", 100 + beyond)
+  expect relay.watch.duties.size == if beyond == 0 { 1 } else { 3 }
 }
 
 // The ice is at A. D is 140 m from it by B or by C, and E is on a third side. The sender is 70 m
@@ -183,14 +174,10 @@ test "from another side, the road between them is the sum of their drives, for a
 test "a relay that's equally far by two sides is on the same side as a sender on either" {
   points = [(0, 0), (70, 0), (0, 70), (70, 70), (-500, 0)].map(((x, y)) => roads.Point { x, y })
   (map, near) = (test_maps.map_of(points, "A-B A-C B-D C-D A-E"), Settings { radio_range: 150 })
-  warning =
-    warnings.observe(Patch { number: 0, place: place(map, "AE", 0) }, :warning, at_second(0))
-  var watch = Watch(map, near, at_second(0), warning)
-  (relay, sender) = (place(map, "BD", 70), place(map, each("AB", "AC"), 70))
-  third_side = watch.approaches.at(map, place(map, "AE", 100)).keys()[0]
-  watch.contend(map, near, :unit, at_second(0), relay)
-  expect not watch.hear_repeat(map, near, at_second(0), relay, sender)
-  expect watch.cancelled.has(third_side)
+  var relay = contending_at("BD", 70, map, ("AE", 0), near, :unit)
+  third_side = relay.watch.served_from(map, near, place(map, "AE", 200)).positions.keys()[0]
+  expect not relay.is_silenced_from(each("AB", "AC"), 70)
+  expect relay.watch.cancelled.has(third_side)
 }
 
 // The street is one-way and 1,300 m long, and the ice is 600 m along it.
@@ -198,9 +185,6 @@ test "the limits on no approach are exact on a slanting road too" {
   (kind, beyond) = (each(RelayKind.truck, RelayKind.unit), each(0, 1))
   near = Settings { carry_distance: 300, radio_range: 300 }
   map = test_maps.map_of([roads.Point { x: 0, y: 0 }, roads.Point { x: 500, y: 1200 }], "A>B")
-  warning =
-    warnings.observe(Patch { number: 0, place: place(map, "AB", 600) }, :warning, at_second(0))
-  var watch = Watch(map, near, at_second(0), warning)
-  watch.contend(map, near, kind, at_second(0), place(map, "AB", 900 + beyond))
-  expect watch.duties.is_empty() == (beyond == 1)
+  relay = contending_at("AB", 900 + beyond, map, ("AB", 600), near, kind)
+  expect relay.watch.duties.is_empty() == (beyond == 1)
 }
