@@ -1,26 +1,21 @@
 // Runs the real main on scenarios that have an all-clear.
 import server/scenarios
 import ./test_command { expect_output, expect_refusal }
+import ./test_scenarios { three_units }
 
 test "a crossing of cleared ice shows what became of the alert" with scenarios {
   expect_output(
     """
       expire-after 300
-      junction A 0 0
-      junction B 2000 0
-      road A B
-      ice black on A B 0
-      unit sensor on A B 0
-      unit mid on A B 290
-      unit back on A B 580
+      {three_units}
       report black by sensor at 0
       clear black by sensor at 150
-      car early leaves 0 speed 72 via B A
-      car just leaves 50 speed 72 via B A
-      car told leaves 80 speed 72 via B A
-      car deaf leaves 80 speed 72 via B A
-      car later leaves 120 speed 72 via B A
-      car morning leaves 1000 speed 72 via B A
+      car early leaves 0 speed 72 via village bridge
+      car just leaves 50 speed 72 via village bridge
+      car told leaves 80 speed 72 via village bridge
+      car deaf leaves 80 speed 72 via village bridge
+      car later leaves 120 speed 72 via village bridge
+      car morning leaves 1000 speed 72 via village bridge
       outage deaf from 149 to 200
       """,
     """
@@ -306,13 +301,7 @@ test "a short all-clear saves transmissions, and the ice stays cleared" with sce
     """
       expire-after 300
       clear-expire-after 30
-      junction bridge 0 0
-      junction village 2000 0
-      road bridge village
-      ice black on bridge village 0
-      unit sensor on bridge village 0
-      unit mid on bridge village 290
-      unit back on bridge village 580
+      {three_units}
       report black by sensor at 0
       clear black by sensor at 150
       car early leaves 0 speed 72 via village bridge
@@ -344,13 +333,7 @@ test "a driver whom the all-clear doesn't reach in time has a false alarm" with 
     """
       expire-after 300
       clear-expire-after 20
-      junction bridge 0 0
-      junction village 2000 0
-      road bridge village
-      ice black on bridge village 0
-      unit sensor on bridge village 0
-      unit mid on bridge village 290
-      unit back on bridge village 580
+      {three_units}
       report black by sensor at 0
       clear black by sensor at 150
       car in-time leaves 80 speed 72 via village bridge
@@ -408,13 +391,7 @@ test "an all-clear never outlasts expire-after" with scenarios {
     """
       expire-after 20
       clear-expire-after 1000000000
-      junction bridge 0 0
-      junction village 2000 0
-      road bridge village
-      ice black on bridge village 0
-      unit sensor on bridge village 0
-      unit mid on bridge village 290
-      unit back on bridge village 580
+      {three_units}
       clear black by sensor at 0
       car ann leaves 0 speed 72 via village bridge
       """,
@@ -439,13 +416,7 @@ test "a warning that's reported after an all-clear has its whole lifetime" with 
     """
       expire-after 200
       clear-expire-after 10
-      junction bridge 0 0
-      junction village 2000 0
-      road bridge village
-      ice black on bridge village 0
-      unit sensor on bridge village 0
-      unit mid on bridge village 290
-      unit back on bridge village 580
+      {three_units}
       clear black by sensor at 0
       report black by sensor at 30
       car ann leaves 100 speed 72 via village bridge
@@ -475,13 +446,7 @@ test "a turn that falls due once the all-clear has expired sends nothing" with s
     """
       warn-within 20000
       clear-expire-after 2
-      junction bridge 0 0
-      junction village 2000 0
-      road bridge village
-      ice black on bridge village 0
-      unit sensor on bridge village 0
-      unit mid on bridge village 290
-      unit back on bridge village 580
+      {three_units}
       clear black by sensor at 0
       """,
     """

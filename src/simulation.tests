@@ -1,22 +1,5 @@
 import ./test_runs { run_of }
-
-// A straight road with ice near its west end, which a unit reports at the start.
-const straight = """
-  warn-within 1000
-  radio-range 300
-  expire-after 5
-  junction W 0 0
-  junction E 3000 0
-  road W E
-  ice dip on W E 100
-  unit sensor on W E 100
-  report dip by sensor at 0
-  """
-
-// Units named for their distance from the ice.
-fn units_at(distances: [Int]) -> Text {
-  distances.map(distance => "unit u{distance} on W E {100 + distance}\n").join("")
-}
+import ./test_scenarios { block, gap, straight, units_at }
 
 test "the farthest receiver of each hop repeats, and nobody beyond the set distance does" {
   expect run_of(straight, units_at([100, 200, 300, 400, 550, 601, 800, 1000, 1100])).senders()
@@ -104,23 +87,6 @@ test "the trunk repeats for a branch whose relay only it can reach" {
     == "sensor left trunk right"
 }
 
-// A cross street joins the two branches. D is 100 m from the ice, or 1,052 m the long way round.
-const block = """
-  warn-within 1200
-  expire-after 5
-  junction W 0 0
-  junction F 50 0
-  junction C 550 0
-  junction D 50 50
-  one-way F W
-  road F C
-  road F D
-  road C D
-  ice dip on F W 50
-  unit sensor on F W 50
-  report dip by sensor at 0
-  """
-
 test "a street that joins two branches doesn't let one silence the other" {
   run = run_of(block, """
     unit far on F C 240
@@ -174,20 +140,6 @@ test "of trucks that drive toward the ice side by side, only one repeats" {
     """
   expect run_of(convoy).senders() == "sensor first"
 }
-
-// The car passes 1,000 m from the ice at 100 s, when the truck is level with it. At 135 s it comes
-// within range of the sensor, and drives 2 m more while the sensor waits for its turn.
-const gap = """
-  warn-within 1000
-  expire-after 200
-  junction W 0 0
-  junction E 3000 0
-  road W E
-  ice dip on W E 0
-  unit sensor on W E 0
-  report dip by sensor at 0
-  car ann leaves 0 speed 72 via E W
-  """
 
 test "an oncoming truck carries the warning over a gap" {
   expect run_of(gap).alerts() == "ann 298"
