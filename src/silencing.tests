@@ -1,6 +1,153 @@
-// Runs the real main on scenarios in which a repeat mustn't silence the relay that drivers need.
+// Which relays repeat an observation, and which of them are silenced, in whole runs.
 import server/scenarios
 import ./test_command { expect_output }
+import ./test_runs { run_of }
+import ./test_scenarios { block, straight, units_at }
+
+test "the farthest receiver of each hop repeats, and nobody beyond the set distance does" {
+  expect run_of(straight, units_at([100, 200, 300, 400, 550, 601, 800, 1000, 1100])).senders()
+    == "sensor u300 u550 u800 u1000"
+}
+
+// With this distance, each unit waits for more than a second.
+test "reports that keep coming don't keep the relays from repeating" {
+  reports = List.filled_by(20, second => "report dip by sensor at {second + 1}\n").join("")
+  run = run_of(straight.replace("within 1000", "within 12000"), units_at([250, 500, 750]) + reports)
+  first = run.entries.first_where(entry => run.name(entry) == "u750") else panic("it hears nothing")
+  expect first.at - Moment.epoch() == 1175100us + 1150100us
+}
+
+test "farthest is by road, and not as the crow flies" {
+  winding = """
+    junction N 100 50
+    road W N 600
+    unit in-sight on W N 0
+    unit round-the-bend on W N 600
+    """
+  expect run_of(straight, winding).senders() == "sensor round-the-bend in-sight"
+  expect run_of(straight, winding.replace("600", "300")).senders() == "sensor round-the-bend"
+}
+
+test "both sides of the ice are served, though their relays hear each other" {
+  expect run_of(straight, units_at([50, 150]) + "unit west on W E 0").senders()
+    == "sensor u150 west"
+}
+
+test "a side that missed the report gets it from across the ice" {
+  passing = """
+    expire-after 10
+    junction W 0 0
+    junction E 1400 0
+    road W E
+    ice dip on W E 1000
+    unit west on W E 800
+    unit east-1 on W E 1050
+    unit east-2 on W E 1100
+    unit east-3 on W E 1300
+    truck gritter leaves 0 speed 360 via W E
+    report dip by gritter
+    outage west from 0 to 11
+    """
+  expect run_of(passing).senders() == "gritter east-3 east-3 east-1 west"
+}
+
+// The two branches part slowly, so each one's relays hear the other's.
+const fork = """
+  warn-within 600
+  expire-after 5
+  junction W 0 0
+  junction F 100 0
+  junction L 900 60
+  junction R 900 -60
+  road W F
+  road F L
+  road F R
+  ice dip on W F 0
+  unit sensor on W F 0
+  report dip by sensor at 0
+  unit left on F L 190
+  """
+
+test "a repeat on one branch doesn't silence the relay on the other" {
+  expect run_of(fork, "unit right on F R 150\nunit trunk on W F 90").senders()
+    == "sensor left right"
+}
+
+test "the trunk repeats for a branch whose relay only it can reach" {
+  wide = fork.replace("R 900 -60", "R 100 -900")
+  expect run_of(wide, "unit right on F R 290\nunit trunk on F R 0").senders()
+    == "sensor left trunk right"
+}
+
+test "a street that joins two branches doesn't let one silence the other" {
+  run = run_of(block, """
+    unit far on F C 240
+    unit near on {each("F D 49", "F D 50", "D C 20")}
+    car ann leaves 0 speed 50 via C F W
+    """)
+  expect run.senders().starts_with("sensor far near") and run.alerts() == "ann 549"
+}
+
+// When it hears the report, a truck from L is 1 m short of the fork. It's past it before the unit
+// on that branch repeats, and then nobody else can reach the car.
+test "a truck that has left a branch isn't silenced for the others by a repeat on it" {
+  (goal, distance) = each(("R", 587), ("W", 584))
+  turning = """
+    warn-within 2000
+    expire-after 5
+    junction W 0 0
+    junction F 300 0
+    junction L 300 201
+    junction R 300 -490
+    one-way F W
+    road F L
+    road F R
+    ice dip on F W 300
+    unit sensor on F W 200
+    unit left on F L 200
+    truck gritter leaves 0 speed 72 via L F {goal}
+    car ann leaves 0 speed 72 via R F W
+    report dip by sensor at 10
+    """
+  expect run_of(turning).senders() == "sensor left gritter"
+  expect run_of(turning).alerts().ends_with("ann {distance}")
+}
+
+test "of trucks that drive toward the ice side by side, only one repeats" {
+  convoy = """
+    expire-after 5
+    junction W 0 0
+    junction E 250 0
+    one-way E W
+    ice dip on E W 250
+    unit sensor on E W 250
+    truck first leaves 0 speed 72 via E W
+    truck second leaves 0 speed 72 via E W
+    report dip by sensor at 0
+    """
+  expect run_of(convoy).senders() == "sensor first"
+}
+
+// The unit is 281 m past the ice, and is on its approach by the way round.
+test "a unit beyond the next junction doesn't silence the sensor by a way round" {
+  run = run_of("""
+    warn-within 1500
+    junction W -400 0
+    junction A 0 0
+    junction B 300 0
+    junction C 0 100
+    one-way W A
+    one-way A B
+    one-way B C
+    one-way C W
+    ice black on W A 399
+    unit sensor on W A 390
+    unit past on A B 280
+    report black by sensor at 0
+    car ann leaves 12 speed 72 via W A B
+    """)
+  expect run.alerts() == "ann 237"
+}
 
 test "with ice at a junction, a unit just past it doesn't silence the one before it"
     with scenarios {
@@ -254,6 +401,69 @@ test "between two branches of one side, the road is the difference between the d
       behind        0        2        0         0
       right         0        2        0         0
       Used 5 transmissions. Receptions: 6 heard, 0 lost.
+
+      """,
+    args: "- --trace",
+  )
+}
+
+test "a repeat from no approach silences nobody, and nobody silences it" with scenarios {
+  parallel = """
+    expire-after 10
+    junction A 0 0
+    junction B 1000 0
+    junction C 0 50
+    junction D 1000 50
+    road A B
+    road C D
+    ice black on A B 0
+    unit near on A B 100
+    unit far on A B 250
+    truck one leaves 0 speed 36 via C D
+    truck two leaves 0 speed 18 via C D
+    report black by one at 0
+    """
+  expect_output(
+    parallel,
+    stdout: """
+          0.0000  one reports black (seen at 0.0 s)
+          0.0000  near hears black (seen at 0.0 s) from one
+          0.0000  far hears black (seen at 0.0 s) from one
+          0.0000  two hears black (seen at 0.0 s) from one
+          0.0751  far repeats black (seen at 0.0 s)
+          0.0751  near hears black (seen at 0.0 s) from far
+          0.0751  near is silenced on black (seen at 0.0 s) by far
+          0.0751  one hears black (seen at 0.0 s) from far
+          0.0751  two hears black (seen at 0.0 s) from far
+          0.1001  two carries black (seen at 0.0 s)
+          0.1001  near hears black (seen at 0.0 s) from two
+          0.1001  far hears black (seen at 0.0 s) from two
+          0.1001  one hears black (seen at 0.0 s) from two
+          5.0751  far repeats black (seen at 0.0 s)
+          5.0751  near hears black (seen at 0.0 s) from far
+          5.0751  near is silenced on black (seen at 0.0 s) by far
+          5.0751  one hears black (seen at 0.0 s) from far
+          5.0751  two hears black (seen at 0.0 s) from far
+          5.1001  one carries black (seen at 0.0 s)
+          5.1001  near hears black (seen at 0.0 s) from one
+          5.1001  far hears black (seen at 0.0 s) from one
+          5.1001  two hears black (seen at 0.0 s) from one
+          5.1001  two carries black (seen at 0.0 s)
+          5.1001  near hears black (seen at 0.0 s) from two
+          5.1001  far hears black (seen at 0.0 s) from two
+          5.1001  one hears black (seen at 0.0 s) from two
+
+      driver  ice  reached at  warning distance  notice  report's age
+      one     -             -      no ice ahead
+      two     -             -      no ice ahead
+      Warned before 0 of 0 crossings of reported ice.
+
+      relay  reports  repeats  carried  silenced
+      near         0        0        0         2
+      far          0        2        0         0
+      one          1        0        1         0
+      two          0        0        2         0
+      Used 6 transmissions. Receptions: 18 heard, 0 lost.
 
       """,
     args: "- --trace",

@@ -1,6 +1,37 @@
-// Runs the real main on scenarios in which a relay that's on no approach has the warning.
+// How a warning gets over a stretch with no units, on an approach or off one, in whole runs.
 import server/scenarios
 import ./test_command { expect_output }
+import ./test_runs { run_of }
+import ./test_scenarios { block, gap }
+
+test "an oncoming truck carries the warning over a gap" {
+  expect run_of(gap).alerts() == "ann 298"
+
+  carried = run_of(gap, "truck gritter leaves 0 speed 36 via W E")
+  expect carried.alerts() == "ann 1000"
+  expect carried.entries.all(entry => {
+    (entry.event is :sent(_, :carry))
+      == (entry.event is :sent(_, _) and carried.name(entry) == "gritter")
+  })
+}
+
+test "a car doesn't carry it" {
+  expect run_of(gap, "car bo leaves 0 speed 36 via W E").alerts() == "ann 298"
+}
+
+test "a truck that drives away from the ice carries, even if its street leads back round" {
+  run = run_of(block, "truck gritter leaves 0 speed 50 via D C")
+  expect run.entries.count(entry => entry.event is :sent(_, :carry)) == 1
+}
+
+test "a carried warning expires with its observation" {
+  truck = "truck gritter leaves 0 speed 36 via W E"
+  expect run_of(gap.replace("after 200", "after 100"), truck).alerts() == ""
+  expect run_of(gap.replace("after 200", "after 101"), truck).alerts() == "ann 1000"
+  expect run_of(gap.replace("after 200", "after 100"), "{truck}\nreport dip by sensor at 1")
+      .alerts()
+    == "ann 1000"
+}
 
 // Ann meets the gritter 2.7 km from the ice, and Bob meets it 4.7 km out.
 const long_road = """
@@ -148,69 +179,6 @@ test "a unit past the ice on a one-way street repeats, if the ice is within its 
     Used 48 transmissions. Receptions: 108 heard, 0 lost.
 
     """)
-}
-
-test "a repeat from no approach silences nobody, and nobody silences it" with scenarios {
-  parallel = """
-    expire-after 10
-    junction A 0 0
-    junction B 1000 0
-    junction C 0 50
-    junction D 1000 50
-    road A B
-    road C D
-    ice black on A B 0
-    unit near on A B 100
-    unit far on A B 250
-    truck one leaves 0 speed 36 via C D
-    truck two leaves 0 speed 18 via C D
-    report black by one at 0
-    """
-  expect_output(
-    parallel,
-    stdout: """
-          0.0000  one reports black (seen at 0.0 s)
-          0.0000  near hears black (seen at 0.0 s) from one
-          0.0000  far hears black (seen at 0.0 s) from one
-          0.0000  two hears black (seen at 0.0 s) from one
-          0.0751  far repeats black (seen at 0.0 s)
-          0.0751  near hears black (seen at 0.0 s) from far
-          0.0751  near is silenced on black (seen at 0.0 s) by far
-          0.0751  one hears black (seen at 0.0 s) from far
-          0.0751  two hears black (seen at 0.0 s) from far
-          0.1001  two carries black (seen at 0.0 s)
-          0.1001  near hears black (seen at 0.0 s) from two
-          0.1001  far hears black (seen at 0.0 s) from two
-          0.1001  one hears black (seen at 0.0 s) from two
-          5.0751  far repeats black (seen at 0.0 s)
-          5.0751  near hears black (seen at 0.0 s) from far
-          5.0751  near is silenced on black (seen at 0.0 s) by far
-          5.0751  one hears black (seen at 0.0 s) from far
-          5.0751  two hears black (seen at 0.0 s) from far
-          5.1001  one carries black (seen at 0.0 s)
-          5.1001  near hears black (seen at 0.0 s) from one
-          5.1001  far hears black (seen at 0.0 s) from one
-          5.1001  two hears black (seen at 0.0 s) from one
-          5.1001  two carries black (seen at 0.0 s)
-          5.1001  near hears black (seen at 0.0 s) from two
-          5.1001  far hears black (seen at 0.0 s) from two
-          5.1001  one hears black (seen at 0.0 s) from two
-
-      driver  ice  reached at  warning distance  notice  report's age
-      one     -             -      no ice ahead
-      two     -             -      no ice ahead
-      Warned before 0 of 0 crossings of reported ice.
-
-      relay  reports  repeats  carried  silenced
-      near         0        0        0         2
-      far          0        2        0         0
-      one          1        0        1         0
-      two          0        0        2         0
-      Used 6 transmissions. Receptions: 18 heard, 0 lost.
-
-      """,
-    args: "- --trace",
-  )
 }
 
 // When the second round begins, the truck is 139,000 km from the ice.
