@@ -268,3 +268,42 @@ test "a route against a one-way street is refused" with scenarios {
     "line 6: no road leads from C to B",
   )
 }
+
+test "a car can't give the all-clear" with scenarios {
+  by_car = """
+    junction A 0 0
+    junction B 2000 0
+    road A B
+    ice black on A B 0
+    car ann leaves 0 speed 72 via B A
+    clear black by ann
+    """
+  expect_refusal(by_car, "line 6: ann is a car, and only trucks and units report")
+}
+
+test "clear-expire-after can be set only once" with scenarios {
+  twice = """
+    clear-expire-after 30
+    expire-after 300
+    clear-expire-after 60
+    junction bridge 0 0
+    junction village 2000 0
+    road bridge village
+    ice black on bridge village 0
+    unit sensor on bridge village 0
+    """
+  expect_refusal(twice, "line 3: clear-expire-after is already set")
+}
+
+test "a length that's short of the straight line by a fraction is refused" with scenarios {
+  short = """
+    junction A 0 0
+    junction B 13 15
+    road A B 19
+    ice black on A B 0
+    unit sensor on A B 0
+    report black by sensor at 0
+    """
+  expect_refusal(short, "line 3: a road can't be shorter than the straight line between its ends")
+  expect not lines_shown(short.replace("19", "20")).is_empty()
+}

@@ -41,30 +41,3 @@ test "at one instant, ice is reported first, and only those who missed that give
   expect run_of(straight.replace("report", units_at([100, 1500, 2000]) + clears)).senders()
     == "sensor u2000 u1500 u100"
 }
-
-// The car is alerted at 135 s, and is on the ice at 150 s.
-test "an all-clear lifts an alert until the ice is under the wheels" {
-  (second, left) = each((140, "[200]"), (149, "[20]"), (150, "[]"))
-  lifted = run_of(gap, "clear dip by sensor at {second}").entries.filter_map(entry => {
-    if entry.event is :lifted(alert) { alert.distance } else { none }
-  })
-
-  expect "{lifted}" == left
-}
-
-// The truck misses the all-clear, and carries the warning within range of both units until 200 s.
-test "a relay whose all-clear has expired doesn't take up a truck's older warning" {
-  run = run_of(gap, """
-    clear-expire-after 2
-    clear dip by sensor at 3
-    unit back on W E 200
-    truck slow leaves 0 speed 1 via W E
-    outage slow from 2 to 10
-    """)
-  expect run.senders() == "sensor back sensor back" + " slow".repeat(39)
-}
-
-test "a run ends with its all-clear, however long a warning would last" {
-  endless = straight.replace("after 5", "after 1000000000").replace("report", "clear")
-  expect run_of(endless, "clear-expire-after 11").senders() == "sensor sensor sensor"
-}

@@ -88,16 +88,3 @@ test "a road in many short pieces is no shorter than the straight line" with sce
 
     """)
 }
-
-test "a length that's short of the straight line by a fraction is refused" with scenarios {
-  short = """
-    junction A 0 0
-    junction B 13 15
-    road A B 19
-    ice black on A B 0
-    unit sensor on A B 0
-    report black by sensor at 0
-    """
-  expect_refusal(short, "line 3: a road can't be shorter than the straight line between its ends")
-  expect not lines_shown(short.replace("19", "20")).is_empty()
-}
