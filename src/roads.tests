@@ -1,3 +1,5 @@
+import server/scenarios
+import ./test_command { expect_output }
 import ./test_maps { fork, junction, place, road }
 
 fn exactly(x: Int, y: Int) -> ExactPoint { ExactPoint { x, y, parts: 1 } }
@@ -55,4 +57,30 @@ test "the edge is exact to a billionth of a metre, across the largest map" {
   edge = ExactPoint { x: 50_000_000 * parts, y: 100_000_000 * parts, parts }
   expect corner.is_within(250_000_000, edge)
   expect not corner.is_within(250_000_000, ExactPoint { ..edge, x: edge.x + 1 })
+}
+
+// Each of the 52 streets is 19.85 m in a straight line, so Ann starts 1,032 m from the ice.
+test "a road in many short pieces is no shorter than the straight line" with scenarios {
+  var text = "radio-range 2000\njunction j0 0 0\n", route = "j0"
+  for i in 1..=52 {
+    text.add("junction j{i} {13 * i} {15 * i}\nroad j{i - 1} j{i}\n")
+    route = "j{i} {route}"
+  }
+
+  text.add("""
+    ice black on j0 j1 0
+    unit sensor on j0 j1 0
+    report black by sensor at 0
+    car ann leaves 0 speed 72 via {route}
+    """)
+  expect_output(text, """
+    driver  ice    reached at  warning distance  notice  report's age
+    ann     black      52.0 s            1000 m  50.0 s         2.0 s
+    Warned before 1 of 1 crossing of reported ice.
+
+    relay   reports  repeats  carried  silenced
+    sensor        1      119        0         0
+    Used 120 transmissions. Receptions: 11 heard, 0 lost.
+
+    """)
 }
