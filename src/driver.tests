@@ -109,7 +109,7 @@ test "after a lifting, a newer warning alerts again" {
   expect driver.distances(1100, second: 2) == [600]
 }
 
-test "an all-clear that's overridden before the driver's turn leaves the alert standing" {
+test "an all-clear that's overridden before the vehicle checks leaves the alert standing" {
   var driver = warned_driver("CBA")
   expect driver.distances(900) == [800]
   expect driver.hear(settings, at_second(1), clear_at(1))

@@ -216,8 +216,8 @@ fn Model.report(edit self, town: Town, seen: Seen) {
 
 fn Model.hear(edit self, town: Town, now: Moment, seen: Seen, sender: Int) {
   // Within one instant, reports come first, and then the nodes in order.
-  has_had_its_turn = seen.at < now and @node < sender
-  @run_until(town, if has_had_its_turn { now + 1us } else { now })
+  was_woken_first = seen.at < now and @node < sender
+  @run_until(town, if was_woken_first { now + 1us } else { now })
 
   spot = town.spot_of(@node, now) else panic("a listener is on the road")
   if not (@seen is some(known) and known.rank() >= seen.rank()) {

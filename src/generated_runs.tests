@@ -6,8 +6,8 @@ import ./test_runs { run_of }
 import ./test_towns { Seen, Sighting, Town, Vehicle, seen_in, town_of }
 
 // An observation that a node heard or made. Within one instant, reports come first, and then the
-// nodes in order, so the node may have had a turn just before.
-data Learned { at: Moment, seen: Seen, has_had_its_turn: Bool }
+// nodes in order, so the node may have been woken just before.
+data Learned { at: Moment, seen: Seen, was_woken_first: Bool }
 
 fn learned_of(ice: Int, entries: [Entry]) -> List<Learned> {
   entries.filter_map(entry => {
@@ -18,8 +18,8 @@ fn learned_of(ice: Int, entries: [Entry]) -> List<Learned> {
     }
 
     if observation.patch.number != ice { return none }
-    has_had_its_turn = observation.observed_at < entry.at and Int(entry.node) < Int(sender)
-    Learned { at: entry.at, seen: seen_in(observation), has_had_its_turn }
+    was_woken_first = observation.observed_at < entry.at and Int(entry.node) < Int(sender)
+    Learned { at: entry.at, seen: seen_in(observation), was_woken_first }
   })
 }
 
@@ -30,19 +30,19 @@ data Told { at: Moment, seen: Seen, distance: Int }
 
 // All that a driver should be told of the ice at this metre of the route.
 fn told_of(town: Town, vehicle: Vehicle, metre: Int, learned: [Learned]) -> List<Told> {
-  // The time of each turn that could matter, and how much had been learned by then.
+  // The time of each check that could matter, and how much had been learned by then.
   near_from = vehicle.time_at(max(metre - town.reach, 0))
-  var turns = List<(Moment, Int)>()
+  var checks = List<(Moment, Int)>()
   for at in learned.map(one => one.at) + [near_from] {
-    turns.push((at, learned.count(one => one.at <= at)))
+    checks.push((at, learned.count(one => one.at <= at)))
   }
 
   for index, one in learned {
-    if one.has_had_its_turn { turns.push((one.at, index)) }
+    if one.was_woken_first { checks.push((one.at, index)) }
   }
 
   var told = List<Told>(), stands = false
-  for (at, count) in turns.sorted() {
+  for (at, count) in checks.sorted() {
     seen = newest(learned[..count]) else continue
     distance = metre - vehicle.metres_at(at)
     is_due = if seen.is_clear { stands } else { not stands and at >= near_from }

@@ -41,7 +41,7 @@ fn drivers_table(town: Town, entries: [Entry]) -> List<Text> {
         if is_this { (entry.at, alert.distance, alert.observation.observed_at) } else { none }
       })
 
-      // Alerts and liftings take turns.
+      // Alerts and liftings alternate.
       standing = if given.size % 2 == 1 { given.last() } else { none }
       reported = town.reports
         .filter(report => report.ice == ice and not report.is_clear)

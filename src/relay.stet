@@ -1,7 +1,7 @@
 // The rules in every truck and roadside unit, which keep a watch for each patch that they know of.
 import ./roads { Place, RoadMap }
 import ./warnings { Observation, Patch, Settings }
-import ./watch { Duties, RelayKind, Watch }
+import ./watch { Turns, RelayKind, Watch }
 import ./approaches { ApproachId }
 
 // All that goes over the air. A repeat has a new sender and the same observation.
@@ -63,7 +63,7 @@ pub fn Relay.report(
   claim if result is not none {
     @watches.get(observation.patch) is some(held)
       and held.observation == observation
-      and held.duties.is_empty()
+      and held.turns.is_empty()
       and held.awaits_round_after(settings, observation.observed_at)
   }
 
@@ -96,10 +96,10 @@ pub fn Relay.hear(
     not result and identical(self, old self)
   }
 
-  // Waiting: no message puts off a live duty, even with a newer observation.
-  claim @keeps_live_duties(old self, map, settings, now, place, message)
+  // Waiting: no message puts off a live turn, even with a newer observation.
+  claim @keeps_live_turns(old self, map, settings, now, place, message)
 
-  // Branches: a relay is silenced only by a sender that may cancel one of its duties.
+  // Branches: a relay is silenced only by a sender that may cancel one of its turns.
   claim if result {
     @watches.get(message.observation.patch) is some(after)
       and after.is_silenced_by(map, settings, place, message.sender)
@@ -132,11 +132,11 @@ fn Relay.keep(edit self, take fresh: Watch) {
   @watches[patch] = fresh
 }
 
-// The duties that a newer observation takes over. If it started the wait again, frequent reports
+// The turns that a newer observation takes over. If it started the wait again, frequent reports
 // could keep the relay from ever repeating.
-fn Relay.pending(self, settings: Settings, now: Moment, patch: Patch) -> Duties {
+fn Relay.pending(self, settings: Settings, now: Moment, patch: Patch) -> Turns {
   if @watches.get(patch) is some(held) and held.observation.is_live(settings, now) {
-    held.duties
+    held.turns
   } else {
     Map()
   }
@@ -144,7 +144,7 @@ fn Relay.pending(self, settings: Settings, now: Moment, patch: Patch) -> Duties 
 
 // When to call `wake` next. Any other call may change this.
 pub fn Relay.next_wake(self) -> Moment? {
-  // It's in time for every duty, and for every round that's to begin.
+  // It's in time for every turn, and for every round that's to begin.
   claim every _, held in @watches { result is some(at) and at <= held.next_wake() }
   claim if result is some(at) {
     any _, held in @watches { at == held.next_wake() }
@@ -179,9 +179,9 @@ pub fn Relay.wake(
     }
   }
 
-  // A live observation is repeated if any of its duties is due.
+  // A live observation is repeated if any of its turns is due.
   claim every _, held in old @watches {
-    if held.observation.is_live(settings, now) and held.has_duty_due(now) {
+    if held.observation.is_live(settings, now) and held.has_turn_due(now) {
       result.has(Message { observation: held.observation, sender: place })
     }
   }
@@ -189,7 +189,7 @@ pub fn Relay.wake(
   claim every message in result {
     message.sender == place
       and (old @watches).get(message.observation.patch) is some(held)
-      and held.has_duty_due(now)
+      and held.has_turn_due(now)
   }
 
   // A live observation is kept, and each of its rounds begins from wherever the relay is by then.
@@ -202,14 +202,14 @@ pub fn Relay.wake(
     }
   }
 
-  // So it takes a duty in a round that finds it on no approach, but near enough to the ice.
+  // So it takes a turn in a round that finds it on no approach, but near enough to the ice.
   claim every patch, before in old @watches {
     if before.follows(map, settings)
         and before.observation.is_live(settings, now)
-        and before.duties.is_empty()
+        and before.turns.is_empty()
         and before.next_round <= now
         and watch.is_near_off_approach(map, settings, @kind, place, patch.place) {
-      @watches.get(patch) is some(after) and after.duties.has(:off_approach)
+      @watches.get(patch) is some(after) and after.turns.has(:off_approach)
     }
   }
 
@@ -221,7 +221,7 @@ pub fn Relay.wake(
   spec live = @watches
   for _, edit held in @watches {
     invariant every patch, before in live {
-      if not _rest.has(patch) and before.has_duty_due(now) {
+      if not _rest.has(patch) and before.has_turn_due(now) {
         repeats.has(Message { observation: before.observation, sender: place })
       }
     }
@@ -303,7 +303,7 @@ spec fn Relay.differs_only_for(self, before: Relay, changed: Patch) -> Bool {
   }
 }
 
-// The relay has a new watch for the message's observation, which takes over the pending duties.
+// The relay has a new watch for the message's observation, which takes over the pending turns.
 spec fn Relay.has_taken_up(
   self,
   before: Relay,
@@ -344,8 +344,8 @@ spec fn Relay.has_heard_repeat(
     and after.has_heard(held, map, settings, now, place, message.sender)
 }
 
-// If the relay had a live observation of the message's patch, its duties are kept.
-spec fn Relay.keeps_live_duties(
+// If the relay had a live observation of the message's patch, its turns are kept.
+spec fn Relay.keeps_live_turns(
   self,
   before: Relay,
   map: RoadMap,
@@ -358,5 +358,5 @@ spec fn Relay.keeps_live_duties(
   if not warnings.is_in_date(held.observation, settings, now) { return true }
 
   @watches.get(message.observation.patch) is some(after)
-    and after.keeps(held.duties, map, settings, place, message.sender)
+    and after.keeps(held.turns, map, settings, place, message.sender)
 }

@@ -1,16 +1,16 @@
 // What one relay does about one observation: when it repeats it, and when it stays silent.
 //
 // A relay contends when it first hears an observation, and again at the start of every round. It
-// takes a duty for each approach that it can serve, which falls due sooner the farther it is from
-// the ice. A repeat from farther back on an approach cancels the duty for that approach alone, and
+// takes a turn for each approach that it can serve, which falls due sooner the farther it is from
+// the ice. A repeat from farther back on an approach cancels the turn for that approach alone, and
 // only if the road between them is no longer than the radio's range. Round a bend, a longer one may
-// have drivers who can't hear the sender. If any duty is left when its time comes, the relay
+// have drivers who can't hear the sender. If any turn is left when its time comes, the relay
 // repeats, and that serves them all. A truck moves while it waits, so it judges each repeat from
 // where it is when it hears it.
 //
 // The rounds are also what carry an observation over a gap. A truck contends from wherever it has
 // got to, and in an empty stretch there's nobody to silence it. A relay that's on no approach, but
-// near enough to the ice, takes a duty that belongs to none, and so nothing cancels it.
+// near enough to the ice, takes a turn that belongs to none, and so nothing cancels it.
 import ./approaches { ApproachId, Approaches, Coverage, Position }
 import ./drives
 import ./roads { Metres, Place, RoadMap }
@@ -21,26 +21,27 @@ const wait_per_metre = 100us
 
 pub type RelayKind = truck | unit
 
-pub type Duty = serve(ApproachId) | off_approach
+// A relay's plan to repeat, once its wait is over.
+pub type Turn = serve(ApproachId) | off_approach
 
-// When the relay is to repeat, for each duty that it's still waiting to do.
-pub type Duties = Map<Duty, Moment>
+// When the relay is to repeat, for each turn that it's still waiting for.
+pub type Turns = Map<Turn, Moment>
 
 pub type Watch {
   pub readonly observation: Observation,
   pub readonly approaches: Approaches,
-  pub readonly duties: Duties = Map(),
+  pub readonly turns: Turns = Map(),
   pub readonly cancelled: Set<ApproachId> = Set(),  // Since the relay last began to wait.
-  pub readonly next_round: Moment,                  // It only applies while there are no duties.
+  pub readonly next_round: Moment,                  // It only applies while there are no turns.
 }
-  claim every approach in @cancelled { not @duties.has(:serve(approach)) }
+  claim every approach in @cancelled { not @turns.has(:serve(approach)) }
   claim every method {
     @observation == old @observation and identical(@approaches, old @approaches)
   }
 
 // A watch with nothing to do until the next round.
 pub fn Watch.new(map: RoadMap, settings: Settings, now: Moment, observation: Observation) -> Watch {
-  claim result.observation == observation and result.duties.is_empty()
+  claim result.observation == observation and result.turns.is_empty()
   claim result.awaits_round_after(settings, now) and result.follows(map, settings)
 
   Watch {
@@ -87,7 +88,7 @@ pub fn Watch.served_from(self, map: RoadMap, settings: Settings, place: Place) -
   @approaches.served_from(map, place, settings.radio_range)
 }
 
-// Whether a relay that's on no approach is near enough to the ice to take a duty.
+// Whether a relay that's on no approach is near enough to the ice to take a turn.
 fn is_near_enough(
   map: RoadMap,
   settings: Settings,
@@ -105,7 +106,7 @@ fn is_near_enough(
   map.is_in_range(limit, place, ice)
 }
 
-// Takes the duties that this place calls for. The `pending` ones, which the relay still had for an
+// Takes the turns that this place calls for. The `pending` ones, which the relay still had for an
 // older observation, keep their times.
 pub fn Watch.contend(
   edit self,
@@ -114,7 +115,7 @@ pub fn Watch.contend(
   kind: RelayKind,
   now: Moment,
   place: Place,
-  take pending: Duties = Map(),
+  take pending: Turns = Map(),
 ) {
   claim @is_contending(map, settings, kind, now, place, pending)
   claim @awaits_round_after(settings, now)
@@ -150,35 +151,35 @@ pub fn Watch.contend(
     approaches.no_approach_is_made_up(@approaches, map, ice, reach, place)
   }
 
-  @duties = pending
+  @turns = pending
   @cancelled.clear()
-  @take_duties(settings, now, own)
+  @take_turns(settings, now, own)
   if own.positions.is_empty()
-      and not @duties.has(:off_approach)
+      and not @turns.has(:off_approach)
       and is_near_enough(map, settings, kind, place, @observation.patch.place) {
-    @duties[:off_approach] = now + wait_at(settings, :on(0))
+    @turns[:off_approach] = now + wait_at(settings, :on(0))
   }
 
   @next_round = round_after(settings, @observation, now)
 }
 
 // Starts to wait for each of these approaches that's new to the relay.
-fn Watch.take_duties(edit self, settings: Settings, now: Moment, own: Coverage) {
+fn Watch.take_turns(edit self, settings: Settings, now: Moment, own: Coverage) {
   claim every approach: ApproachId {
     @cancelled.has(approach)
-      or @duties.get(:serve(approach)) == due_for(approach, old @duties, settings, now, own)
+      or @turns.get(:serve(approach)) == due_for(approach, old @turns, settings, now, own)
   }
 
-  claim @duties.get(:off_approach) == (old @duties).get(:off_approach)
+  claim @turns.get(:off_approach) == (old @turns).get(:off_approach)
 
   for approach, position in own.positions {
-    if not @duties.has(:serve(approach)) and not @cancelled.has(approach) {
-      @duties[:serve(approach)] = now + wait_at(settings, position)
+    if not @turns.has(:serve(approach)) and not @cancelled.has(approach) {
+      @turns[:serve(approach)] = now + wait_at(settings, position)
     }
   }
 }
 
-// Returns whether this repeat cancelled the relay's last duty.
+// Returns whether this repeat cancelled the relay's last turn.
 pub fn Watch.hear_repeat(
   edit self,
   map: RoadMap,
@@ -188,13 +189,13 @@ pub fn Watch.hear_repeat(
   sender: Place,
 ) -> Bool {
   claim @has_heard(old self, map, settings, now, place, sender)
-  claim result == (not (old @duties).is_empty() and @duties.is_empty())
+  claim result == (not (old @turns).is_empty() and @turns.is_empty())
 
   // Those go by the code's own lookup of approaches, and these by the map itself.
-  claim @keeps(old @duties, map, settings, place, sender)
+  claim @keeps(old @turns, map, settings, place, sender)
   claim if result { @is_silenced_by(map, settings, place, sender) }
 
-  if @duties.is_empty() { return false }
+  if @turns.is_empty() { return false }
 
   (own, senders) = (@served_from(map, settings, place), @served_from(map, settings, sender))
   prove every approach, position in own.positions {
@@ -229,7 +230,7 @@ pub fn Watch.hear_repeat(
     )
   }
 
-  @take_duties(settings, now, own)  // A truck may have passed a junction since it began to wait.
+  @take_turns(settings, now, own)  // A truck may have passed a junction since it began to wait.
   share_a_side = is_on_own_side(own, senders)
   for approach, position in own.positions {
     invariant every other: ApproachId {
@@ -244,13 +245,13 @@ pub fn Watch.hear_repeat(
     }
   }
 
-  @duties.retain((duty, _) => not (duty is :serve(approach) and @cancelled.has(approach)))
-  spec first = (old @duties).keys()[0]
-  prove if senders.positions.is_empty() { @duties.has(first) }
-  prove @duties.has(first)
+  @turns.retain((turn, _) => not (turn is :serve(approach) and @cancelled.has(approach)))
+  spec first = (old @turns).keys()[0]
+  prove if senders.positions.is_empty() { @turns.has(first) }
+  prove @turns.has(first)
     or (first is :serve(approach) and is_served(approach, settings, own, senders))
   @next_round = round_after(settings, @observation, now)
-  @duties.is_empty()
+  @turns.is_empty()
 }
 
 // The road between a relay and a sender that's at least as far back on an approach that both serve.
@@ -278,14 +279,14 @@ fn is_on_own_side(relay: Coverage, sender: Coverage) -> Bool {
 }
 
 pub fn Watch.next_wake(self) -> Moment {
-  claim every _, due in @duties { result <= due }
-  claim if @duties.is_empty() {
+  claim every _, due in @turns { result <= due }
+  claim if @turns.is_empty() {
     result == @next_round
   } else {
-    any _, due in @duties { due == result }
+    any _, due in @turns { due == result }
   }
 
-  @duties.values().min() else @next_round
+  @turns.values().min() else @next_round
 }
 
 // Returns whether to repeat the observation now.
@@ -297,16 +298,16 @@ pub fn Watch.wake(
   now: Moment,
   place: Place,
 ) -> Bool {
-  claim result == (old self).has_duty_due(now)
+  claim result == (old self).has_turn_due(now)
   claim @has_woken(old self, map, settings, kind, now, place)
 
   if now < @next_wake() { return false }
-  if @duties.is_empty() {
+  if @turns.is_empty() {
     @contend(map, settings, kind, now, place)
     return false
   }
 
-  @duties.clear()
+  @turns.clear()
   @next_round = round_after(settings, @observation, now)
   true
 }
@@ -336,7 +337,7 @@ spec fn is_by_road(
     }
 }
 
-// Whether the map lets a sender cancel a relay's duty for an approach. One that's on no approach
+// Whether the map lets a sender cancel a relay's turn for an approach. One that's on no approach
 // never may. On an approach that the relay is on, a driver at the sender has to pass it within the
 // radio's range by road, which rules out the other branches.
 spec fn Watch.may_cancel(
@@ -359,23 +360,23 @@ spec fn Watch.may_cancel(
     }
 }
 
-// Whether each of these duties is still due at the same time, unless the sender may cancel it. No
+// Whether each of these turns is still due at the same time, unless the sender may cancel it. No
 // sender may cancel one from no approach, wherever the relay is by now.
 pub spec fn Watch.keeps(
   self,
-  duties: Duties,
+  turns: Turns,
   map: RoadMap,
   settings: Settings,
   place: Place,
   sender: Place,
 ) -> Bool {
-  every duty, due in duties {
-    @duties.get(duty) == due
-      or (duty is :serve(approach) and @may_cancel(approach, map, settings, place, sender))
+  every turn, due in turns {
+    @turns.get(turn) == due
+      or (turn is :serve(approach) and @may_cancel(approach, map, settings, place, sender))
   }
 }
 
-// Whether the relay has no duty left, and the sender may cancel one.
+// Whether the relay has no turn left, and the sender may cancel one.
 pub spec fn Watch.is_silenced_by(
   self,
   map: RoadMap,
@@ -383,7 +384,7 @@ pub spec fn Watch.is_silenced_by(
   place: Place,
   sender: Place,
 ) -> Bool {
-  @duties.is_empty()
+  @turns.is_empty()
     and any approach: ApproachId { @may_cancel(approach, map, settings, place, sender) }
 }
 
@@ -408,11 +409,11 @@ pub spec fn Watch.awaits_round_after(self, settings: Settings, now: Moment) -> B
   is_next_round(@next_round, settings, @observation, now)
 }
 
-pub spec fn Watch.has_duty_due(self, now: Moment) -> Bool {
-  any _, due in @duties { due <= now }
+pub spec fn Watch.has_turn_due(self, now: Moment) -> Bool {
+  any _, due in @turns { due <= now }
 }
 
-// The duties are just the pending ones, and those of a relay that began to wait `now`, at this
+// The turns are just the pending ones, and those of a relay that began to wait `now`, at this
 // place.
 spec fn Watch.is_contending(
   self,
@@ -421,24 +422,24 @@ spec fn Watch.is_contending(
   kind: RelayKind,
   now: Moment,
   place: Place,
-  pending: Duties,
+  pending: Turns,
 ) -> Bool {
   if not (@served_from(map, settings, place) returns _) { return false }
 
   own = @served_from(map, settings, place)
   (not @follows(map, settings) or is_by_road(own, map, settings, place, @observation.patch.place))
     and @cancelled.is_empty()
-    and @duties.get(:off_approach) == @due_off_approach(pending, map, settings, kind, now, place)
+    and @turns.get(:off_approach) == @due_off_approach(pending, map, settings, kind, now, place)
     and every approach: ApproachId {
-      @duties.get(:serve(approach)) == due_for(approach, pending, settings, now, own)
+      @turns.get(:serve(approach)) == due_for(approach, pending, settings, now, own)
     }
 }
 
-// What news does. The relay takes every duty that it can from here, but those that the sender
+// What news does. The relay takes every turn that it can from here, but those that the sender
 // served.
 pub spec fn Watch.has_begun(
   self,
-  pending: Duties,
+  pending: Turns,
   map: RoadMap,
   settings: Settings,
   kind: RelayKind,
@@ -452,8 +453,8 @@ pub spec fn Watch.has_begun(
   @follows(map, settings)
     and is_by_road(own, map, settings, place, ice)
     and @awaits_round_after(settings, now)
-    and @duties.get(:off_approach) == @due_off_approach(pending, map, settings, kind, now, place)
-    and (not is_near_off_approach(map, settings, kind, place, ice) or @duties.has(:off_approach))
+    and @turns.get(:off_approach) == @due_off_approach(pending, map, settings, kind, now, place)
+    and (not is_near_off_approach(map, settings, kind, place, ice) or @turns.has(:off_approach))
     and (own.positions.is_empty() or @served_from(map, settings, sender) returns _)
     and every approach: ApproachId {
       if own.positions.has(approach)
@@ -461,12 +462,12 @@ pub spec fn Watch.has_begun(
         @cancelled.has(approach) and @may_cancel(approach, map, settings, place, sender)
       } else {
         not @cancelled.has(approach)
-          and @duties.get(:serve(approach)) == due_for(approach, pending, settings, now, own)
+          and @turns.get(:serve(approach)) == due_for(approach, pending, settings, now, own)
       }
     }
 }
 
-// What a repeat does to a relay that's waiting. It cancels the duties that the sender serves, as
+// What a repeat does to a relay that's waiting. It cancels the turns that the sender serves, as
 // judged from where the relay now is. The relay waits on for the rest, and for any approach that it
 // has come onto. Silence lasts only until the next round, and later repeats don't put that off.
 pub spec fn Watch.has_heard(
@@ -478,22 +479,22 @@ pub spec fn Watch.has_heard(
   place: Place,
   sender: Place,
 ) -> Bool {
-  if before.duties.is_empty() { return identical(self, before) }
+  if before.turns.is_empty() { return identical(self, before) }
 
   @served_from(map, settings, place) returns _
     and @served_from(map, settings, sender) returns _
     and @awaits_round_after(settings, now)
-    and @duties.get(:off_approach) == before.duties.get(:off_approach)
+    and @turns.get(:off_approach) == before.turns.get(:off_approach)
     and every approach: ApproachId {
       (own, senders) = (@served_from(map, settings, place), @served_from(map, settings, sender))
       is_cancelled = before.cancelled.has(approach) or is_served(approach, settings, own, senders)
       @cancelled.has(approach) == is_cancelled
         and (is_cancelled
-          or @duties.get(:serve(approach)) == due_for(approach, before.duties, settings, now, own))
+          or @turns.get(:serve(approach)) == due_for(approach, before.turns, settings, now, own))
     }
 }
 
-// What waking does. One repeat serves all the duties. With none left, a new round begins on time,
+// What waking does. One repeat serves all the turns. With none left, a new round begins on time,
 // from wherever the relay is by then. Otherwise it goes on waiting.
 pub spec fn Watch.has_woken(
   self,
@@ -504,9 +505,9 @@ pub spec fn Watch.has_woken(
   now: Moment,
   place: Place,
 ) -> Bool {
-  if before.has_duty_due(now) {
-    @duties.is_empty() and @awaits_round_after(settings, now)
-  } else if before.duties.is_empty() and before.next_round <= now {
+  if before.has_turn_due(now) {
+    @turns.is_empty() and @awaits_round_after(settings, now)
+  } else if before.turns.is_empty() and before.next_round <= now {
     @is_contending(map, settings, kind, now, place, Map()) and @awaits_round_after(settings, now)
   } else {
     identical(self, before)
@@ -514,10 +515,10 @@ pub spec fn Watch.has_woken(
 }
 
 // When a relay with this coverage is due for an approach. Its wait begins `now`, unless it has a
-// duty pending.
+// turn pending.
 spec fn due_for(
   approach: ApproachId,
-  pending: Duties,
+  pending: Turns,
   settings: Settings,
   now: Moment,
   relay: Coverage,
@@ -525,10 +526,10 @@ spec fn due_for(
   pending.get(:serve(approach)) else (now + wait_at(settings, try relay.positions.get(approach)))
 }
 
-// The same for the duty of a relay that's on no approach, which waits as long as one at the ice.
+// The same for the turn of a relay that's on no approach, which waits as long as one at the ice.
 spec fn Watch.due_off_approach(
   self,
-  pending: Duties,
+  pending: Turns,
   map: RoadMap,
   settings: Settings,
   kind: RelayKind,

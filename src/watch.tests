@@ -105,7 +105,7 @@ test "a relay that can reach the ice both ways round goes by the shorter" {
 
 test "a relay on a road that doesn't lead to the ice serves none, and waits as if at the ice" {
   relay = contending_at("BD", 100, fork("A-B C>B B>D"))
-  expect relay.watch.duties.keys() == [:off_approach]
+  expect relay.watch.turns.keys() == [:off_approach]
   expect relay.next_wake() == at_second(1) + 100_100us
 }
 
@@ -117,7 +117,7 @@ test "on no approach, a truck goes by carry-within and a unit by its radio, up t
   var map = fork("B-C")
   map.add_street(junction(map, 'A'), junction(map, 'B'), :one_way, 2000)
   relay = contending_at("AB", 2 * (limit + beyond), map, ("AB", 0), near, kind)
-  expect relay.watch.duties.is_empty() == (beyond == 1)
+  expect relay.watch.turns.is_empty() == (beyond == 1)
 }
 
 test "a truck that comes onto an approach while it waits is silenced only for that approach" {
@@ -164,9 +164,9 @@ test "a wait that's longer than a round isn't cut short by the next one" {
 test "from another side, the road between them is the sum of their drives, for a third side too" {
   beyond = each(0, 1)
   var relay = contending_at("BA", 200, ice: ("BA", 0), kind: :unit)
-  expect relay.watch.duties.size == 3
+  expect relay.watch.turns.size == 3
   expect not relay.is_silenced_from("BC", 100 + beyond)
-  expect relay.watch.duties.size == if beyond == 0 { 1 } else { 3 }
+  expect relay.watch.turns.size == if beyond == 0 { 1 } else { 3 }
 }
 
 // The ice is at A. D is 140 m from it by B or by C, and E is on a third side. The sender is 70 m
@@ -186,5 +186,5 @@ test "the limits on no approach are exact on a slanting road too" {
   near = Settings { carry_distance: 300, radio_range: 300 }
   map = test_maps.map_of([roads.Point { x: 0, y: 0 }, roads.Point { x: 500, y: 1200 }], "A>B")
   relay = contending_at("AB", 900 + beyond, map, ("AB", 600), near, kind)
-  expect relay.watch.duties.is_empty() == (beyond == 1)
+  expect relay.watch.turns.is_empty() == (beyond == 1)
 }
