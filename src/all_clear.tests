@@ -289,7 +289,7 @@ test "an all-clear is for its own patch alone, and needs no earlier report" with
 test "an all-clear lifts an alert until the ice is under the wheels" {
   (second, left) = each((140, "[200]"), (149, "[20]"), (150, "[]"))
   lifted = run_of(gap, "clear dip by sensor at {second}").entries.filter_map(entry => {
-    if entry.event is :lifted(alert) { alert.distance } else { none }
+    if entry.event is :lifted(ahead) { ahead.distance } else { none }
   })
 
   expect "{lifted}" == left

@@ -6,8 +6,9 @@ import ./warnings { Kind, Observation, Patch, Settings }
 // One time that a route drives over a patch, `along` metres from its start.
 pub data Crossing { patch: Patch, along: Size }
 
-// Tells a driver that ice lies `distance` metres ahead or, with an all-clear, that it's gone.
-pub data Alert { observation: Observation, crossing: Crossing, distance: Int }
+// A crossing that's `distance` metres ahead, and the newest observation of its patch. Both an alert
+// and a lifting are about one.
+pub data CrossingAhead { observation: Observation, crossing: Crossing, distance: Int }
 
 pub type Driver {
   pub readonly route: Route,
@@ -74,7 +75,7 @@ pub fn Driver.lift(
   settings: Settings,
   now: Moment,
   travelled: Size,
-) -> List<Alert> {
+) -> List<CrossingAhead> {
   // Only an alert that stands is lifted, before its crossing, by a live all-clear of that patch.
   claim every lifted in result {
     (old @alerted).has(lifted.crossing)
@@ -112,11 +113,11 @@ pub fn Driver.lift(
       == ((old @alerted).has(crossing) and not result.any(lifted => lifted.crossing == crossing))
   }
 
-  alerts = @ice_ahead(:all_clear, map, settings, now, travelled)
-    .filter(alert => @alerted.has(alert.crossing))
-  for alert in alerts { _ = @alerted.swap_remove(alert.crossing) }
+  liftings = @known_ahead(:all_clear, map, settings, now, travelled)
+    .filter(ahead => @alerted.has(ahead.crossing))
+  for lifted in liftings { _ = @alerted.swap_remove(lifted.crossing) }
 
-  alerts
+  liftings
 }
 
 // Alerts the driver to the ice that has come within the warning distance, unless an alert stands.
@@ -126,7 +127,7 @@ pub fn Driver.check(
   settings: Settings,
   now: Moment,
   travelled: Size,
-) -> List<Alert> {
+) -> List<CrossingAhead> {
   // Every alert is true: after just that many more metres of the route, the driver is on the ice.
   claim every alert in result {
     0 < alert.distance <= settings.warning_distance
@@ -156,7 +157,7 @@ pub fn Driver.check(
           and 0s <= now - observation.observed_at < settings.lifetime
           and travelled < along <= travelled + settings.warning_distance
           and routes.is_at(map, @route.roads, along, patch.place) {
-        (old @alerted).has(Crossing { patch, along }) or result.has(Alert {
+        (old @alerted).has(Crossing { patch, along }) or result.has(CrossingAhead {
           observation,
           crossing: Crossing { patch, along },
           distance: along - travelled,
@@ -179,8 +180,8 @@ pub fn Driver.check(
       == ((old @alerted).has(crossing) or result.any(alert => alert.crossing == crossing))
   }
 
-  alerts = @ice_ahead(:warning, map, settings, now, travelled).filter(alert => {
-    alert.distance <= settings.warning_distance and not @alerted.has(alert.crossing)
+  alerts = @known_ahead(:warning, map, settings, now, travelled).filter(ahead => {
+    ahead.distance <= settings.warning_distance and not @alerted.has(ahead.crossing)
   })
 
   for alert in alerts { @alerted.add(alert.crossing) }
@@ -210,26 +211,27 @@ pub fn Driver.next_check(
     }
   }
 
-  @ice_ahead(:warning, map, settings, now, travelled)
-    .filter(alert => alert.distance > settings.warning_distance)
-    .map(alert => Size(alert.crossing.along - settings.warning_distance))
+  @known_ahead(:warning, map, settings, now, travelled)
+    .filter(ahead => ahead.distance > settings.warning_distance)
+    .map(ahead => Size(ahead.crossing.along - settings.warning_distance))
     .min()
 }
 
-// All the ice with a live observation of this kind on the rest of the route, however far away.
-fn Driver.ice_ahead(
+// All the crossings with a live observation of this kind on the rest of the route, however far
+// away.
+fn Driver.known_ahead(
   self,
   kind: Kind,
   map: RoadMap,
   settings: Settings,
   now: Moment,
   travelled: Size,
-) -> List<Alert> {
-  claim every alert in result { is_true(alert, map, @route, travelled) }
-  claim every alert in result {
-    @heard.get(alert.observation.patch) == alert.observation
-      and alert.observation.kind == kind
-      and alert.observation.is_live(settings, now)
+) -> List<CrossingAhead> {
+  claim every ahead in result { is_true(ahead, map, @route, travelled) }
+  claim every ahead in result {
+    @heard.get(ahead.observation.patch) == ahead.observation
+      and ahead.observation.kind == kind
+      and ahead.observation.is_live(settings, now)
   }
 
   claim every _, observation in @heard {
@@ -238,33 +240,33 @@ fn Driver.ice_ahead(
     }
   }
 
-  claim result.all_distinct(alert => alert.crossing)
+  claim result.all_distinct(ahead => ahead.crossing)
 
-  var ahead = List<Alert>()
+  var found = List<CrossingAhead>()
   for _, observation in @heard {
     if observation.kind == kind and observation.is_live(settings, now) {
-      ahead.append(alerts_for(observation, map, @route, travelled))
+      found.append(crossings_of(observation, map, @route, travelled))
     }
   }
 
-  ahead
+  found
 }
 
-fn alerts_for(
+fn crossings_of(
   observation: Observation,
   map: RoadMap,
   route: Route,
   travelled: Size,
-) -> List<Alert> {
-  claim every alert in result {
-    alert.observation == observation and is_true(alert, map, route, travelled)
+) -> List<CrossingAhead> {
+  claim every ahead in result {
+    ahead.observation == observation and is_true(ahead, map, route, travelled)
   }
 
   claim covers(result, observation, map, route, travelled)
-  claim result.all_distinct(alert => alert.crossing)
+  claim result.all_distinct(ahead => ahead.crossing)
 
   route.crossings(map, observation.patch.place).filter(along => along > travelled).map(along => {
-    Alert {
+    CrossingAhead {
       observation,
       crossing: Crossing { patch: observation.patch, along },
       distance: along - travelled,
@@ -272,17 +274,17 @@ fn alerts_for(
   })
 }
 
-// After just `alert.distance` more metres of the route, the driver is on the ice.
-spec fn is_true(alert: Alert, map: RoadMap, route: Route, travelled: Size) -> Bool {
-  alert.distance > 0
-    and alert.crossing.patch == alert.observation.patch
-    and alert.crossing.along == travelled + alert.distance
-    and routes.is_at(map, route.roads, alert.crossing.along, alert.observation.patch.place)
+// After just `ahead.distance` more metres of the route, the driver is on the patch.
+spec fn is_true(ahead: CrossingAhead, map: RoadMap, route: Route, travelled: Size) -> Bool {
+  ahead.distance > 0
+    and ahead.crossing.patch == ahead.observation.patch
+    and ahead.crossing.along == travelled + ahead.distance
+    and routes.is_at(map, route.roads, ahead.crossing.along, ahead.observation.patch.place)
 }
 
-// There's an alert for each time that the rest of the route crosses this observation's ice.
+// The list has a crossing for each time that the rest of the route crosses this observation's ice.
 spec fn covers(
-  alerts: [Alert],
+  found: [CrossingAhead],
   observation: Observation,
   map: RoadMap,
   route: Route,
@@ -290,7 +292,7 @@ spec fn covers(
 ) -> Bool {
   every along: Size {
     if along > travelled and routes.is_at(map, route.roads, along, observation.patch.place) {
-      alerts.has(Alert {
+      found.has(CrossingAhead {
         observation,
         crossing: Crossing { patch: observation.patch, along },
         distance: along - travelled,

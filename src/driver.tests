@@ -81,7 +81,7 @@ fn clear_at(second: Int, number: Size = 0) -> Observation {
 }
 
 fn Driver.lifted(edit self, travelled: Size, second: Int = 1) -> List<Int> {
-  @lift(fork(), settings, at_second(second), travelled).map(alert => alert.distance)
+  @lift(fork(), settings, at_second(second), travelled).map(lifted => lifted.distance)
 }
 
 test "a driver who holds an all-clear isn't alerted, even if the older warning comes again" {

@@ -63,10 +63,10 @@ test "each driver gets just the alerts that what it heard calls for" (seed: u32)
     for ice, spot in town.ice {
       var told = List<Told>()
       for index, entry in own {
-        :alerted(alert) | :lifted(alert) = entry.event else continue
-        if alert.observation.patch.number != ice { continue }
-        seen = seen_in(alert.observation)
-        told.push(Told { at: entry.at, seen, distance: alert.distance })
+        :alerted(ahead) | :lifted(ahead) = entry.event else continue
+        if ahead.observation.patch.number != ice { continue }
+        seen = seen_in(ahead.observation)
+        told.push(Told { at: entry.at, seen, distance: ahead.distance })
 
         // An alert or a lifting rests on the newest observation that's known.
         expect seen == newest(learned_of(ice, own[..index]))
@@ -92,7 +92,7 @@ test "no node acts on a warning that it knows to be withdrawn, or lifts an alert
     observation = match entry.event {
       :heard(heard, _) => heard
       :sent(message, _) => message.observation
-      :alerted(alert) | :lifted(alert) => alert.observation
+      :alerted(ahead) | :lifted(ahead) => ahead.observation
       :lost(_, _) | :silenced(_, _) => continue
     }
 

@@ -34,11 +34,11 @@ fn drivers_table(town: Town, entries: [Entry]) -> List<Text> {
     for (metre, ice) in crossings.sorted() {
       arrival = vehicle.time_at(metre)
       given = entries.filter_map(entry => {
-        :alerted(alert) | :lifted(alert) = entry.event else return none
+        :alerted(ahead) | :lifted(ahead) = entry.event else return none
         is_this = Int(entry.node) == node
-          and alert.observation.patch.number == ice
-          and vehicle.metres_at(entry.at) + alert.distance == metre
-        if is_this { (entry.at, alert.distance, alert.observation.observed_at) } else { none }
+          and ahead.observation.patch.number == ice
+          and vehicle.metres_at(entry.at) + ahead.distance == metre
+        if is_this { (entry.at, ahead.distance, ahead.observation.observed_at) } else { none }
       })
 
       // Alerts and liftings alternate.

@@ -1,7 +1,7 @@
 // Runs every node's rules over the simulated radio, from one event to the next. Nodes learn nothing
 // from each other but the messages that reach them.
 import random
-import ./driver { Alert, Driver }
+import ./driver { CrossingAhead, Driver }
 import ./radio
 import ./relay { Message, Relay }
 import ./roads { Place }
@@ -17,8 +17,8 @@ pub type Event =
   | heard(Observation, sender: NodeId)
   | lost(Observation, sender: NodeId)  // The node was in range, but missed it.
   | silenced(Observation, sender: NodeId)
-  | alerted(Alert)
-  | lifted(Alert)
+  | alerted(CrossingAhead)
+  | lifted(CrossingAhead)
 
 pub data Entry { at: Moment, node: NodeId, event: Event }
 
@@ -162,11 +162,11 @@ fn NodeState.check_driver(edit self, scenario: Scenario, node: Node, now: Moment
   trip = node.trip() else panic("a driver has a trip")
   travelled = trip.travelled_at(now) else panic("the vehicle is on the road")
 
-  lifted = driver.lift(scenario.map, scenario.settings, now, travelled)
+  liftings = driver.lift(scenario.map, scenario.settings, now, travelled)
   alerts = driver.check(scenario.map, scenario.settings, now, travelled)
   @check_at = driver.next_check(scenario.map, scenario.settings, now, travelled)
     .map(along => trip.time_at(along))
-  lifted.map(alert => Event.lifted(alert)) + alerts.map(alert => Event.alerted(alert))
+  liftings.map(lifted => Event.lifted(lifted)) + alerts.map(alert => Event.alerted(alert))
 }
 
 fn NodeState.wake_relay(

@@ -1,6 +1,6 @@
 // Adds up a run: each driver's warning distance, and the transmissions used.
 import unicode
-import ./driver { Alert, Crossing }
+import ./driver { Crossing, CrossingAhead }
 import ./history { History }
 import ./routes { Trip }
 import ./scenario { NodeId, Scenario }
@@ -18,12 +18,12 @@ data Counts {
 
 pub type Summary {
   counts: SideTable<NodeId, Counts>,
-  alerts: Map<(NodeId, Crossing), (Moment, Alert)> = Map(),  // Those that still stand.
+  alerts: Map<(NodeId, Crossing), (Moment, CrossingAhead)> = Map(),  // Those that still stand.
   lifted: Set<(NodeId, Crossing)> = Set(),
 }
 
 // How a driver came to one crossing. It's `missed` only if there was a live report to hear.
-type Outcome = warned(at: Moment, Alert) | missed | unreported | cleared(AlertState)
+type Outcome = warned(at: Moment, CrossingAhead) | missed | unreported | cleared(AlertState)
 
 // What had become of the alert by the time that the driver reached cleared ice.
 type AlertState = standing | lifted | never_raised
@@ -44,9 +44,9 @@ pub fn Summary.add(edit self, entry: Entry) {
     :lost(_, _) => counts.lost += 1
     :silenced(_, _) => counts.silenced += 1
     :alerted(alert) => @alerts[(entry.node, alert.crossing)] = (entry.at, alert)
-    :lifted(alert) => {
-      _ = @alerts.swap_remove((entry.node, alert.crossing))
-      @lifted.add((entry.node, alert.crossing))
+    :lifted(lifted) => {
+      _ = @alerts.swap_remove((entry.node, lifted.crossing))
+      @lifted.add((entry.node, lifted.crossing))
     }
   }
 }

@@ -15,8 +15,8 @@ pub fn line(scenario: Scenario, entry: Entry) -> Text {
       "is silenced on {describe(scenario, observation)} by {scenario.nodes[sender].name}"
     :alerted(alert) =>
       "is ALERTED to {describe(scenario, alert.observation)}, {alert.distance} m ahead"
-    :lifted(alert) =>
-      "has an alert LIFTED for {describe(scenario, alert.observation)}, {alert.distance} m ahead"
+    :lifted(lifted) =>
+      "has an alert LIFTED for {describe(scenario, lifted.observation)}, {lifted.distance} m ahead"
   }
 
   time = seconds(entry.at, 4).pad_start(10)
