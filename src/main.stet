@@ -5,7 +5,7 @@ import ./scenario { Scenario }
 import ./scenario_file
 import ./simulation
 import ./summary { Summary }
-import ./timeline
+import ./trace
 
 // Simulates ice warnings, and shows each driver's warning distance and the transmissions used.
 data Options {
@@ -25,7 +25,7 @@ fn simulate_and_print(scenario: Scenario, options: Options) {
   io.with_stdout(print => {
     simulation.run(scenario, options.seed, entry => {
       results.add(entry)
-      if options.trace { print("{timeline.line(scenario, entry)}\n") }
+      if options.trace { print("{trace.line(scenario, entry)}\n") }
     })
 
     if options.trace { print("\n") }

@@ -244,6 +244,12 @@ pub fn Relay.wake(
   repeats
 }
 
+// Whether a repeat that `wake` has just returned counts as carried, as a truck's does when it's on
+// no approach, or is driving against the traffic on one.
+pub fn Relay.is_carrying(self, map: RoadMap, repeat: Message) -> Bool {
+  @kind is :truck and not @watches[repeat.observation.patch].heads_for_the_ice(map, repeat.sender)
+}
+
 fn Relay.end_expired_watches(edit self, settings: Settings, now: Moment) {
   claim every patch: Patch { @newest_known(patch) == (old self).newest_known(patch) }
   claim every patch, held in @watches {

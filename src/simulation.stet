@@ -92,7 +92,7 @@ fn Network.wake_next<E>(edit self, scenario: Scenario, record: fn(Entry) fails E
     record(Entry { at: now, node: id, event })
   }
 
-  for (message, purpose) in state.wake_relay(scenario, node, now, place) {
+  for (message, purpose) in state.wake_relay(scenario, now, place) {
     @broadcast(scenario, now, id, message, purpose, record)
   }
 
@@ -172,14 +172,11 @@ fn NodeState.check_driver(edit self, scenario: Scenario, node: Node, now: Moment
 fn NodeState.wake_relay(
   edit self,
   scenario: Scenario,
-  node: Node,
   now: Moment,
   place: Place,
 ) -> List<(Message, Purpose)> {
   edit relay = @relay else return []
   relay.wake(scenario.map, scenario.settings, now, place).map(message => {
-    is_oncoming = node.body is :truck(_)
-      and not relay.watches[message.observation.patch].approaches.has_lane(scenario.map, place)
-    (message, if is_oncoming { Purpose.carry } else { Purpose.repeat })
+    (message, if relay.is_carrying(scenario.map, message) { Purpose.carry } else { Purpose.repeat })
   })
 }

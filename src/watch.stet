@@ -29,7 +29,7 @@ pub type Turns = Map<Turn, Moment>
 
 pub type Watch {
   pub readonly observation: Observation,
-  pub readonly approaches: Approaches,
+  approaches: Approaches,
   pub readonly turns: Turns = Map(),
   pub readonly cancelled: Set<ApproachId> = Set(),  // Since the relay last began to wait.
   pub readonly next_round: Moment,                  // It only applies while there are no turns.
@@ -86,6 +86,11 @@ pub proof fn farthest_is_first(settings: Settings, nearer: Position, farther: Po
 
 pub fn Watch.served_from(self, map: RoadMap, settings: Settings, place: Place) -> Coverage {
   @approaches.served_from(map, place, settings.radio_range)
+}
+
+// Whether traffic in this lane is on a shortest drive to the ice, within the warning distance.
+pub fn Watch.heads_for_the_ice(self, map: RoadMap, lane: Place) -> Bool {
+  @approaches.has_lane(map, lane)
 }
 
 // Whether a relay that's on no approach is near enough to the ice to take a turn.

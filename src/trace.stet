@@ -1,4 +1,4 @@
-// One line for each thing that happens in a run.
+// The trace, which has one line for each thing that happens in a run.
 import printf
 import ./scenario { Scenario }
 import ./simulation { Entry, Purpose }
