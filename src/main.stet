@@ -4,7 +4,8 @@ import system
 import ./scenario { Scenario }
 import ./scenario_file
 import ./simulation
-import ./summary { Summary }
+import ./tables
+import ./tally { Tally }
 import ./trace
 
 // Simulates ice warnings, and shows each driver's warning distance and the transmissions used.
@@ -21,7 +22,7 @@ fn load(file: cli.FileOrDash) -> Scenario {
 }
 
 fn simulate_and_print(scenario: Scenario, options: Options) {
-  var results = Summary(scenario)
+  var results = Tally(scenario)
   io.with_stdout(print => {
     simulation.run(scenario, options.seed, entry => {
       results.add(entry)
@@ -29,7 +30,7 @@ fn simulate_and_print(scenario: Scenario, options: Options) {
     })
 
     if options.trace { print("\n") }
-    print(results.text(scenario))
+    print(tables.text(results, scenario))
   })
 }
 
