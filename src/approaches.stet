@@ -10,7 +10,8 @@
 part proofs/approaches
 
 import ./drives
-import ./roads { JunctionId, Length, Metres, Place, RoadId, RoadMap }
+import ./geometry { Length, Metres }
+import ./roads { JunctionId, Place, RoadId, RoadMap }
 
 pub type ApproachId = distinct Int
 

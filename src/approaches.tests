@@ -1,4 +1,4 @@
-import ./roads { Point }
+import ./geometry { Point }
 import ./test_maps { fork, junction, place, road }
 
 // The distances to ice on the trunk road, 200 m from the fork.

@@ -1,6 +1,7 @@
 // What a driver can do on a map. Only claims use this, to say what the approaches have to mean. It
 // goes by the roads' ends and lengths alone, and knows nothing of how approaches are worked out.
-import ./roads { Metres, Place, RoadId, RoadMap }
+import ./geometry { Metres }
+import ./roads { Place, RoadId, RoadMap }
 
 // Whether one road leads into the other, without a U-turn.
 pub spec fn can_turn(map: RoadMap, from: RoadId, onto: RoadId) -> Bool {

@@ -1,4 +1,4 @@
-import ./roads { Metres }
+import ./geometry { Metres }
 import ./test_maps { at_second, fork, place }
 
 const settings = Settings { warning_distance: 1000, lifetime: 20s, round_length: 5s }

@@ -1,18 +1,8 @@
 // The directed road map that every node carries. A two-way street is two roads, one each way.
-import big { Integer }
-
-// These ranges are far beyond any real map. They keep sums and squares from overflowing.
-pub type Metres = Int where 0 <= it <= 1_000_000_000
-pub type Length = Int where 1 <= it <= 1_000_000_000
-pub type Coordinate = Int where -100_000_000 <= it <= 100_000_000
+import ./geometry { ExactPoint, Length, Metres, Point }
 
 pub type JunctionId = index of RoadMap.junctions
 pub type RoadId = index of RoadMap.roads
-
-pub data Point { x: Coordinate, y: Coordinate }
-
-// A point that needn't be at whole metres. Its coordinates are `x / parts` and `y / parts`.
-data ExactPoint { x: Int, y: Int, parts: Length }
 
 pub data Junction { point: Point, arriving: List<RoadId> = [], leaving: List<RoadId> = [] }
 
@@ -68,7 +58,7 @@ pub type RoadMap {
 spec fn spans_its_ends(junctions: [Junction], road: Road) -> Bool {
   start = junctions.get(Int(road.from)) else return false
   end = junctions.get(Int(road.to)) else return false
-  fits_circle(end.point.x - start.point.x, end.point.y - start.point.y, road.length)
+  geometry.hypotenuse_fits(end.point.x - start.point.x, end.point.y - start.point.y, road.length)
 }
 
 pub spec fn is_reverse(first: Road, second: Road) -> Bool {
@@ -97,7 +87,11 @@ spec fn junction_at(road: Road, offset: Int) -> JunctionId? {
 pub spec fn RoadMap.are_within(self, metres: Int, first: Place, second: Place) -> Bool {
   (x1, y1, parts1) = @fraction_at(first) else return false
   (x2, y2, parts2) = @fraction_at(second) else return false
-  fits_circle(x1 * parts2 - x2 * parts1, y1 * parts2 - y2 * parts1, metres * parts1 * parts2)
+  geometry.hypotenuse_fits(
+    x1 * parts2 - x2 * parts1,
+    y1 * parts2 - y2 * parts1,
+    metres * parts1 * parts2,
+  )
 }
 
 // A place's two coordinates, and the number that they're to be divided by.
@@ -109,22 +103,7 @@ spec fn RoadMap.fraction_at(self, place: Place) -> (Int, Int, Int)? {
   (start.x * ahead + end.x * behind, start.y * ahead + end.y * behind, road.length)
 }
 
-spec fn fits_circle(across: Int, along: Int, radius: Int) -> Bool {
-  across * across + along * along <= radius * radius
-}
-
 pub fn RoadMap.new() -> RoadMap { RoadMap {} }
-
-// The straight line, rounded up to a whole metre.
-fn Point.metres_to(self, other: Point) -> Int {
-  claim fits_circle(other.x - @x, other.y - @y, result)
-  claim result == 0 or not fits_circle(other.x - @x, other.y - @y, result - 1)
-
-  (across, along) = (other.x - @x, other.y - @y)
-  squared = across * across + along * along
-  root = squared.isqrt()
-  if root * root < squared { root + 1 } else { root }
-}
 
 pub fn RoadMap.add_junction(edit self, point: Point) -> JunctionId {
   @junctions.push(Junction { point })
@@ -186,7 +165,7 @@ pub fn RoadMap.road_between(self, from: JunctionId, to: JunctionId) -> RoadId? {
 pub fn RoadMap.is_in_range(self, metres: Metres, first: Place, second: Place) -> Bool {
   claim result == @are_within(metres, first, second)
 
-  @point_at(first).is_within(metres, @point_at(second))
+  geometry.line_is_at_most(metres, @point_at(first), @point_at(second))
 }
 
 // Where a place is on the ground. A road's metres are spread evenly along the straight line between
@@ -199,31 +178,6 @@ fn RoadMap.point_at(self, place: Place) -> ExactPoint {
     y: start.y * road.length + (end.y - start.y) * place.offset,
     parts: road.length,
   }
-}
-
-fn ExactPoint.is_within(self, metres: Metres, other: ExactPoint) -> Bool {
-  is_in_circle(
-    i128(@x) * other.parts - i128(other.x) * @parts,
-    i128(@y) * other.parts - i128(other.y) * @parts,
-    i128(metres) * @parts * other.parts,
-  )
-}
-
-fn is_in_circle(across: i128, along: i128, radius: i128) -> Bool {
-  proved require radius >= 0
-
-  claim result == fits_circle(across, along, radius)
-
-  if across.abs() > radius or along.abs() > radius { return false }
-  if radius <= 1 << 62 { return across * across + along * along <= radius * radius }
-
-  // On roads of many kilometres, the squares may not fit in an i128.
-  square(across).add(square(along)).compare(square(radius)) <= 0
-}
-
-fn square(number: i128) -> Integer {
-  wide = Integer.from_i128(number)
-  wide.mul(wide)
 }
 
 // All the places that share this one's spot on the ground: both directions of a two-way street, or

@@ -2,8 +2,6 @@ import server/scenarios
 import ./test_command { expect_output }
 import ./test_maps { fork, junction, place, road }
 
-fn exactly(x: Int, y: Int) -> ExactPoint { ExactPoint { x, y, parts: 1 } }
-
 test "a one-way street can only be driven one way" {
   map = fork("A>B B-C")
   expect map.road_between(junction(map, 'A'), junction(map, 'B')) is not none
@@ -17,8 +15,12 @@ test "a street is straight unless it's given a length" {
   var map = fork("B-C")
   map.add_street(junction(map, 'A'), junction(map, 'B'), :two_way, 4000)
   expect map.roads[road(map, "BC")].length == 1000
-  expect map.point_at(place(map, "BC", 500)).is_within(0, exactly(1400, 300))
-  expect map.point_at(place(map, "AB", 1000)).is_within(0, exactly(250, 0))
+  (ends, offset, x, y) = each(("BC", 500, 1400, 300), ("AB", 1000, 250, 0))
+  expect geometry.line_is_at_most(0, map.point_at(place(map, ends, offset)), ExactPoint {
+    x,
+    y,
+    parts: 1,
+  })
 }
 
 test "impossible streets are refused" {
@@ -43,20 +45,8 @@ test "a spot covers both directions of a street, and every road at a junction" {
 test "the lanes of a spot are at the same point" {
   map = fork()
   spot = place(map, each("BC", "DB"), each(0, 1, 333, 999, 1000))
-  expect map.lanes_at(spot).all(lane => map.point_at(lane).is_within(0, map.point_at(spot)))
-}
-
-test "the range is a circle that includes its edge" {
-  expect exactly(-100, 0).is_within(500, exactly(200, 400))
-  expect not exactly(-100, 0).is_within(500, exactly(200, 401))
-}
-
-test "the edge is exact to a billionth of a metre, across the largest map" {
-  parts = 1_000_000_000
-  corner = ExactPoint { x: -100_000_000 * parts, y: -100_000_000 * parts, parts }
-  edge = ExactPoint { x: 50_000_000 * parts, y: 100_000_000 * parts, parts }
-  expect corner.is_within(250_000_000, edge)
-  expect not corner.is_within(250_000_000, ExactPoint { ..edge, x: edge.x + 1 })
+  expect map.lanes_at(spot)
+    .all(lane => geometry.line_is_at_most(0, map.point_at(lane), map.point_at(spot)))
 }
 
 // Each of the 52 streets is 19.85 m in a straight line, so Ann starts 1,032 m from the ice.

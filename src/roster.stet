@@ -1,6 +1,7 @@
 // Keeps track of which nodes are on the road, so that a message costs nothing for the vehicles that
 // haven't left yet, or have arrived, and little for the nodes whose roads are all far away.
-import ./roads { Coordinate, Metres, Place, RoadId, RoadMap }
+import ./geometry { Coordinate, Metres }
+import ./roads { Place, RoadId, RoadMap }
 import ./scenario { NodeId, Scenario }
 
 // A rectangle that has every place on some roads.

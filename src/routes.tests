@@ -1,4 +1,5 @@
 import ./test_maps { at_second, fork, junction, place, route }
+import ./geometry
 
 test "a route can't go the wrong way along a one-way street" {
   map = fork("A-B C>B")
@@ -47,12 +48,12 @@ test "no drive is shorter than the straight line, and no street is a metre too l
   steps: Steps,
 ) {
   var map = RoadMap(), x = 0, y = 0
-  var stops: List<JunctionId> = [map.add_junction(roads.Point { x, y })]
+  var stops: List<JunctionId> = [map.add_junction(geometry.Point { x, y })]
   for (across, along) in steps {
     if (across, along) == (0, 0) { continue }
     x += across
     y += along
-    stops.push(map.add_junction(roads.Point { x, y }))
+    stops.push(map.add_junction(geometry.Point { x, y }))
     last_two = stops.last_items(2)
     map.add_street(last_two[0], last_two[1], :one_way)
     expect (Route.through(map, last_two).length() - 1).pow(2) < across * across + along * along

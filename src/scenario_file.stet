@@ -1,6 +1,7 @@
 // Reads a scenario from its text, which README.md describes.
+import ./geometry { Point }
 import ./radio { Outage }
-import ./roads { JunctionId, Place, Point, Traffic }
+import ./roads { JunctionId, Place, Traffic }
 import ./routes { Route, Trip }
 import ./scenario { Body, Ice, Node, NodeId, Report, Scenario }
 import ./warnings { Kind, Patch }
@@ -133,7 +134,7 @@ fn number(word: Str, low: Int, high: Int) -> Int {
   fail Mistake { reason: "expected a whole number from {low} to {high}, but found {word}" }
 }
 
-fn coordinate(word: Str) -> roads.Coordinate { number(word, -100_000_000, 100_000_000) }
+fn coordinate(word: Str) -> geometry.Coordinate { number(word, -100_000_000, 100_000_000) }
 
 fn moment(word: Str) -> Moment { Moment.from_seconds(number(word, 0, max_seconds)) }
 
@@ -144,7 +145,7 @@ fn Reader.setting(edit self, keyword: Str, word: Str, low: Int, high: Int) -> In
 }
 
 fn Reader.add_street(edit self, from: Str, to: Str, traffic: Traffic, length: Str?) {
-  metres: roads.Length? = if length is some(word) { number(word, 1, max_metres) } else { none }
+  metres: geometry.Length? = if length is some(word) { number(word, 1, max_metres) } else { none }
   @scenario.map.add_street(
     @junctions.find(from),
     @junctions.find(to),

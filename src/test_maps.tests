@@ -1,5 +1,6 @@
 // Small maps for tests, whose junctions are named by letters: A is the first, B the second.
-import ./roads { JunctionId, Place, Point, RoadId, RoadMap }
+import ./geometry { Point }
+import ./roads { JunctionId, Place, RoadId, RoadMap }
 import ./routes { Route }
 
 // Each street is written as "A-B" if it's two-way, or "A>B" if it's one-way.
@@ -25,7 +26,7 @@ pub fn road(map: RoadMap, ends: Str) -> RoadId {
   map.road_between(junction(map, ends[0]), junction(map, ends[1])) else panic("no road {ends}")
 }
 
-pub fn place(map: RoadMap, ends: Str, offset: roads.Metres) -> Place {
+pub fn place(map: RoadMap, ends: Str, offset: geometry.Metres) -> Place {
   Place { road: road(map, ends), offset }
 }
 

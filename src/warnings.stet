@@ -1,5 +1,6 @@
 // What an observation says, and the settings by which every node judges it.
-import ./roads { Length, Metres, Place }
+import ./geometry { Length, Metres }
+import ./roads { Place }
 
 // A patch of ice covers the whole width of its street.
 pub data Patch { number: Size, place: Place }

@@ -13,7 +13,8 @@
 // near enough to the ice, takes a turn that belongs to none, and so nothing cancels it.
 import ./approaches { ApproachId, Approaches, Coverage, Position }
 import ./drives
-import ./roads { Metres, Place, RoadMap }
+import ./geometry { Metres }
+import ./roads { Place, RoadMap }
 import ./warnings { Observation, Settings }
 
 // Relays a few metres apart differ by more than the time that a short message takes to send.

@@ -1,4 +1,4 @@
-import ./roads { Metres }
+import ./geometry { Metres }
 import ./test_maps { at_second, fork, junction, place }
 import ./warnings { Patch }
 
@@ -172,7 +172,7 @@ test "from another side, the road between them is the sum of their drives, for a
 // The ice is at A. D is 140 m from it by B or by C, and E is on a third side. The sender is 70 m
 // from the ice, so the road between them is 70 m on one side, but would be 210 m across the ice.
 test "a relay that's equally far by two sides is on the same side as a sender on either" {
-  points = [(0, 0), (70, 0), (0, 70), (70, 70), (-500, 0)].map(((x, y)) => roads.Point { x, y })
+  points = [(0, 0), (70, 0), (0, 70), (70, 70), (-500, 0)].map(((x, y)) => geometry.Point { x, y })
   (map, near) = (test_maps.map_of(points, "A-B A-C B-D C-D A-E"), Settings { radio_range: 150 })
   var relay = contending_at("BD", 70, map, ("AE", 0), near, :unit)
   third_side = relay.watch.served_from(map, near, place(map, "AE", 200)).positions.keys()[0]
@@ -184,7 +184,7 @@ test "a relay that's equally far by two sides is on the same side as a sender on
 test "the limits on no approach are exact on a slanting road too" {
   (kind, beyond) = (each(RelayKind.truck, RelayKind.unit), each(0, 1))
   near = Settings { carry_distance: 300, radio_range: 300 }
-  map = test_maps.map_of([roads.Point { x: 0, y: 0 }, roads.Point { x: 500, y: 1200 }], "A>B")
+  map = test_maps.map_of([geometry.Point { x: 0, y: 0 }, geometry.Point { x: 500, y: 1200 }], "A>B")
   relay = contending_at("AB", 900 + beyond, map, ("AB", 600), near, kind)
   expect relay.watch.turns.is_empty() == (beyond == 1)
 }
