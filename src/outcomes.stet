@@ -1,6 +1,7 @@
 // Judges each crossing of a finished run: whether its driver was warned, and whether that was due.
 import ./driver { Crossing, CrossingAhead }
 import ./history { History }
+import ./moments
 import ./routes { Trip }
 import ./scenario { NodeId, Scenario }
 import ./tally { Tally }
@@ -36,7 +37,7 @@ pub fn rows(
     match row.outcome {
       :warned(at, alert) => tally.alerts.get((driver, row.crossing)) == (at, alert)
       :missed | :unreported => not tally.alerts.has((driver, row.crossing))
-        and (trip.time_at(row.crossing.along).micros() == 1 << 59
+        and (trip.time_at(row.crossing.along) == moments.last
           or (row.outcome is :missed) == could_be_warned(scenario, trip, row.crossing))
       :cleared(state) => (state is :standing) == tally.alerts.has((driver, row.crossing))
         and (state is :standing or (state is :lifted) == tally.lifted.has((driver, row.crossing)))
@@ -124,7 +125,7 @@ spec fn is_near(scenario: Scenario, trip: Trip, crossing: Crossing, now: Moment)
 fn had_live_report(scenario: Scenario, history: History, trip: Trip, crossing: Crossing) -> Bool {
   proved require history.is_of(scenario.reports)
 
-  claim if crossing.along > 0 and trip.time_at(crossing.along).micros() < 1 << 59 {
+  claim if crossing.along > 0 and trip.time_at(crossing.along) < moments.last {
     result == could_be_warned(scenario, trip, crossing)
   }
 
@@ -132,7 +133,7 @@ fn had_live_report(scenario: Scenario, history: History, trip: Trip, crossing: C
   arrival = trip.time_at(crossing.along)
 
   // The ice is near from `entered` until `arrival`, so a report has to be live in between.
-  prove if crossing.along > 0 and arrival.micros() < 1 << 59 {
+  prove if crossing.along > 0 and arrival < moments.last {
     entered < arrival and every now: Moment {
       is_near(scenario, trip, crossing, now) == (entered <= now < arrival)
     }

@@ -1,4 +1,5 @@
 // The roads that a vehicle drives, and where it is on them at a given time.
+import ./moments
 import ./roads { JunctionId, Place, RoadId, RoadMap }
 
 pub const max_length = 1_000_000_000
@@ -97,11 +98,11 @@ pub spec fn Trip.metres_by(self, now: Moment) -> Int {
 
 // When the vehicle has driven this many metres, rounded up to a microsecond.
 pub fn Trip.time_at(self, travelled: Size) -> Moment {
-  // It's the very first moment, unless that's past the last Moment, some 18,000 years from now.
+  // It's the very first moment, unless that's past the last Moment.
   claim result >= @departure
-  claim result.micros() == 1 << 59 or @metres_by(result) == travelled
+  claim result == moments.last or @metres_by(result) == travelled
   claim every now: Moment {
-    if now >= @departure and now.micros() < 1 << 59 {
+    if now >= @departure and now < moments.last {
       (now >= result) == (@metres_by(now) >= travelled)
     }
   }

@@ -14,6 +14,7 @@
 import ./approaches { ApproachId, Approaches, Coverage, Position }
 import ./drives
 import ./geometry { Metres }
+import ./moments
 import ./roads { Place, RoadMap }
 import ./warnings { Observation, Settings }
 
@@ -395,7 +396,7 @@ pub spec fn Watch.is_silenced_by(
 }
 
 // Whether `start` is the first round to begin after `now`. It says nothing before the observation,
-// or within a round of the last Moment, some 18,000 years from now.
+// or within a round of the last Moment.
 spec fn is_next_round(
   start: Moment,
   settings: Settings,
@@ -406,7 +407,7 @@ spec fn is_next_round(
 
   length = settings.round_length.micros()
   now < observation.observed_at
-    or now.micros() + length > 1 << 59
+    or now.micros() + length > moments.last.micros()
     or (0 < start.micros() - now.micros() <= length
       and (start.micros() - observation.observed_at.micros()) % length == 0)
 }
