@@ -202,39 +202,17 @@ pub fn Approaches.to(map: RoadMap, ice: Place, reach: Metres) -> Approaches {
   Approaches { reach, legs, spans, leg_on, sides }
 }
 
-// The approaches by which a spot is nearest to the ice, each with that road distance. It doesn't
-// matter which way `place` faces, so an oncoming truck is on the approach that it drives against.
-pub fn Approaches.at(self, map: RoadMap, place: Place) -> Map<ApproachId, Metres> {
-  claim every approach, distance in result { @has_spot(map, place, approach, distance) }
-  claim if @includes(map, place, @reach) { not result.is_empty() }
-
-  var distances = Map<ApproachId, Metres>()
-  for index, way in @shortest_ways(map, place) {
-    invariant index == 0 or not distances.is_empty()
-
-    for number in way.span.first..way.span.first + way.span.count {
-      invariant number == way.span.first or not distances.is_empty()
-      invariant every approach, known in distances { @has_spot(map, place, approach, known) }
-
-      distances[ApproachId(number)] = way.distance
-    }
-  }
-
-  distances
-}
-
-// The approaches that a relay can serve from a spot. Besides its own, it can serve those from the
-// other sides of the ice if its radio reaches across. Otherwise one lost report could leave a whole
-// side unwarned, while the relays that could reach it were silenced for their own side.
+// The approaches that a relay can serve from a spot. It's on those by which the spot is nearest to
+// the ice. It doesn't matter which way `place` faces, so an oncoming truck is on the approach that
+// it drives against.
+//
+// It can also serve those from the other sides of the ice, if its radio reaches across. Otherwise
+// one lost report could leave a whole side unwarned, while the relays that could reach it were
+// silenced for their own side.
 pub fn Approaches.served_from(self, map: RoadMap, place: Place, radio_range: Metres) -> Coverage {
-  claim every approach, distance in @at(map, place) {
-    result.positions.get(approach) == Position.on(distance)
-  }
-
+  claim are_on(result.positions, @shortest_ways(map, place))
   claim every approach, position in result.positions {
-    if position is :on(distance) {
-      @at(map, place).has(approach) and @has_spot(map, place, approach, distance)
-    }
+    if position is :on(distance) { @has_spot(map, place, approach, distance) }
   }
 
   claim if @includes(map, place, @reach) {
@@ -254,9 +232,34 @@ pub fn Approaches.served_from(self, map: RoadMap, place: Place, radio_range: Met
     }
   }
 
-  for approach, distance in @at(map, place) { positions[approach] = :on(distance) }
+  for index, way in ways {
+    invariant are_on(positions, ways[..index])
 
+    for number in way.span.first..way.span.first + way.span.count {
+      invariant every approach: ApproachId {
+        (positions.get(approach) is some(:on(_)))
+          == (way.span.first <= Int(approach) < number or is_on_any(ways[..index], approach))
+      }
+
+      positions[ApproachId(number)] = :on(way.distance)
+    }
+  }
+
+  prove if ways.first() is some(own) { positions.get(ApproachId(own.span.first)) is some(:on(_)) }
   Coverage { positions, sides: ways.map(way => way.side) }
+}
+
+// Whether the positions are on just the approaches of these ways.
+spec fn are_on(positions: Map<ApproachId, Position>, ways: [Way]) -> Bool {
+  every approach: ApproachId {
+    (positions.get(approach) is some(:on(_))) == is_on_any(ways, approach)
+  }
+}
+
+spec fn is_on_any(ways: [Way], approach: ApproachId) -> Bool {
+  any way in ways {
+    way.span.first <= Int(approach) < way.span.first + way.span.count
+  }
 }
 
 // Whether traffic in this very direction is on a shortest drive to the ice.

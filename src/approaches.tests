@@ -1,6 +1,13 @@
 import ./geometry { Point }
 import ./test_maps { fork, junction, place, road }
 
+// The approaches that a spot is on, each with its distance, whatever its radio also reaches.
+fn Approaches.at(self, map: RoadMap, place: Place) -> Map<ApproachId, Metres> {
+  Map.of_pairs(@served_from(map, place, 300).positions.filter_map((approach, position) => {
+    if position is :on(distance) { (approach, distance) } else { none }
+  }))
+}
+
 // The distances to ice on the trunk road, 200 m from the fork.
 fn distances_at(map: RoadMap, ends: Str, offset: Metres) -> Map<ApproachId, Metres> {
   Approaches.to(map, place(map, "BA", 200), 1000).at(map, place(map, ends, offset))

@@ -1,8 +1,7 @@
 // The rules in every truck and roadside unit, which keep a watch for each patch that they know of.
 import ./roads { Place, RoadMap }
 import ./warnings { Observation, Patch, Settings }
-import ./watch { Turns, RelayKind, Watch }
-import ./approaches { ApproachId }
+import ./watch { RelayKind, Turns, Watch }
 
 // All that goes over the air. A repeat has a new sender and the same observation.
 pub data Message { observation: Observation, sender: Place }
@@ -85,8 +84,7 @@ pub fn Relay.hear(
   place: Place,
   message: Message,
 ) -> Bool {
-  // Hearing: news is taken up, a live repeat is judged by its watch, and nothing else has an
-  // effect.
+  // Hearing: news is taken up, a live repeat is judged by its watch, and all else is ignored.
   claim if (old self).is_news(settings, now, message.observation) {
     @has_taken_up(old self, map, settings, now, place, message)
   } else if (old self).holds(message.observation)
