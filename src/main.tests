@@ -1,7 +1,9 @@
 // The command's options, streams, exit codes and refusals.
 import server/scenarios { CommandResult, run_command }
-import ./test_command { expect_refusal, lines_shown, with_tool }
+import ./test_command { expect_output, expect_refusal, lines_shown, with_tool }
 
+const readme: [u8] = embed "../README.md"
+const first: [u8] = embed "../examples/first.txt"
 const valley: [u8] = embed "../examples/valley.txt"
 
 // All drive at 20 m/s toward ice that's 2,000 m away, and is known from 100 s to 300 s.
@@ -27,6 +29,16 @@ const lane = """
   car too-late leaves 225 speed 72 via A B
   car elsewhere leaves 100 speed 72 via A C
   """
+
+test "the first scenario in README.md runs as shown" with scenarios {
+  [_, scenario, _, output, ..] = readme.utf8_lossy()
+      .split_text("```")
+      .list()
+      .map(block => Text(block.trim_prefix("text\n")))
+    else panic("README.md shows a scenario and its output")
+  expect scenario.bytes == first
+  expect_output(scenario, output)
+}
 
 test "each driver's warning distance and the transmissions are shown" with scenarios {
   with_tool([("lane.txt", lane.bytes)], () => {
