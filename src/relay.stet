@@ -110,6 +110,12 @@ pub fn Relay.hear(
   if observation.is_news(settings, now, @newest(observation.patch)) {
     var fresh = Watch(map, settings, now, observation)
     fresh.contend(map, settings, @kind, now, place, @pending(settings, now, observation.patch))
+
+    // So if one of these is gone after the repeat, the sender may cancel it.
+    prove every approach, _ in fresh.served_from(map, settings, place).positions {
+      fresh.turns.has(:serve(approach))
+    }
+
     @keep(fresh)
   }
 
